@@ -1,0 +1,23 @@
+// Jordanian money, counted in fils. A dinar is 1,000 fils.
+//
+// A part of a fils is always rounded up, so nothing that a household needs can come to zero.
+import ./amounts { Thousandths }
+
+// A price is never zero. The top, 10,000 dinars, keeps every cost within an Int.
+pub type Price = Int where 1 <= it <= 10_000_000
+
+pub type Dinars = Decimal(3)
+
+// Returns what `wanted` costs, if `size` costs `price`.
+pub fn cost_of(wanted: Int, price: Price, size: Thousandths) -> Int {
+  proved require 1 <= wanted <= 10_000_000_000
+
+  // It's the exact cost, rounded up by less than a fils.
+  claim (result - 1) * size < price * wanted <= result * size
+  claim 1 <= result <= price * wanted
+
+  (price * wanted).ceil_div(size)
+}
+
+// Returns an amount of fils in dinars, such as "1.250".
+pub fn dinars(fils: Int) -> Text { Dinars.units(fils).text() }
