@@ -53,3 +53,9 @@ pub Amount is Shown {
     "{Number.units(@thousandths).text().without_trailing_zeros()} {@measure.symbol}"
   }
 }
+
+pub Amount is FromText {
+  misfit = "must be an amount such as 900 g, 1.5 l or 30 pieces"
+
+  fn read(text: Str) -> Amount? { parse(text) }
+}

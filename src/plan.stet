@@ -1,0 +1,111 @@
+// The plan file, which holds the agency's policy: the basket, the districts and the rules.
+import json { Json }
+import unicode
+import ./amounts { Amount }
+
+pub type Name = Text where not it.is_blank(), "can't be blank"
+pub type Km = Int where it >= 0
+
+// The tops of these two keep every total within an Int.
+pub type People = Int where 1 <= it <= 30
+pub type Basket = List<Item> where 1 <= it.size <= 250, "must have 1 to 250 items"
+
+pub type HouseholdSizes = List<People> where it.size > 0, "can't be empty"
+pub type Districts = List<District> where it.size > 0, "can't be empty"
+pub type ShopCount = Int where it >= 1
+pub type Factor = Int where 2 <= it <= 1000
+pub type Percent = Int where 0 <= it <= 100
+
+pub data Plan {
+  household_sizes: HouseholdSizes,
+  rules: Rules = Rules {},
+  basket: Basket,
+  districts: Districts,
+  same_shops: List<SameShop> = [],
+}
+
+pub Plan is Json
+
+pub data Rules {
+  min_shops: ShopCount = 3,
+  unit_mistake_factor: Factor = 4,
+  max_borrow_km: Km = 50,
+  max_borrowed_percent: Percent = 25,
+}
+
+// Prices are compared for the size `priced_per`. The two quantities are for a month.
+pub data Item {
+  name: Name,
+  also_called: List<Name> = [],
+  priced_per: Amount,
+  per_person: Amount? = none,
+  per_household: Amount? = none,
+} where per_person is not none or per_household is not none, "needs per_person or per_household"
+
+pub data District { name: Name, markets: List<Market>, nearby: List<Nearby> = [] }
+pub data Market { name: Name, also_called: List<Name> = [] }
+
+// A market in another district, from which this one may borrow.
+pub data Nearby { market: Name, km: Km }
+
+// A shop that both surveys visit, under each one's code for it.
+pub data SameShop { own: Name, partner: Name }
+
+pub data Invalid { message: Text }
+
+// Names are typed by many people, so they're compared without case or the spaces around them.
+pub fn key(name: Str) -> Text { unicode.name_key(name) }
+
+pub fn decode(file: [u8]) -> Plan {
+  plan = json.decode_strict<Plan>(file) catch e { fail Invalid { message: e.text().unquoted() } }
+
+  markets = plan.districts.flat_map(district => district.markets)
+  check_unique("household size", plan.household_sizes.map(size => "{size}"))
+  check_unique("item", plan.basket.flat_map(item => spellings(item.name, item.also_called)))
+  check_unique("district", plan.districts.map(district => key(district.name)))
+  check_unique("market", markets.flat_map(market => spellings(market.name, market.also_called)))
+  check_unique("partner's shop", plan.same_shops.map(shop => key(shop.partner)))
+  for item in plan.basket { check_measures(item) }
+  for district in plan.districts { check_nearby(district, markets) }
+
+  plan
+}
+
+// Returns the keys by which a survey may refer to an item or a market.
+pub fn spellings(name: Str, also_called: [Name]) -> List<Text> {
+  var keys = also_called.map(other => key(other))
+  keys.push(key(name))
+  Set.of(keys).keys()
+}
+
+fn check_unique(kind: Str, keys: [Text]) {
+  var seen = Set<Text>()
+  for name in keys {
+    if not seen.add(name) {
+      fail Invalid { message: "the {kind} \"{name}\" is listed twice" }
+    }
+  }
+}
+
+fn check_measures(item: Item) {
+  for quantity in [item.per_person, item.per_household] {
+    if quantity is some(amount) and amount.measure != item.priced_per.measure {
+      fail Invalid {
+        message: "{item.name} is priced per {item.priced_per}, so it can't be {amount}",
+      }
+    }
+  }
+}
+
+fn check_nearby(district: District, all_markets: [Market]) {
+  check_unique("nearby market", district.nearby.map(nearby => key(nearby.market)))
+  for nearby in district.nearby {
+    is_other = all_markets.any(market => market.name == nearby.market)
+      and not district.markets.any(market => market.name == nearby.market)
+    if not is_other {
+      fail Invalid {
+        message: "\"{nearby.market}\" is near {district.name}, but isn't another district's market",
+      }
+    }
+  }
+}

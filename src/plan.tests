@@ -1,0 +1,55 @@
+const sample = """
+  \{
+    "household_sizes": [1, 5],
+    "basket": [
+      \{"name": "rice", "also_called": ["Rice", "Medium rice"], "priced_per": "1 kg", "per_person": "3 kg"\},
+      \{"name": "gas", "priced_per": "12.5 kg", "per_household": "25 kg"\}
+    ],
+    "districts": [
+      \{"name": "Irbid", "markets": [\{"name": "Ramtha"\}]\},
+      \{"name": "Mafraq", "markets": [\{"name": "Zaatari"\}], "nearby": [\{"market": "Ramtha", "km": 45\}]\}
+    ],
+    "same_shops": [\{"own": "Z1", "partner": "P1"\}, \{"own": "Z2", "partner": "P2"\}]
+  \}
+  """
+
+// Returns why the sample is refused after an edit.
+fn refusal(from: Str, to: Str) -> Text {
+  _ = decode(sample.replace(from, to)) catch e { return e.message }
+  "accepted"
+}
+
+test "a plan is read, with the default rules" {
+  plan = decode(sample)
+  expect plan.basket[1].per_household == Amount { measure: :weight, thousandths: 25_000 }
+  expect plan.districts[1].nearby == [Nearby { market: "Ramtha", km: 45 }]
+  expect plan.rules
+    == Rules { min_shops: 3, unit_mistake_factor: 4, max_borrow_km: 50, max_borrowed_percent: 25 }
+}
+
+test "a name can only mean one thing" {
+  expect refusal("[1, 5]", "[5, 5]") == `the household size "5" is listed twice`
+  expect refusal("Medium rice", " GAS") == `the item "gas" is listed twice`
+  expect refusal("Mafraq", "irbid") == `the district "irbid" is listed twice`
+  expect refusal("Zaatari", "ramtha") == `the market "ramtha" is listed twice`
+  expect refusal("P2", "p1") == `the partner's shop "p1" is listed twice`
+}
+
+test "an item needs a quantity, in the measure that it's priced by" {
+  expect refusal(`, "per_person": "3 kg"`, "").contains("needs per_person or per_household")
+  expect refusal("3 kg", "0 kg").contains("must be an amount")
+  expect refusal("3 kg", "3 l") == "rice is priced per 1 kg, so it can't be 3 l"
+  expect refusal("25 kg", "2 pc") == "gas is priced per 12.5 kg, so it can't be 2 pc"
+}
+
+test "a nearby market has to be another district's" {
+  name = each("Zaatari", "Amman")
+  expect refusal(`"market": "Ramtha"`, "\"market\": \"{name}\"")
+    == "\"{name}\" is near Mafraq, but isn't another district's market"
+}
+
+test "a misspelled field or a number out of range is refused" {
+  expect refusal("same_shops", "same_shop").contains("same_shop")
+  expect refusal("[1, 5]", each("[]", "[0]", "[31]")).contains("household_sizes")
+  expect refusal("45", "-1").contains("km")
+}
