@@ -1,0 +1,3 @@
+// What the two surveys have in common.
+
+pub type Survey = own | partner
