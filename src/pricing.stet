@@ -1,0 +1,79 @@
+// Works out one item's price in each market, and from those its price in a district.
+import ./cleaning { Quote }
+import ./medians
+import ./money { Price }
+import ./plan { District, Km, Nearby, ShopCount }
+
+pub data MarketMedian { price: Price, shops: Size }
+
+// The field is private, so that a price can only get in here from its own market's shops. That's
+// what keeps a borrowed price from being borrowed again.
+pub type MarketMedians { by_market: Map<Text, MarketMedian> }
+
+pub type Source = local | borrowed(Nearby)
+pub data DistrictPrice { price: Price, source: Source, shops: Int }
+
+// Takes one quote for each shop. A market with too few shops has no median.
+pub fn market_medians(quotes: [Quote], min_shops: ShopCount) -> MarketMedians {
+  claim every market: Text {
+    result.has(market) == (quotes_in(quotes, market).size >= min_shops)
+  }
+
+  claim every market, median in result.by_market {
+    is_median(median.price, quotes_in(quotes, market).map(quote => quote.price))
+  }
+
+  var by_market = Map<Text, MarketMedian>()
+  for market, seen in quotes.group_by(quote => quote.market) {
+    if seen.size >= min_shops {
+      price = medians.median(seen.map(quote => quote.price))
+      by_market[market] = MarketMedian { price, shops: seen.size }
+    }
+  }
+
+  MarketMedians { by_market }
+}
+
+spec fn quotes_in(quotes: [Quote], market: Text) -> [Quote] {
+  quotes.filter(quote => quote.market == market)
+}
+
+spec fn is_median(middle: Int, prices: [Price]) -> Bool {
+  2 * prices.count(price => price < middle) <= prices.size
+    and 2 * prices.count(price => price > middle) <= prices.size
+}
+
+fn MarketMedians.has(self, market: Str) -> Bool { @by_market.has(market) }
+
+// Returns the median of the district's own markets' medians, so that a market doesn't count for
+// more because more of its shops were visited. If there are none, it borrows.
+pub fn MarketMedians.price_in(self, district: District, max_km: Km) -> DistrictPrice? {
+  // A price is labeled local just when one of the district's own markets has a median.
+  claim (result is some(found) and found.source is :local)
+    == district.markets.any(market => @has(market.name))
+
+  // A borrowed price is the median of the market that its label names, and none is nearer.
+  claim if result is some(found) and found.source is :borrowed(lender) {
+    district.nearby.has(lender)
+      and lender.km <= max_km
+      and @by_market.get(lender.market) is some(median)
+      and median.price == found.price
+      and district.nearby.all(other => other.km >= lender.km or not @has(other.market))
+  }
+
+  // A price is only missing if there's nowhere to borrow it from.
+  claim if result is none {
+    district.nearby.all(other => other.km > max_km or not @has(other.market))
+  }
+
+  local = district.markets.filter_map(market => @by_market.get(market.name))
+  if not local.is_empty() {
+    price = medians.median(local.map(median => median.price))
+    return DistrictPrice { price, source: :local, shops: local.sum(median => median.shops) }
+  }
+
+  lenders = district.nearby.filter(nearby => nearby.km <= max_km and @has(nearby.market))
+  lender = try lenders.min_by(nearby => nearby.km)
+  median = @by_market[lender.market]
+  DistrictPrice { price: median.price, source: :borrowed(lender), shops: median.shops }
+}
