@@ -1,0 +1,79 @@
+// What the basket costs a household, at one district's prices.
+import ./money
+import ./plan { Basket, Item, People, Percent }
+import ./pricing { DistrictPrice }
+
+// A district's price for each item, in the basket's order. A missing one is none.
+pub type Prices = List<DistrictPrice?>
+
+pub type Cost = Int where 1 <= it <= 31_000_000_000_000_000
+
+// `costs` has an entry for each item, in the basket's order.
+pub data Bill { people: People, costs: List<Cost?>, total: Int? }
+
+// Why a district gets no total, with the number of items.
+pub type Gap = missing(Int) | too_many_borrowed(Int)
+
+pub fn borrowed_count(prices: Prices) -> Int {
+  prices.count(price => price is some(found) and found.source is :borrowed(_))
+}
+
+pub fn gap(prices: Prices, max_borrowed: Percent) -> Gap? {
+  missing = prices.count(price => price is none)
+  if missing > 0 { return :missing(missing) }
+  borrowed = borrowed_count(prices)
+  if borrowed * 100 > max_borrowed * prices.size { return :too_many_borrowed(borrowed) }
+  none
+}
+
+pub fn bill(basket: Basket, prices: Prices, people: People, max_borrowed: Percent) -> Bill {
+  require prices.size == basket.size
+
+  // No item is dropped. One without a price has no cost, and any other has its right cost.
+  claim result.people == people and result.costs.size == basket.size
+  claim every i in 0..basket.size {
+    if prices[i] is some(found) {
+      result.costs[i] is some(cost) and is_cost(cost, basket[i], found.price, people)
+    } else {
+      result.costs[i] is none
+    }
+  }
+
+  // There's a total just when every item has a price, and enough of the prices are local.
+  claim (result.total is not none)
+    == (prices.all(price => price is not none)
+      and 100 * prices.count(price => price is some(found) and found.source is not :local)
+        <= max_borrowed * basket.size)
+
+  // A total is the exact sum, and nothing in it is free.
+  claim if result.total is some(total) {
+    total == result.costs.sum(cost => cost else 0)
+      and result.costs.all(cost => cost is some(fils) and fils > 0)
+  }
+
+  costs = List.filled_by(
+    basket.size,
+    i => prices[i].map(found => item_cost(basket[i], found.price, people)),
+  )
+  if gap(prices, max_borrowed) is not none { return Bill { people, costs, total: none } }
+  Bill {
+    people,
+    costs,
+    total: costs.sum(cost => cost else panic("with no gap, every item has a cost")),
+  }
+}
+
+fn item_cost(item: Item, price: money.Price, people: People) -> Cost {
+  claim is_cost(result, item, price, people)
+
+  var wanted = 0
+  if item.per_person is some(amount) { wanted += amount.thousandths * people }
+  if item.per_household is some(amount) { wanted += amount.thousandths }
+  money.cost_of(wanted, price, item.priced_per.thousandths)
+}
+
+// The cost buys all that the household needs, and a fils less wouldn't.
+spec fn is_cost(cost: Int, item: Item, price: Int, people: Int) -> Bool {
+  needed = (item.per_person?.thousandths else 0) * people + (item.per_household?.thousandths else 0)
+  (cost - 1) * item.priced_per.thousandths < price * needed <= cost * item.priced_per.thousandths
+}
