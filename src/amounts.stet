@@ -13,7 +13,7 @@ pub type Thousandths = Int where 1 <= it <= 100_000_000
 
 pub data Amount { measure: Measure, thousandths: Thousandths }
 
-type Number = Decimal(3)
+pub type Number = Decimal(3)
 
 // Returns how much one of the named unit is.
 fn unit_named(name: Str) -> Amount? {

@@ -1,3 +1,52 @@
-// What the two surveys have in common.
+// What the two surveys have in common: their records, and the checks on their pages.
+import time
+import web
 
 pub type Survey = own | partner
+
+// One price from one visit to a shop, in the survey's own words. `fils` is the package's price, or
+// none if the shop didn't have the item.
+pub data Record { date: time.Date, market: Text, shop: Text, item: Text, package: Text, fils: Int? }
+
+pub type Content = record(Record) | unreadable(why: Text)
+pub data Row { survey: Survey, id: Text, content: Content }
+
+// `total` is the number of rows on all of the month's pages together.
+pub data Page { total: Int, rows: List<Row>, is_last: Bool }
+
+pub table Incomplete | message: LogLine {
+  total_changed      | "its records changed while they were being read, so try again"
+  repeated_id        | "it sent the same record twice"
+  empty_page         | "it sent an empty page before the last one"
+  too_many           | "it sent more records than it said it has"
+  too_few            | "it sent fewer records than it said it has"
+}
+
+// Reading changes nothing, so a call that fails can be made again.
+pub fn client(url: Url, take auth: web.Auth) -> web.Client {
+  retry = web.Retry { max_attempts: 4, first_delay: 1s, statuses: [429, 500, 502, 503, 504] }
+  web.Client { site: web.site(url), auth, timeout: 30s, retry }
+}
+
+// Returns every row of a month, or fails, since a part of a survey would skew the medians without
+// anyone noticing. Each page has to bring new rows, so a server can't keep this going in circles.
+pub fn read_pages<E>(next_page: fn() -> Page fails E) -> List<Row> {
+  var rows = List<Row>(), ids = Set<Text>()
+  var page = next_page()
+  total = page.total
+  loop {
+    if page.total != total { fail Incomplete.total_changed }
+    for row in page.rows {
+      if not ids.add(row.id) { fail Incomplete.repeated_id }
+      rows.push(row)
+    }
+
+    if rows.size > total { fail Incomplete.too_many }
+    if page.is_last { break }
+    if page.rows.is_empty() { fail Incomplete.empty_page }
+    page = next_page()
+  }
+
+  if rows.size < total { fail Incomplete.too_few }
+  rows
+}
