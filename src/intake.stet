@@ -1,0 +1,141 @@
+// Turns a month's rows from both surveys into clean quotes, and says why each other row isn't one.
+import time
+import ./amounts
+import ./cleaning { ByShop, Quote }
+import ./money { Price }
+import ./plan { Item, Plan }
+import ./surveys { Row, Survey }
+
+pub table Reason | label: Str {
+  duplicate      | "duplicate visit"
+  unit_mistake   | "likely unit mistake"
+  no_price       | "no price"
+  unusable_size  | "unusable package size"
+  not_in_basket  | "not in the basket"
+  unknown_market | "unknown market"
+  other_month    | "dated in another month"
+  unreadable     | "unreadable"
+}
+
+pub data SetAside { survey: Survey, id: Text, reason: Reason, detail: Text }
+
+// `by_item` has an entry for each item, in the basket's order.
+pub data Month { month: time.YearMonth, by_item: List<ByShop>, set_aside: List<SetAside> }
+
+pub fn assemble(policy: Plan, month: time.YearMonth, rows: [Row]) -> Month {
+  // Every row is either used or set aside.
+  claim result.by_item.sum(shops => shops.size) + result.set_aside.size == rows.size
+  claim result.by_item.size == policy.basket.size
+
+  names = Names.new(policy)
+  var quotes = List.filled(policy.basket.size, List<Quote>()), set_aside = List<SetAside>()
+  for done, row in rows {
+    invariant quotes.sum(seen => seen.size) + set_aside.size == done
+
+    (position, quote) = quote_from(
+      row, month, policy.basket, names,
+    ) catch Refusal { reason, detail } {
+      set_aside.push(SetAside { survey: row.survey, id: row.id, reason, detail })
+      continue
+    }
+
+    quotes[position].push(quote)
+  }
+
+  var by_item = List<ByShop>()
+  for position, item in policy.basket {
+    invariant by_item.sum(shops => shops.size)
+        + quotes[position..].sum(seen => seen.size)
+        + set_aside.size
+      == rows.size
+
+    cleaned = cleaning.clean(quotes[position], policy.rules.unit_mistake_factor)
+    by_item.push(cleaned.kept)
+    set_aside.append(cleaned.duplicates.map(quote => left_out(quote, item, :duplicate)))
+    set_aside.append(cleaned.mistakes.map(quote => left_out(quote, item, :unit_mistake)))
+  }
+
+  Month { month, by_item, set_aside }
+}
+
+fn left_out(quote: Quote, item: Item, reason: Reason) -> SetAside {
+  detail = "{item.name} in {quote.market} at {money.dinars(quote.price)} per {item.priced_per}"
+  SetAside { survey: quote.survey, id: quote.id, reason, detail }
+}
+
+// Returns how many of a survey's rows were used.
+pub fn Month.used_from(self, survey: Survey) -> Int {
+  @by_item.sum(shops => shops.count((_, quote) => quote.survey == survey))
+}
+
+data Refusal { reason: Reason, detail: Text }
+
+fn refuse(reason: Reason, detail: Str) -> Refusal { Refusal { reason, detail } }
+
+// Returns the item's position in the basket, and the row's price for it.
+fn quote_from(row: Row, month: time.YearMonth, basket: [Item], names: Names) -> (Size, Quote) {
+  record = match row.content {
+    :record(record) => record
+    :unreadable(why) => fail refuse(:unreadable, why)
+  }
+
+  if record.date.year_month() != month { fail refuse(:other_month, "{record.date}") }
+  position = names.items.get(plan.key(record.item)) else fail refuse(:not_in_basket, record.item)
+  market =
+    names.markets.get(plan.key(record.market)) else fail refuse(:unknown_market, record.market)
+  shop = names.shop(row.survey, record.shop) else fail refuse(:unreadable, "the shop is blank")
+  price = converted_price(record, basket[position])
+  (position, Quote { survey: row.survey, id: row.id, date: record.date, market, shop, price })
+}
+
+// Returns the record's price for the size that the item is priced per.
+fn converted_price(record: surveys.Record, item: Item) -> Price {
+  // Enumerators write 0 for an item that's out of stock.
+  fils = record.fils else 0
+  if fils <= 0 { fail refuse(:no_price, "{item.name} in {record.market}") }
+
+  size = comparable_size(record.package, item) else {
+    detail = "{record.package} of {item.name}, which is priced per {item.priced_per}"
+    fail refuse(:unusable_size, detail)
+  }
+
+  if Price.of(fils) is some(paid) {
+    converted = money.cost_of(item.priced_per.thousandths, paid, size.thousandths)
+    if Price.of(converted) is some(price) { return price }
+  }
+
+  fail refuse(:unit_mistake, "{item.name} in {record.market} at {money.dinars(fils)} per {size}")
+}
+
+fn comparable_size(package: Str, item: Item) -> amounts.Amount? {
+  size = try amounts.parse(package)
+  if size.measure == item.priced_per.measure { size } else { none }
+}
+
+// What the surveys' names mean, by their keys.
+type Names { items: Map<Text, Size>, markets: Map<Text, Text>, own_codes: Map<Text, Text> }
+
+fn Names.new(policy: Plan) -> Names {
+  var items = Map<Text, Size>(), markets = Map<Text, Text>()
+  for position, item in policy.basket {
+    for key in plan.spellings(item.name, item.also_called) { items[key] = position }
+  }
+
+  for market in policy.districts.flat_map(district => district.markets) {
+    for key in plan.spellings(market.name, market.also_called) { markets[key] = market.name }
+  }
+
+  own_codes = Map.of(policy.same_shops, shop => (plan.key(shop.partner), plan.key(shop.own)))
+  Names { items, markets, own_codes }
+}
+
+// Returns one name for a shop, whichever survey visited it. The surveys number their shops
+// separately, so equal codes are different shops unless the plan says otherwise.
+fn Names.shop(self, survey: Survey, code: Str) -> Text? {
+  key = plan.key(code)
+  if key.is_empty() { return none }
+  match survey {
+    :own => "own {key}"
+    :partner => if @own_codes.get(key) is some(own) { "own {own}" } else { "partner {key}" }
+  }
+}
