@@ -1,17 +1,17 @@
-const sample = """
-  \{
+const sample = `
+  {
     "household_sizes": [1, 5],
     "basket": [
-      \{"name": "rice", "also_called": ["Rice", "Medium rice"], "priced_per": "1 kg", "per_person": "3 kg"\},
-      \{"name": "gas", "priced_per": "12.5 kg", "per_household": "25 kg"\}
+      {"name": "rice", "also_called": ["Rice", "Medium rice"], "priced_per": "1 kg", "per_person": "3 kg"},
+      {"name": "gas", "priced_per": "12.5 kg", "per_household": "25 kg"}
     ],
     "districts": [
-      \{"name": "Irbid", "markets": [\{"name": "Ramtha"\}]\},
-      \{"name": "Mafraq", "markets": [\{"name": "Zaatari"\}], "nearby": [\{"market": "Ramtha", "km": 45\}]\}
+      {"name": "Irbid", "markets": [{"name": "Ramtha"}]},
+      {"name": "Mafraq", "markets": [{"name": "Zaatari"}], "nearby": [{"market": "Ramtha", "km": 45}]}
     ],
-    "same_shops": [\{"own": "Z1", "partner": "P1"\}, \{"own": "Z2", "partner": "P2"\}]
-  \}
-  """
+    "same_shops": [{"own": "Z1", "partner": "P1"}, {"own": "Z2", "partner": "P2"}]
+  }
+  `
 
 // Returns why the sample is refused after an edit.
 fn refusal(from: Str, to: Str) -> Text {
