@@ -22,6 +22,10 @@ pub table Incomplete | message: LogLine {
   too_few            | "it sent fewer records than it said it has"
 }
 
+pub Incomplete is Shown {
+  fn text(self) -> LogLine { @message }
+}
+
 // Reading changes nothing, so a call that fails can be made again.
 pub fn client(url: Url, take auth: web.Auth) -> web.Client {
   retry = web.Retry { max_attempts: 4, first_delay: 1s, statuses: [429, 500, 502, 503, 504] }
