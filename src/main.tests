@@ -1,7 +1,8 @@
 // These tests run the real main against two fake surveys, on a simulated network and clock.
 import json
 import server/scenarios {
-  CommandResult, FakeResponse, PeerRequest, Peers, peer_address, run_command, write_file,
+  Behavior, CommandResult, FakeResponse, PeerRequest, PeerResponse, Peers, peer_address,
+  run_command, set_peer, set_peer_behavior, start_command, write_file,
 }
 
 with scenarios
@@ -188,5 +189,67 @@ test "a setting that's missing is named" {
   with_settings((urls() + secrets()).filter(line => not line.starts_with(name)), () => {
     result = run_command("plan.json 2026-12")
     expect result.exit_code == 2 and result.stdout == "" and result.stderr.contains(name)
+  })
+}
+
+// ## When things fail
+
+test "if either survey can't be read, there's no report" {
+  survey = each("own", "partner")
+  trouble = each<PeerResponse>(:status(401), :status(404), :status(503), :stall, :drop, :down)
+  with_surveys(() => {
+    set_peer(survey, trouble)
+    result = run_command("plan.json 2026-12")
+    expect result.exit_code == 3 and result.stdout == ""
+    expect result.stderr.contains("basics: can't read the {survey} survey")
+    expect not result.stderr.contains("-secret")
+  })
+}
+
+test "a reply that isn't a page is refused" {
+  with_surveys(() => {
+    set_peer_behavior(each("own", "partner"), Behavior {
+      body: each("<html>", `{}`, `{"total": 1`),
+    })
+
+    result = run_command("plan.json 2026-12")
+    expect result.exit_code == 3 and result.stdout == ""
+  })
+}
+
+test "a survey that sends the same page forever is refused" {
+  with_surveys(() => {
+    set_peer_behavior("own", Behavior {
+      body: `{"total": 9, "records": [{"id": "a"}], "next": "0"}`,
+    })
+
+    expect run_command("plan.json 2026-12") == CommandResult {
+      exit_code: 3,
+      stderr: "basics: can't read the own survey for 2026-12: it sent the same record twice\n",
+    }
+  })
+}
+
+test "whatever fails, a report is whole or the run says that it isn't" {
+  with_surveys(() => {
+    result = simulate(() => run_command("plan.json 2026-12"))
+    match result.exit_code {
+      1 => expect result.stdout == sample_report
+      2 => expect result.stdout == "" and result.stderr.contains("plan.json")
+      3 => expect result.stdout == "" and result.stderr.contains("can't read the")
+      137 => expect sample_report.starts_with(result.stdout)  // The simulation killed it.
+      else => {
+        expect result.exit_code == 4 and result.stderr.contains("the report is incomplete")
+        expect sample_report.starts_with(result.stdout)
+      }
+    }
+  })
+}
+
+test "a report that can't be printed is an error" {
+  with_surveys(() => {
+    process = start_command("plan.json 2026-12")
+    process.close_output()
+    expect process.wait_for_exit(1m) == 4
   })
 }
