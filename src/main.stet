@@ -1,4 +1,4 @@
-// basics PLAN MONTH
+// basics PLAN MONTH [--set-aside]
 //
 // Reads both price surveys, and prints what the plan's basket costs in each district.
 import cli
@@ -21,6 +21,7 @@ import ./text_report
 data Options {
   plan: cli.File,         // the basket, the districts and the rules, as JSON
   month: time.YearMonth,  // such as 2026-12
+  set_aside: Bool,        // list each record that wasn't used, and why
 }
 
 Options is cli.Cli { plan as "PLAN", month as "MONTH" }
@@ -54,7 +55,16 @@ fn Surveys.read(self, policy: Plan, month: time.YearMonth) -> intake.Month {
     () => @own.rows_for(month) catch e { fail survey_failure(:own, month, "{e}") },
     () => @partner.rows_for(month) catch e { fail survey_failure(:partner, month, "{e}") },
   )
-  intake.assemble(policy, month, own + partner)
+  assembled = intake.assemble(policy, month, own + partner)
+
+  // A survey that has changed its names or its format would otherwise drop out quietly.
+  for survey in surveys.Survey.all {
+    if assembled.used_from(survey) == 0 {
+      Log.line("basics: warning: no price from the {survey} survey was used for {month}")
+    }
+  }
+
+  assembled
 }
 
 fn survey_failure(survey: surveys.Survey, month: time.YearMonth, reason: LogLine) -> Failure {
@@ -71,7 +81,7 @@ fn run(options: Options) -> Bool {
   current = sources.read(policy, options.month)
   report = reports.build(policy, current)
 
-  io.write_stdout(text_report.render(report)) catch e {
+  io.write_stdout(text_report.render(report, options.set_aside)) catch e {
     fail Failure { problem: :output_lost, message: "the report is incomplete: {e}" }
   }
 

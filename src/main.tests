@@ -170,6 +170,36 @@ test "it exits with 0 if every district has a total" {
   })
 }
 
+test "it can list the records that were set aside" {
+  listed = """
+    Set aside for 2026-12
+    own      v5  no price             eggs in Zaatari
+    partner  4   not in the basket    Tea
+    partner  0   duplicate visit      rice in Ramtha at 0.700 per 1 kg
+    partner  2   likely unit mistake  rice in Ramtha at 950.000 per 1 kg
+    """
+  with_surveys(() => {
+    expect run_command("plan.json 2026-12 --set-aside").stdout.contains("\n\n{listed}\n\n")
+  })
+}
+
+test "a survey's text can't send control codes to the terminal" {
+  with_surveys(() => {
+    Peers.add_own("2026-12-03", "Ramtha", "R1", "\u{1b}[2Jtea", 1, 900)
+    listing = run_command("plan.json 2026-12 --set-aside").stdout
+    expect listing.contains("[2Jtea") and not listing.contains("\u{1b}")
+  })
+}
+
+test "a month with no records has no totals, and a warning for each survey" {
+  with_surveys(() => {
+    result = run_command("plan.json 2025-06")
+    expect result.exit_code == 1 and result.stdout.count("MISSING") == 6
+    expect result.stderr.contains("no price from the own survey was used for 2025-06")
+    expect result.stderr.contains("no price from the partner survey was used for 2025-06")
+  })
+}
+
 test "a wrong month or plan is refused" {
   with_surveys(() => {
     expect run_command("plan.json 2026-13").exit_code == 2

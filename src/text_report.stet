@@ -2,14 +2,18 @@
 import unicode { Align }
 import ./bills
 import ./costings { Costing }
+import ./intake { Month, Reason }
 import ./money
 import ./plan { Plan, Rules }
 import ./pricing { DistrictPrice }
 import ./reports { DistrictReport, Report }
+import ./surveys { Survey }
 
-pub fn render(report: Report) -> Text {
+pub fn render(report: Report, lists_set_aside: Bool) -> Text {
   var sections: List<Text> = [totals(report)]
   for district in report.districts { sections.push(items(report.policy, district)) }
+  sections.push(record_counts(report.current))
+  if lists_set_aside { sections.push(set_aside(report.current)) }
   sections.push(stated(report.policy.rules))
   sections.join("\n")
 }
@@ -38,6 +42,29 @@ fn items(policy: Plan, district: DistrictReport) -> Text {
 
   rows.push(["Total", "", ""] + costing.bills.map(bill => amount(bill.total)) + [note(costing)])
   columns(rows, 2, 2 + policy.household_sizes.size)
+}
+
+fn record_counts(month: Month) -> Text {
+  var rows: List<List<Text>> = [
+    ["Records for {month.month}"] + Survey.all.map(survey => "{survey}"),
+    ["used"] + Survey.all.map(survey => "{month.used_from(survey)}"),
+  ]
+  for reason in Reason.all {
+    counts = Survey.all.map(
+      survey => month.set_aside.count(row => row.survey == survey and row.reason == reason)
+    )
+    if counts.sum() > 0 {
+      rows.push(["{reason.label}"] + counts.map(count => "{count}"))
+    }
+  }
+
+  columns(rows, 1, Survey.all.size)
+}
+
+fn set_aside(month: Month) -> Text {
+  rows: List<List<Text>> =
+    month.set_aside.map(row => ["{row.survey}", row.id, "{row.reason.label}", row.detail])
+  "Set aside for {month.month}\n" + unicode.format_table(rows, [])
 }
 
 fn stated(rules: Rules) -> Text {

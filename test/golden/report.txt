@@ -19,6 +19,13 @@ rice       1 kg   1.151     2.878    14.388  BORROWED from Zaatari, 50 km, 2 sho
 eggs       30 pc      -         -         -  MISSING
 Total                           -         -  no total: 1 of 2 missing
 
+Records for 2026-12  own  partner
+used                   5        2
+duplicate visit        0        1
+likely unit mistake    0        1
+no price               1        0
+not in the basket      0        1
+
 Rules
 - A price 4 or more times above or below the usual one is a likely unit mistake.
 - A market's median takes 2 shops. A district's price is the median of its markets'.
