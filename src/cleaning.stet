@@ -3,10 +3,13 @@ import time
 import ./medians
 import ./money { Price }
 import ./plan { Factor }
+import ./pricing { ShopPrice }
 import ./surveys { Survey }
 
 // One shop's price on one visit, converted to the size that the item is priced per.
 pub data Quote { survey: Survey, id: Text, date: time.Date, market: Text, shop: Text, price: Price }
+
+pub fn Quote.shop_price(self) -> ShopPrice { ShopPrice { market: @market, price: @price } }
 
 // The one quote that counts for each shop.
 pub type ByShop = Map<Text, Quote>

@@ -1,16 +1,15 @@
-// Prices the whole basket in every district, from one set of quotes.
+// Prices the whole basket in every district, from one set of shops' prices.
 import ./bills { Bill, Gap, Prices }
-import ./cleaning { Quote }
 import ./plan { District, Plan }
-import ./pricing { MarketMedians }
+import ./pricing { MarketMedians, ShopPrice }
 
 // One district's prices, and a bill for each of the plan's household sizes. If there's a gap, the
 // bills have no totals.
 pub data Costing { prices: Prices, gap: Gap?, bills: List<Bill> }
 
-// Takes the quotes for each item of the basket, and returns a costing for each district.
-pub fn for_districts(policy: Plan, by_item: [List<Quote>]) -> List<Costing> {
-  medians = by_item.map(quotes => pricing.market_medians(quotes, policy.rules.min_shops))
+// Takes the prices of each item of the basket, and returns a costing for each district.
+pub fn for_districts(policy: Plan, by_item: [List<ShopPrice>]) -> List<Costing> {
+  medians = by_item.map(shops => pricing.market_medians(shops, policy.rules.min_shops))
   policy.districts.map(district => costing(policy, district, medians))
 }
 

@@ -1,8 +1,10 @@
 // Works out one item's price in each market, and from those its price in a district.
-import ./cleaning { Quote }
 import ./medians
 import ./money { Price }
 import ./plan { District, Km, Nearby, ShopCount }
+
+// One shop's price, with nothing else about the visit.
+pub data ShopPrice { market: Text, price: Price }
 
 pub data MarketMedian { price: Price, shops: Size }
 
@@ -13,20 +15,20 @@ pub type MarketMedians { by_market: Map<Text, MarketMedian> }
 pub type Source = local | borrowed(Nearby)
 pub data DistrictPrice { price: Price, source: Source, shops: Int }
 
-// Takes one quote for each shop. A market with too few shops has no median.
-pub fn market_medians(quotes: [Quote], min_shops: ShopCount) -> MarketMedians {
+// A market with too few shops has no median.
+pub fn market_medians(shops: [ShopPrice], min_shops: ShopCount) -> MarketMedians {
   claim every market: Text {
-    result.has(market) == (quotes_in(quotes, market).size >= min_shops)
+    result.has(market) == (shops_in(shops, market).size >= min_shops)
   }
 
   claim every market, median in result.by_market {
-    is_median(median.price, quotes_in(quotes, market).map(quote => quote.price))
+    is_median(median.price, shops_in(shops, market).map(shop => shop.price))
   }
 
   var by_market = Map<Text, MarketMedian>()
-  for market, seen in quotes.group_by(quote => quote.market) {
+  for market, seen in shops.group_by(shop => shop.market) {
     if seen.size >= min_shops {
-      price = medians.median(seen.map(quote => quote.price))
+      price = medians.median(seen.map(shop => shop.price))
       by_market[market] = MarketMedian { price, shops: seen.size }
     }
   }
@@ -34,8 +36,8 @@ pub fn market_medians(quotes: [Quote], min_shops: ShopCount) -> MarketMedians {
   MarketMedians { by_market }
 }
 
-spec fn quotes_in(quotes: [Quote], market: Text) -> [Quote] {
-  quotes.filter(quote => quote.market == market)
+spec fn shops_in(shops: [ShopPrice], market: Text) -> [ShopPrice] {
+  shops.filter(shop => shop.market == market)
 }
 
 spec fn is_median(middle: Int, prices: [Price]) -> Bool {

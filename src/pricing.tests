@@ -1,17 +1,13 @@
-import time
 import ./plan { Market }
 
 // Returns the medians of markets whose shops charge these prices, if a median takes three shops.
 fn medians_of(markets: [(Str, List<Price>)]) -> MarketMedians {
-  date = time.Date.of(2026, 12, 1) else panic("that's a date")
-  var quotes = List<Quote>()
+  var shops = List<ShopPrice>()
   for (market, prices) in markets {
-    for price in prices {
-      quotes.push(Quote { survey: :own, id: "", date, market, shop: "{quotes.size}", price })
-    }
+    for price in prices { shops.push(ShopPrice { market, price }) }
   }
 
-  market_medians(quotes, 3)
+  market_medians(shops, 3)
 }
 
 fn district(markets: [Str], nearby: [(Str, Km)] = []) -> District {

@@ -7,7 +7,10 @@ pub data DistrictReport { name: Text, current: Costing }
 pub data Report { policy: Plan, current: Month, districts: List<DistrictReport> }
 
 pub fn build(take policy: Plan, take current: Month) -> Report {
-  now = costings.for_districts(policy, current.by_item.map(shops => shops.values()))
+  now = costings.for_districts(
+    policy,
+    current.by_item.map(shops => shops.map((_, quote) => quote.shop_price())),
+  )
   districts = List.filled_by(policy.districts.size, i => {
     DistrictReport { name: policy.districts[i].name, current: now[i] }
   })
