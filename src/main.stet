@@ -1,6 +1,7 @@
 // basics PLAN MONTH [--set-aside]
 //
-// Reads both price surveys, and prints what the plan's basket costs in each district.
+// Reads both price surveys, and prints what the plan's basket costs in each district, and how that
+// has changed since the month before.
 import cli
 import error
 import io
@@ -8,6 +9,7 @@ import settings
 import system
 import tasks
 import time
+import ./changes { BothMonths }
 import ./intake
 import ./own_survey { OwnSurvey }
 import ./partner_survey { PartnerSurvey }
@@ -78,8 +80,11 @@ fn survey_failure(survey: surveys.Survey, month: time.YearMonth, reason: LogLine
 fn run(options: Options) -> Bool {
   policy = read_plan(options.plan)
   sources = connect() catch e { fail Failure { problem: :bad_input, message: "{e}" } }
+  month_before = options.month.plus_months(-1)
+    else fail Failure { problem: :bad_input, message: "there's no month before {options.month}" }
   current = sources.read(policy, options.month)
-  report = reports.build(policy, current)
+  previous = sources.read(policy, month_before)
+  report = reports.build(policy, BothMonths { previous, current })
 
   io.write_stdout(text_report.render(report, options.set_aside)) catch e {
     fail Failure { problem: :output_lost, message: "the report is incomplete: {e}" }

@@ -118,6 +118,17 @@ const sample_plan = `
   }
   `
 
+// Ramtha's cheapest shop isn't visited again, and only one of Zaatari's is.
+fn add_november() {
+  Peers.add_own("2026-11-04", "Ramtha", "R1", "rice", 1, 800)
+  Peers.add_own("2026-11-04", "Ramtha", "R1", "eggs", 30, 3000)
+  Peers.add_own("2026-11-04", "Ramtha", "R2", "rice", 1, 1000)
+  Peers.add_own("2026-11-04", "Ramtha", "R2", "eggs", 30, 3300)
+  Peers.add_own("2026-11-06", "Zaatari", "Z1", "rice", 1, 1100)
+  Peers.add_own("2026-11-06", "Zaatari", "Z2", "rice", 1, 900)
+  Peers.add_partner("2026-11-30", "Ramtha", "P5", "Medium rice", "1 kg", "0.700")
+}
+
 fn add_december() {
   Peers.add_own("2026-12-03", "Ramtha", "R1", "rice", 5, 4500)
   Peers.add_own("2026-12-03", "Ramtha", "R1", "eggs", 30, 3000)
@@ -146,6 +157,7 @@ fn with_settings(variables: [Text], scene: fn()) {
 }
 
 fn with_surveys(scene: fn()) {
+  add_november()
   add_december()
   with_settings(urls() + secrets(), scene)
 }
@@ -170,13 +182,23 @@ test "it exits with 0 if every district has a total" {
   })
 }
 
+test "without last month's records there are still totals, but no changes" {
+  add_december()
+  with_settings(urls() + secrets(), () => {
+    row = run_command("plan.json 2026-12").stdout
+      .lines()
+      .filter(line => line.starts_with("Irbid"))[1]
+    expect row.words().list()[..7] == ["Irbid", "1", "-", "-", "-", "-", "4.180"]
+  })
+}
+
 test "it can list the records that were set aside" {
   listed = """
     Set aside for 2026-12
-    own      v5  no price             eggs in Zaatari
-    partner  4   not in the basket    Tea
-    partner  0   duplicate visit      rice in Ramtha at 0.700 per 1 kg
-    partner  2   likely unit mistake  rice in Ramtha at 950.000 per 1 kg
+    own      v11  no price             eggs in Zaatari
+    partner  5    not in the basket    Tea
+    partner  1    duplicate visit      rice in Ramtha at 0.700 per 1 kg
+    partner  3    likely unit mistake  rice in Ramtha at 950.000 per 1 kg
     """
   with_surveys(() => {
     expect run_command("plan.json 2026-12 --set-aside").stdout.contains("\n\n{listed}\n\n")

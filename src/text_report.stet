@@ -1,6 +1,7 @@
 // The report as tables, for people to read.
 import unicode { Align }
 import ./bills
+import ./changes { Percent }
 import ./costings { Costing }
 import ./intake { Month, Reason }
 import ./money
@@ -10,10 +11,13 @@ import ./reports { DistrictReport, Report }
 import ./surveys { Survey }
 
 pub fn render(report: Report, lists_set_aside: Bool) -> Text {
-  var sections: List<Text> = [totals(report)]
+  var sections: List<Text> = [totals(report), monthly_changes(report)]
   for district in report.districts { sections.push(items(report.policy, district)) }
-  sections.push(record_counts(report.current))
-  if lists_set_aside { sections.push(set_aside(report.current)) }
+  for month in [report.months.current, report.months.previous] {
+    sections.push(record_counts(month))
+    if lists_set_aside { sections.push(set_aside(month)) }
+  }
+
   sections.push(stated(report.policy.rules))
   sections.join("\n")
 }
@@ -21,27 +25,67 @@ pub fn render(report: Report, lists_set_aside: Bool) -> Text {
 fn totals(report: Report) -> Text {
   var rows: List<List<Text>> = [["District"] + household_headings(report.policy) + ["Notes"]]
   for district in report.districts {
-    amounts = district.current.bills.map(bill => amount(bill.total))
-    rows.push([district.name] + amounts + [note(district.current)])
+    costing = district.all_shops.current
+    rows.push([district.name] + costing.bills.map(bill => amount(bill.total)) + [note(costing)])
   }
 
-  "Cost of the basket in {report.current.month}, in dinars\n"
+  "Cost of the basket in {report.months.current.month}, in dinars\n"
     + columns(rows, 1, report.policy.household_sizes.size)
 }
 
-fn items(policy: Plan, district: DistrictReport) -> Text {
-  costing = district.current
+fn monthly_changes(report: Report) -> Text {
+  previous = "{report.months.previous.month}"
+  current = "{report.months.current.month}"
   var rows: List<List<Text>> = [
-    [district.name, "Per", "Price"] + household_headings(policy) + ["Source"],
+    ["District", "People", previous, "Shops visited", "Real change", "%", current, "Notes"],
+  ]
+  for district in report.districts {
+    labeled = [
+      (previous, note(district.all_shops.previous)),
+      ("same shops", note(district.same_shops.current)),
+    ]
+    notes =
+      labeled.filter(pair => pair.1 != "").map(((label, text)) => "{label}: {text}").join("; ")
+    for i, people in report.policy.household_sizes {
+      change = district.change(i)
+      rows.push([
+        if i == 0 { district.name } else { "" },
+        "{people}",
+        amount(district.all_shops.previous.bills[i].total),
+        signed_amount(change?.from_shops_visited),
+        signed_amount(change?.real),
+        signed_percent(district.real_percent(i)),
+        amount(district.all_shops.current.bills[i].total),
+        if i == 0 { notes } else { "" },
+      ])
+    }
+  }
+
+  "Change since {previous}, in dinars\n" + columns(rows, 1, 6)
+}
+
+fn items(policy: Plan, district: DistrictReport) -> Text {
+  costing = district.all_shops.current
+  var rows: List<List<Text>> = [
+    [district.name, "Per", "Price", "Real change"] + household_headings(policy) + ["Source"],
   ]
   for i, item in policy.basket {
     found = costing.prices[i]
-    costs = costing.bills.map(bill => amount(bill.costs[i]))
-    rows.push([item.name, "{item.priced_per}", amount(found?.price)] + costs + [source(found)])
+    var label = source(found)
+    if district.same_shops.current.prices[i]?.source is some(:borrowed(lender)) {
+      label.add("; change BORROWED from {lender.market}")
+    }
+
+    price: List<Text> = [
+      "{item.priced_per}",
+      amount(found?.price),
+      signed_percent(district.item_percent(i)),
+    ]
+    rows.push([item.name] + price + costing.bills.map(bill => amount(bill.costs[i])) + [label])
   }
 
-  rows.push(["Total", "", ""] + costing.bills.map(bill => amount(bill.total)) + [note(costing)])
-  columns(rows, 2, 2 + policy.household_sizes.size)
+  rows.push(["Total", "", "", ""] + costing.bills.map(bill => amount(bill.total)) + [note(costing)])
+  columns(rows, 2, 3 + policy.household_sizes.size)
 }
 
 fn record_counts(month: Month) -> Text {
@@ -74,6 +118,7 @@ fn stated(rules: Rules) -> Text {
     - A market's median takes {rules.min_shops.with_noun("shop", "shops")}. A district's price is the median of its markets'.
     - A gap is filled from the nearest market within {rules.max_borrow_km} km that has a median of its own.
     - There's no total if a price is missing, or more than {rules.max_borrowed_percent}% of them are borrowed.
+    - A real change follows the same rules, with only the shops that were seen in both months.
 
     """
 }
@@ -83,6 +128,16 @@ fn household_headings(policy: Plan) -> List<Text> {
 }
 
 fn amount(fils: Int?) -> Text { fils.map(known => money.dinars(known)) else "-" }
+
+fn signed_amount(fils: Int?) -> Text {
+  change = fils else return "-"
+  if change > 0 { "+{money.dinars(change)}" } else { money.dinars(change) }
+}
+
+fn signed_percent(percent: Percent?) -> Text {
+  change = percent else return "-"
+  if change > 0 { "+{change}%" } else { "{change}%" }
+}
 
 fn source(price: DistrictPrice?) -> Text {
   found = price else return "MISSING"
@@ -98,8 +153,8 @@ fn note(costing: Costing) -> Text {
   size = costing.prices.size
   borrowed = bills.borrowed_count(costing.prices)
   match costing.gap {
-    some(:missing(count)) => "no total: {count} of {size} missing"
-    some(:too_many_borrowed(count)) => "no total: {count} of {size} borrowed"
+    some(:missing(count)) => "{count} of {size} missing, so no total"
+    some(:too_many_borrowed(count)) => "{count} of {size} borrowed, so no total"
     none => if borrowed > 0 { "{borrowed} of {size} borrowed" } else { "" }
   }
 }
