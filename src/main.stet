@@ -1,4 +1,4 @@
-// basics PLAN MONTH [--set-aside]
+// basics PLAN MONTH [--set-aside] [--json]
 //
 // Reads both price surveys, and prints what the plan's basket costs in each district, and how that
 // has changed since the month before.
@@ -11,6 +11,7 @@ import tasks
 import time
 import ./changes { BothMonths }
 import ./intake
+import ./json_report
 import ./own_survey { OwnSurvey }
 import ./partner_survey { PartnerSurvey }
 import ./plan { Plan }
@@ -24,6 +25,7 @@ data Options {
   plan: cli.File,         // the basket, the districts and the rules, as JSON
   month: time.YearMonth,  // such as 2026-12
   set_aside: Bool,        // list each record that wasn't used, and why
+  json: Bool,             // print JSON, which always has that list
 }
 
 Options is cli.Cli { plan as "PLAN", month as "MONTH" }
@@ -86,7 +88,13 @@ fn run(options: Options) -> Bool {
   previous = sources.read(policy, month_before)
   report = reports.build(policy, BothMonths { previous, current })
 
-  io.write_stdout(text_report.render(report, options.set_aside)) catch e {
+  output = if options.json {
+    json_report.render(report)
+  } else {
+    text_report.render(report, options.set_aside)
+  }
+
+  io.write_stdout(output) catch e {
     fail Failure { problem: :output_lost, message: "the report is incomplete: {e}" }
   }
 

@@ -192,6 +192,29 @@ test "without last month's records there are still totals, but no changes" {
   })
 }
 
+test "the JSON has the same figures, with nulls for what's missing" {
+  with_surveys(() => {
+    result = run_command("plan.json 2026-12 --json")
+    expect result.exit_code == 1
+
+    report = json.parse(result.stdout)
+    irbid = report.at("districts").item(0)
+    expect irbid.at("current").at("total_fils").json() == "[4180,18380]"
+    expect irbid.at("changes").item(1).json()
+      == `{"people":5,"real_fils":625,"real_percent":3.6,"from_shops_visited_fils":1875}`
+
+    ruwaished = report.at("districts").item(2).at("current")
+    expect ruwaished.at("total_fils").json() == "[null,null]"
+    expect ruwaished.at("no_total_because").text() == "missing"
+    expect ruwaished.at("items").item(0).at("borrowed_from").json()
+      == `{"market":"Zaatari","km":50}`
+    expect ruwaished.at("items").item(1).at("cost_fils").json() == "[null,null]"
+
+    expect report.at("records").item(0).at("set_aside").item(1).json()
+      == `{"survey":"partner","id":"5","reason":"not_in_basket","detail":"Tea"}`
+  })
+}
+
 test "it can list the records that were set aside" {
   listed = """
     Set aside for 2026-12

@@ -1,0 +1,128 @@
+// The report as JSON, for other programs. Money is in whole fils, and what isn't known is null.
+import json { Json }
+import time
+import ./bills
+import ./changes { Percent }
+import ./costings { Costing }
+import ./intake { Month, SetAside }
+import ./plan { Nearby, Plan, Rules }
+import ./reports { DistrictReport, Report }
+
+data Document is Json {
+  month: time.YearMonth,
+  rules: Rules,
+  districts: List<District>,
+  records: List<Records>,
+}
+
+data District is Json {
+  name: Text,
+  current: Basket,
+  previous: Basket,
+  same_shops_current: Basket,
+  same_shops_previous: Basket,
+  changes: List<Change>,
+}
+
+type NoTotal = missing | too_many_borrowed
+type Source = local | borrowed | missing
+
+// `total_fils` and each item's `cost_fils` have an entry for each of `household_sizes`.
+data Basket {
+  household_sizes: List<plan.People>,
+  total_fils: List<Int?>,
+  no_total_because: NoTotal?,
+  items: List<Item>,
+}
+
+data Item {
+  name: Text,
+  priced_per: Text,
+  price_fils: Int?,
+  source: Source,
+  borrowed_from: Nearby?,
+  shops: Int?,
+  cost_fils: List<bills.Cost?>,
+}
+
+data Change { people: Int, real_fils: Int?, real_percent: Percent?, from_shops_visited_fils: Int? }
+
+data Records is Json {
+  month: time.YearMonth,
+  used_from_own: Int,
+  used_from_partner: Int,
+  set_aside: List<SetAside>,
+}
+
+Basket is Json { writes_null = true }
+Item is Json { writes_null = true }
+Change is Json { writes_null = true }
+
+pub fn render(report: Report) -> Text {
+  document = Document {
+    month: report.months.current.month,
+    rules: report.policy.rules,
+    districts: report.districts.map(each_district => district(report.policy, each_district)),
+    records: [records(report.months.current), records(report.months.previous)],
+  }
+
+  json.pretty(json.encode(document)) + "\n"
+}
+
+fn district(policy: Plan, report: DistrictReport) -> District {
+  District {
+    name: report.name,
+    current: basket(policy, report.all_shops.current),
+    previous: basket(policy, report.all_shops.previous),
+    same_shops_current: basket(policy, report.same_shops.current),
+    same_shops_previous: basket(policy, report.same_shops.previous),
+    changes: List.filled_by(policy.household_sizes.size, i => {
+      change = report.change(i)
+      Change {
+        people: policy.household_sizes[i],
+        real_fils: change?.real,
+        real_percent: report.real_percent(i),
+        from_shops_visited_fils: change?.from_shops_visited,
+      }
+    }),
+  }
+}
+
+fn basket(policy: Plan, costing: Costing) -> Basket {
+  Basket {
+    household_sizes: costing.bills.map(bill => bill.people),
+    total_fils: costing.bills.map(bill => bill.total),
+    no_total_because: match costing.gap {
+      some(:missing(_)) => NoTotal.missing
+      some(:too_many_borrowed(_)) => NoTotal.too_many_borrowed
+      none => none
+    },
+    items: List.filled_by(policy.basket.size, i => item(policy, costing, i)),
+  }
+}
+
+fn item(policy: Plan, costing: Costing, position: Size) -> Item {
+  found = costing.prices[position]
+  Item {
+    name: policy.basket[position].name,
+    priced_per: "{policy.basket[position].priced_per}",
+    price_fils: found?.price,
+    source: match found?.source {
+      some(:local) => :local
+      some(:borrowed(_)) => :borrowed
+      none => :missing
+    },
+    borrowed_from: if found?.source is some(:borrowed(lender)) { lender } else { none },
+    shops: found?.shops,
+    cost_fils: costing.bills.map(bill => bill.costs[position]),
+  }
+}
+
+fn records(month: Month) -> Records {
+  Records {
+    month: month.month,
+    used_from_own: month.used_from(:own),
+    used_from_partner: month.used_from(:partner),
+    set_aside: month.set_aside,
+  }
+}
