@@ -1,0 +1,37 @@
+#!/usr/bin/env python3
+# Runs the built program on the largest basket, for every household size, in more districts than
+# Jordan has, from about half a million records.
+import json
+import os
+import pathlib
+import sys
+import time
+
+sys.dont_write_bytecode = True
+sys.path.append(str(pathlib.Path(__file__).resolve().parent.parent / "demo"))
+import surveys
+
+items = [(f"item {i}", f"Item {i}", 500 + i, "kg", [1, 5]) for i in range(250)]
+markets = [(f"market {i}", f"Market {i}", 14, []) for i in range(60)]
+plan = {
+    "household_sizes": list(range(1, 31)),
+    "basket": [{"name": item[0], "priced_per": "1 kg", "per_person": "2 kg"} for item in items],
+    "districts": [{"name": market[0], "markets": [{"name": market[0]}]} for market in markets],
+}
+pathlib.Path("plan.json").write_text(json.dumps(plan))
+records = surveys.make_records(1, items, markets)
+
+
+def run(*options):
+    start = time.monotonic()
+    command = [os.environ["PROGRAM"], "plan.json", "2026-12", *options]
+    output = surveys.run(command, records, page_size=1000, capture_output=True, check=True).stdout
+    print(f"{sum(map(len, records.values()))} records, {options}: {time.monotonic() - start:.1f} s")
+    return output
+
+
+assert run("--set-aside").count(b"\nTotal ") == len(markets)
+for district in json.loads(run("--json"))["districts"]:
+    basket = district["current"]
+    assert len(basket["items"]) == len(items)
+    assert basket["total_fils"] == [sum(costs) for costs in zip(*[i["cost_fils"] for i in basket["items"]])]

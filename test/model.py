@@ -1,0 +1,105 @@
+"""Works out the JSON report slowly and plainly, from the rules in README.md, in exact fractions."""
+import math
+import statistics
+from fractions import Fraction
+
+UNITS = {"g": Fraction(1, 1000), "kg": 1, "ml": Fraction(1, 1000), "l": 1, "pieces": 1}
+
+
+def amount(text):
+    number, unit = text.split()
+    return Fraction(number) * UNITS[unit]
+
+
+def median(prices):
+    return math.ceil(statistics.median(map(Fraction, prices)))
+
+
+def is_called(thing, name):
+    return name.lower() in [known.lower() for known in [thing["name"], *thing.get("also_called", [])]]
+
+
+def visits(plan, records, month, item):
+    """Returns an item's priced visits as (shop, market, price), from the worst claim to the best."""
+    own_codes = {shop["partner"]: shop["own"] for shop in plan["same_shops"]}
+    markets = [market for district in plan["districts"] for market in district["markets"]]
+    rows = [
+        (r["date"], True, r["shop"], r["market"], r["item"], f"{r['size']} {r['unit']}", r["fils"])
+        for r in records["own", month]
+    ] + [
+        (r["date"], False, own_codes.get(r["outlet"], ("partner", r["outlet"])), r["market"],
+         r["commodity"], r["package"], Fraction(r["price"] or 0) * 1000)
+        for r in records["partner", month]
+    ]
+    found = []
+    for date, is_own, shop, place, name, package, fils in rows:
+        if fils > 0 and is_called(item, name):
+            [market] = [market["name"] for market in markets if is_called(market, place)]
+            price = math.ceil(fils * amount(item["priced_per"]) / amount(package))
+            found.append(((date, is_own, -price), (shop, market, price)))
+    return [visit for _, visit in sorted(found, key=lambda pair: pair[0])]
+
+
+def clean(plan, seen):
+    """Returns the price of each (shop, market)."""
+    votes = {shop: price for shop, _, price in seen}.values()
+    middle = [statistics.median_low(votes), statistics.median_high(votes)] if votes else []
+    factor = plan["rules"]["unit_mistake_factor"]
+    return {
+        (shop, market): price for shop, market, price in seen
+        if all(Fraction(1, factor) < Fraction(price, usual) < factor for usual in middle)
+    }
+
+
+def district_price(rules, district, prices):
+    """Returns the price and the market that lent it, either of which may be None."""
+    def market_median(name):
+        seen = [price for (_, market), price in prices.items() if market == name]
+        return median(seen) if len(seen) >= rules["min_shops"] else None
+
+    local = list(filter(None, [market_median(market["name"]) for market in district["markets"]]))
+    if local:
+        return median(local), None
+    for nearby in sorted(district.get("nearby", []), key=lambda nearby: nearby["km"]):
+        if nearby["km"] <= rules["max_borrow_km"] and market_median(nearby["market"]):
+            return market_median(nearby["market"]), nearby
+    return None, None
+
+
+def basket(plan, district, by_item):
+    """Returns each item's (price, lender, costs), and the totals."""
+    lines = []
+    for item, prices in zip(plan["basket"], by_item):
+        price, lender = district_price(plan["rules"], district, prices)
+        needs = [
+            amount(item.get("per_person", "0 g")) * people + amount(item.get("per_household", "0 g"))
+            for people in plan["household_sizes"]
+        ]
+        costs = [price and math.ceil(price * need / amount(item["priced_per"])) for need in needs]
+        lines.append((price, lender, costs))
+
+    borrowed = Fraction(sum(lender is not None for _, lender, _ in lines), len(lines))
+    has_total = all(line[0] for line in lines) and borrowed * 100 <= plan["rules"]["max_borrowed_percent"]
+    return lines, [sum(costs) if has_total else None for costs in zip(*[line[2] for line in lines])]
+
+
+def report(plan, records):
+    """Returns each district's four baskets for 2026-12, by their names in the JSON."""
+    previous, current = (
+        [clean(plan, visits(plan, records, month, item)) for item in plan["basket"]]
+        for month in ["2026-11", "2026-12"]
+    )
+
+    def also_in(month, other):
+        return [{shop: a[shop] for shop in a if shop in b} for a, b in zip(month, other)]
+
+    views = {
+        "current": current,
+        "previous": previous,
+        "same_shops_current": also_in(current, previous),
+        "same_shops_previous": also_in(previous, current),
+    }
+    return [
+        {name: basket(plan, district, by_item) for name, by_item in views.items()}
+        for district in plan["districts"]
+    ]
