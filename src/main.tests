@@ -11,11 +11,18 @@ with scenarios
 
 const page_size = 4
 
-// Each survey's records, as their month and their JSON.
-shared type FakeSurveys { own: List<(Text, Text)> = [], partner: List<(Text, Text)> = [] }
+// Each survey's records, as their month and their JSON. The next calls get the `refusals` as
+// statuses.
+shared type FakeSurveys {
+  own: List<(Text, Text)> = [],
+  partner: List<(Text, Text)> = [],
+  refusals: List<Int> = [],
+}
 
 FakeSurveys is Peers {
   fn respond(edit self, request: PeerRequest) -> FakeResponse {
+    if @refusals.pop() is some(status) { return FakeResponse { status } }
+
     token = request.header("authorization")
     key = request.header("x-api-key")
     if request.peer == "own" {
@@ -278,6 +285,13 @@ test "if either survey can't be read, there's no report" {
     expect result.exit_code == 3 and result.stdout == ""
     expect result.stderr.contains("basics: can't read the {survey} survey")
     expect not result.stderr.contains("-secret")
+  })
+}
+
+test "a survey that's busy for a moment is asked again" {
+  with_surveys(() => {
+    Peers.refusals = [429, 500, 503]
+    expect run_command("plan.json 2026-12") == CommandResult { exit_code: 1, stdout: sample_report }
   })
 }
 
