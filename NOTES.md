@@ -4,12 +4,17 @@
 SPEC.md is a brief, so these were decided without the owner.
 
 - **What do the two surveys' APIs look like?** The brief names neither, so both are made up. Each
-  gets a small module of its own, to be adapted to the real service.
+  has a small module of its own, to be adapted to the real service.
 - **What are the basket and the thresholds?** They're the agency's policy, so they come from a plan
   file. The defaults are guesses: 3 shops for a median, 4 times off for a unit mistake, 50 km for
   "nearby", and more than 25% of the items for "too many".
 - **Is "too many borrowed prices" a count or a share of the cost?** It's a count, so a district has
   a total for every household size or for none. One costly item can be borrowed without losing it.
+- **What if most shops have the same unit mistake?** The usual price comes from that month's records
+  alone, so the majority is believed, and the right prices are the ones set aside. It shows as a huge
+  change from the month before. A plausible range for each item in the plan would catch it.
+- **Is a shop's switch to another package size a real change?** It counts as one, since the price
+  for a kilogram at that shop did change. Brands aren't recorded.
 
 ## Rules that must always hold
 1. A missing item is never priced at zero or dropped from the basket.
@@ -19,3 +24,23 @@ SPEC.md is a brief, so these were decided without the owner.
 5. Visiting different shops never shows up as a real price change.
 6. A shop counts once for an item in a month, and a likely unit mistake doesn't count at all.
 7. No report is made from part of a survey, and no record is left out without a reason.
+
+## Other rules
+- Names and shop codes in the surveys are matched without case or surrounding spaces. A `nearby`
+  market has to be written exactly as its `name` is.
+- A shop code is unique within its survey. Equal codes in the two surveys are different shops,
+  unless `same_shops` pairs them.
+- A shop that's in different markets in the two months isn't one that was seen both times.
+- If two nearby markets are equally far, the one that's listed first lends.
+- `nearby` goes one way: listing a market doesn't let its district borrow back.
+- A price that's null, blank, zero or negative means that the shop didn't have the item.
+- A price above 10,000 dinars, before or after it's converted, is a likely unit mistake.
+- An amount has to come to whole grams, milliliters or thousandths of a piece, and to at most 100,000
+  kilograms, liters or pieces. Weights, volumes and counts are never converted into each other.
+- A record that can't be read is set aside. But one with no id, an id that's repeated, or a total
+  that changes between pages fails the run, since the survey can't then be shown to be whole.
+- A call is tried four times, for up to 30 seconds each. A failure for the month before also fails
+  the run, but a month with no records doesn't.
+- If no price from one of the surveys is used for a month, a warning goes to standard error.
+- If the shops seen both times give no total, the two months' totals are shown with no change.
+- A real change's percentage is of the same shops' total for the month before, to the nearest tenth.
