@@ -13,6 +13,10 @@ SPEC.md is a brief, so these were decided without the owner.
 - **What if most shops have the same unit mistake?** The usual price comes from that month's records
   alone, so the majority is believed, and the right prices are the ones set aside. It shows as a huge
   change from the month before. A plausible range for each item in the plan would catch it.
+- **What if the two months disagree about a shop's price?** The usual price depends on the shops that
+  were visited, so a shop's last price can be a mistake in one month and believed in the other. Such
+  a shop is left out of the real change for that item, rather than guessing which month is right. If
+  that leaves too few shops, the district shows no change, and not a change of zero.
 - **Is a shop's switch to another package size a real change?** It counts as one, since the price
   for a kilogram at that shop did change. Brands aren't recorded.
 

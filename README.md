@@ -59,6 +59,8 @@ For real surveys, set `OWN_SURVEY_URL`, `OWN_SURVEY_TOKEN`, `PARTNER_SURVEY_URL`
 6. There's no total if a price is missing, or more than `max_borrowed_percent` (25) are borrowed.
 7. Steps 4 to 6 are repeated for both months, with only the shops that priced the item in both. The
    change in that total is the real change. The rest of the change is put down to the shops visited.
+   A shop is left out of this if one month passed over a later price of its as a mistake, and that
+   price is within the factor of the one that counts for it in the other month.
 
 ## The surveys
 Both are read for the month and the one before. The agency's own takes a bearer token, and is asked

@@ -14,17 +14,23 @@ const rice_plan = `
   }
   `
 
-// Shops whose names begin with R are in Ramtha, and the others are in Zaatari.
-fn seen(prices: [(Str, Price)]) -> ByShop {
-  date = time.Date { year: 2026, month: 12, day: 1 }
-  Map.of(prices, ((shop, price)) => {
+// Shops whose names begin with R are in Ramtha, and the others are in Zaatari. Each price is from
+// the day after the one before it.
+fn seen(prices: [(Str, Price)]) -> List<Quote> {
+  List.filled_by(prices.size, i => {
+    (shop, price) = prices[i]
+    date = time.Date.of(2026, 12, i + 1) else panic("there's a day for each price")
     market = if shop.starts_with("R") { "Ramtha" } else { "Zaatari" }
-    ("{shop}", Quote { survey: :own, id: "", date, market, shop, price })
+    Quote { survey: :own, id: "{i}", date, market, shop, price }
   })
 }
 
-fn irbid_totals(previous: ByShop, current: ByShop) -> (Int?, Int?) {
-  same = same_shop_costings(plan.decode(rice_plan), [BothMonths { previous, current }])
+fn cleaned(previous: [Quote], current: [Quote]) -> BothMonths<Cleaned> {
+  BothMonths { previous: cleaning.clean(previous, 4), current: cleaning.clean(current, 4) }
+}
+
+fn irbid_totals(previous: [Quote], current: [Quote]) -> (Int?, Int?) {
+  same = same_shop_costings(plan.decode(rice_plan), [cleaned(previous, current)])
   (same.previous[0].bills[0].total, same.current[0].bills[0].total)
 }
 
@@ -48,8 +54,48 @@ test "with nowhere to borrow from, there's no change, and not a change of zero" 
 test "a shop that moved isn't the same shop" {
   current = seen([("R1", 900), ("R2", 1000)])
   var previous = copy current
-  previous["R2"].market = "Zaatari"
+  previous[1].market = "Zaatari"
   expect irbid_totals(previous, current) == (none, none)
+}
+
+// Returns the two prices that are compared for one shop, among others that ask `usual` and aren't
+// seen again.
+fn compared(prices: BothMonths<List<Price>>, usual: BothMonths<Price>) -> List<Price> {
+  previous =
+    prices.previous.map(price => ("R", price)) + [("A", usual.previous), ("B", usual.previous)]
+  current = prices.current.map(price => ("R", price)) + [("C", usual.current), ("D", usual.current)]
+  matched = same_shops(cleaned(seen(previous), seen(current)), 4)
+  (matched.previous + matched.current).map(shop => shop.price)
+}
+
+test "a shop is left out if its last price is believed in just one of the months" {
+  usual = BothMonths<Price> { previous: 900, current: 1000 }
+  current: List<Price> = each([1000, 3900], [1000, 3950], [3900])
+  expect compared(BothMonths { previous: [1000, 3900], current }, usual) == []
+}
+
+test "a plain mistake on another visit doesn't leave a shop out" {
+  usual = BothMonths<Price> { previous: 900, current: 1000 }
+  previous: List<Price> = each([1000, 4400], [1000, 225], [1000, 1], [3900, 1000])
+  expect compared(BothMonths { previous, current: [1100] }, usual) == [1000, 1100]
+}
+
+test "a fivefold rise in every shop is a real change" {
+  usual = BothMonths<Price> { previous: 1000, current: 5000 }
+  expect compared(BothMonths { previous: [1000], current: [5000] }, usual) == [1000, 5000]
+}
+
+// These are close enough that a price is often a mistake in just one of the months.
+type Cheap = Price where it <= 20
+type Visits = List<Cheap> where it.size <= 5
+
+test "a shop with the same records never shows a change" (visits: Visits, usual: (Cheap, Cheap)) {
+  prices = visits.map(price => Price(price))
+  pair = compared(
+    BothMonths { previous: prices, current: prices },
+    BothMonths { previous: usual.0, current: usual.1 },
+  )
+  expect pair.first() == pair.last()
 }
 
 test "the two parts add up to the whole change" {

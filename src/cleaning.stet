@@ -53,6 +53,22 @@ fn is_unit_mistake(price: Price, middle: (Price, Price), factor: Factor) -> Bool
   price >= low * factor or price * factor <= high
 }
 
+// Returns the shops that fell back on an earlier price, when the one that they passed over as a
+// mistake is near to what counts for them in the other month.
+pub fn Cleaned.disputed_by(self, other_month: Cleaned, factor: Factor) -> Set<Text> {
+  var shops = Set<Text>()
+  for mistake in @mistakes {
+    if @kept.get(mistake.shop) is some(fallback)
+        and other_month.kept.get(mistake.shop) is some(believed)
+        and mistake.is_better_than(fallback)
+        and not is_unit_mistake(mistake.price, (believed.price, believed.price), factor) {
+      shops.add(mistake.shop)
+    }
+  }
+
+  shops
+}
+
 // Returns each shop's best quote, and all the others.
 fn one_per_shop(quotes: [Quote]) -> (ByShop, List<Quote>) {
   claim result.0.size + result.1.size == quotes.size

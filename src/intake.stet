@@ -1,7 +1,7 @@
 // Turns a month's rows from both surveys into clean quotes, and says why each other row isn't one.
 import time
 import ./amounts
-import ./cleaning { ByShop, Quote }
+import ./cleaning { Cleaned, Quote }
 import ./money { Price }
 import ./plan { Item, Plan }
 import ./surveys { Row, Survey }
@@ -20,11 +20,11 @@ pub table Reason | label: Str {
 pub data SetAside { survey: Survey, id: Text, reason: Reason, detail: Text }
 
 // `by_item` has an entry for each item, in the basket's order.
-pub data Month { month: time.YearMonth, by_item: List<ByShop>, set_aside: List<SetAside> }
+pub data Month { month: time.YearMonth, by_item: List<Cleaned>, set_aside: List<SetAside> }
 
 pub fn assemble(policy: Plan, month: time.YearMonth, rows: [Row]) -> Month {
   // Every row is either used or set aside.
-  claim result.by_item.sum(shops => shops.size) + result.set_aside.size == rows.size
+  claim result.by_item.sum(cleaned => cleaned.kept.size) + result.set_aside.size == rows.size
   claim result.by_item.size == policy.basket.size
 
   names = Names.new(policy)
@@ -42,17 +42,17 @@ pub fn assemble(policy: Plan, month: time.YearMonth, rows: [Row]) -> Month {
     quotes[position].push(quote)
   }
 
-  var by_item = List<ByShop>()
+  var by_item = List<Cleaned>()
   for position, item in policy.basket {
-    invariant by_item.sum(shops => shops.size)
+    invariant by_item.sum(cleaned => cleaned.kept.size)
         + quotes[position..].sum(seen => seen.size)
         + set_aside.size
       == rows.size
 
     cleaned = cleaning.clean(quotes[position], policy.rules.unit_mistake_factor)
-    by_item.push(cleaned.kept)
     set_aside.append(cleaned.duplicates.map(quote => left_out(quote, item, :duplicate)))
     set_aside.append(cleaned.mistakes.map(quote => left_out(quote, item, :unit_mistake)))
+    by_item.push(cleaned)
   }
 
   Month { month, by_item, set_aside }
@@ -65,7 +65,7 @@ fn left_out(quote: Quote, item: Item, reason: Reason) -> SetAside {
 
 // Returns how many of a survey's rows were used.
 pub fn Month.used_from(self, survey: Survey) -> Int {
-  @by_item.sum(shops => shops.count((_, quote) => quote.survey == survey))
+  @by_item.sum(cleaned => cleaned.kept.count((_, quote) => quote.survey == survey))
 }
 
 data Refusal { reason: Reason, detail: Text }

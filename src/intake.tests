@@ -46,8 +46,9 @@ test "names are matched, and packages are converted" {
     (:own, Record { ..rice(), item: "أرز", market: " ar-ramtha", package: "5 kg", fils: 4250 }),
     (:partner, Record { ..rice(), item: "EGGS", package: "1 dozen", fils: 1500 }),
   ])
-  expect month.by_item.map(shops => shops.map((_, quote) => "{quote.market} {quote.price}"))
-    == [["Ramtha 850"], ["Ramtha 3750"]]
+  expect month.by_item.map(
+    cleaned => cleaned.kept.map((_, quote) => "{quote.market} {quote.price}")
+  ) == [["Ramtha 850"], ["Ramtha 3750"]]
   expect month.used_from(:own) == 1 and month.used_from(:partner) == 1
 }
 
@@ -58,7 +59,7 @@ test "a shop that both surveys visit counts once, but equal codes alone are diff
     (:partner, Record { ..rice(), shop: "P9" }),
     (:partner, rice()),
   ])
-  expect month.by_item[0].keys() == ["own r1", "partner r1"]
+  expect month.by_item[0].kept.keys() == ["own r1", "partner r1"]
   expect month.set_aside.map(row => (row.id, row.reason)) == [("1", :duplicate), ("2", :duplicate)]
 }
 

@@ -199,6 +199,36 @@ test "without last month's records there are still totals, but no changes" {
   })
 }
 
+test "other shops can't turn a district's unchanged records into a real change" {
+  two_districts = `
+    {
+      "household_sizes": [1],
+      "basket": [{"name": "rice", "priced_per": "1 kg", "per_person": "1 kg"}],
+      "districts": [{"name": "A", "markets": [{"name": "A"}]}, {"name": "B", "markets": [{"name": "B"}]}]
+    }
+    `
+
+  // B's shops set the usual price, so A's 3.900 is a mistake in just one of the months.
+  (november, december) = each((900, 1000), (1000, 900))
+  for (month, usual) in [("2026-11", november), ("2026-12", december)] {
+    for shop in 0..5 {
+      Peers.add_own("{month}-10", "B", "B{shop} {month}", "rice", 1, usual)
+    }
+
+    for shop in 0..3 {
+      Peers.add_own("{month}-01", "A", "A{shop}", "rice", 1, 1000)
+      Peers.add_own("{month}-20", "A", "A{shop}", "rice", 1, 3900)
+    }
+  }
+
+  with_settings(urls() + secrets(), () => {
+    write_file("plan.json", two_districts)
+    report = json.parse(run_command("plan.json 2026-12 --json").stdout)
+    expect report.at("districts").item(0).at("changes").json()
+      == `[{"people":1,"real_fils":null,"real_percent":null,"from_shops_visited_fils":null}]`
+  })
+}
+
 test "the JSON has the same figures, with nulls for what's missing" {
   with_surveys(() => {
     result = run_command("plan.json 2026-12 --json")

@@ -33,7 +33,7 @@ pub fn build(take policy: Plan, take months: BothMonths<Month>) -> Report {
 }
 
 fn all_shop_costings(policy: Plan, month: Month) -> List<Costing> {
-  by_item = month.by_item.map(shops => shops.map((_, quote) => quote.shop_price()))
+  by_item = month.by_item.map(cleaned => cleaned.kept.map((_, quote) => quote.shop_price()))
   costings.for_districts(policy, by_item)
 }
 

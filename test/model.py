@@ -51,6 +51,23 @@ def clean(plan, seen):
     }
 
 
+def same_shops(plan, previous, current):
+    """Takes an item's visits in two months, and returns both months' prices in the shops to compare."""
+    factor = plan["rules"]["unit_mistake_factor"]
+    before, after = clean(plan, previous), clean(plan, current)
+
+    def is_disputed(place, seen, kept, believed):
+        asked = [price for shop, _, price in seen if shop == place[0]]
+        passed_over = asked[::-1][:asked[::-1].index(kept[place])]
+        return any(Fraction(1, factor) < Fraction(price, believed[place]) < factor for price in passed_over)
+
+    places = [
+        place for place in before if place in after
+        and not is_disputed(place, previous, before, after) and not is_disputed(place, current, after, before)
+    ]
+    return {place: before[place] for place in places}, {place: after[place] for place in places}
+
+
 def district_price(rules, district, prices):
     """Returns the price and the market that lent it, either of which may be None."""
     def market_median(name):
@@ -86,18 +103,14 @@ def basket(plan, district, by_item):
 def report(plan, records):
     """Returns each district's four baskets for 2026-12, by their names in the JSON."""
     previous, current = (
-        [clean(plan, visits(plan, records, month, item)) for item in plan["basket"]]
-        for month in ["2026-11", "2026-12"]
+        [visits(plan, records, month, item) for item in plan["basket"]] for month in ["2026-11", "2026-12"]
     )
-
-    def also_in(month, other):
-        return [{shop: a[shop] for shop in a if shop in b} for a, b in zip(month, other)]
-
+    same = [same_shops(plan, *months) for months in zip(previous, current)]
     views = {
-        "current": current,
-        "previous": previous,
-        "same_shops_current": also_in(current, previous),
-        "same_shops_previous": also_in(previous, current),
+        "current": [clean(plan, seen) for seen in current],
+        "previous": [clean(plan, seen) for seen in previous],
+        "same_shops_current": [after for _, after in same],
+        "same_shops_previous": [before for before, _ in same],
     }
     return [
         {name: basket(plan, district, by_item) for name, by_item in views.items()}
