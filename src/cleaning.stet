@@ -14,9 +14,55 @@ pub fn Quote.shop_price(self) -> ShopPrice { ShopPrice { market: @market, price:
 // The one quote that counts for each shop.
 pub type ByShop = Map<Text, Quote>
 
-pub data Cleaned { kept: ByShop, duplicates: List<Quote>, mistakes: List<Quote> }
+// One item's quotes for a month, sorted out. The last four fields say how, for the claims.
+pub type Cleaned {
+  pub readonly kept: ByShop = Map(),
+  pub readonly duplicates: List<Quote> = [],
+  pub readonly mistakes: List<Quote> = [],
+  pub readonly quotes: ProofOnly<List<Quote>> = proof_only([]),
+  pub readonly factor: ProofOnly<Factor>,
+  votes: ProofOnly<ByShop> = proof_only(Map()),
+  usual: ProofOnly<(Price, Price)> = proof_only((1, 1)),
+}
+  // The usual prices are the middle ones, where each shop votes with its best quote.
+  claim is_best_of_each_shop(@votes, @quotes)
+  claim @quotes.is_empty()
+    or medians.are_middle(@usual.0, @usual.1, @votes.entry_list().map(vote => vote.value.price))
+
+  // The mistakes are just the quotes that are far from those.
+  claim @mistakes == @quotes.filter(quote => not is_near_both(quote.price, @usual, @factor))
+
+  // Every shop that has any other quote keeps the best of them.
+  claim is_best_of_each_shop(
+    @kept,
+    @quotes.filter(quote => is_near_both(quote.price, @usual, @factor)),
+  )
+
+pub spec fn is_near(price: Int, other: Int, factor: Int) -> Bool {
+  price < other * factor and other < price * factor
+}
+
+spec fn is_near_both(price: Int, usual: (Price, Price), factor: Int) -> Bool {
+  is_near(price, usual.0, factor) and is_near(price, usual.1, factor)
+}
+
+// The later visit wins, then our own survey, and then the cheaper package.
+pub spec fn supersedes(quote: Quote, other: Quote) -> Bool {
+  if quote.date != other.date { return quote.date > other.date }
+  if quote.survey != other.survey { return quote.survey == :own }
+  quote.price < other.price
+}
+
+spec fn is_best_of_each_shop(best: ByShop, quotes: [Quote]) -> Bool {
+  (every shop, quote in best { quote.shop == shop and quotes.has(quote) })
+    and every quote in quotes {
+      best.get(quote.shop) is some(winner) and not supersedes(quote, winner)
+    }
+}
 
 pub fn clean(quotes: [Quote], factor: Factor) -> Cleaned {
+  claim result.quotes == quotes and result.factor == factor
+
   // Every quote is accounted for, and the one that's kept for a shop is that shop's own.
   claim result.kept.size + result.duplicates.size + result.mistakes.size == quotes.size
   claim every shop, quote in result.kept { quote.shop == shop and quotes.has(quote) }
@@ -26,7 +72,12 @@ pub fn clean(quotes: [Quote], factor: Factor) -> Cleaned {
     every _, dear in result.kept { dear.price < cheap.price * factor * factor }
   }
 
-  if quotes.is_empty() { return Cleaned { kept: Map(), duplicates: [], mistakes: [] } }
+  // If the prices agree with each other, every shop counts.
+  claim if quotes.all(a => quotes.all(b => a.price < b.price * factor)) {
+    result.mistakes.is_empty() and quotes.all(quote => result.kept.has(quote.shop))
+  }
+
+  if quotes.is_empty() { return Cleaned { factor: proof_only(factor) } }
 
   // Each shop has one vote on what's usual, however often it was visited.
   (votes, _) = one_per_shop(quotes)
@@ -42,8 +93,22 @@ pub fn clean(quotes: [Quote], factor: Factor) -> Cleaned {
     }
   }
 
+  prove plausible == quotes.filter(quote => is_near_both(quote.price, usual, factor))
+  prove quotes.any(quote => quote.price == usual.0) and quotes.any(quote => quote.price == usual.1)
+  prove if quotes.all(a => quotes.all(b => a.price < b.price * factor)) {
+    quotes.all(quote => is_near_both(quote.price, usual, factor)) and plausible == quotes
+  }
+
   (kept, duplicates) = one_per_shop(plausible)
-  Cleaned { kept, duplicates, mistakes }
+  Cleaned {
+    kept,
+    duplicates,
+    mistakes,
+    quotes: proof_only(quotes),
+    factor: proof_only(factor),
+    votes: proof_only(votes),
+    usual: proof_only(usual),
+  }
 }
 
 // A price has to be near both of the middle prices, and not just their mean. If half of the shops
@@ -72,8 +137,7 @@ pub fn Cleaned.disputed_by(self, other_month: Cleaned, factor: Factor) -> Set<Te
 // Returns each shop's best quote, and all the others.
 fn one_per_shop(quotes: [Quote]) -> (ByShop, List<Quote>) {
   claim result.0.size + result.1.size == quotes.size
-  claim every shop, quote in result.0 { quote.shop == shop and quotes.has(quote) }
-  claim every quote in quotes { result.0.has(quote.shop) }
+  claim is_best_of_each_shop(result.0, quotes)
 
   var best = Map<Text, Quote>(), others = List<Quote>()
   for quote in quotes {

@@ -1,14 +1,19 @@
 import ./money { Price }
 
-// Returns the two prices in the middle, which are the same one if there's an odd number.
+// `low` and `high` are the two prices in the middle, which are the same one if there's an odd
+// number.
+pub spec fn are_middle(low: Int, high: Int, prices: [Price]) -> Bool {
+  2 * prices.count(price => price < low) < prices.size
+    and 2 * prices.count(price => price > high) < prices.size
+    and 2 * prices.count(price => price <= low) >= prices.size
+    and 2 * prices.count(price => price >= high) >= prices.size
+}
+
 pub fn middle_two(prices: [Price]) -> (Price, Price) {
   proved require prices.size > 0
 
   claim prices.has(result.0) and prices.has(result.1) and result.0 <= result.1
-  claim 2 * prices.count(price => price < result.0) < prices.size
-  claim 2 * prices.count(price => price > result.1) < prices.size
-  claim 2 * prices.count(price => price <= result.0) >= prices.size
-  claim 2 * prices.count(price => price >= result.1) >= prices.size
+  claim are_middle(result.0, result.1, prices)
 
   sorted = prices.sorted()
   (sorted[(sorted.size - 1) / 2], sorted[sorted.size / 2])
