@@ -3,7 +3,7 @@
 // Each month is costed twice by the same rules: once from all of its shops, and once from just the
 // shops that were seen in both months. The change in the second is real. What's left of the change
 // in the first comes from the shops that came and went.
-import ./cleaning { Cleaned }
+import ./cleaning { Cleaned, Quote }
 import ./costings { Costing }
 import ./plan { Factor, Plan }
 import ./pricing { ShopPrice }
@@ -17,6 +17,9 @@ pub fn same_shop_costings(
 ) -> BothMonths<List<Costing>> {
   // If no shop changed a price, nothing changes, whichever shops were visited.
   claim if by_item.all(quotes => no_shop_changed(quotes)) { result.previous == result.current }
+  claim if by_item.all(quotes => asked_the_same(quotes.previous.quotes, quotes.current.quotes)) {
+    result.previous == result.current
+  }
 
   matched = by_item.map(quotes => same_shops(quotes, policy.rules.unit_mistake_factor))
   BothMonths {
@@ -31,6 +34,47 @@ spec fn no_shop_changed(quotes: BothMonths<Cleaned>) -> Bool {
   }
 }
 
+// Each shop that was seen both times asked the same. If it asked one price in one month and another
+// in the other, that's because it went from one of them to the other within a month.
+pub spec fn asked_the_same(previous: [Quote], current: [Quote]) -> Bool {
+  every before in previous {
+    every after in current {
+      if before.shop == after.shop and before.price != after.price {
+        went_on_to(previous, before, after.price) or went_on_to(current, after, before.price)
+      }
+    }
+  }
+}
+
+spec fn went_on_to(quotes: [Quote], from: Quote, price: Int) -> Bool {
+  any quote in quotes {
+    quote.shop == from.shop and quote.price == price and cleaning.supersedes(quote, from)
+  }
+}
+
+// One month's prices, in the shops that can be compared.
+pub spec fn compared_prices(
+  month: Cleaned,
+  quotes: BothMonths<Cleaned>,
+  factor: Int,
+) -> [ShopPrice] {
+  quotes.current.kept.entry_list().filter_map(shop => {
+    if is_compared(shop.key, quotes, factor) and month.kept.get(shop.key) is some(quote) {
+      ShopPrice { market: quote.market, price: quote.price }
+    } else {
+      none
+    }
+  })
+}
+
+spec fn is_compared(shop: Text, quotes: BothMonths<Cleaned>, factor: Int) -> Bool {
+  quotes.previous.kept.get(shop) is some(previous)
+    and quotes.current.kept.get(shop) is some(current)
+    and previous.market == current.market
+    and not quotes.previous.is_disputed(shop, quotes.current, factor)
+    and not quotes.current.is_disputed(shop, quotes.previous, factor)
+}
+
 // A shop that has moved to another market is left out, since it would shift both markets' medians.
 //
 // So is one whose prices the months disagree about. What's a mistake depends on the other shops
@@ -38,9 +82,35 @@ spec fn no_shop_changed(quotes: BothMonths<Cleaned>) -> Bool {
 // month and fall back on an earlier one in the other. That difference isn't a real change.
 fn same_shops(quotes: BothMonths<Cleaned>, factor: Factor) -> BothMonths<List<ShopPrice>> {
   claim if no_shop_changed(quotes) { result.previous == result.current }
+  claim if asked_the_same(quotes.previous.quotes, quotes.current.quotes) {
+    result.previous == result.current
+  }
+
+  // Each shop that can be compared is there once, with each month's own price.
+  claim result.previous == compared_prices(quotes.previous, quotes, factor)
+  claim result.current == compared_prices(quotes.current, quotes, factor)
 
   disputed = quotes.previous.disputed_by(quotes.current, factor)
     .union(quotes.current.disputed_by(quotes.previous, factor))
+  prove if asked_the_same(quotes.previous.quotes, quotes.current.quotes) {
+    every shop, current in quotes.current.kept {
+      if is_compared(shop, quotes, factor) { quotes.previous.kept[shop].price == current.price }
+    }
+  } by {
+    prove every shop, current in quotes.current.kept {
+      if is_compared(shop, quotes, factor) { quotes.previous.kept[shop].price == current.price }
+    } by {
+      only_real_differences_are_compared(shop, quotes, factor)
+    }
+  }
+
+  prove every shop, current in quotes.current.kept {
+    is_compared(shop, quotes, factor)
+      == (quotes.previous.kept.get(shop) is some(previous)
+        and previous.market == current.market
+        and not disputed.has(shop))
+  }
+
   var matched = BothMonths { previous: List<ShopPrice>(), current: List<ShopPrice>() }
   for shop, current in quotes.current.kept {
     if quotes.previous.kept.get(shop) is some(previous)
@@ -52,6 +122,38 @@ fn same_shops(quotes: BothMonths<Cleaned>, factor: Factor) -> BothMonths<List<Sh
   }
 
   matched
+}
+
+proof fn only_real_differences_are_compared(
+  shop: Text,
+  quotes: BothMonths<Cleaned>,
+  factor: Factor,
+) {
+  require asked_the_same(quotes.previous.quotes, quotes.current.quotes)
+  require is_compared(shop, quotes, factor)
+
+  claim quotes.previous.kept[shop].price == quotes.current.kept[shop].price
+
+  before = quotes.previous.kept[shop]
+  after = quotes.current.kept[shop]
+  prove quotes.previous.quotes.has(before) and before.shop == shop
+  prove quotes.current.quotes.has(after) and after.shop == shop
+  prove every quote in quotes.previous.quotes {
+    if quote.shop == shop and cleaning.supersedes(quote, before) {
+      quotes.previous.mistakes.has(quote)
+    }
+  }
+
+  prove every quote in quotes.current.quotes {
+    if quote.shop == shop and cleaning.supersedes(quote, after) {
+      quotes.current.mistakes.has(quote)
+    }
+  }
+
+  prove cleaning.is_near(before.price, before.price, factor)
+    and cleaning.is_near(after.price, after.price, factor)
+  prove not went_on_to(quotes.previous.quotes, before, after.price)
+  prove not went_on_to(quotes.current.quotes, after, before.price)
 }
 
 // The two parts of the change in a total, in fils.

@@ -121,8 +121,21 @@ fn is_unit_mistake(price: Price, middle: (Price, Price), factor: Factor) -> Bool
 // Returns the shops that fell back on an earlier price, when the one that they passed over as a
 // mistake is near to what counts for them in the other month.
 pub fn Cleaned.disputed_by(self, other_month: Cleaned, factor: Factor) -> Set<Text> {
+  claim every shop: Text { result.has(shop) == @is_disputed(shop, other_month, factor) }
+
   var shops = Set<Text>()
-  for mistake in @mistakes {
+  for done, mistake in @mistakes {
+    invariant every shop: Text {
+      shops.has(shop) == any earlier in @mistakes[..done] {
+        earlier.shop == shop and @disputes(earlier, other_month, factor)
+      }
+    }
+
+    prove not is_near_both(mistake.price, @usual, @factor)
+    prove if @kept.get(mistake.shop) is some(fallback) {
+      is_near_both(fallback.price, @usual, @factor) and fallback.price != mistake.price
+    }
+
     if @kept.get(mistake.shop) is some(fallback)
         and other_month.kept.get(mistake.shop) is some(believed)
         and mistake.is_better_than(fallback)
@@ -132,6 +145,19 @@ pub fn Cleaned.disputed_by(self, other_month: Cleaned, factor: Factor) -> Set<Te
   }
 
   shops
+}
+
+pub spec fn Cleaned.is_disputed(self, shop: Text, other_month: Cleaned, factor: Int) -> Bool {
+  any mistake in @mistakes {
+    mistake.shop == shop and @disputes(mistake, other_month, factor)
+  }
+}
+
+spec fn Cleaned.disputes(self, mistake: Quote, other_month: Cleaned, factor: Int) -> Bool {
+  @kept.get(mistake.shop) is some(fallback)
+    and other_month.kept.get(mistake.shop) is some(believed)
+    and supersedes(mistake, fallback)
+    and is_near(mistake.price, believed.price, factor)
 }
 
 // Returns each shop's best quote, and all the others.
