@@ -10,13 +10,24 @@ pub data MarketMedian { price: Price, shops: Size }
 
 // The field is private, so that a price can only get in here from its own market's shops. That's
 // what keeps a borrowed price from being borrowed again.
-pub type MarketMedians { by_market: Map<Text, MarketMedian> }
+pub type MarketMedians {
+  by_market: Map<Text, MarketMedian>,
+  pub readonly shops: ProofOnly<List<ShopPrice>>,
+  pub readonly min_shops: ProofOnly<ShopCount>,
+}
+  claim every market: Text {
+    @by_market.has(market) == has_median(@shops, market, @min_shops)
+  }
+  claim every market, median in @by_market {
+    median.price == median_in(@shops, market) and median.shops == shops_in(@shops, market).size
+  }
 
 pub type Source = local | borrowed(Nearby)
 pub data DistrictPrice { price: Price, source: Source, shops: Int }
 
 // A market with too few shops has no median.
 pub fn market_medians(shops: [ShopPrice], min_shops: ShopCount) -> MarketMedians {
+  claim result.shops == shops and result.min_shops == min_shops
   claim every market: Text {
     result.has(market) == (shops_in(shops, market).size >= min_shops)
   }
@@ -33,11 +44,47 @@ pub fn market_medians(shops: [ShopPrice], min_shops: ShopCount) -> MarketMedians
     }
   }
 
-  MarketMedians { by_market }
+  MarketMedians { by_market, shops: proof_only(shops), min_shops: proof_only(min_shops) }
 }
 
 spec fn shops_in(shops: [ShopPrice], market: Text) -> [ShopPrice] {
   shops.filter(shop => shop.market == market)
+}
+
+spec fn has_median(shops: [ShopPrice], market: Text, min_shops: Int) -> Bool {
+  shops_in(shops, market).size >= min_shops
+}
+
+spec fn median_in(shops: [ShopPrice], market: Text) -> Price {
+  medians.median_of(shops_in(shops, market).map(shop => shop.price))
+}
+
+// What a district's price has to be, given the shops' prices. It only speaks of a market's own
+// shops, so a borrowed price was never borrowed before.
+pub spec fn is_district_price(
+  price: DistrictPrice?,
+  district: District,
+  shops: [ShopPrice],
+  min_shops: Int,
+  max_km: Int,
+) -> Bool {
+  opaque
+
+  local = district.markets.filter(market => has_median(shops, market.name, min_shops))
+  lenders = district.nearby.filter(
+    nearby => nearby.km <= max_km and has_median(shops, nearby.market, min_shops)
+  )
+  found = price else return local.is_empty() and lenders.is_empty()
+  match found.source {
+    :local => not local.is_empty()
+      and found.price == medians.median_of(local.map(market => median_in(shops, market.name)))
+      and found.shops == local.sum(market => shops_in(shops, market.name).size)
+    :borrowed(lender) => local.is_empty()
+      and lenders.has(lender)
+      and lenders.all(other => other.km >= lender.km)
+      and found.price == median_in(shops, lender.market)
+      and found.shops == shops_in(shops, lender.market).size
+  }
 }
 
 spec fn is_median(middle: Int, prices: [Price]) -> Bool {
@@ -50,6 +97,8 @@ fn MarketMedians.has(self, market: Str) -> Bool { @by_market.has(market) }
 // Returns the median of the district's own markets' medians, so that a market doesn't count for
 // more because more of its shops were visited. If there are none, it borrows.
 pub fn MarketMedians.price_in(self, district: District, max_km: Km) -> DistrictPrice? {
+  claim is_district_price(result, district, @shops, @min_shops, max_km)
+
   // A price is labeled local just when one of the district's own markets has a median.
   claim (result is some(found) and found.source is :local)
     == district.markets.any(market => @has(market.name))
@@ -69,6 +118,12 @@ pub fn MarketMedians.price_in(self, district: District, max_km: Km) -> DistrictP
   }
 
   local = district.markets.filter_map(market => @by_market.get(market.name))
+  spec with_medians = district.markets.filter(market => has_median(@shops, market.name, @min_shops))
+  prove local == with_medians.map(market => @by_market[market.name])
+  prove local.map(median => median.price)
+    == with_medians.map(market => median_in(@shops, market.name))
+  prove local.sum(median => median.shops)
+    == with_medians.sum(market => shops_in(@shops, market.name).size)
   if not local.is_empty() {
     price = medians.median(local.map(median => median.price))
     return DistrictPrice { price, source: :local, shops: local.sum(median => median.shops) }
