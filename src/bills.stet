@@ -19,6 +19,8 @@ pub fn borrowed_count(prices: Prices) -> Int {
 }
 
 pub fn gap(prices: Prices, max_borrowed: Percent) -> Gap? {
+  claim is_gap(result, prices, max_borrowed)
+
   missing = prices.count(price => price is none)
   if missing > 0 { return :missing(missing) }
   borrowed = borrowed_count(prices)
@@ -26,30 +28,62 @@ pub fn gap(prices: Prices, max_borrowed: Percent) -> Gap? {
   none
 }
 
-pub fn bill(basket: Basket, prices: Prices, people: People, max_borrowed: Percent) -> Bill {
-  require prices.size == basket.size
+// A gap gives the true reason, and the true number of items.
+pub spec fn is_gap(found: Gap?, prices: Prices, max_borrowed: Int) -> Bool {
+  missing = prices.count(price => price is none)
+  match found {
+    none => deserves_total(prices, max_borrowed)
+    some(:missing(count)) => count == missing and missing > 0
+    some(:too_many_borrowed(count)) =>
+      count == not_local(prices) and missing == 0 and not deserves_total(prices, max_borrowed)
+  }
+}
 
+// Every item has a price, and enough of the prices are local.
+pub spec fn deserves_total(prices: Prices, max_borrowed: Int) -> Bool {
+  prices.all(price => price is not none) and 100 * not_local(prices) <= max_borrowed * prices.size
+}
+
+spec fn not_local(prices: Prices) -> Int {
+  prices.count(price => price is some(found) and found.source is not :local)
+}
+
+pub spec fn is_bill(
+  billed: Bill,
+  basket: Basket,
+  prices: Prices,
+  people: Int,
+  max_borrowed: Int,
+) -> Bool {
   // No item is dropped. One without a price has no cost, and any other has its right cost.
-  claim result.people == people and result.costs.size == basket.size
-  claim every i in 0..basket.size {
+  if not (billed.people == people and billed.costs.size == prices.size == basket.size) {
+    return false
+  }
+
+  has_right_costs = every i in 0..basket.size {
     if prices[i] is some(found) {
-      result.costs[i] is some(cost) and is_cost(cost, basket[i], found.price, people)
+      billed.costs[i] is some(cost) and is_cost(cost, basket[i], found.price, people)
     } else {
-      result.costs[i] is none
+      billed.costs[i] is none
     }
   }
 
-  // There's a total just when every item has a price, and enough of the prices are local.
-  claim (result.total is not none)
-    == (prices.all(price => price is not none)
-      and 100 * prices.count(price => price is some(found) and found.source is not :local)
-        <= max_borrowed * basket.size)
+  has_right_costs
+    and (billed.total is not none) == deserves_total(prices, max_borrowed)
+    and adds_up(billed)
+}
 
-  // A total is the exact sum, and nothing in it is free.
-  claim if result.total is some(total) {
-    total == result.costs.sum(cost => cost else 0)
-      and result.costs.all(cost => cost is some(fils) and fils > 0)
-  }
+// A total is the exact sum, and nothing in it is free.
+pub spec fn adds_up(billed: Bill) -> Bool {
+  total = billed.total else return true
+  total == billed.costs.sum(cost => cost else 0)
+    and billed.costs.all(cost => cost is some(fils) and fils > 0)
+}
+
+pub fn bill(basket: Basket, prices: Prices, people: People, max_borrowed: Percent) -> Bill {
+  require prices.size == basket.size
+
+  claim is_bill(result, basket, prices, people, max_borrowed)
 
   costs = List.filled_by(
     basket.size,

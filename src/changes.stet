@@ -5,7 +5,7 @@
 // in the first comes from the shops that came and went.
 import ./cleaning { Cleaned, Quote }
 import ./costings { Costing }
-import ./plan { Factor, Plan }
+import ./plan { District, Factor, Plan }
 import ./pricing { ShopPrice }
 
 pub data BothMonths<T> { previous: T, current: T }
@@ -15,6 +15,18 @@ pub fn same_shop_costings(
   policy: Plan,
   by_item: [BothMonths<Cleaned>],
 ) -> BothMonths<List<Costing>> {
+  proved require by_item.size == policy.basket.size
+
+  claim result.previous.size == result.current.size == policy.districts.size
+  claim every i, district in policy.districts {
+    are_same_shop_costings(
+      BothMonths { previous: result.previous[i], current: result.current[i] },
+      policy,
+      district,
+      by_item,
+    )
+  }
+
   // If no shop changed a price, nothing changes, whichever shops were visited.
   claim if by_item.all(quotes => no_shop_changed(quotes)) { result.previous == result.current }
   claim if by_item.all(quotes => asked_the_same(quotes.previous.quotes, quotes.current.quotes)) {
@@ -22,10 +34,38 @@ pub fn same_shop_costings(
   }
 
   matched = by_item.map(quotes => same_shops(quotes, policy.rules.unit_mistake_factor))
+  prove if by_item.all(quotes => no_shop_changed(quotes))
+      or by_item.all(quotes => asked_the_same(quotes.previous.quotes, quotes.current.quotes)) {
+    matched.map(prices => prices.previous) == matched.map(prices => prices.current)
+  } by {
+    prove every i in 0..by_item.size { matched[i].previous == matched[i].current }
+  }
+
+  spec factor = policy.rules.unit_mistake_factor
+  prove matched.map(prices => prices.previous)
+    == by_item.map(quotes => compared_prices(quotes.previous, quotes, factor))
+  prove matched.map(prices => prices.current)
+    == by_item.map(quotes => compared_prices(quotes.current, quotes, factor))
   BothMonths {
     previous: costings.for_districts(policy, matched.map(prices => prices.previous)),
     current: costings.for_districts(policy, matched.map(prices => prices.current)),
   }
+}
+
+// Each month is costed by the usual rules, from its own prices in the shops that can be compared.
+pub spec fn are_same_shop_costings(
+  costed: BothMonths<Costing>,
+  policy: Plan,
+  district: District,
+  by_item: [BothMonths<Cleaned>],
+) -> Bool {
+  opaque
+
+  factor = policy.rules.unit_mistake_factor
+  previous = by_item.map(quotes => compared_prices(quotes.previous, quotes, factor))
+  current = by_item.map(quotes => compared_prices(quotes.current, quotes, factor))
+  costings.is_costing(costed.previous, policy, district, previous)
+    and costings.is_costing(costed.current, policy, district, current)
 }
 
 spec fn no_shop_changed(quotes: BothMonths<Cleaned>) -> Bool {
@@ -53,11 +93,7 @@ spec fn went_on_to(quotes: [Quote], from: Quote, price: Int) -> Bool {
 }
 
 // One month's prices, in the shops that can be compared.
-pub spec fn compared_prices(
-  month: Cleaned,
-  quotes: BothMonths<Cleaned>,
-  factor: Int,
-) -> [ShopPrice] {
+spec fn compared_prices(month: Cleaned, quotes: BothMonths<Cleaned>, factor: Int) -> [ShopPrice] {
   quotes.current.kept.entry_list().filter_map(shop => {
     if is_compared(shop.key, quotes, factor) and month.kept.get(shop.key) is some(quote) {
       ShopPrice { market: quote.market, price: quote.price }

@@ -1,8 +1,10 @@
 // All that the command reports, before it's put into words.
 import ./changes { BothMonths, Change, Percent }
+import ./cleaning { Cleaned }
 import ./costings { Costing }
 import ./intake { Month }
-import ./plan { Plan }
+import ./plan { District, Plan }
+import ./pricing { ShopPrice }
 
 pub data DistrictReport {
   name: Text,
@@ -10,15 +12,63 @@ pub data DistrictReport {
   same_shops: BothMonths<Costing>,
 }
 
-pub data Report { policy: Plan, months: BothMonths<Month>, districts: List<DistrictReport> }
+pub type Report {
+  pub readonly policy: Plan,
+  pub readonly months: BothMonths<Month>,
+  pub readonly districts: List<DistrictReport>,
+}
+  claim @months.previous.by_item.size == @policy.basket.size
+  claim @months.current.by_item.size == @policy.basket.size
+  claim @districts.size == @policy.districts.size
+
+  // Each district has its own name and figures, and each month is costed from its own prices.
+  claim every i, district in @policy.districts {
+    @districts[i].name == district.name
+      and costings.is_costing(
+        @districts[i].all_shops.previous,
+        @policy,
+        district,
+        kept_prices(@months.previous),
+      )
+      and costings.is_costing(
+        @districts[i].all_shops.current,
+        @policy,
+        district,
+        kept_prices(@months.current),
+      )
+  }
+
+  claim every i, district in @policy.districts {
+    changes.are_same_shop_costings(@districts[i].same_shops, @policy, district, paired(@months))
+  }
+
+// Each item's prices, with one for each shop.
+spec fn kept_prices(month: Month) -> [[ShopPrice]] {
+  month.by_item.map(cleaned => cleaned.kept.entry_list()
+    .map(shop => ShopPrice { market: shop.value.market, price: shop.value.price }))
+}
+
+spec fn paired(months: BothMonths<Month>) -> [BothMonths<Cleaned>] {
+  range_list(0, min(months.previous.by_item.size, months.current.by_item.size))
+    .map(i => BothMonths {
+      previous: months.previous.by_item[i],
+      current: months.current.by_item[i],
+    })
+}
 
 pub fn build(take policy: Plan, take months: BothMonths<Month>) -> Report {
+  proved require months.previous.by_item.size == policy.basket.size
+  proved require months.current.by_item.size == policy.basket.size
+
+  claim result.policy == policy and identical(result.months, months)
+
   previous = all_shop_costings(policy, months.previous)
   current = all_shop_costings(policy, months.current)
   by_item = List.filled_by(policy.basket.size, i => {
     BothMonths { previous: months.previous.by_item[i], current: months.current.by_item[i] }
   })
 
+  prove identical(by_item, paired(months))
   same = changes.same_shop_costings(policy, by_item)
 
   districts = List.filled_by(policy.districts.size, i => {
@@ -33,16 +83,39 @@ pub fn build(take policy: Plan, take months: BothMonths<Month>) -> Report {
 }
 
 fn all_shop_costings(policy: Plan, month: Month) -> List<Costing> {
+  proved require month.by_item.size == policy.basket.size
+
+  claim result.size == policy.districts.size
+  claim every i, district in policy.districts {
+    costings.is_costing(result[i], policy, district, kept_prices(month))
+  }
+
   by_item = month.by_item.map(cleaned => cleaned.kept.map((_, quote) => quote.shop_price()))
+  prove by_item == kept_prices(month)
   costings.for_districts(policy, by_item)
 }
 
 pub fn Report.has_every_total(self) -> Bool {
+  claim result == @districts.all(
+    district => district.all_shops.current.bills.all(bill => bill.total is not none)
+  )
+
   @districts.all(district => district.all_shops.current.gap is none)
 }
 
 // `household` is a position in the plan's household sizes.
 pub fn DistrictReport.change(self, household: Size) -> Change? {
+  claim if @all_shops.previous.bills[household].total is some(previous)
+      and @all_shops.current.bills[household].total is some(current)
+      and @same_shops.previous.bills[household].total is some(same_previous)
+      and @same_shops.current.bills[household].total is some(same_current) {
+    result is some(change)
+      and change.real == same_current - same_previous
+      and previous + change.real + change.from_shops_visited == current
+  } else {
+    result is none
+  }
+
   changes.split(totals(@all_shops, household), totals(@same_shops, household))
 }
 
