@@ -25,12 +25,21 @@ pub data Month { month: time.YearMonth, by_item: List<Cleaned>, set_aside: List<
 pub fn assemble(policy: Plan, month: time.YearMonth, rows: [Row]) -> Month {
   // Every row is either used or set aside.
   claim result.by_item.sum(cleaned => cleaned.kept.size) + result.set_aside.size == rows.size
-  claim result.by_item.size == policy.basket.size
+  claim result.by_item.size == policy.basket.size and result.month == month
+
+  // Each item is cleaned by the plan's factor, from all of the rows that price it and no others.
+  claim every position, cleaned in result.by_item {
+    cleaned.quotes == quotes_for(position, policy, month, rows)
+      and cleaned.factor == policy.rules.unit_mistake_factor
+  }
 
   names = Names.new(policy)
   var quotes = List.filled(policy.basket.size, List<Quote>()), set_aside = List<SetAside>()
   for done, row in rows {
     invariant quotes.sum(seen => seen.size) + set_aside.size == done
+    invariant every position, seen in quotes {
+      seen == quotes_for(position, policy, month, rows[..done])
+    }
 
     (position, quote) = quote_from(
       row, month, policy.basket, names,
@@ -48,6 +57,10 @@ pub fn assemble(policy: Plan, month: time.YearMonth, rows: [Row]) -> Month {
         + quotes[position..].sum(seen => seen.size)
         + set_aside.size
       == rows.size
+    invariant by_item.size == position
+    invariant every i, cleaned in by_item {
+      cleaned.quotes == quotes[i] and cleaned.factor == policy.rules.unit_mistake_factor
+    }
 
     cleaned = cleaning.clean(quotes[position], policy.rules.unit_mistake_factor)
     set_aside.append(cleaned.duplicates.map(quote => left_out(quote, item, :duplicate)))
@@ -74,6 +87,9 @@ fn refuse(reason: Reason, detail: Str) -> Refusal { Refusal { reason, detail } }
 
 // Returns the item's position in the basket, and the row's price for it.
 fn quote_from(row: Row, month: time.YearMonth, basket: [Item], names: Names) -> (Size, Quote) {
+  claim if succeeds { reading(row, month, basket, names) == result }
+  claim if fails { reading(row, month, basket, names) is none }
+
   record = match row.content {
     :record(record) => record
     :unreadable(why) => fail refuse(:unreadable, why)
@@ -88,8 +104,45 @@ fn quote_from(row: Row, month: time.YearMonth, basket: [Item], names: Names) -> 
   (position, Quote { survey: row.survey, id: row.id, date: record.date, market, shop, price })
 }
 
+spec fn reading(row: Row, month: time.YearMonth, basket: [Item], names: Names) -> (Size, Quote)? {
+  opaque
+
+  :record(record) = row.content else return none
+  if record.date.year != month.year or record.date.month != month.month { return none }
+  position = try names.items.get(plan.key(record.item))
+  market = try names.markets.get(plan.key(record.market))
+  shop = try names.shop(row.survey, record.shop)
+  price = try price_for(try basket.get(position), record)
+  (position, Quote { survey: row.survey, id: row.id, date: record.date, market, shop, price })
+}
+
+// The quotes that the rows give for the item at this position in the basket.
+pub spec fn quotes_for(position: Int, policy: Plan, month: time.YearMonth, rows: [Row]) -> [Quote] {
+  names = Names.new(policy)
+  rows.filter_map(
+    row => if reading(row, month, policy.basket, names) is some((at, quote)) and at == position {
+      quote
+    } else {
+      none
+    }
+  )
+}
+
 // Returns the record's price for the size that the item is priced per.
 fn converted_price(record: surveys.Record, item: Item) -> Price {
+  // A price is accepted just when it can be converted, and the same amount of the item then costs
+  // the same at both prices, to within the fils that it's rounded up by.
+  claim succeeds == (price_for(item, record) is not none)
+  claim if succeeds { price_for(item, record) == result }
+  claim if succeeds {
+    record.fils is some(paid)
+      and amounts.parse(record.package) is some(size)
+      and size.measure == item.priced_per.measure
+      and (result - 1) * size.thousandths
+        < paid * item.priced_per.thousandths
+        <= result * size.thousandths
+  }
+
   // Enumerators write 0 for an item that's out of stock.
   fils = record.fils else 0
   if fils <= 0 { fail refuse(:no_price, "{item.name} in {record.market}") }
@@ -105,6 +158,19 @@ fn converted_price(record: surveys.Record, item: Item) -> Price {
   }
 
   fail refuse(:unit_mistake, "{item.name} in {record.market} at {money.dinars(fils)} per {size}")
+}
+
+spec fn price_for(item: Item, record: surveys.Record) -> Price? {
+  paid = try record.fils
+  size = try amounts.parse(record.package)
+  price = (paid * item.priced_per.thousandths).ceil_div(size.thousandths)
+  if size.measure == item.priced_per.measure
+      and 1 <= paid <= 10_000_000
+      and 1 <= price <= 10_000_000 {
+    price
+  } else {
+    none
+  }
 }
 
 fn comparable_size(package: Str, item: Item) -> amounts.Amount? {
