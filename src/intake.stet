@@ -205,3 +205,12 @@ fn Names.shop(self, survey: Survey, code: Str) -> Text? {
     :partner => if @own_codes.get(key) is some(own) { "own {own}" } else { "partner {key}" }
   }
 }
+
+pub spec fn shop_of(row: Row, policy: Plan) -> Text? {
+  :record(record) = row.content else return none
+  Names.new(policy).shop(row.survey, record.shop)
+}
+
+pub spec fn read_as(row: Row, policy: Plan, month: time.YearMonth) -> (Size, Quote)? {
+  reading(row, month, policy.basket, Names.new(policy))
+}

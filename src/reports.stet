@@ -62,6 +62,15 @@ pub fn build(take policy: Plan, take months: BothMonths<Month>) -> Report {
 
   claim result.policy == policy and identical(result.months, months)
 
+  // If the shops that were seen both times asked the same, nothing really changed anywhere.
+  claim if every i in 0..policy.basket.size {
+    changes.asked_the_same(months.previous.by_item[i].quotes, months.current.by_item[i].quotes)
+  } {
+    every district in result.districts {
+      district.same_shops.previous == district.same_shops.current
+    }
+  }
+
   previous = all_shop_costings(policy, months.previous)
   current = all_shop_costings(policy, months.current)
   by_item = List.filled_by(policy.basket.size, i => {
