@@ -55,6 +55,21 @@ fn connect() -> Surveys {
 }
 
 fn Surveys.read(self, policy: Plan, month: time.YearMonth) -> intake.Month {
+  // A month is made from all that both surveys have for it, or not at all.
+  claim before intake.assemble(used_policy, used_month, rows) {
+    used_policy == policy
+      and used_month == month
+      and any OwnSurvey.rows_for(_, own_month) returned own {
+        any PartnerSurvey.rows_for(_, partner_month) returned partner {
+          own_month == month and partner_month == month and rows == own + partner
+        }
+      }
+  }
+
+  claim if succeeds {
+    last intake.assemble(_, _, _) returned made and identical(made, result)
+  }
+
   (own, partner) = tasks.all(
     () => @own.rows_for(month) catch e { fail survey_failure(:own, month, "{e}") },
     () => @partner.rows_for(month) catch e { fail survey_failure(:partner, month, "{e}") },
@@ -80,6 +95,37 @@ fn survey_failure(survey: surveys.Survey, month: time.YearMonth, reason: LogLine
 
 // Returns whether every district has a total.
 fn run(options: Options) -> Bool {
+  claim never uses Stdout except [io.write_stdout]
+
+  // The report is of the month that was asked for and the one before, each of them read in full.
+  claim before reports.build(used_policy, months) {
+    (any Surveys.read(_, read_for, month) returned assembled {
+      read_for == used_policy and month == options.month and identical(assembled, months.current)
+    })
+      and any Surveys.read(_, read_for, month) returned assembled {
+        read_for == used_policy
+          and options.month.plus_months(-1) == month
+          and identical(assembled, months.previous)
+      }
+  }
+
+  // That report is all that's printed, and the answer is about its totals.
+  claim before io.write_stdout(output) {
+    last reports.build(_, _) returned report
+      and output
+        == if options.json {
+          json_report.render(report).bytes
+        } else {
+          text_report.render(report, options.set_aside).bytes
+        }
+  }
+
+  claim if succeeds {
+    io.write_stdout returned _
+      and last reports.build(_, _) returned report
+      and result == report.has_every_total()
+  }
+
   policy = read_plan(options.plan)
   sources = connect() catch e { fail Failure { problem: :bad_input, message: "{e}" } }
   month_before = options.month.plus_months(-1)
@@ -102,6 +148,11 @@ fn run(options: Options) -> Bool {
 }
 
 fn main() -> u8 {
+  claim if run returned true { result == 0 }
+  claim if run returned false { result == 1 }
+  claim if run failed _ { result >= 2 }
+  claim never uses Stdout except [run, cli.read, cli.report]
+
   options = cli.read<Options>("basics") catch e { return cli.report(e) }
   has_every_total = run(options) catch failure {
     return io.report(failure.problem.exit_code, "basics: {failure.message}")

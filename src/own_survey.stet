@@ -27,6 +27,10 @@ data Fields is Json {
 }
 
 pub fn OwnSurvey.rows_for(self, month: time.YearMonth) -> List<Row> {
+  claim if succeeds {
+    any surveys.read_pages(_) returned rows { result == rows }
+  }
+
   var cursor: Text? = none
   surveys.read_pages(() => {
     reply = if cursor is some(after) {

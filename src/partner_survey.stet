@@ -28,6 +28,10 @@ data Fields is Json {
 }
 
 pub fn PartnerSurvey.rows_for(self, month: time.YearMonth) -> List<Row> {
+  claim if succeeds {
+    any surveys.read_pages(_) returned rows { result == rows }
+  }
+
   var number = 0
   surveys.read_pages(() => {
     number += 1

@@ -35,12 +35,37 @@ pub fn client(url: Url, take auth: web.Auth) -> web.Client {
 // Returns every row of a month, or fails, since a part of a survey would skew the medians without
 // anyone noticing. Each page has to bring new rows, so a server can't keep this going in circles.
 pub fn read_pages<E>(next_page: fn() -> Page fails E) -> List<Row> {
+  // The result is all of every page, up to the one that says it's the last. It has as many
+  // different rows as each page said there are.
+  claim if succeeds { fetch never failed }
+  claim if succeeds {
+    result == fetch.calls.flat_map(call => call.result?.rows else [])
+  }
+
+  claim if succeeds { result.all_distinct(row => row.id) }
+  claim if succeeds { last fetch(_) returned page and page.is_last }
+  claim if succeeds {
+    every fetch(_) returned page { page.total == result.size }
+  }
+
   var rows = List<Row>(), ids = Set<Text>()
-  var page = next_page()
+  var page = fetch(next_page)
   total = page.total
   loop {
+    invariant fetch never failed
+    invariant rows + page.rows == fetch.calls.flat_map(call => call.result?.rows else [])
+    invariant if page.total == total {
+      every fetch(_) returned earlier { earlier.total == total }
+    }
+
+    invariant rows.all_distinct(row => row.id) and every row in rows { ids.has(row.id) }
+
     if page.total != total { fail Incomplete.total_changed }
-    for row in page.rows {
+    spec before = rows
+    for done, row in page.rows {
+      invariant rows == before + page.rows[..done]
+      invariant rows.all_distinct(seen => seen.id) and every seen in rows { ids.has(seen.id) }
+
       if not ids.add(row.id) { fail Incomplete.repeated_id }
       rows.push(row)
     }
@@ -48,9 +73,12 @@ pub fn read_pages<E>(next_page: fn() -> Page fails E) -> List<Row> {
     if rows.size > total { fail Incomplete.too_many }
     if page.is_last { break }
     if page.rows.is_empty() { fail Incomplete.empty_page }
-    page = next_page()
+    page = fetch(next_page)
   }
 
   if rows.size < total { fail Incomplete.too_few }
   rows
 }
+
+// A claim can name this function's calls, and can't name a callback's.
+fn fetch<E>(next_page: fn() -> Page fails E) -> Page { next_page() }

@@ -24,3 +24,16 @@ test "pages that don't add up to the whole survey are refused" {
   expect read_ids([(1, "a b"), (1, "c")]) fails Incomplete.too_many
   expect read_ids([(3, "a b")]) fails Incomplete.too_few
 }
+
+type PageSize = Int where 1 <= it <= 5
+
+test "a whole survey is accepted, however it's split into pages" (sizes: List<PageSize>) {
+  var pages = List<Text>(), sent = 0
+  for size in sizes {
+    pages.push(List.filled_by(size, i => "{sent + i}").join(" "))
+    sent += size
+  }
+
+  if pages.is_empty() or each(true, false) { pages.push("") }
+  expect read_ids(pages.map(ids => (sent, ids[..]))) == List.filled_by(sent, i => "{i}").join(" ")
+}
