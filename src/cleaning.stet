@@ -38,6 +38,14 @@ pub type Cleaned {
     @quotes.filter(quote => is_near_both(quote.price, @usual, @factor)),
   )
 
+  // Any quote that's neither kept nor a mistake is listed as a duplicate, and only those are.
+  claim every quote in @quotes {
+    @kept.get(quote.shop) == quote or @duplicates.has(quote) or @mistakes.has(quote)
+  }
+  claim every quote in @duplicates {
+    @quotes.has(quote) and is_near_both(quote.price, @usual, @factor)
+  }
+
 pub spec fn is_near(price: Int, other: Int, factor: Int) -> Bool {
   price < other * factor and other < price * factor
 }
@@ -164,6 +172,8 @@ spec fn Cleaned.disputes(self, mistake: Quote, other_month: Cleaned, factor: Int
 fn one_per_shop(quotes: [Quote]) -> (ByShop, List<Quote>) {
   claim result.0.size + result.1.size == quotes.size
   claim is_best_of_each_shop(result.0, quotes)
+  claim every quote in quotes { result.0.get(quote.shop) == quote or result.1.has(quote) }
+  claim every quote in result.1 { quotes.has(quote) }
 
   var best = Map<Text, Quote>(), others = List<Quote>()
   for quote in quotes {

@@ -33,10 +33,26 @@ pub fn assemble(policy: Plan, month: time.YearMonth, rows: [Row]) -> Month {
       and cleaned.factor == policy.rules.unit_mistake_factor
   }
 
+  // A row that gives no quote is listed, and so is each quote that isn't kept, with its reason.
+  claim every row in rows {
+    read_as(row, policy, month) is not none
+      or result.set_aside.any(entry => entry.survey == row.survey and entry.id == row.id)
+  }
+
+  claim every cleaned in result.by_item {
+    are_listed(cleaned.duplicates, :duplicate, result.set_aside)
+      and are_listed(cleaned.mistakes, :unit_mistake, result.set_aside)
+  }
+
   names = Names.new(policy)
   var quotes = List.filled(policy.basket.size, List<Quote>()), set_aside = List<SetAside>()
   for done, row in rows {
     invariant quotes.sum(seen => seen.size) + set_aside.size == done
+    invariant every earlier in rows[..done] {
+      read_as(earlier, policy, month) is not none
+        or set_aside.any(entry => entry.survey == earlier.survey and entry.id == earlier.id)
+    }
+
     invariant every position, seen in quotes {
       seen == quotes_for(position, policy, month, rows[..done])
     }
@@ -51,6 +67,7 @@ pub fn assemble(policy: Plan, month: time.YearMonth, rows: [Row]) -> Month {
     quotes[position].push(quote)
   }
 
+  spec refused = set_aside
   var by_item = List<Cleaned>()
   for position, item in policy.basket {
     invariant by_item.sum(cleaned => cleaned.kept.size)
@@ -58,6 +75,12 @@ pub fn assemble(policy: Plan, month: time.YearMonth, rows: [Row]) -> Month {
         + set_aside.size
       == rows.size
     invariant by_item.size == position
+    invariant refused.is_prefix_of(set_aside)
+    invariant every cleaned in by_item {
+      are_listed(cleaned.duplicates, :duplicate, set_aside)
+        and are_listed(cleaned.mistakes, :unit_mistake, set_aside)
+    }
+
     invariant every i, cleaned in by_item {
       cleaned.quotes == quotes[i] and cleaned.factor == policy.rules.unit_mistake_factor
     }
@@ -69,6 +92,14 @@ pub fn assemble(policy: Plan, month: time.YearMonth, rows: [Row]) -> Month {
   }
 
   Month { month, by_item, set_aside }
+}
+
+spec fn are_listed(quotes: [Quote], reason: Reason, set_aside: [SetAside]) -> Bool {
+  every quote in quotes {
+    set_aside.any(
+      entry => entry.survey == quote.survey and entry.id == quote.id and entry.reason == reason
+    )
+  }
 }
 
 fn left_out(quote: Quote, item: Item, reason: Reason) -> SetAside {
