@@ -58,18 +58,25 @@ Basket is Json { writes_null = true }
 Item is Json { writes_null = true }
 Change is Json { writes_null = true }
 
-pub fn render(report: Report) -> Text {
-  document = Document {
+pub fn render(report: Report) -> Text { json.pretty(json.encode(document(report))) + "\n" }
+
+fn document(report: Report) -> Document {
+  claim result.districts.size == report.districts.size
+  claim every i, costed in report.districts {
+    shows_district(result.districts[i], report.policy, costed)
+  }
+
+  Document {
     month: report.months.current.month,
     rules: report.policy.rules,
     districts: report.districts.map(each_district => district(report.policy, each_district)),
     records: [records(report.months.current), records(report.months.previous)],
   }
-
-  json.pretty(json.encode(document)) + "\n"
 }
 
 fn district(policy: Plan, report: DistrictReport) -> District {
+  claim shows_district(result, policy, report)
+
   District {
     name: report.name,
     current: basket(policy, report.all_shops.current),
@@ -89,6 +96,8 @@ fn district(policy: Plan, report: DistrictReport) -> District {
 }
 
 fn basket(policy: Plan, costing: Costing) -> Basket {
+  claim shows_costing(result, policy, costing)
+
   Basket {
     household_sizes: costing.bills.map(bill => bill.people),
     total_fils: costing.bills.map(bill => bill.total),
@@ -102,6 +111,8 @@ fn basket(policy: Plan, costing: Costing) -> Basket {
 }
 
 fn item(policy: Plan, costing: Costing, position: Size) -> Item {
+  claim shows_item(result, policy, costing, position)
+
   found = costing.prices[position]
   Item {
     name: policy.basket[position].name,
@@ -125,4 +136,58 @@ fn records(month: Month) -> Records {
     used_from_partner: month.used_from(:partner),
     set_aside: month.set_aside,
   }
+}
+
+// ## What the document has to show
+
+spec fn shows_district(shown: District, policy: Plan, report: DistrictReport) -> Bool {
+  shown.name == report.name
+    and shows_costing(shown.current, policy, report.all_shops.current)
+    and shows_costing(shown.previous, policy, report.all_shops.previous)
+    and shows_costing(shown.same_shops_current, policy, report.same_shops.current)
+    and shows_costing(shown.same_shops_previous, policy, report.same_shops.previous)
+    and shown.changes.map(change => change.people) == policy.household_sizes
+    and every i, change in shown.changes { splits_totals(change, shown, i) }
+}
+
+// A change is worked out from the four totals that are shown beside it, and is null without them.
+spec fn splits_totals(change: Change, shown: District, household: Int) -> Bool {
+  if shown.previous.total_fils.get(household) is some(some(previous))
+      and shown.current.total_fils.get(household) is some(some(current))
+      and shown.same_shops_previous.total_fils.get(household) is some(some(same_previous))
+      and shown.same_shops_current.total_fils.get(household) is some(some(same_current)) {
+    change.real_fils is some(real)
+      and real == same_current - same_previous
+      and change.from_shops_visited_fils is some(rest)
+      and previous + real + rest == current
+  } else {
+    change.real_fils is none and change.from_shops_visited_fils is none
+  }
+}
+
+spec fn shows_costing(shown: Basket, policy: Plan, costing: Costing) -> Bool {
+  shown.household_sizes == costing.bills.map(bill => bill.people)
+    and shown.total_fils == costing.bills.map(bill => bill.total)
+    and (shown.no_total_because is some(:missing)) == (costing.gap is some(:missing(_)))
+    and (every total in shown.total_fils {
+      (total is none) == (shown.no_total_because is not none)
+    })
+    and shown.items.size == policy.basket.size
+    and every i, line in shown.items { shows_item(line, policy, costing, i) }
+}
+
+spec fn shows_item(shown: Item, policy: Plan, costing: Costing, position: Int) -> Bool {
+  listed = policy.basket.get(position) else return false
+  price = costing.prices.get(position) else return false
+  is_labeled = match price?.source {
+    none => shown.source == :missing and shown.borrowed_from is none
+    some(:local) => shown.source == :local and shown.borrowed_from is none
+    some(:borrowed(lender)) => shown.source == :borrowed and shown.borrowed_from == lender
+  }
+
+  shown.name == listed.name
+    and shown.price_fils == price?.price
+    and is_labeled
+    and shown.cost_fils.size == costing.bills.size
+    and every i, bill in costing.bills { bill.costs.get(position) == some(shown.cost_fils[i]) }
 }
