@@ -11,6 +11,15 @@ test parse {
   "0.5 pc"     => Amount { measure: :count, thousandths: 500 }
 }
 
+test "each spelling of a unit means the same" {
+  expect parse("2 {each("g", "gram", "grams")}") == Amount { measure: :weight, thousandths: 2 }
+  expect parse("2 {each("kg", "kilo", "kilos")}") == Amount { measure: :weight, thousandths: 2000 }
+  expect parse("2 {each("l", "liter", "liters", "litre", "litres")}")
+    == Amount { measure: :volume, thousandths: 2000 }
+  expect parse("2 {each("pc", "pcs", "piece", "pieces")}")
+    == Amount { measure: :count, thousandths: 2000 }
+}
+
 test "a size that's unclear, empty or out of range is refused, and never guessed" {
   expect parse(each("", "kg", "5", "1 bag", "1 box", "1,500 g", "1.2.3 kg", "x 1 kg", "2 x"))
     is none

@@ -12,16 +12,22 @@ with scenarios
 const page_size = 4
 
 // Each survey's records, as their month and their JSON. The next calls get the `refusals` as
-// statuses.
+// statuses. Every call whose query has the name and value in `broken_page` gets a 503.
 shared type FakeSurveys {
   own: List<(Text, Text)> = [],
   partner: List<(Text, Text)> = [],
   refusals: List<Int> = [],
+  broken_page: (Text, Text)? = none,
+  broken_calls: Int = 0,
 }
 
 FakeSurveys is Peers {
   fn respond(edit self, request: PeerRequest) -> FakeResponse {
     if @refusals.pop() is some(status) { return FakeResponse { status } }
+    if @broken_page is some((name, value)) and request.query.get(name) == value {
+      @broken_calls += 1
+      return FakeResponse { status: 503 }
+    }
 
     token = request.header("authorization")
     key = request.header("x-api-key")
@@ -265,6 +271,34 @@ test "it can list the records that were set aside" {
   })
 }
 
+test "a record that can't be read is listed, and changes no figure" {
+  with_surveys(() => {
+    Peers.own.push(("2026-12", `{"id": "torn"}`))
+    Peers.partner.push(("2026-12", `{"id": 99, "date": "yesterday"}`))
+    result = run_command("plan.json 2026-12 --set-aside")
+    (figures, _) = sample_report.cut_text("Records for")
+    expect result.exit_code == 1 and result.stdout.starts_with(figures)
+
+    unreadable = result.stdout.lines().filter(line => line.contains("unreadable"))
+    expect unreadable.map(line => line.words().list()[..3].join(" "))
+      == ["unreadable 1 1", "own torn unreadable", "partner 99 unreadable"]
+  })
+}
+
+test "January is compared with December, and a fall has its sign" {
+  with_surveys(() => {
+    for shop in ["R1", "R2"] {
+      Peers.add_own("2027-01-31", "Ramtha", shop, "rice", 1, 850)
+      Peers.add_own("2027-01-31", "Ramtha", shop, "eggs", 30, 3150)
+    }
+
+    lines = run_command("plan.json 2027-01").stdout.lines()
+    expect lines.has("Change since 2026-12, in dinars")
+    expect lines.filter(line => line.starts_with("Irbid"))[1].words().list()
+      == ["Irbid", "1", "4.180", "-0.125", "-0.250", "-6.2%", "3.805"]
+  })
+}
+
 test "a survey's text can't send control codes to the terminal" {
   with_surveys(() => {
     Peers.add_own("2026-12-03", "Ramtha", "R1", "\u{1b}[2Jtea", 1, 900)
@@ -285,6 +319,8 @@ test "a month with no records has no totals, and a warning for each survey" {
 test "a wrong month or plan is refused" {
   with_surveys(() => {
     expect run_command("plan.json 2026-13").exit_code == 2
+    expect run_command("plan.json 0000-01")
+      == CommandResult { exit_code: 2, stderr: "basics: there's no month before 0000-01\n" }
     expect run_command("none.json 2026-12")
       == CommandResult { exit_code: 2, stderr: "basics: \"none.json\": no such file or folder\n" }
 
@@ -315,6 +351,22 @@ test "if either survey can't be read, there's no report" {
     expect result.exit_code == 3 and result.stdout == ""
     expect result.stderr.contains("basics: can't read the {survey} survey")
     expect not result.stderr.contains("-secret")
+  })
+}
+
+test "if a later page or the month before can't be read in four tries, there's no report" {
+  (name, value, which) = each(
+    ("cursor", "4", "own survey for 2026-12"),
+    ("page", "2", "partner survey for 2026-12"),
+    ("month", "2026-11", "own survey for 2026-11"),
+    ("from", "2026-11-01", "partner survey for 2026-11"),
+  )
+  with_surveys(() => {
+    Peers.broken_page = ("{name}", "{value}")
+    result = run_command("plan.json 2026-12")
+    expect result.exit_code == 3 and result.stdout == ""
+    expect result.stderr.contains("basics: can't read the {which}")
+    expect Peers.broken_calls == 4
   })
 }
 
