@@ -1,12 +1,15 @@
 #!/usr/bin/env python3
 # Runs the built program against many made-up surveys, under varied rules, over real sockets, and
-# compares every price, cost, total and change with test/model.py's.
+# compares every price, cost, total and change with test/model.py's. The text report then has to show
+# the same figures and labels as the JSON.
 import collections
 import json
 import os
 import pathlib
 import random
+import re
 import sys
+from fractions import Fraction
 
 demo = pathlib.Path(__file__).resolve().parent.parent / "demo"
 sys.dont_write_bytecode = True
@@ -17,7 +20,75 @@ import surveys
 plan = json.loads((demo / "plan.json").read_text())
 reached = collections.Counter()
 
-for seed in range(60):
+
+def scatter(rng, records):
+    """Spreads our own survey's prices so widely that many are on the edge of being mistakes."""
+    for month in ["2026-11", "2026-12"]:
+        for record in records["own", month]:
+            record["fils"] = round(record["fils"] * rng.choice([0.25, 0.5, 1, 1, 1, 2, 4]))
+
+
+def dinars(fils, plus=""):
+    if fils is None:
+        return "-"
+    return f"{'-' if fils < 0 else plus if fils > 0 else ''}{abs(fils) // 1000}.{abs(fils) % 1000:03}"
+
+
+def percent(before, after):
+    """Returns the rise as text, to the nearest tenth of a percent, with a half rounded away from zero."""
+    if before is None or after is None:
+        return "-"
+    tenths = int(Fraction(abs(after - before) * 1000, before) + Fraction(1, 2))
+    return f"{'' if tenths == 0 else '+' if after > before else '-'}{tenths // 10}.{tenths % 10}%"
+
+
+def note(basket):
+    sources = [item["source"] for item in basket["items"]]
+    kind = "missing" if "missing" in sources else "borrowed"
+    ending = ", so no total" if None in basket["total_fils"] else ""
+    return f"{sources.count(kind)} of {len(sources)} {kind}{ending}" if kind in sources else ""
+
+
+def item_row(item, before, after):
+    shops = f"{item['shops']} shop" + "s" * (item["shops"] != 1)
+    label = f"local, {shops}" if item["price_fils"] else "MISSING"
+    if lender := item["borrowed_from"]:
+        label = f"BORROWED from {lender['market']}, {lender['km']} km, {shops}"
+    if lender := after["borrowed_from"]:
+        label += f"; change BORROWED from {lender['market']}"
+    change = percent(before["price_fils"], after["price_fils"])
+    return [item["name"], item["priced_per"], dinars(item["price_fils"]), change, *map(dinars, item["cost_fils"]), label]
+
+
+def tables(report):
+    """Returns the rows that the text should have for the totals, the changes and each district."""
+    totals, changes, items = [], [], []
+    for district in report["districts"]:
+        name, previous, current = district["name"], district["previous"], district["current"]
+        before, after = district["same_shops_previous"], district["same_shops_current"]
+        summary = [*map(dinars, current["total_fils"]), note(current)]
+        totals.append([name, *summary])
+        items.append([*map(item_row, current["items"], before["items"], after["items"]), ["Total", *summary]])
+        notes = [("2026-11", note(previous)), ("same shops", note(after))]
+        for i, change in enumerate(district["changes"]):
+            changes.append([
+                name * (i == 0), str(change["people"]), dinars(previous["total_fils"][i]),
+                dinars(change["from_shops_visited_fils"], "+"), dinars(change["real_fils"], "+"),
+                percent(before["total_fils"][i], after["total_fils"][i]), dinars(current["total_fils"][i]),
+                "; ".join(f"{label}: {text}" for label, text in notes if text and i == 0),
+            ])
+    return [totals, changes, *items]
+
+
+def check_text(text, report, seed):
+    sections = text.split("\n\n")
+    for i, rows in enumerate(tables(report)):
+        lines = sections[i].splitlines()[2 if i < 2 else 1:]
+        shown = [re.split("  +", line.strip()) for line in lines]
+        assert shown == [[cell for cell in row if cell] for row in rows], (seed, sections[i])
+
+
+for seed in range(90):
     rng = random.Random(seed)
     plan["rules"] = {
         "min_shops": rng.randint(1, 5),
@@ -27,10 +98,13 @@ for seed in range(60):
     }
     pathlib.Path("plan.json").write_text(json.dumps(plan))
     records = surveys.make_records(seed, visit_chance=rng.choice([0.1, 0.4, 0.7, 1]))
-    command = [os.environ["PROGRAM"], "plan.json", "2026-12", "--json"]
-    run = surveys.run(command, records, page_size=rng.randint(30, 300), capture_output=True)
+    if seed >= 60:
+        scatter(rng, records)
+    command = [os.environ["PROGRAM"], "plan.json", "2026-12"]
+    run = surveys.run(command + ["--json"], records, page_size=rng.randint(30, 300), capture_output=True)
     assert run.stdout, (seed, run.stderr)
     report = json.loads(run.stdout)
+    check_text(surveys.run(command, records, capture_output=True, text=True).stdout, report, seed)
 
     expected = model.report(plan, records)
     assert len(report["districts"]) == len(expected)
@@ -47,13 +121,14 @@ for seed in range(60):
 
         for i in range(len(plan["household_sizes"])):
             total = {name: totals[i] for name, (_, totals) in baskets.items()}
-            parts = (None, None)
+            parts = (None, None, None)
             if total["same_shops_current"]:
                 real = total["same_shops_current"] - total["same_shops_previous"]
-                parts = (real, total["current"] - total["previous"] - real)
+                rise = float(percent(total["same_shops_previous"], total["same_shops_current"])[:-1])
+                parts = (real, total["current"] - total["previous"] - real, rise)
                 reached["change"] += 1
             change = district["changes"][i]
-            assert (change["real_fils"], change["from_shops_visited_fils"]) == parts, where
+            assert (change["real_fils"], change["from_shops_visited_fils"], change["real_percent"]) == parts, where
 
     for month in report["records"]:
         sent = len(records["own", month["month"]]) + len(records["partner", month["month"]])
