@@ -51,7 +51,8 @@ pub spec fn rows_are_repeated(policy: Plan, one: Surveyed, other: Surveyed) -> B
   every row in one.rows {
     if row.content is :record(record)
         and is_in(record.date, one.month)
-        and other.rows.any(visit => intake.shop_of(visit, policy) == intake.shop_of(row, policy)) {
+        and intake.shop_of(row, policy) is some(shop)
+        and other.rows.any(visit => intake.shop_of(visit, policy) == shop) {
       other.rows.any(twin => is_twin(twin, row.survey, record, other.month))
     }
   }
