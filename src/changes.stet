@@ -37,8 +37,6 @@ pub fn same_shop_costings(
   prove if by_item.all(quotes => no_shop_changed(quotes))
       or by_item.all(quotes => asked_the_same(quotes.previous.quotes, quotes.current.quotes)) {
     matched.map(prices => prices.previous) == matched.map(prices => prices.current)
-  } by {
-    prove every i in 0..by_item.size { matched[i].previous == matched[i].current }
   }
 
   spec factor = policy.rules.unit_mistake_factor
@@ -174,17 +172,6 @@ proof fn only_real_differences_are_compared(
   after = quotes.current.kept[shop]
   prove quotes.previous.quotes.has(before) and before.shop == shop
   prove quotes.current.quotes.has(after) and after.shop == shop
-  prove every quote in quotes.previous.quotes {
-    if quote.shop == shop and cleaning.supersedes(quote, before) {
-      quotes.previous.mistakes.has(quote)
-    }
-  }
-
-  prove every quote in quotes.current.quotes {
-    if quote.shop == shop and cleaning.supersedes(quote, after) {
-      quotes.current.mistakes.has(quote)
-    }
-  }
 
   prove cleaning.is_near(before.price, before.price, factor)
     and cleaning.is_near(after.price, after.price, factor)

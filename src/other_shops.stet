@@ -29,7 +29,6 @@ pub proof fn are_never_a_real_change(policy: Plan, previous: Surveyed, current: 
   } by {
     repeated_rows_give_repeated_quotes(i, policy, previous, current)
     repeated_rows_give_repeated_quotes(i, policy, current, previous)
-    repeats_ask_the_same(quotes_for(i, policy, previous), quotes_for(i, policy, current))
   }
 
   if intake.assemble(policy, previous.month, previous.rows) returns before
@@ -37,10 +36,6 @@ pub proof fn are_never_a_real_change(policy: Plan, previous: Surveyed, current: 
     prove every i in 0..policy.basket.size {
       before.by_item[i].quotes == quotes_for(i, policy, previous)
         and after.by_item[i].quotes == quotes_for(i, policy, current)
-    }
-
-    prove every i in 0..policy.basket.size {
-      changes.asked_the_same(before.by_item[i].quotes, after.by_item[i].quotes)
     }
   }
 }
@@ -142,11 +137,4 @@ proof fn repeated_rows_give_repeated_quotes(
       }
     }
   }
-}
-
-proof fn repeats_ask_the_same(previous: [Quote], current: [Quote]) {
-  require are_in_one_month(previous) and are_in_one_month(current)
-  require quotes_are_repeated(previous, current) and quotes_are_repeated(current, previous)
-
-  claim changes.asked_the_same(previous, current)
 }

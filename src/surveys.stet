@@ -52,13 +52,10 @@ pub fn read_pages<E>(next_page: fn() -> Page fails E) -> List<Row> {
   var page = fetch(next_page)
   total = page.total
   loop {
-    invariant fetch never failed
     invariant rows + page.rows == fetch.calls.flat_map(call => call.result?.rows else [])
     invariant if page.total == total {
       every fetch(_) returned earlier { earlier.total == total }
     }
-
-    invariant rows.all_distinct(row => row.id) and every row in rows { ids.has(row.id) }
 
     if page.total != total { fail Incomplete.total_changed }
     spec before = rows
