@@ -173,6 +173,8 @@ proof fn only_real_differences_are_compared(
   prove quotes.previous.quotes.has(before) and before.shop == shop
   prove quotes.current.quotes.has(after) and after.shop == shop
 
+  // If the shop had gone on to the other month's price, that visit would have been passed over as a
+  // mistake, and the shop would be disputed.
   prove cleaning.is_near(before.price, before.price, factor)
     and cleaning.is_near(after.price, after.price, factor)
   prove not went_on_to(quotes.previous.quotes, before, after.price)

@@ -38,7 +38,7 @@ pub type Cleaned {
     @quotes.filter(quote => is_near_both(quote.price, @usual, @factor)),
   )
 
-  // Any quote that's neither kept nor a mistake is listed as a duplicate, and only those are.
+  // Any quote that's neither kept nor a mistake is listed as a duplicate, and no mistake is.
   claim every quote in @quotes {
     @kept.get(quote.shop) == quote or @duplicates.has(quote) or @mistakes.has(quote)
   }

@@ -135,6 +135,8 @@ fn quote_from(row: Row, month: time.YearMonth, basket: [Item], names: Names) -> 
   (position, Quote { survey: row.survey, id: row.id, date: record.date, market, shop, price })
 }
 
+// The item and the quote that a row gives. It takes the matching of names and the reading of
+// package sizes from the code, so those are only tested.
 spec fn reading(row: Row, month: time.YearMonth, basket: [Item], names: Names) -> (Size, Quote)? {
   opaque
 
@@ -147,16 +149,15 @@ spec fn reading(row: Row, month: time.YearMonth, basket: [Item], names: Names) -
   (position, Quote { survey: row.survey, id: row.id, date: record.date, market, shop, price })
 }
 
+pub spec fn read_as(row: Row, policy: Plan, month: time.YearMonth) -> (Size, Quote)? {
+  reading(row, month, policy.basket, Names.new(policy))
+}
+
 // The quotes that the rows give for the item at this position in the basket.
 pub spec fn quotes_for(position: Int, policy: Plan, month: time.YearMonth, rows: [Row]) -> [Quote] {
-  names = Names.new(policy)
-  rows.filter_map(
-    row => if reading(row, month, policy.basket, names) is some((at, quote)) and at == position {
-      quote
-    } else {
-      none
-    }
-  )
+  rows.filter_map(row => {
+    if read_as(row, policy, month) is some((at, quote)) and at == position { quote } else { none }
+  })
 }
 
 // Returns the record's price for the size that the item is priced per.
@@ -237,11 +238,8 @@ fn Names.shop(self, survey: Survey, code: Str) -> Text? {
   }
 }
 
+// The shop that a row is from, whether or not its price can be used.
 pub spec fn shop_of(row: Row, policy: Plan) -> Text? {
   :record(record) = row.content else return none
   Names.new(policy).shop(row.survey, record.shop)
-}
-
-pub spec fn read_as(row: Row, policy: Plan, month: time.YearMonth) -> (Size, Quote)? {
-  reading(row, month, policy.basket, Names.new(policy))
 }

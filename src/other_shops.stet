@@ -114,6 +114,7 @@ proof fn repeated_rows_give_repeated_quotes(
     }
   }
 
+  // Go back from a quote to its row, across to that row's twin, and on to the twin's quote.
   prove every quote in quotes {
     if others.any(other_quote => other_quote.shop == quote.shop) {
       others.any(other_quote => is_repeat(other_quote, quote))

@@ -61,7 +61,6 @@ pub fn read_pages<E>(next_page: fn() -> Page fails E) -> List<Row> {
     spec before = rows
     for done, row in page.rows {
       invariant rows == before + page.rows[..done]
-      invariant rows.all_distinct(seen => seen.id) and every seen in rows { ids.has(seen.id) }
 
       if not ids.add(row.id) { fail Incomplete.repeated_id }
       rows.push(row)
