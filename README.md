@@ -78,24 +78,44 @@ The partner's takes an `x-api-key` header, and is asked for
        "commodity": "Rice (medium grain)", "package": "900 g", "price": "1.150", "currency": "JOD"}]}
 
 ## What's proved, and what's tested
-These are proved, each for the step that it describes:
-- A bill has a line for every item. An item with no price has no cost, and any other costs its exact
-  amount rounded up to a fils, which is never zero.
-- A bill has a total just when no price is missing and few enough are borrowed. The total is the
-  exact sum of the lines.
-- A market has a median just when it has enough shops, and at most half of those are on either side
-  of it.
-- A price is labeled local just when one of the district's markets has a median. A borrowed one is
-  the median of the named market's own shops, so it was never borrowed before. That market is within
-  the limit, and no nearer one in the plan has a median.
-- If no shop that was seen in both months changed a price, the two same-shop costings are equal,
-  whichever other shops were visited. The two parts of a change add up to the whole.
-- A shop keeps at most one price for an item in a month. With the default factor, no two prices
-  that are kept for it are 16 or more times apart.
-- The records that are used and those that are set aside add up to the number that were read.
+These are proved for every plan and all records, from the records that the surveys' modules return to
+the report that's handed over for printing. They say what a run does if it doesn't crash.
+- **Whole surveys.** A report is only made after both surveys were read for the month and the one
+  before. Each was read up to a page that says it's the last, and no page failed. Every record on
+  those pages is passed on, no id is repeated, and there are as many as each page said.
+- **Records.** Each one is used or listed as set aside, and the two counts add up to the number read.
+  Duplicates and prices that are far from the usual one are listed as such.
+- **Conversion.** A record of the month with a known item, market and shop gives a price just when
+  its package has the item's measure and its price is in range. That price is the exact one for the
+  item's size, rounded up to a fils.
+- **Cleaning.** The unit mistakes are exactly those of step 2, and every shop that has another price
+  keeps just the one of step 3. With the default factor, no two kept prices are 16 or more times apart,
+  and there are no mistakes if all of an item's prices are less than 4 times apart.
+- **Prices.** A local price is the median of the medians of the district's markets that have enough
+  shops. A price is borrowed only if there are none. It's then the median of the named market's own
+  shops, so it was never borrowed before. That market is within the limit, and no nearer one in the
+  plan has a median. A price is missing only if there's no such market either.
+- **Costs.** Every district has a bill for every household size, with a line for every item. An item
+  with no price has no cost, and any other costs its exact amount rounded up to a fils, which is never
+  zero. There's a total just when no price is missing and few enough are borrowed, and it's the exact
+  sum of the lines. Otherwise the report has the true reason.
+- **Real changes.** They compare exactly the shops of step 7, each month at its own prices. If the
+  shops seen both times have the same records in both months, or each asked one price throughout, no
+  district has a real change other than zero, whichever other shops were visited. The two parts of a
+  change add up to the whole. Other shops can still decide which prices are believed, and so affect
+  the size of a change when prices did move.
+- **Output.** The JSON's prices, sources, costs, totals and changes in fils are the report's. Once a
+  report is printed, the exit code is 0 if every district has every total for the month, and else 1.
 
-The rest is only tested: reading the plan and package sizes, paging and retries, matching names and
-shops, which prices are set aside, the median of a district's markets, the size of a real change, how
-the steps are joined, and the printed report. The built program is compared with an independent model
-on 60 made-up surveys, and is run on about half a million records. That a survey's pages add up to its
-stated total is checked on every run.
+These are only tested:
+- reading the plan, the surveys' replies and package sizes, and matching names and shops
+- which page is asked for, whether it's the last, that a whole survey is accepted, and retries
+- the other reasons for setting a record aside, and which of two equally near markets lends
+- percentages, the counts of records, the JSON's other fields and its encoding, and the text report
+
+The built program is compared with a separate model on 90 made-up surveys, where its text also has to
+agree with its JSON, and is run on about half a million records. A survey's own count is believed, so
+a record that it leaves out of that too can't be noticed.
+
+Overflow is checked at run time. A change of over 9 quadrillion dinars, which takes a plan and prices
+near all of their limits, stops the run with no report.
