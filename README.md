@@ -59,8 +59,9 @@ For real surveys, set `OWN_SURVEY_URL`, `OWN_SURVEY_TOKEN`, `PARTNER_SURVEY_URL`
 6. There's no total if a price is missing, or more than `max_borrowed_percent` (25) are borrowed.
 7. Steps 4 to 6 are repeated for both months, with only the shops that priced the item in both. The
    change in that total is the real change. The rest of the change is put down to the shops visited.
-   A shop is left out of this if one month passed over a later price of its as a mistake, and that
-   price is within the factor of the one that counts for it in the other month.
+   A shop is left out of this if the months disagree about it: it fell back on another visit because
+   a price was set aside as a mistake, and that price is within the factor of its price in the other
+   month.
 
 ## The surveys
 Both are read for the month and the one before. The agency's own takes a bearer token, and is asked
@@ -88,9 +89,9 @@ the report that's handed over for printing. They say what a run does if it doesn
 - **Conversion.** A record of the month with a known item, market and shop gives a price just when
   its package has the item's measure and its price is in range. That price is the exact one for the
   item's size, rounded up to a fils.
-- **Cleaning.** The unit mistakes are exactly those of step 2, and every shop that has another price
-  keeps just the one of step 3. With the default factor, no two kept prices are 16 or more times apart,
-  and there are no mistakes if all of an item's prices are less than 4 times apart.
+- **Cleaning.** Of those prices, the unit mistakes are exactly the ones of step 2, and every shop that
+  has another keeps just the one of step 3. With the default factor, no two kept prices are 16 or more
+  times apart, and there are no mistakes if all of an item's prices are less than 4 times apart.
 - **Prices.** A local price is the median of the medians of the district's markets that have enough
   shops. A price is borrowed only if there are none. It's then the median of the named market's own
   shops, so it was never borrowed before. That market is within the limit, and no nearer one in the
@@ -100,10 +101,10 @@ the report that's handed over for printing. They say what a run does if it doesn
   zero. There's a total just when no price is missing and few enough are borrowed, and it's the exact
   sum of the lines. Otherwise the report has the true reason.
 - **Real changes.** They compare exactly the shops of step 7, each month at its own prices. If the
-  shops seen both times have the same records in both months, or each asked one price throughout, no
-  district has a real change other than zero, whichever other shops were visited. The two parts of a
-  change add up to the whole. Other shops can still decide which prices are believed, and so affect
-  the size of a change when prices did move.
+  shops seen both times have the same records in both months, day for day, or each asked one price
+  throughout, no district has a real change other than zero, whichever other shops were visited. The
+  two parts of a change add up to the whole. Other shops can still decide which prices are believed,
+  and so affect the size of a change when prices did move.
 - **Output.** The JSON's prices, sources, costs, totals and changes in fils are the report's. Once a
   report is printed, the exit code is 0 if every district has every total for the month, and else 1.
 
