@@ -299,6 +299,38 @@ test "January is compared with December, and a fall has its sign" {
   })
 }
 
+test "the largest basket is reported, even when the two parts of its change pull apart" {
+  set_time_limit(120s)
+  amounts = `"priced_per": "1 g", "per_person": "100000 kg", "per_household": "100000 kg"`
+  basket = List.filled_by(250, i => "\{\"name\": \"{i}\", {amounts}\}")
+  largest_plan = `
+    {
+      "household_sizes": [30],
+      "rules": {"min_shops": 1, "unit_mistake_factor": 1000},
+      "basket": [ITEMS],
+      "districts": [{"name": "A", "markets": [{"name": "A"}]}]
+    }
+    `.replace("ITEMS", basket.join(", "))
+
+  // One shop is seen both times, and goes the opposite way from the others.
+  (first, second, sign) = each(("10000", "20", "+"), ("20", "10000", "-"))
+  for (month, same, others) in [("2026-11", first, second), ("2026-12", second, first)] {
+    for item in 0..250 {
+      Peers.add_partner("{month}-10", "A", "same", "{item}", "1 g", same)
+      for shop in 0..2 {
+        Peers.add_partner("{month}-10", "A", "{shop} in {month}", "{item}", "1 g", others)
+      }
+    }
+  }
+
+  with_settings(urls() + secrets(), () => {
+    write_file("plan.json", largest_plan)
+    expect run_command("plan.json 2026-12").stdout.contains("  {sign}15469000000000000.000  ")
+    expect run_command("plan.json 2026-12 --json").stdout
+      .contains("\"from_shops_visited_fils\": {sign.trim_prefix("+")}15469000000000000000\n")
+  })
+}
+
 test "a survey's text can't send control codes to the terminal" {
   with_surveys(() => {
     Peers.add_own("2026-12-03", "Ramtha", "R1", "\u{1b}[2Jtea", 1, 900)
