@@ -7,9 +7,10 @@ import ./pricing { DistrictPrice }
 pub type Prices = List<DistrictPrice?>
 
 pub type Cost = Int where 1 <= it <= 31_000_000_000_000_000
+pub type Total = Int where it >= 0
 
 // `costs` has an entry for each item, in the basket's order.
-pub data Bill { people: People, costs: List<Cost?>, total: Int? }
+pub data Bill { people: People, costs: List<Cost?>, total: Total? }
 
 // Why a district gets no total, with the number of items.
 pub type Gap = missing(Int) | too_many_borrowed(Int)

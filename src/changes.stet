@@ -3,6 +3,7 @@
 // Each month is costed twice by the same rules: once from all of its shops, and once from just the
 // shops that were seen in both months. The change in the second is real. What's left of the change
 // in the first comes from the shops that came and went.
+import ./bills { Total }
 import ./cleaning { Cleaned, Quote }
 import ./costings { Costing }
 import ./plan { District, Factor, Plan }
@@ -185,7 +186,7 @@ proof fn only_real_differences_are_compared(
 pub data Change { real: Int, from_shops_visited: Int }
 
 // Returns none unless all four totals are known.
-pub fn split(all_shops: BothMonths<Int?>, same: BothMonths<Int?>) -> Change? {
+pub fn split(all_shops: BothMonths<Total?>, same: BothMonths<Total?>) -> Change? {
   claim if all_shops.previous is some(previous)
       and all_shops.current is some(current)
       and same.previous is some(same_previous)
@@ -205,7 +206,7 @@ pub fn split(all_shops: BothMonths<Int?>, same: BothMonths<Int?>) -> Change? {
 pub type Percent = Decimal(1)
 
 // Returns by how much a price or a total has risen, to the nearest tenth of a percent.
-pub fn percent(fils: BothMonths<Int?>) -> Percent? {
+pub fn percent(fils: BothMonths<Total?>) -> Percent? {
   previous = try fils.previous
   tenths = (try fils.current - previous).mul_div(1000, previous, :half_up)
     else panic("prices are positive and bounded, so their ratio is too")

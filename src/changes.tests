@@ -99,13 +99,13 @@ test "a shop with the same records never shows a change" (visits: Visits, usual:
 }
 
 test "the two parts add up to the whole change" {
-  all_shops = BothMonths<Int?> { previous: 900, current: 1550 }
+  all_shops = BothMonths<Total?> { previous: 900, current: 1550 }
   expect split(all_shops, BothMonths { previous: 950, current: 1020 })
     == Change { real: 70, from_shops_visited: 580 }
   expect split(all_shops, BothMonths { previous: none, current: none }) is none
 }
 
-fn percent_text(previous: Int?, current: Int?) -> Text {
+fn percent_text(previous: Total?, current: Total?) -> Text {
   percent(BothMonths { previous, current }).map(change => change.text()) else "none"
 }
 

@@ -14,6 +14,10 @@ pub type Costing {
   claim every bill in @bills { (bill.total is none) == (@gap is not none) }
   claim every bill in @bills { bill.costs.size == @prices.size and bills.adds_up(bill) }
 
+pub spec fn Costing.fits(self, policy: Plan) -> Bool {
+  @prices.size == policy.basket.size and @bills.size == policy.household_sizes.size
+}
+
 // What a district's costing has to be, given the shops' prices for each item of the basket.
 pub spec fn is_costing(
   costed: Costing,

@@ -109,7 +109,14 @@ fn left_out(quote: Quote, item: Item, reason: Reason) -> SetAside {
 
 // Returns how many of a survey's rows were used.
 pub fn Month.used_from(self, survey: Survey) -> Int {
-  @by_item.sum(cleaned => cleaned.kept.count((_, quote) => quote.survey == survey))
+  var used = 0
+  for cleaned in @by_item {
+    for _, quote in cleaned.kept {
+      if quote.survey == survey { used += 1 }
+    }
+  }
+
+  used
 }
 
 data Refusal { reason: Reason, detail: Text }
@@ -118,6 +125,8 @@ fn refuse(reason: Reason, detail: Str) -> Refusal { Refusal { reason, detail } }
 
 // Returns the item's position in the basket, and the row's price for it.
 fn quote_from(row: Row, month: time.YearMonth, basket: [Item], names: Names) -> (Size, Quote) {
+  proved require every _, position in names.items { position < basket.size }
+
   claim if succeeds { reading(row, month, basket, names) == result }
   claim if fails { reading(row, month, basket, names) is none }
 

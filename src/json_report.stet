@@ -75,6 +75,8 @@ fn document(report: Report) -> Document {
 }
 
 fn district(policy: Plan, report: DistrictReport) -> District {
+  proved require report.fits(policy)
+
   claim shows_district(result, policy, report)
 
   District {
@@ -96,6 +98,8 @@ fn district(policy: Plan, report: DistrictReport) -> District {
 }
 
 fn basket(policy: Plan, costing: Costing) -> Basket {
+  proved require costing.fits(policy)
+
   claim shows_costing(result, policy, costing)
 
   Basket {
@@ -111,6 +115,8 @@ fn basket(policy: Plan, costing: Costing) -> Basket {
 }
 
 fn item(policy: Plan, costing: Costing, position: Size) -> Item {
+  proved require costing.fits(policy) and position < policy.basket.size
+
   claim shows_item(result, policy, costing, position)
 
   found = costing.prices[position]

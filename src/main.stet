@@ -2,6 +2,10 @@
 //
 // Reads both price surveys, and prints what the plan's basket costs in each district, and how that
 // has changed since the month before.
+
+// No plan or survey can stop a run by an overflow or an index, here or in any module below.
+must only panic explicitly
+
 import cli
 import error
 import io

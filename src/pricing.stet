@@ -126,7 +126,9 @@ pub fn MarketMedians.price_in(self, district: District, max_km: Km) -> DistrictP
     == with_medians.sum(market => shops_in(@shops, market.name).size)
   if not local.is_empty() {
     price = medians.median(local.map(median => median.price))
-    return DistrictPrice { price, source: :local, shops: local.sum(median => median.shops) }
+    shops = Int.of(local.sum(median => i128(median.shops)))
+      else panic("a shop is in one market, so there are no more shops than records")
+    return DistrictPrice { price, source: :local, shops }
   }
 
   lenders = district.nearby.filter(nearby => nearby.km <= max_km and @has(nearby.market))

@@ -1,4 +1,5 @@
 // All that the command reports, before it's put into words.
+import ./bills { Total }
 import ./changes { BothMonths, Change, Percent }
 import ./cleaning { Cleaned }
 import ./costings { Costing }
@@ -12,6 +13,14 @@ pub data DistrictReport {
   same_shops: BothMonths<Costing>,
 }
 
+// Each of its costings has a price for every item, and a bill for every household size.
+pub spec fn DistrictReport.fits(self, policy: Plan) -> Bool {
+  @all_shops.previous.fits(policy)
+    and @all_shops.current.fits(policy)
+    and @same_shops.previous.fits(policy)
+    and @same_shops.current.fits(policy)
+}
+
 pub type Report {
   pub readonly policy: Plan,
   pub readonly months: BothMonths<Month>,
@@ -20,6 +29,7 @@ pub type Report {
   claim @months.previous.by_item.size == @policy.basket.size
   claim @months.current.by_item.size == @policy.basket.size
   claim @districts.size == @policy.districts.size
+  claim every district in @districts { district.fits(@policy) }
 
   // Each district has its own name and figures, and each month is costed from its own prices.
   claim every i, district in @policy.districts {
@@ -114,6 +124,8 @@ pub fn Report.has_every_total(self) -> Bool {
 
 // `household` is a position in the plan's household sizes.
 pub fn DistrictReport.change(self, household: Size) -> Change? {
+  proved require has_bill(@all_shops, household) and has_bill(@same_shops, household)
+
   claim if @all_shops.previous.bills[household].total is some(previous)
       and @all_shops.current.bills[household].total is some(current)
       and @same_shops.previous.bills[household].total is some(same_previous)
@@ -129,20 +141,30 @@ pub fn DistrictReport.change(self, household: Size) -> Change? {
 }
 
 pub fn DistrictReport.real_percent(self, household: Size) -> Percent? {
+  proved require has_bill(@same_shops, household)
+
   changes.percent(totals(@same_shops, household))
 }
 
 // `item` is a position in the basket.
 pub fn DistrictReport.item_percent(self, item: Size) -> Percent? {
+  proved require item < @same_shops.previous.prices.size and item < @same_shops.current.prices.size
+
   changes.percent(BothMonths {
     previous: @same_shops.previous.prices[item]?.price,
     current: @same_shops.current.prices[item]?.price,
   })
 }
 
-fn totals(costed: BothMonths<Costing>, household: Size) -> BothMonths<Int?> {
+fn totals(costed: BothMonths<Costing>, household: Size) -> BothMonths<Total?> {
+  proved require has_bill(costed, household)
+
   BothMonths {
     previous: costed.previous.bills[household].total,
     current: costed.current.bills[household].total,
   }
+}
+
+spec fn has_bill(costed: BothMonths<Costing>, household: Int) -> Bool {
+  household < costed.previous.bills.size and household < costed.current.bills.size
 }

@@ -65,6 +65,8 @@ fn monthly_changes(report: Report) -> Text {
 }
 
 fn items(policy: Plan, district: DistrictReport) -> Text {
+  proved require district.fits(policy)
+
   costing = district.all_shops.current
   var rows: List<List<Text>> = [
     [district.name, "Per", "Price", "Real change"] + household_headings(policy) + ["Source"],
