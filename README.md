@@ -107,6 +107,8 @@ the report that's handed over for printing. They say what a run does if it doesn
   and so affect the size of a change when prices did move.
 - **Output.** The JSON's prices, sources, costs, totals and changes in fils are the report's. Once a
   report is printed, the exit code is 0 if every district has every total for the month, and else 1.
+- **No overflow.** No plan or records can stop a run with a sum that's too large or an index that's out
+  of range. That leaves out the libraries, and four checks of the program's own assumptions.
 
 These are only tested:
 - reading the plan, the surveys' replies and package sizes, and matching names and shops
@@ -117,6 +119,3 @@ These are only tested:
 The built program is compared with a separate model on 90 made-up surveys, where its text also has to
 agree with its JSON, and is run on about half a million records. A survey's own count is believed, so
 a record that it leaves out of that too can't be noticed.
-
-Overflow is checked at run time. A change of over 9 quadrillion dinars, which takes a plan and prices
-near all of their limits, stops the run with no report.

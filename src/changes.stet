@@ -182,8 +182,9 @@ proof fn only_real_differences_are_compared(
   prove not went_on_to(quotes.current.quotes, after, before.price)
 }
 
-// The two parts of the change in a total, in fils.
-pub data Change { real: Int, from_shops_visited: Int }
+// The two parts of the change in a total, in fils. If they go opposite ways, the second can be
+// twice the largest total.
+pub data Change { real: Int, from_shops_visited: i128 }
 
 // Returns none unless all four totals are known.
 pub fn split(all_shops: BothMonths<Total?>, same: BothMonths<Total?>) -> Change? {
@@ -200,7 +201,7 @@ pub fn split(all_shops: BothMonths<Total?>, same: BothMonths<Total?>) -> Change?
 
   overall = try all_shops.current - try all_shops.previous
   real = try same.current - try same.previous
-  Change { real, from_shops_visited: overall - real }
+  Change { real, from_shops_visited: i128(overall) - real }
 }
 
 pub type Percent = Decimal(1)

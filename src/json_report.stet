@@ -45,7 +45,25 @@ data Item {
   cost_fils: List<bills.Cost?>,
 }
 
-data Change { people: Int, real_fils: Int?, real_percent: Percent?, from_shops_visited_fils: Int? }
+data Change {
+  people: Int,
+  real_fils: Int?,
+  real_percent: Percent?,
+  from_shops_visited_fils: WideFils?,
+}
+
+// It's written as a number, like all the other money. A bare i128 would be in quotes.
+data WideFils { fils: i128 }
+
+WideFils is StandIn {
+  fn stand_in(self) -> json.Number {
+    json.Number.of("{@fils}") else panic("an integer is a JSON number")
+  }
+
+  fn from_stand_in(take value: json.Number) -> WideFils? {
+    WideFils { fils: i128.parse(value.source) catch _ { return none } }
+  }
+}
 
 data Records is Json {
   month: time.YearMonth,
@@ -91,7 +109,7 @@ fn district(policy: Plan, report: DistrictReport) -> District {
         people: policy.household_sizes[i],
         real_fils: change?.real,
         real_percent: report.real_percent(i),
-        from_shops_visited_fils: change?.from_shops_visited,
+        from_shops_visited_fils: change.map(parts => WideFils { fils: parts.from_shops_visited }),
       }
     }),
   }
@@ -165,7 +183,7 @@ spec fn splits_totals(change: Change, shown: District, household: Int) -> Bool {
     change.real_fils is some(real)
       and real == same_current - same_previous
       and change.from_shops_visited_fils is some(rest)
-      and previous + real + rest == current
+      and previous + real + rest.fils == current
   } else {
     change.real_fils is none and change.from_shops_visited_fils is none
   }

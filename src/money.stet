@@ -20,4 +20,7 @@ pub fn cost_of(wanted: Int, price: Price, size: Thousandths) -> Int {
 }
 
 // Returns an amount of fils in dinars, such as "1.250".
-pub fn dinars(fils: Int) -> Text { Dinars.units(fils).text() }
+pub fn dinars(fils: i128) -> Text {
+  sign = if fils < 0 { "-" } else { "" }
+  "{sign}{(fils / 1000).abs()}.{Int(fils % 1000).abs().zero_pad(3)}"
+}

@@ -11,3 +11,7 @@ test dinars {
   -40     => "-0.040"
   123_000 => "123.000"
 }
+
+test "dinars are written as a decimal is" (fils: Int) {
+  expect dinars(fils) == Dinars.units(fils).text()
+}

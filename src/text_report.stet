@@ -131,7 +131,7 @@ fn household_headings(policy: Plan) -> List<Text> {
 
 fn amount(fils: Int?) -> Text { fils.map(known => money.dinars(known)) else "-" }
 
-fn signed_amount(fils: Int?) -> Text {
+fn signed_amount(fils: i128?) -> Text {
   change = fils else return "-"
   if change > 0 { "+{money.dinars(change)}" } else { money.dinars(change) }
 }
