@@ -1,0 +1,61 @@
+import time
+import ./changes { BothMonths }
+import ./surveys { Record, Row }
+
+const named_plan = `
+  {
+    "household_sizes": [1, 4, 7],
+    "basket": [{"name": "ITEM", "priced_per": "1 kg", "per_person": "1 kg"}],
+    "districts": [
+      {"name": "DISTRICT", "markets": [{"name": "MARKET"}]},
+      {"name": "Borrower", "markets": [], "nearby": [{"market": "MARKET", "km": 12}]}
+    ]
+  }
+  `
+
+// Returns a report with a local price, a borrowed one and a duplicate, under these names.
+fn report_on(district: Str, market: Str, item: Str) -> Text {
+  policy = plan.decode(
+    named_plan.replace("DISTRICT", district).replace("MARKET", market).replace("ITEM", item)
+  )
+  months = [11, 12].map(number => {
+    month = time.YearMonth.parse("2026-{number}") else panic("that's a month")
+    rows = List.filled_by(4, i => {
+      shop = "{i % 3}"
+      record = Record { date: month.first_day(), market, shop, item, package: "1 kg", fils: 1000 }
+      Row { survey: :own, id: "{i}", content: :record(record) }
+    })
+
+    intake.assemble(policy, month, rows)
+  })
+
+  render(reports.build(policy, BothMonths { previous: months[0], current: months[1] }), true)
+}
+
+// By Unicode's rules, a line runs the way of its first letter, and numbers go the way of the last
+// letter before them. The mark U+200E counts as a Latin letter.
+fn runs_left_to_right(line: Str) -> Bool {
+  var has_begun = false, is_after_arabic = false
+  for c in line.chars {
+    match c {
+      'a'..='z' | 'A'..='Z' | '\u{200e}' => {
+        has_begun = true
+        is_after_arabic = false
+      }
+      '\u{600}'..='\u{6ff}' => {
+        if not has_begun { return false }
+        is_after_arabic = true
+      }
+      '0'..='9' => if is_after_arabic { return false }
+      else => {}
+    }
+  }
+
+  true
+}
+
+test "a district with an Arabic name has each total under its own household size" {
+  row = report_on("إربد", "Ramtha", "rice").lines()[2]
+  expect row.ends_with("1.000     4.000     7.000")
+  expect runs_left_to_right(row)
+}
