@@ -59,3 +59,29 @@ test "a district with an Arabic name has each total under its own household size
   expect row.ends_with("1.000     4.000     7.000")
   expect runs_left_to_right(row)
 }
+
+table Word    | text: Str {
+  latin       | "Ramtha"
+  accented    | "ʿAjlūn"
+  arabic      | "البادية"
+  two_arabic  | "الشمالية الغربية"
+  in_brackets | "(أرز)"
+  with_mark   | "إربد\u{200f}"
+}
+
+type Words = List<Word> where 1 <= it.size <= 3
+
+fn name_of(words: Words) -> Text { words.map(word => word.text).join(" ") }
+
+test "whatever the names, figures keep their places and names are whole" (
+  district: Words,
+  market: Words,
+  item: Words,
+) {
+  names = [name_of(district), name_of(market), name_of(item)]
+  report = report_on(names[0], names[1], names[2])
+  for line in report.lines() { expect runs_left_to_right(line) }
+
+  // A mark inside a name would change the order of its words.
+  for name in names { expect report.contains(name.replace("\u{200f}", "")) }
+}
