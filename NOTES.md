@@ -47,4 +47,6 @@ SPEC.md is a brief, so these were decided without the owner.
   the run, but a month with no records doesn't.
 - If no price from one of the surveys is used for a month, a warning goes to standard error.
 - If the shops seen both times give no total, the two months' totals are shown with no change.
+- The text's tables run from left to right, even with Arabic names. For that, a cell that isn't plain
+  ASCII has an invisible U+200E on each side and before each comma. The JSON has none added.
 - A real change's percentage is of the same shops' total for the month before, to the nearest tenth.

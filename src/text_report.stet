@@ -110,7 +110,7 @@ fn record_counts(month: Month) -> Text {
 fn set_aside(month: Month) -> Text {
   rows: List<List<Text>> =
     month.set_aside.map(row => ["{row.survey}", row.id, "{row.reason.label}", row.detail])
-  "Set aside for {month.month}\n" + unicode.format_table(rows, [])
+  "Set aside for {month.month}\n" + left_to_right(unicode.format_table(rows, []))
 }
 
 fn stated(rules: Rules) -> Text {
@@ -165,5 +165,22 @@ fn note(costing: Costing) -> Text {
 fn columns(rows: [List<Text>], first_number: Size, last_number: Size) -> Text {
   alignments =
     List.filled_by(last_number + 1, i => if i < first_number { Align.left } else { Align.right })
-  unicode.format_table(rows, alignments)
+  left_to_right(unicode.format_table(rows, alignments))
+}
+
+const left_to_right_mark = "\u{200e}"
+
+// Figures that follow an Arabic name are shown from right to left, and so under the wrong headings.
+// An invisible mark on each side of the name stops that. They go in last, since format_table would
+// drop them.
+fn left_to_right(lined_up: Str) -> Text {
+  lined_up.split('\n')
+    .map(line => line.split_text("  ").map(cell => marked(cell)).join("  "))
+    .join("\n")
+}
+
+// A lender's name is followed by a comma and its distance.
+fn marked(cell: Str) -> Text {
+  if cell.is_ascii() { return cell }
+  left_to_right_mark + cell.replace(",", "{left_to_right_mark},") + left_to_right_mark
 }
