@@ -4,6 +4,7 @@ import server/scenarios {
   Behavior, CommandResult, FakeResponse, PeerRequest, PeerResponse, Peers, peer_address,
   run_command, set_peer, set_peer_behavior, start_command, write_file,
 }
+import ./money
 
 with scenarios
 
@@ -346,6 +347,47 @@ test "a month with no records has no totals, and a warning for each survey" {
     expect result.stderr.contains("no price from the own survey was used for 2025-06")
     expect result.stderr.contains("no price from the partner survey was used for 2025-06")
   })
+}
+
+// A person needs 1,000 liters. A median takes two shops, and the district has two markets.
+fn water_plan(priced_per: Str) -> Text {
+  `
+    {
+      "household_sizes": [1],
+      "rules": {"min_shops": 2},
+      "basket": [{"name": "water", "priced_per": "SIZE", "per_person": "1 m3"}],
+      "districts": [{"name": "A", "markets": [{"name": "A0"}, {"name": "A1"}]}]
+    }
+    `.replace("SIZE", priced_per)
+}
+
+// Returns the total that's reported if four shops ask these prices for 1,000 liters, and whether
+// there was a warning about rounding.
+fn water_total(priced_per: Str, prices: [Int; 4]) -> (Int, Bool) {
+  for shop, fils in prices {
+    Peers.add_partner("2026-12-10", "A{shop / 2}", "{shop}", "water", "1 m3", money.dinars(fils))
+  }
+
+  var total = 0, is_warned = false
+  with_settings(urls() + secrets(), () => {
+    write_file("plan.json", water_plan(priced_per))
+    result = run_command("plan.json 2026-12 --json")
+    report = json.parse(result.stdout)
+    total = report.at("districts").item(0).at("current").at("total_fils").item(0).int()
+    is_warned = result.stderr.contains("warning: rounding may overstate the cost of water")
+  })
+
+  (total, is_warned)
+}
+
+test "water that's priced by the liter isn't rounded up by 29% without a warning" {
+  (priced_per, fils, expected) = each(
+    ("1 l", 3100, (4000, true)),
+    ("1 m3", 3100, (3100, false)),
+    ("1 l", 99_000, (99_000, true)),
+    ("1 l", 100_000, (100_000, false)),
+  )
+  expect water_total(priced_per, [fils; 4]) == expected
 }
 
 test "a wrong month or plan is refused" {
