@@ -1,4 +1,5 @@
 // These tests run the real main against two fake surveys, on a simulated network and clock.
+import arrays
 import json
 import server/scenarios {
   Behavior, CommandResult, FakeResponse, PeerRequest, PeerResponse, Peers, peer_address,
@@ -388,6 +389,21 @@ test "water that's priced by the liter isn't rounded up by 29% without a warning
     ("1 l", 100_000, (100_000, false)),
   )
   expect water_total(priced_per, [fils; 4]) == expected
+}
+
+type Milliliters = Int where 1 <= it <= 50_000
+type Tanker = Int where 3000 <= it <= 9000
+
+test "a cost is within about 2% of what the shops charge, or there's a warning" (
+  priced_per: Milliliters,
+  prices: [Tanker; 4],
+) {
+  (total, is_warned) = water_total("{priced_per} ml", arrays.map(prices, fils => Int(fils)))
+
+  // With two shops in each of two markets, the exact median is the mean of all four.
+  exact_times_four = prices.sum(fils => Int(fils))
+  expect 4 * total >= exact_times_four
+  expect is_warned or 4 * (total - 1) * 98 <= exact_times_four * 100
 }
 
 test "a wrong month or plan is refused" {
