@@ -39,7 +39,8 @@ For real surveys, set `OWN_SURVEY_URL`, `OWN_SURVEY_TOKEN`, `PARTNER_SURVEY_URL`
 - `household_sizes`: the numbers of people to report on, from 1 to 30.
 - `basket`: up to 250 items. Each has the size that it's `priced_per`, and a month's quantity
   `per_person`, `per_household` or both. Amounts are in g, kg, ml, l, m3, pieces or dozen, as in
-  `900 g` or `6 x 1.5 l`.
+  `900 g` or `6 x 1.5 l`. Prices are rounded up to a whole fils for `priced_per`, so choose a size that
+  costs at least 100 fils, such as `1 m3` of water and not `1 l`. There's a warning if a shop's is less.
 - `districts`: each has its `markets`, and the other districts' markets that are `nearby`.
 - `also_called`: the surveys' other names for an item or a market.
 - `same_shops`: the shops that both surveys visit, under each one's code.

@@ -16,6 +16,7 @@ import time
 import ./changes { BothMonths }
 import ./intake
 import ./json_report
+import ./money
 import ./own_survey { OwnSurvey }
 import ./partner_survey { PartnerSurvey }
 import ./plan { Plan }
@@ -79,15 +80,28 @@ fn Surveys.read(self, policy: Plan, month: time.YearMonth) -> intake.Month {
     () => @partner.rows_for(month) catch e { fail survey_failure(:partner, month, "{e}") },
   )
   assembled = intake.assemble(policy, month, own + partner)
+  warn_about(assembled, policy)
+  assembled
+}
+
+fn warn_about(assembled: intake.Month, policy: Plan) {
+  proved require assembled.by_item.size == policy.basket.size
 
   // A survey that has changed its names or its format would otherwise drop out quietly.
+  month = assembled.month
   for survey in surveys.Survey.all {
     if assembled.used_from(survey) == 0 {
       Log.line("basics: warning: no price from the {survey} survey was used for {month}")
     }
   }
 
-  assembled
+  for i, item in policy.basket {
+    if assembled.by_item[i].kept.any((_, quote) => quote.price < money.min_accurate_price) {
+      Log.line(
+        "basics: warning: rounding may overstate the cost of {item.name} for {month}, so give it a larger priced_per"
+      )
+    }
+  }
 }
 
 fn survey_failure(survey: surveys.Survey, month: time.YearMonth, reason: LogLine) -> Failure {

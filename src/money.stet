@@ -19,6 +19,10 @@ pub fn cost_of(wanted: Int, price: Price, size: Thousandths) -> Int {
   (price * wanted).ceil_div(size)
 }
 
+// Converting a price and taking two medians round it up by less than 2 fils in all. From this price
+// up, that's about 2% at most. Below it, a large quantity can come out far too dear.
+pub const min_accurate_price = 100
+
 // Returns an amount of fils in dinars, such as "1.250".
 pub fn dinars(fils: i128) -> Text {
   sign = if fils < 0 { "-" } else { "" }
