@@ -115,6 +115,11 @@ fn survey_failure(survey: surveys.Survey, month: time.YearMonth, reason: LogLine
 fn run(options: Options) -> Bool {
   claim never uses Stdout except [io.write_stdout]
 
+  // The plan that's used is the one in the file that was named.
+  claim before reports.build(used_policy, _) {
+    any read_plan(file) returned policy { identical(file, options.plan) and policy == used_policy }
+  }
+
   // The report is of the month that was asked for and the one before, each of them read in full.
   claim before reports.build(used_policy, months) {
     (any Surveys.read(_, read_for, month) returned assembled {
@@ -166,6 +171,12 @@ fn run(options: Options) -> Bool {
 }
 
 fn main() -> u8 {
+  // Unless the command line is refused or asks for help, it's run as it was given.
+  claim run called or cli.read<Options> failed _
+  claim before run(options) {
+    last cli.read<Options> returned given and identical(given, options)
+  }
+
   claim if run returned true { result == 0 }
   claim if run returned false { result == 1 }
   claim if run failed _ { result >= 2 }
