@@ -1,24 +1,41 @@
 # Notes
 
 ## Open questions
-SPEC.md is a brief, so these were decided without the owner.
+SPEC.md is a brief, so these were decided without the owner. The first four can give a wrong total.
 
+- **What if most shops have the same unit mistake?** The usual price comes from that month's records
+  alone, so the majority is believed, and the right prices are the ones set aside. If seven shops give
+  fils as dinars and six are right, rice is reported at 1,000 dinars a kilogram. If that happens in both
+  months, the change is 0.0%. A plausible range for each item in the plan would catch it.
+- **Can a real shortage be told from a unit mistake?** Not now, since the usual price is the whole
+  country's. If all of a district's shops go from 1.000 to 4.200 while the rest stay at 1.000, it keeps
+  its earlier visits or borrows, and shows 1.000 and 0.0%. With the rest at 1.100 it shows +320%. Only
+  the records set aside give it away. The alternative is to believe a market whose shops agree, which
+  would also believe one visitor's repeated mistake.
+- **Are shop codes unique across markets, and typed the same way each time?** That's assumed. If each
+  market numbers its shops from 1, one market's prices are set aside as duplicates of another's. And
+  `R1`, `R١` and `R1` with an invisible direction mark are three shops, enough for a median. The
+  alternative is to know a shop by its market and code, and to fold digits and marks.
+- **Should a converted price keep fractions of a fils?** It's rounded up, so that each cost follows from
+  the price that's shown. Water at 3.1 fils a liter then costs 29% too much if it's priced per liter.
+  The run warns of that, but still prints the figure. Fractions would change every report a little.
 - **What do the two surveys' APIs look like?** The brief names neither, so both are made up. Each
   has a small module of its own, to be adapted to the real service.
 - **What are the basket and the thresholds?** They're the agency's policy, so they come from a plan
   file. The defaults are guesses: 3 shops for a median, 4 times off for a unit mistake, 50 km for
   "nearby", and more than 25% of the items for "too many".
 - **Is "too many borrowed prices" a count or a share of the cost?** It's a count, so a district has
-  a total for every household size or for none. One costly item can be borrowed without losing it.
-- **What if most shops have the same unit mistake?** The usual price comes from that month's records
-  alone, so the majority is believed, and the right prices are the ones set aside. It shows as a huge
-  change from the month before. A plausible range for each item in the plan would catch it.
+  a total for every household size or for none. One costly item can be borrowed without losing it,
+  even if that's 97% of the cost.
 - **What if the two months disagree about a shop's price?** The usual price depends on the shops that
   were visited, so a shop's last price can be a mistake in one month and believed in the other. Such
   a shop is left out of the real change for that item, rather than guessing which month is right. If
   that leaves too few shops, the district shows no change, and not a change of zero.
 - **Is a shop's switch to another package size a real change?** It counts as one, since the price
-  for a kilogram at that shop did change. Brands aren't recorded.
+  for a kilogram at that shop did change. Brands aren't recorded. So a cheap sack that's recorded in
+  just one month shows as a change, though the shop's 1 kg bag cost the same in both.
+- **Does a shop that has run out still count?** Yes, at its last price that month. The alternative is to
+  let the latest visit decide, which would leave more gaps.
 
 ## Rules that must always hold
 1. A missing item is never priced at zero or dropped from the basket.
@@ -43,8 +60,10 @@ SPEC.md is a brief, so these were decided without the owner.
   kilograms, liters or pieces. Weights, volumes and counts are never converted into each other.
 - A record that can't be read is set aside. But one with no id, an id that's repeated, or a total
   that changes between pages fails the run, since the survey can't then be shown to be whole.
-- A call is tried four times, for up to 30 seconds each. A failure for the month before also fails
-  the run, but a month with no records doesn't.
+- A call is tried up to four times, for up to 30 seconds each, if it's lost, broken off or late, or gets
+  a 429, 500, 502, 503 or 504. A Retry-After is waited for, up to about two minutes. Any other bad reply
+  fails the run at once, as does a page of over 16 MB.
+- A failure for the month before also fails the run, but a month with no records doesn't.
 - If no price from one of the surveys is used for a month, a warning goes to standard error.
 - If the shops seen both times give no total, the two months' totals are shown with no change.
 - The text's tables run from left to right, even with Arabic names. For that, a cell that isn't plain

@@ -60,9 +60,9 @@ For real surveys, set `OWN_SURVEY_URL`, `OWN_SURVEY_TOKEN`, `PARTNER_SURVEY_URL`
 6. There's no total if a price is missing, or more than `max_borrowed_percent` (25) are borrowed.
 7. Steps 4 to 6 are repeated for both months, with only the shops that priced the item in both. The
    change in that total is the real change. The rest of the change is put down to the shops visited.
-   A shop is left out of this if the months disagree about it: it fell back on another visit because
-   a price was set aside as a mistake, and that price is within the factor of its price in the other
-   month.
+   A shop is left out of this if it moved to another market, or if the months disagree about it: it
+   fell back on another visit because a price was set aside as a mistake, and that price is within the
+   factor of its price in the other month.
 
 ## The surveys
 Both are read for the month and the one before. The agency's own takes a bearer token, and is asked
@@ -104,19 +104,21 @@ the report that's handed over for printing. They say what a run does if it doesn
 - **Real changes.** They compare exactly the shops of step 7, each month at its own prices. If the
   shops seen both times have the same records in both months, day for day, or each asked one price
   throughout, no district has a real change other than zero, whichever other shops were visited. The
-  two parts of a change add up to the whole. Other shops can still decide which prices are believed,
-  and so affect the size of a change when prices did move.
+  two parts of a change add up to the whole. Once any price moves, only the rule of step 7 is proved.
+  Other shops still decide which prices are believed, so they can hide a steep rise or let it through.
 - **Output.** The JSON's prices, sources, costs, totals and changes in fils are the report's. Once a
   report is printed, the exit code is 0 if every district has every total for the month, and else 1.
 - **No overflow.** No plan or records can stop a run with a sum that's too large or an index that's out
-  of range. That leaves out the libraries, and four checks of the program's own assumptions.
+  of range. That leaves out the libraries, counting one by one, and four checks that only a bug can fail.
 
 These are only tested:
 - reading the plan, the surveys' replies and package sizes, and matching names and shops
 - which page is asked for, whether it's the last, that a whole survey is accepted, and retries
 - the other reasons for setting a record aside, and which of two equally near markets lends
 - percentages, the counts of records, the JSON's other fields and its encoding, and the text report
+- the warnings, and that without one, rounding adds no more than about 2% and a fils to an item's cost
 
 The built program is compared with a separate model on 90 made-up surveys, where its text also has to
 agree with its JSON, and is run on about half a million records. A survey's own count is believed, so
-a record that it leaves out of that too can't be noticed.
+a record that it leaves out of that too can't be noticed. Nor can one that slips between the partner's
+numbered pages, if another is deleted and a third is added during the run.
