@@ -1,5 +1,4 @@
 // These tests run the real main against two fake surveys, on a simulated network and clock.
-import arrays
 import json
 import server/scenarios {
   Behavior, CommandResult, FakeResponse, PeerRequest, PeerResponse, Peers, peer_address,
@@ -364,7 +363,7 @@ fn water_plan(priced_per: Str) -> Text {
 
 // Returns the total that's reported if four shops ask these prices for 1,000 liters, and whether
 // there was a warning about rounding.
-fn water_total(priced_per: Str, prices: [Int; 4]) -> (Int, Bool) {
+fn water_total(priced_per: Str, prices: [Int]) -> (Int, Bool) {
   for shop, fils in prices {
     Peers.add_partner("2026-12-10", "A{shop / 2}", "{shop}", "water", "1 m3", money.dinars(fils))
   }
@@ -398,7 +397,7 @@ test "a cost is within about 2% of what the shops charge, or there's a warning" 
   priced_per: Milliliters,
   prices: [Tanker; 4],
 ) {
-  (total, is_warned) = water_total("{priced_per} ml", arrays.map(prices, fils => Int(fils)))
+  (total, is_warned) = water_total("{priced_per} ml", prices.map(fils => Int(fils)))
 
   // With two shops in each of two markets, the exact median is the mean of all four.
   exact_times_four = prices.sum(fils => Int(fils))
