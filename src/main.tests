@@ -429,6 +429,56 @@ test "a setting that's missing is named" {
   })
 }
 
+// ## Which shops count
+
+// One person needs 3 kg of rice. A and B have one market each, and nothing nearby.
+const rice_plan = `
+  {
+    "household_sizes": [1],
+    "basket": [{"name": "rice", "priced_per": "1 kg", "per_person": "3 kg"}],
+    "districts": [{"name": "A", "markets": [{"name": "A"}]}, {"name": "B", "markets": [{"name": "B"}]}],
+    "same_shops": []
+  }
+  `
+
+// Our own shops, numbered from 1, all ask this for a kilogram.
+fn add_rice(date: Str, market: Str, shops: Int, fils: Int) {
+  for shop in 1..=shops { Peers.add_own(date, market, "{shop}", "rice", 1, fils) }
+}
+
+data Printed { text: CommandResult, json: CommandResult }
+
+// Returns both forms of the report for 2026-12.
+fn printed(policy: Str) -> Printed {
+  var both: Printed? = none
+  with_settings(urls() + secrets(), () => {
+    write_file("plan.json", policy)
+    both = Printed {
+      text: run_command("plan.json 2026-12"),
+      json: run_command("plan.json 2026-12 --json"),
+    }
+  })
+
+  both else panic("the scene was run")
+}
+
+// Returns each district's total for one person.
+fn Printed.totals(self) -> List<Int?> {
+  report = json.parse(@json.stdout)
+  var totals = List<Int?>()
+  for district in report.at("districts").items() {
+    totals.push(district.at("current").at("total_fils").item(0).opt_int())
+  }
+
+  totals
+}
+
+test "two markets that both number their shops from 1 each keep their prices" {
+  add_rice("2026-12-05", "A", 3, 1000)
+  add_rice("2026-12-05", "B", 3, 1500)
+  expect printed(rice_plan).totals() == [3000, 4500]
+}
+
 // ## When things fail
 
 test "if either survey can't be read, there's no report" {
