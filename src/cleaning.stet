@@ -75,6 +75,11 @@ pub fn clean(quotes: [Quote], factor: Factor) -> Cleaned {
   claim result.kept.size + result.duplicates.size + result.mistakes.size == quotes.size
   claim every shop, quote in result.kept { quote.shop == shop and quotes.has(quote) }
 
+  // A quote only gives way to one from the same shop in the same market.
+  claim every quote in result.duplicates {
+    result.kept.get(quote.shop) is some(winner) and winner.market == quote.market
+  }
+
   // Prices in two different units are never both believed.
   claim every _, cheap in result.kept {
     every _, dear in result.kept { dear.price < cheap.price * factor * factor }

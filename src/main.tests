@@ -473,10 +473,44 @@ fn Printed.totals(self) -> List<Int?> {
   totals
 }
 
+// Returns how many shops each district's price is from.
+fn Printed.shops(self) -> List<Int> {
+  report = json.parse(@json.stdout)
+  var shops = List<Int>()
+  for district in report.at("districts").items() {
+    shops.push(district.at("current").at("items").item(0).at("shops").opt_int() else 0)
+  }
+
+  shops
+}
+
 test "two markets that both number their shops from 1 each keep their prices" {
   add_rice("2026-12-05", "A", 3, 1000)
   add_rice("2026-12-05", "B", 3, 1500)
   expect printed(rice_plan).totals() == [3000, 4500]
+}
+
+type Code = Int where 1 <= it <= 3
+type Day = Int where 1 <= it <= 2
+data Visit { survey: surveys.Survey, is_in_a: Bool, code: Code, day: Day }
+
+test "every shop that's visited counts once in its own market" (visits: List<Visit>) {
+  var in_a = Set<Text>(), in_b = Set<Text>()
+  for visit in visits {
+    Visit { survey, is_in_a, code, day } = visit
+    market = if is_in_a { "A" } else { "B" }
+    match survey {
+      :own => Peers.add_own("2026-12-0{day}", market, "{code}", "rice", 1, 1000)
+      :partner => Peers.add_partner("2026-12-0{day}", market, "{code}", "rice", "1 kg", "1.000")
+    }
+
+    // The pair makes the partner's shop 2 our shop 1, in each market.
+    edit seen = if is_in_a { in_a } else { in_b }
+    seen.add(if survey == :partner and code == 2 { "own 1" } else { "{survey} {code}" })
+  }
+
+  policy = rice_plan.replace("[]", `[{"own": "1", "partner": "2"}], "rules": {"min_shops": 1}`)
+  expect printed(policy).shops() == [in_a.size, in_b.size]
 }
 
 // ## When things fail
