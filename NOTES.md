@@ -12,10 +12,8 @@ SPEC.md is a brief, so these were decided without the owner. The first four can 
   its earlier visits or borrows, and shows 1.000 and 0.0%. With the rest at 1.100 it shows +320%. Only
   the records set aside give it away. The alternative is to believe a market whose shops agree, which
   would also believe one visitor's repeated mistake.
-- **Are shop codes unique across markets, and typed the same way each time?** That's assumed. If each
-  market numbers its shops from 1, one market's prices are set aside as duplicates of another's. And
-  `R1`, `R١` and `R1` with an invisible direction mark are three shops, enough for a median. The
-  alternative is to know a shop by its market and code, and to fold digits and marks.
+- **Are shop codes typed the same way each time?** That's assumed. `R1`, `R١` and `R1` with an invisible
+  direction mark are three shops, enough for a median. The alternative is to fold digits and marks.
 - **Should a converted price keep fractions of a fils?** It's rounded up, so that each cost follows from
   the price that's shown. Water at 3.1 fils a liter then costs 29% too much if it's priced per liter.
   The run warns of that, but still prints the figure. Fractions would change every report a little.
@@ -43,15 +41,16 @@ SPEC.md is a brief, so these were decided without the owner. The first four can 
 3. A district with a missing price, or too many borrowed ones, gets no total.
 4. Item costs add up to the total exactly, in fils.
 5. Visiting different shops never shows up as a real price change.
-6. A shop counts once for an item in a month, and a likely unit mistake doesn't count at all.
-7. No report is made from part of a survey, and no record is left out without a reason.
+6. A shop counts once for an item in a month, and is never a duplicate of a shop in another market.
+7. A likely unit mistake doesn't count at all.
+8. No report is made from part of a survey, and no record is left out without a reason.
 
 ## Other rules
 - Names and shop codes in the surveys are matched without case or surrounding spaces. A `nearby`
   market has to be written exactly as its `name` is.
-- A shop code is unique within its survey. Equal codes in the two surveys are different shops,
-  unless `same_shops` pairs them.
-- A shop that's in different markets in the two months isn't one that was seen both times.
+- Equal codes in the two surveys are different shops, unless `same_shops` pairs them. One of our own
+  codes may be in several pairs.
+- A shop that's recorded in two markets is two shops, within a month or from one month to the next.
 - If two nearby markets are equally far, the one that's listed first lends.
 - `nearby` goes one way: listing a market doesn't let its district borrow back.
 - A price that's null, blank, zero or negative means that the shop didn't have the item.

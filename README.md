@@ -43,7 +43,9 @@ For real surveys, set `OWN_SURVEY_URL`, `OWN_SURVEY_TOKEN`, `PARTNER_SURVEY_URL`
   costs at least 100 fils, such as `1 m3` of water and not `1 l`. There's a warning if a shop's is less.
 - `districts`: each has its `markets`, and the other districts' markets that are `nearby`.
 - `also_called`: the surveys' other names for an item or a market.
-- `same_shops`: the shops that both surveys visit, under each one's code.
+- `same_shops`: the shops that both surveys visit, under each one's code. A pair with a `market`, written
+  exactly as that market's `name`, holds only there. One without holds within each market. A partner's
+  code can be in several pairs only if each names a different market.
 - `rules`: the four thresholds below. Any that's left out has the value in brackets.
 
 ## How a cost is worked out
@@ -52,7 +54,8 @@ For real surveys, set `OWN_SURVEY_URL`, `OWN_SURVEY_TOKEN`, `PARTNER_SURVEY_URL`
 2. A price that's `unit_mistake_factor` (4) or more times above or below the item's usual price that
    month is set aside. The usual price is the middle one of all the shops in all markets. If there
    are two in the middle, a price has to be near both.
-3. A shop keeps one price for each item: the latest, then our own survey's, and then the cheapest.
+3. A shop is known by its survey, its market and its code. It keeps one price for each item: the
+   latest, then our own survey's, and then the cheapest.
 4. A market with at least `min_shops` (3) shops has a median. A district's price is the median of its
    markets' medians.
 5. If none of its markets has one, the district borrows from the nearest market within
@@ -118,7 +121,7 @@ These are only tested:
 - percentages, the counts of records, the JSON's other fields and its encoding, and the text report
 - the warnings, and that without one, rounding adds no more than about 2% and a fils to an item's cost
 
-The built program is compared with a separate model on 90 made-up surveys, where its text also has to
+The built program is compared with a separate model on 120 made-up surveys, where its text also has to
 agree with its JSON, and is run on about half a million records. A survey's own count is believed, so
 a record that it leaves out of that too can't be noticed. Nor can one that slips between the partner's
 numbered pages, if another is deleted and a third is added during the run.

@@ -24,6 +24,6 @@
   ],
   "same_shops": [
     {"own": "Ramtha-0", "partner": "P-Ramtha-0"},
-    {"own": "Mafraq-0", "partner": "P-Mafraq-0"}
+    {"own": "Mafraq-0", "partner": "P-Mafraq-0", "market": "Mafraq"}
   ]
 }

@@ -4,7 +4,7 @@
 // shops that were seen in both months. The change in the second is real. What's left of the change
 // in the first comes from the shops that came and went.
 import ./bills { Total }
-import ./cleaning { Cleaned, Quote }
+import ./cleaning { Cleaned, Quote, Shop }
 import ./costings { Costing }
 import ./plan { District, Factor, Plan }
 import ./pricing { ShopPrice }
@@ -95,26 +95,23 @@ spec fn went_on_to(quotes: [Quote], from: Quote, price: Int) -> Bool {
 spec fn compared_prices(month: Cleaned, quotes: BothMonths<Cleaned>, factor: Int) -> [ShopPrice] {
   quotes.current.kept.entry_list().filter_map(shop => {
     if is_compared(shop.key, quotes, factor) and month.kept.get(shop.key) is some(quote) {
-      ShopPrice { market: quote.market, price: quote.price }
+      ShopPrice { market: quote.shop.market, price: quote.price }
     } else {
       none
     }
   })
 }
 
-spec fn is_compared(shop: Text, quotes: BothMonths<Cleaned>, factor: Int) -> Bool {
-  quotes.previous.kept.get(shop) is some(previous)
-    and quotes.current.kept.get(shop) is some(current)
-    and previous.market == current.market
+spec fn is_compared(shop: Shop, quotes: BothMonths<Cleaned>, factor: Int) -> Bool {
+  quotes.previous.kept.has(shop)
+    and quotes.current.kept.has(shop)
     and not quotes.previous.is_disputed(shop, quotes.current, factor)
     and not quotes.current.is_disputed(shop, quotes.previous, factor)
 }
 
-// A shop that has moved to another market is left out, since it would shift both markets' medians.
-//
-// So is one whose prices the months disagree about. What's a mistake depends on the other shops
-// that were visited, so with the very same records, a shop can have its last price believed in one
-// month and fall back on an earlier one in the other. That difference isn't a real change.
+// A shop is left out if the months disagree about its prices. What's a mistake can depend on the
+// other shops that were visited, so with the very same records, a shop can have its last price
+// believed in one month and fall back on an earlier one in the other. That isn't a real change.
 fn same_shops(quotes: BothMonths<Cleaned>, factor: Factor) -> BothMonths<List<ShopPrice>> {
   claim if no_shop_changed(quotes) { result.previous == result.current }
   claim if asked_the_same(quotes.previous.quotes, quotes.current.quotes) {
@@ -139,18 +136,13 @@ fn same_shops(quotes: BothMonths<Cleaned>, factor: Factor) -> BothMonths<List<Sh
     }
   }
 
-  prove every shop, current in quotes.current.kept {
-    is_compared(shop, quotes, factor)
-      == (quotes.previous.kept.get(shop) is some(previous)
-        and previous.market == current.market
-        and not disputed.has(shop))
+  prove every shop, _ in quotes.current.kept {
+    is_compared(shop, quotes, factor) == (quotes.previous.kept.has(shop) and not disputed.has(shop))
   }
 
   var matched = BothMonths { previous: List<ShopPrice>(), current: List<ShopPrice>() }
   for shop, current in quotes.current.kept {
-    if quotes.previous.kept.get(shop) is some(previous)
-        and previous.market == current.market
-        and not disputed.has(shop) {
+    if quotes.previous.kept.get(shop) is some(previous) and not disputed.has(shop) {
       matched.previous.push(previous.shop_price())
       matched.current.push(current.shop_price())
     }
@@ -160,7 +152,7 @@ fn same_shops(quotes: BothMonths<Cleaned>, factor: Factor) -> BothMonths<List<Sh
 }
 
 proof fn only_real_differences_are_compared(
-  shop: Text,
+  shop: Shop,
   quotes: BothMonths<Cleaned>,
   factor: Factor,
 ) {

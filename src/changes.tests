@@ -18,10 +18,10 @@ const rice_plan = `
 // the day after the one before it.
 fn seen(prices: [(Str, Price)]) -> List<Quote> {
   List.filled_by(prices.size, i => {
-    (shop, price) = prices[i]
+    (code, price) = prices[i]
     date = time.Date.of(2026, 12, i + 1) else panic("there's a day for each price")
-    market = if shop.starts_with("R") { "Ramtha" } else { "Zaatari" }
-    Quote { survey: :own, id: "{i}", date, market, shop, price }
+    market = if code.starts_with("R") { "Ramtha" } else { "Zaatari" }
+    Quote { survey: :own, id: "{i}", date, shop: Shop { survey: :own, market, code }, price }
   })
 }
 
@@ -54,7 +54,7 @@ test "with nowhere to borrow from, there's no change, and not a change of zero" 
 test "a shop that moved isn't the same shop" {
   current = seen([("R1", 900), ("R2", 1000)])
   var previous = copy current
-  previous[1].market = "Zaatari"
+  previous[1].shop.market = "Zaatari"
   expect irbid_totals(previous, current) == (none, none)
 }
 

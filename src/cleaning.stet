@@ -6,13 +6,17 @@ import ./plan { Factor }
 import ./pricing { ShopPrice }
 import ./surveys { Survey }
 
-// One shop's price on one visit, converted to the size that the item is priced per.
-pub data Quote { survey: Survey, id: Text, date: time.Date, market: Text, shop: Text, price: Price }
+// A code only means something within one survey and one market. If both surveys visit a shop, it
+// goes by our own code.
+pub data Shop { survey: Survey, market: Text, code: Text }
 
-pub fn Quote.shop_price(self) -> ShopPrice { ShopPrice { market: @market, price: @price } }
+// One shop's price on one visit, converted to the size that the item is priced per.
+pub data Quote { survey: Survey, id: Text, date: time.Date, shop: Shop, price: Price }
+
+pub fn Quote.shop_price(self) -> ShopPrice { ShopPrice { market: @shop.market, price: @price } }
 
 // The one quote that counts for each shop.
-pub type ByShop = Map<Text, Quote>
+pub type ByShop = Map<Shop, Quote>
 
 // One item's quotes for a month, sorted out. The last four fields say how, for the claims.
 pub type Cleaned {
@@ -77,7 +81,7 @@ pub fn clean(quotes: [Quote], factor: Factor) -> Cleaned {
 
   // A quote only gives way to one from the same shop in the same market.
   claim every quote in result.duplicates {
-    result.kept.get(quote.shop) is some(winner) and winner.market == quote.market
+    result.kept.get(quote.shop) is some(winner) and winner.shop.market == quote.shop.market
   }
 
   // Prices in two different units are never both believed.
@@ -133,12 +137,12 @@ fn is_unit_mistake(price: Price, middle: (Price, Price), factor: Factor) -> Bool
 
 // Returns the shops that fell back on an earlier price, when the one that they passed over as a
 // mistake is near to what counts for them in the other month.
-pub fn Cleaned.disputed_by(self, other_month: Cleaned, factor: Factor) -> Set<Text> {
-  claim every shop: Text { result.has(shop) == @is_disputed(shop, other_month, factor) }
+pub fn Cleaned.disputed_by(self, other_month: Cleaned, factor: Factor) -> Set<Shop> {
+  claim every shop: Shop { result.has(shop) == @is_disputed(shop, other_month, factor) }
 
-  var shops = Set<Text>()
+  var shops = Set<Shop>()
   for done, mistake in @mistakes {
-    invariant every shop: Text {
+    invariant every shop: Shop {
       shops.has(shop) == any earlier in @mistakes[..done] {
         earlier.shop == shop and @disputes(earlier, other_month, factor)
       }
@@ -160,7 +164,7 @@ pub fn Cleaned.disputed_by(self, other_month: Cleaned, factor: Factor) -> Set<Te
   shops
 }
 
-pub spec fn Cleaned.is_disputed(self, shop: Text, other_month: Cleaned, factor: Int) -> Bool {
+pub spec fn Cleaned.is_disputed(self, shop: Shop, other_month: Cleaned, factor: Int) -> Bool {
   any mistake in @mistakes {
     mistake.shop == shop and @disputes(mistake, other_month, factor)
   }
@@ -180,7 +184,7 @@ fn one_per_shop(quotes: [Quote]) -> (ByShop, List<Quote>) {
   claim every quote in quotes { result.0.get(quote.shop) == quote or result.1.has(quote) }
   claim every quote in result.1 { quotes.has(quote) }
 
-  var best = Map<Text, Quote>(), others = List<Quote>()
+  var best = Map<Shop, Quote>(), others = List<Quote>()
   for quote in quotes {
     if best.get(quote.shop) is some(earlier) {
       if not quote.is_better_than(earlier) {

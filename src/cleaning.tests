@@ -1,6 +1,8 @@
+fn shop_called(code: Str) -> Shop { Shop { survey: :own, market: "Ramtha", code } }
+
 fn visit(shop: Str, price: Price, day: Int = 1, survey: Survey = :own) -> Quote {
   date = time.Date.of(2026, 12, day) else panic("that's a day of December")
-  Quote { survey, id: "{shop}-{day}-{price}", date, market: "Ramtha", shop, price }
+  Quote { survey, id: "{shop}-{day}-{price}", date, shop: shop_called(shop), price }
 }
 
 fn kept_prices(quotes: [Quote]) -> List<Price> {
@@ -24,7 +26,7 @@ test "a price that's four times the usual one, or a quarter of it, is a unit mis
 
 test "a mistyped last visit leaves the shop's earlier one" {
   cleaned = clean([visit("a", 800), visit("b", 820), visit("c", 790), visit("c", 790_000, 9)], 4)
-  expect cleaned.kept.get("c") == visit("c", 790)
+  expect cleaned.kept.get(shop_called("c")) == visit("c", 790)
   expect cleaned.mistakes == [visit("c", 790_000, 9)] and cleaned.duplicates.is_empty()
 }
 

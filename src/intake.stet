@@ -1,7 +1,7 @@
 // Turns a month's rows from both surveys into clean quotes, and says why each other row isn't one.
 import time
 import ./amounts
-import ./cleaning { Cleaned, Quote }
+import ./cleaning { Cleaned, Quote, Shop }
 import ./money { Price }
 import ./plan { Item, Plan }
 import ./surveys { Row, Survey }
@@ -103,7 +103,7 @@ spec fn are_listed(quotes: [Quote], reason: Reason, set_aside: [SetAside]) -> Bo
 }
 
 fn left_out(quote: Quote, item: Item, reason: Reason) -> SetAside {
-  detail = "{item.name} in {quote.market} at {money.dinars(quote.price)} per {item.priced_per}"
+  detail = "{item.name} in {quote.shop.market} at {money.dinars(quote.price)} per {item.priced_per}"
   SetAside { survey: quote.survey, id: quote.id, reason, detail }
 }
 
@@ -139,9 +139,10 @@ fn quote_from(row: Row, month: time.YearMonth, basket: [Item], names: Names) -> 
   position = names.items.get(plan.key(record.item)) else fail refuse(:not_in_basket, record.item)
   market =
     names.markets.get(plan.key(record.market)) else fail refuse(:unknown_market, record.market)
-  shop = names.shop(row.survey, record.shop) else fail refuse(:unreadable, "the shop is blank")
+  shop =
+    names.shop(row.survey, market, record.shop) else fail refuse(:unreadable, "the shop is blank")
   price = converted_price(record, basket[position])
-  (position, Quote { survey: row.survey, id: row.id, date: record.date, market, shop, price })
+  (position, Quote { survey: row.survey, id: row.id, date: record.date, shop, price })
 }
 
 // The item and the quote that a row gives. It takes the matching of names and the reading of
@@ -153,9 +154,9 @@ spec fn reading(row: Row, month: time.YearMonth, basket: [Item], names: Names) -
   if record.date.year != month.year or record.date.month != month.month { return none }
   position = try names.items.get(plan.key(record.item))
   market = try names.markets.get(plan.key(record.market))
-  shop = try names.shop(row.survey, record.shop)
+  shop = try names.shop(row.survey, market, record.shop)
   price = try price_for(try basket.get(position), record)
-  (position, Quote { survey: row.survey, id: row.id, date: record.date, market, shop, price })
+  (position, Quote { survey: row.survey, id: row.id, date: record.date, shop, price })
 }
 
 pub spec fn read_as(row: Row, policy: Plan, month: time.YearMonth) -> (Size, Quote)? {
@@ -220,7 +221,11 @@ fn comparable_size(package: Str, item: Item) -> amounts.Amount? {
 }
 
 // What the surveys' names mean, by their keys.
-type Names { items: Map<Text, Size>, markets: Map<Text, Text>, own_codes: Map<Text, Text> }
+type Names {
+  items: Map<Text, Size>,
+  markets: Map<Text, Text>,
+  own_codes: Map<(Text?, Text), Text>,  // by a pair's market, if it has one, and its partner's code
+}
 
 fn Names.new(policy: Plan) -> Names {
   var items = Map<Text, Size>(), markets = Map<Text, Text>()
@@ -232,23 +237,27 @@ fn Names.new(policy: Plan) -> Names {
     for key in plan.spellings(market.name, market.also_called) { markets[key] = market.name }
   }
 
-  own_codes = Map.of(policy.same_shops, shop => (plan.key(shop.partner), plan.key(shop.own)))
+  own_codes: Map<(Text?, Text), Text> =
+    Map.of(policy.same_shops, pair => ((pair.market, plan.key(pair.partner)), plan.key(pair.own)))
   Names { items, markets, own_codes }
 }
 
-// Returns one name for a shop, whichever survey visited it. The surveys number their shops
-// separately, so equal codes are different shops unless the plan says otherwise.
-fn Names.shop(self, survey: Survey, code: Str) -> Text? {
-  key = plan.key(code)
-  if key.is_empty() { return none }
-  match survey {
-    :own => "own {key}"
-    :partner => if @own_codes.get(key) is some(own) { "own {own}" } else { "partner {key}" }
+// Returns the same shop whichever survey visited it. The surveys number their shops separately, so
+// equal codes are different shops unless the plan says otherwise.
+fn Names.shop(self, survey: Survey, market: Text, typed_code: Str) -> Shop? {
+  code = plan.key(typed_code)
+  if code.is_empty() { return none }
+  if survey == :partner
+      and (@own_codes.get((market, code)) else @own_codes.get((none, code))) is some(own) {
+    return Shop { survey: :own, market, code: own }
   }
+
+  Shop { survey, market, code }
 }
 
 // The shop that a row is from, whether or not its price can be used.
-pub spec fn shop_of(row: Row, policy: Plan) -> Text? {
+pub spec fn shop_of(row: Row, policy: Plan) -> Shop? {
   :record(record) = row.content else return none
-  Names.new(policy).shop(row.survey, record.shop)
+  names = Names.new(policy)
+  names.shop(row.survey, try names.markets.get(plan.key(record.market)), record.shop)
 }

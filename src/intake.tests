@@ -47,7 +47,7 @@ test "names are matched, and packages are converted" {
     (:partner, Record { ..rice(), item: "EGGS", package: "1 dozen", fils: 1500 }),
   ])
   expect month.by_item.map(
-    cleaned => cleaned.kept.map((_, quote) => "{quote.market} {quote.price}")
+    cleaned => cleaned.kept.map((_, quote) => "{quote.shop.market} {quote.price}")
   ) == [["Ramtha 850"], ["Ramtha 3750"]]
   expect month.used_from(:own) == 1 and month.used_from(:partner) == 1
 }
@@ -59,7 +59,8 @@ test "a shop that both surveys visit counts once, but equal codes alone are diff
     (:partner, Record { ..rice(), shop: "P9" }),
     (:partner, rice()),
   ])
-  expect month.by_item[0].kept.keys() == ["own r1", "partner r1"]
+  expect month.by_item[0].kept.map((shop, _) => "{shop.survey} {shop.code}")
+    == ["own r1", "partner r1"]
   expect month.set_aside.map(row => (row.id, row.reason)) == [("1", :duplicate), ("2", :duplicate)]
 }
 

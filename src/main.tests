@@ -490,6 +490,25 @@ test "two markets that both number their shops from 1 each keep their prices" {
   expect printed(rice_plan).totals() == [3000, 4500]
 }
 
+test "a pair holds only in the market that it names, or else within each market" {
+  for market in ["A", "B"] {
+    add_rice("2026-12-05", market, 2, 1000)
+    Peers.add_partner("2026-12-05", market, "7", "rice", "1 kg", "1.000")
+  }
+
+  (pairs, totals, shops) = each<(Str, List<Int?>, List<Int>)>(
+    (`[{"own": "1", "partner": "7", "market": "A"}]`, [none, 3000], [0, 3]),
+    (`[{"own": "1", "partner": "7"}]`, [none, none], [0, 0]),
+    (
+      `[{"own": "1", "partner": "7", "market": "A"}, {"own": "3", "partner": "7", "market": "B"}]`,
+      [none, 3000],
+      [0, 3],
+    ),
+  )
+  report = printed(rice_plan.replace("[]", pairs))
+  expect report.totals() == totals and report.shops() == shops
+}
+
 type Code = Int where 1 <= it <= 3
 type Day = Int where 1 <= it <= 2
 data Visit { survey: surveys.Survey, is_in_a: Bool, code: Code, day: Day }

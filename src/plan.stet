@@ -48,8 +48,9 @@ pub data Market { name: Name, also_called: List<Name> = [] }
 // A market in another district, from which this one may borrow.
 pub data Nearby { market: Name, km: Km }
 
-// A shop that both surveys visit, under each one's code for it.
-pub data SameShop { own: Name, partner: Name }
+// A shop that both surveys visit, under each one's code for it. With no market, the pair holds
+// within each market.
+pub data SameShop { own: Name, partner: Name, market: Name? = none }
 
 pub data Invalid { message: Text }
 
@@ -64,7 +65,7 @@ pub fn decode(file: [u8]) -> Plan {
   check_unique("item", plan.basket.flat_map(item => spellings(item.name, item.also_called)))
   check_unique("district", plan.districts.map(district => key(district.name)))
   check_unique("market", markets.flat_map(market => spellings(market.name, market.also_called)))
-  check_unique("partner's shop", plan.same_shops.map(shop => key(shop.partner)))
+  check_pairs(plan.same_shops, markets)
   for item in plan.basket { check_measures(item) }
   for district in plan.districts { check_nearby(district, markets) }
 
@@ -81,8 +82,26 @@ pub fn spellings(name: Str, also_called: [Name]) -> List<Text> {
 fn check_unique(kind: Str, keys: [Text]) {
   var seen = Set<Text>()
   for name in keys {
-    if not seen.add(name) {
-      fail Invalid { message: "the {kind} \"{name}\" is listed twice" }
+    if not seen.add(name) { fail listed_twice(kind, name) }
+  }
+}
+
+fn listed_twice(kind: Str, name: Str) -> Invalid {
+  Invalid { message: "the {kind} \"{name}\" is listed twice" }
+}
+
+fn check_pairs(pairs: [SameShop], all_markets: [Market]) {
+  for pair in pairs {
+    if pair.market is some(name) and not all_markets.any(market => market.name == name) {
+      fail Invalid { message: "\"{name}\" is in same_shops, but isn't a market's name" }
+    }
+  }
+
+  // Only one pair may hold for a code in any market, and one with no market holds in them all.
+  for code, with_code in pairs.group_by(pair => key(pair.partner)) {
+    named_markets = Set.of(with_code.filter_map(pair => pair.market))
+    if with_code.size > 1 and named_markets.size < with_code.size {
+      fail listed_twice("partner's shop", code)
     }
   }
 }

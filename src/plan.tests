@@ -35,6 +35,33 @@ test "a name can only mean one thing" {
   expect refusal("P2", "p1") == `the partner's shop "p1" is listed twice`
 }
 
+// Returns why the sample is refused if both of its pairs have the partner's P1, in these markets.
+fn refusal_of_repeat(first: Str?, second: Str?) -> Text {
+  fields = [first, second].map(market => market.map(name => ", \"market\": \"{name}\"") else "")
+  refusal(
+    `"P1"}, {"own": "Z2", "partner": "P2"`,
+    "\"P1\"{fields[0]}\}, \{\"own\": \"Z2\", \"partner\": \"p1\"{fields[1]}",
+  )
+}
+
+test "a partner's code is in several pairs only if each names a different market" {
+  twice = `the partner's shop "p1" is listed twice`
+  expect refusal_of_repeat("Ramtha", "Zaatari") == "accepted"
+  expect refusal_of_repeat("Ramtha", "Ramtha") == twice
+  expect refusal_of_repeat("Ramtha", none) == twice
+  expect refusal_of_repeat(none, "Ramtha") == twice
+}
+
+test "one of our own shops can have two of the partner's codes" {
+  expect refusal("Z2", "Z1") == "accepted"
+}
+
+test "a pair's market is written exactly as its name is" {
+  name = each("Zarqa", "ramtha", "Irbid")
+  expect refusal(`"P1"`, "\"P1\", \"market\": \"{name}\"")
+    == "\"{name}\" is in same_shops, but isn't a market's name"
+}
+
 test "an item needs a quantity, in the measure that it's priced by" {
   expect refusal(`, "per_person": "3 kg"`, "").contains("needs per_person or per_household")
   expect refusal("3 kg", "0 kg").contains("must be an amount")

@@ -55,7 +55,7 @@ pub type Report {
 // Each item's prices, with one for each shop.
 spec fn kept_prices(month: Month) -> [[ShopPrice]] {
   month.by_item.map(cleaned => cleaned.kept.entry_list()
-    .map(shop => ShopPrice { market: shop.value.market, price: shop.value.price }))
+    .map(shop => ShopPrice { market: shop.value.shop.market, price: shop.value.price }))
 }
 
 spec fn paired(months: BothMonths<Month>) -> [BothMonths<Cleaned>] {

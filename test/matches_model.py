@@ -28,6 +28,17 @@ def scatter(rng, records):
             record["fils"] = round(record["fils"] * rng.choice([0.25, 0.5, 1, 1, 1, 2, 4]))
 
 
+def share_codes(rng, records):
+    """Numbers each market's shops from 0 in both surveys, and pairs some of them."""
+    for (survey, _), listed in records.items():
+        field = "shop" if survey == "own" else "outlet"
+        for record in listed:
+            record[field] = record[field].split("-")[-1]
+    plan["same_shops"] = [{"own": "0", "partner": "0"}] + [
+        {"own": rng.choice("246"), "partner": "1", "market": market[0]} for market in rng.sample(surveys.MARKETS, 3)
+    ]
+
+
 def dinars(fils, plus=""):
     if fils is None:
         return "-"
@@ -88,7 +99,7 @@ def check_text(text, report, seed):
         assert shown == [[cell for cell in row if cell] for row in rows], (seed, sections[i])
 
 
-for seed in range(90):
+for seed in range(120):
     rng = random.Random(seed)
     plan["rules"] = {
         "min_shops": rng.randint(1, 5),
@@ -96,10 +107,12 @@ for seed in range(90):
         "max_borrow_km": rng.choice([0, 35, 50, 200]),
         "max_borrowed_percent": rng.choice([0, 25, 50, 100]),
     }
-    pathlib.Path("plan.json").write_text(json.dumps(plan))
     records = surveys.make_records(seed, visit_chance=rng.choice([0.1, 0.4, 0.7, 1]))
     if seed >= 60:
         scatter(rng, records)
+    if seed >= 90:
+        share_codes(rng, records)
+    pathlib.Path("plan.json").write_text(json.dumps(plan))
     command = [os.environ["PROGRAM"], "plan.json", "2026-12"]
     run = surveys.run(command + ["--json"], records, page_size=rng.randint(30, 300), capture_output=True)
     assert run.stdout, (seed, run.stderr)

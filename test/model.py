@@ -19,22 +19,29 @@ def is_called(thing, name):
     return name.lower() in [known.lower() for known in [thing["name"], *thing.get("also_called", [])]]
 
 
+def shop_of(plan, survey, market, code):
+    for pair in plan["same_shops"]:
+        if survey == "partner" and pair["partner"] == code and pair.get("market", market) == market:
+            return "own", market, pair["own"]
+    return survey, market, code
+
+
 def visits(plan, records, month, item):
     """Returns an item's priced visits as (shop, market, price), from the worst claim to the best."""
-    own_codes = {shop["partner"]: shop["own"] for shop in plan["same_shops"]}
     markets = [market for district in plan["districts"] for market in district["markets"]]
     rows = [
         (r["date"], True, r["shop"], r["market"], r["item"], f"{r['size']} {r['unit']}", r["fils"])
         for r in records["own", month]
     ] + [
-        (r["date"], False, own_codes.get(r["outlet"], ("partner", r["outlet"])), r["market"],
+        (r["date"], False, r["outlet"], r["market"],
          r["commodity"], r["package"], Fraction(r["price"] or 0) * 1000)
         for r in records["partner", month]
     ]
     found = []
-    for date, is_own, shop, place, name, package, fils in rows:
+    for date, is_own, code, place, name, package, fils in rows:
         if fils > 0 and is_called(item, name):
             [market] = [market["name"] for market in markets if is_called(market, place)]
+            shop = shop_of(plan, "own" if is_own else "partner", market, code)
             price = math.ceil(fils * amount(item["priced_per"]) / amount(package))
             found.append(((date, is_own, -price), (shop, market, price)))
     return [visit for _, visit in sorted(found, key=lambda pair: pair[0])]
