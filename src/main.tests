@@ -509,6 +509,11 @@ test "a pair holds only in the market that it names, or else within each market"
   expect report.totals() == totals and report.shops() == shops
 }
 
+test "one shop's code, typed in three ways, doesn't make a median" {
+  for code in ["R1", "R١", "R1\u{200f}"] { Peers.add_own("2026-12-05", "A", code, "rice", 1, 1000) }
+  expect printed(rice_plan).totals() == [none, none]
+}
+
 type Code = Int where 1 <= it <= 3
 type Day = Int where 1 <= it <= 2
 data Visit { survey: surveys.Survey, is_in_a: Bool, code: Code, day: Day }
