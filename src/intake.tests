@@ -86,3 +86,66 @@ test "a price that's out of range, before or after it's converted, is a unit mis
   expect why(Record { ..rice(), package: "1 g", fils: 10_001 })
     == "likely unit mistake: rice in Ramtha at 10.001 per 0.001 kg"
 }
+
+table Digits | zero: Int {
+  western    | 0x30
+  arabic     | 0x660
+  persian    | 0x6f0
+}
+
+const invisible = "\u{61c}\u{200b}\u{200c}\u{200d}\u{200e}\u{200f}\u{202a}\u{202b}\u{202c}\u{202d}\u{202e}\u{2066}\u{2067}\u{2068}\u{2069}\u{feff}"
+
+// One way to type a name: its digits, and invisible marks with their positions.
+data Typing { digits: Digits, marks: List<(u8, u8)> }
+
+// The spaces around the name show that a mark doesn't stop them from being trimmed.
+fn Typing.typed(self, name: Str) -> Text {
+  var chars = " {name} ".char_list().map(c => {
+    digit = c.to_digit(10) else return c
+    Char.of(u32(@digits.zero + digit)) else panic("that's a digit")
+  })
+
+  marks = invisible.char_list()
+  for (mark, at) in @marks {
+    chars.insert(at % (chars.size + 1), marks[mark % marks.size])
+  }
+
+  chars.map(c => "{c}").join("")
+}
+
+test "however a name or a code is typed, it means what it looks like" (
+  in_plan: Typing,
+  in_own: Typing,
+  in_partner: Typing,
+  number: u16,
+) {
+  policy = plan.decode(
+    sample_plan
+      .replace("أرز", in_plan.typed("Rice {number}"))
+      .replace("Ar-Ramtha", in_plan.typed("Souq {number}"))
+      .replace("R1", in_plan.typed("R{number}"))
+      .replace("P9", in_plan.typed("P{number}"))
+  )
+  visits: List<(Survey, Typing, Text)> = [
+    (:own, in_own, "R{number}"),
+    (:own, in_partner, "R{number}"),
+    (:partner, in_partner, "P{number}"),
+    (:own, in_own, "R{Int(number) + 1}"),
+    (:own, in_own, ""),
+  ]
+  rows = List.filled_by(visits.size, i => {
+    (survey, typing, code) = visits[i]
+    record = Record {
+      ..rice(),
+      item: typing.typed("Rice {number}"),
+      market: typing.typed("Souq {number}"),
+      shop: typing.typed(code),
+    }
+
+    Row { survey, id: "{i}", content: :record(record) }
+  })
+
+  month = assemble(policy, december, rows)
+  expect month.by_item[0].kept.map((shop, _) => shop.code) == ["r{number}", "r{Int(number) + 1}"]
+  expect month.set_aside.map(row => row.reason) == [:unreadable, :duplicate, :duplicate]
+}
