@@ -12,8 +12,6 @@ SPEC.md is a brief, so these were decided without the owner. The first four can 
   its earlier visits or borrows, and shows 1.000 and 0.0%. With the rest at 1.100 it shows +320%. Only
   the records set aside give it away. The alternative is to believe a market whose shops agree, which
   would also believe one visitor's repeated mistake.
-- **Are shop codes typed the same way each time?** That's assumed. `R1`, `R١` and `R1` with an invisible
-  direction mark are three shops, enough for a median. The alternative is to fold digits and marks.
 - **Should a converted price keep fractions of a fils?** It's rounded up, so that each cost follows from
   the price that's shown. Water at 3.1 fils a liter then costs 29% too much if it's priced per liter.
   The run warns of that, but still prints the figure. Fractions would change every report a little.
@@ -46,8 +44,10 @@ SPEC.md is a brief, so these were decided without the owner. The first four can 
 8. No report is made from part of a survey, and no record is left out without a reason.
 
 ## Other rules
-- Names and shop codes in the surveys are matched without case or surrounding spaces. A `nearby`
-  market has to be written exactly as its `name` is.
+- Names and shop codes are matched without case or surrounding spaces, with Arabic and Persian digits
+  read as 0 to 9, and ignoring U+061C, U+200B to U+200F, U+202A to U+202E, U+2066 to U+2069 and U+FEFF.
+  One that has nothing else is blank. That doesn't apply to package sizes, prices, dates or ids.
+- A `nearby` market has to be written exactly as its `name` is.
 - Equal codes in the two surveys are different shops, unless `same_shops` pairs them. One of our own
   codes may be in several pairs.
 - A shop that's recorded in two markets is two shops, within a month or from one month to the next.

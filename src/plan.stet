@@ -3,7 +3,7 @@ import json { Json }
 import unicode
 import ./amounts { Amount }
 
-pub type Name = Text where not it.is_blank(), "can't be blank"
+pub type Name = Text where not key(it).is_empty(), "can't be blank"
 pub type Km = Int where it >= 0
 
 // The tops of these two keep every total within an Int.
@@ -54,8 +54,25 @@ pub data SameShop { own: Name, partner: Name, market: Name? = none }
 
 pub data Invalid { message: Text }
 
-// Names are typed by many people, so they're compared without case or the spaces around them.
-pub fn key(name: Str) -> Text { unicode.name_key(name) }
+// Names are typed by many people on many keyboards, so they're compared without case, invisible
+// marks or the spaces around them, and with one kind of digit.
+pub fn key(name: Str) -> Text {
+  if name.is_ascii() { return unicode.name_key(name) }
+
+  // The marks go first, or they'd shield a space from being trimmed.
+  var plain = ""
+  for c in name.chars {
+    match c {
+      '\u{660}'..='\u{669}' => plain.add_int(Int(c) - 0x660)  // Arabic
+      '\u{6f0}'..='\u{6f9}' => plain.add_int(Int(c) - 0x6f0)  // Persian
+      '\u{61c}' | '\u{200b}'..='\u{200f}' | '\u{202a}'..='\u{202e}' => {}
+      '\u{2066}'..='\u{2069}' | '\u{feff}' => {}
+      else => plain.push_char(c)
+    }
+  }
+
+  unicode.name_key(plain)
+}
 
 pub fn decode(file: [u8]) -> Plan {
   plan = json.decode_strict<Plan>(file) catch e { fail Invalid { message: e.text().unquoted() } }

@@ -35,6 +35,29 @@ test "a name can only mean one thing" {
   expect refusal("P2", "p1") == `the partner's shop "p1" is listed twice`
 }
 
+test "a name or a code in other digits, or with an invisible mark, is the same one" {
+  expect refusal("P2", each("P١", "P۱", "P1\u{200f}")) == `the partner's shop "p1" is listed twice`
+  expect refusal("Mafraq", "\u{feff}Irbid") == `the district "irbid" is listed twice`
+}
+
+test "a name or a code can't be blank, or only invisible marks" {
+  expect refusal(each("Medium rice", "Z1"), each(" ", "\u{200f}")).contains("can't be blank")
+}
+
+test "the characters next to those digits and marks still count" {
+  c = each(
+    "\u{61b}",
+    "\u{65f}",
+    "\u{66a}",
+    "\u{6ef}",
+    "\u{6fa}",
+    "\u{2010}",
+    "\u{202f}",
+    "\u{206a}",
+  )
+  expect key("A{c}B") == "a{c}b"
+}
+
 // Returns why the sample is refused if both of its pairs have the partner's P1, in these markets.
 fn refusal_of_repeat(first: Str?, second: Str?) -> Text {
   fields = [first, second].map(market => market.map(name => ", \"market\": \"{name}\"") else "")
