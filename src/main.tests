@@ -537,6 +537,18 @@ test "every shop that's visited counts once in its own market" (visits: List<Vis
   expect printed(policy).shops() == [in_a.size, in_b.size]
 }
 
+// ## Warnings
+
+test "a saved report says that rounding may have inflated it" {
+  add_rice("2026-12-05", "A", 3, 1050)
+  add_rice("2026-12-05", "B", 3, 1050)
+  report = printed(rice_plan.replace("1 kg", "1 g"))
+  expect report.totals() == [6000, 6000] and report.text.exit_code == 0
+
+  warning = "rounding may overstate the cost of rice for 2026-12"
+  expect report.text.stdout.contains(warning) and report.json.stdout.contains(warning)
+}
+
 // ## When things fail
 
 test "if either survey can't be read, there's no report" {
