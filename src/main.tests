@@ -539,6 +539,19 @@ test "every shop that's visited counts once in its own market" (visits: List<Vis
 
 // ## Warnings
 
+// Returns the warnings, once it has checked that standard error, the text and the JSON agree.
+fn Printed.warnings(self) -> List<Text> {
+  expect @text.stderr == @json.stderr and @text.exit_code == @json.exit_code
+  logged = @text.stderr.lines().map(line => "{line.trim_prefix("basics: warning: ")}")
+
+  opening = logged.map(warning => "- {warning}\n").join("")
+  expect @text.stdout.starts_with(
+    if logged.is_empty() { "Cost of the basket" } else { "Warnings\n{opening}\nCost of the basket" }
+  )
+  expect json.parse(@json.stdout).at("warnings").decode<List<Text>>() == logged
+  logged
+}
+
 test "a saved report says that rounding may have inflated it" {
   add_rice("2026-12-05", "A", 3, 1050)
   add_rice("2026-12-05", "B", 3, 1050)
@@ -547,6 +560,38 @@ test "a saved report says that rounding may have inflated it" {
 
   warning = "rounding may overstate the cost of rice for 2026-12"
   expect report.text.stdout.contains(warning) and report.json.stdout.contains(warning)
+}
+
+table ItemName | text: Str {
+  plain        | "rice"
+  two_words    | "long rice"
+  arabic       | "أرز"
+  hostile      | "\"rice\"\n\u{1b}[2J\u{202e}"
+}
+
+table Asked | fils: Int {
+  nothing   | 0
+  tiny      | 50
+  usual     | 1000
+  huge      | 1_000_000
+}
+
+// Three shops of each survey ask the same in each month, which gives every kind of warning or none.
+test "whatever is warned of is in both forms of the report" (name: ItemName, asked: [Asked; 4]) {
+  for i, month in ["2026-11", "2026-12"] {
+    for shop in 1..=3 {
+      Peers.add_own("{month}-05", "A", "{shop}", name.text, 1, asked[i].fils)
+      price = money.dinars(asked[i + 2].fils)
+      Peers.add_partner("{month}-05", "B", "{shop}", name.text, "1 kg", price)
+    }
+  }
+
+  report = printed(rice_plan.replace(`"rice"`, json.quote(name.text)))
+  warnings = report.warnings()
+  if asked.all(price => price == :usual) { expect warnings.is_empty() }
+  if asked.has(:nothing) { expect not warnings.is_empty() }
+  expect report.text.exit_code == if report.totals().has(none) { 1 } else { 0 }
+  expect not report.text.stdout.contains("\u{1b}")
 }
 
 // ## When things fail
