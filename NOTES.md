@@ -1,7 +1,7 @@
 # Notes
 
 ## Open questions
-SPEC.md is a brief, so these were decided without the owner. The first four can give a wrong total.
+SPEC.md is a brief, so these were decided without the owner. The first two can give a wrong total.
 
 - **What if most shops have the same unit mistake?** The usual price comes from that month's records
   alone, so the majority is believed, and the right prices are the ones set aside. If seven shops give
@@ -12,9 +12,6 @@ SPEC.md is a brief, so these were decided without the owner. The first four can 
   its earlier visits or borrows, and shows 1.000 and 0.0%. With the rest at 1.100 it shows +320%. Only
   the records set aside give it away. The alternative is to believe a market whose shops agree, which
   would also believe one visitor's repeated mistake.
-- **Should a converted price keep fractions of a fils?** It's rounded up, so that each cost follows from
-  the price that's shown. Water at 3.1 fils a liter then costs 29% too much if it's priced per liter.
-  The run warns of that, but still prints the figure. Fractions would change every report a little.
 - **What do the two surveys' APIs look like?** The brief names neither, so both are made up. Each
   has a small module of its own, to be adapted to the real service.
 - **What are the basket and the thresholds?** They're the agency's policy, so they come from a plan
@@ -63,7 +60,6 @@ SPEC.md is a brief, so these were decided without the owner. The first four can 
   a 429, 500, 502, 503 or 504. A Retry-After is waited for, up to about two minutes. Any other bad reply
   fails the run at once, as does a page of over 16 MB.
 - A failure for the month before also fails the run, but a month with no records doesn't.
-- If no price from one of the surveys is used for a month, a warning goes to standard error.
 - If the shops seen both times give no total, the two months' totals are shown with no change.
 - The text's tables run from left to right, even with Arabic names. For that, a cell that isn't plain
   ASCII has an invisible U+200E on each side and before each comma. The JSON has none added.

@@ -33,6 +33,12 @@ For real surveys, set `OWN_SURVEY_URL`, `OWN_SURVEY_TOKEN`, `PARTNER_SURVEY_URL`
 | 3 | A survey couldn't be read in full, so there's no report |
 | 4 | The report couldn't be printed in full |
 
+Warnings go to standard error and into the report, and don't change the exit code. The text begins with
+them under `Warnings`, if there are any, and the JSON always has the list `warnings`. For each of the
+two months, there's one if:
+- no price from one of the surveys was used
+- a shop's price for an item is under 100 fils, so that rounding may overstate its cost
+
 ## The plan
 [demo/plan.json](demo/plan.json) uses every field.
 
@@ -40,7 +46,7 @@ For real surveys, set `OWN_SURVEY_URL`, `OWN_SURVEY_TOKEN`, `PARTNER_SURVEY_URL`
 - `basket`: up to 250 items. Each has the size that it's `priced_per`, and a month's quantity
   `per_person`, `per_household` or both. Amounts are in g, kg, ml, l, m3, pieces or dozen, as in
   `900 g` or `6 x 1.5 l`. Prices are rounded up to a whole fils for `priced_per`, so choose a size that
-  costs at least 100 fils, such as `1 m3` of water and not `1 l`. There's a warning if a shop's is less.
+  costs at least 100 fils, such as `1 m3` of water and not `1 l`.
 - `districts`: each has its `markets`, and the other districts' markets that are `nearby`.
 - `also_called`: the surveys' other names for an item or a market.
 - `same_shops`: the shops that both surveys visit, under each one's code. A pair with a `market`, written

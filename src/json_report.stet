@@ -10,6 +10,7 @@ import ./reports { DistrictReport, Report }
 
 data Document is Json {
   month: time.YearMonth,
+  warnings: List<Text>,
   rules: Rules,
   districts: List<District>,
   records: List<Records>,
@@ -86,6 +87,7 @@ fn document(report: Report) -> Document {
 
   Document {
     month: report.months.current.month,
+    warnings: report.warnings(),
     rules: report.policy.rules,
     districts: report.districts.map(each_district => district(report.policy, each_district)),
     records: [records(report.months.current), records(report.months.previous)],

@@ -16,13 +16,13 @@ import time
 import ./changes { BothMonths }
 import ./intake
 import ./json_report
-import ./money
 import ./own_survey { OwnSurvey }
 import ./partner_survey { PartnerSurvey }
 import ./plan { Plan }
 import ./reports
 import ./surveys
 import ./text_report
+import ./warnings
 
 // Reports the cost of a month's basics, by district and household size. It reads the surveys at
 // OWN_SURVEY_URL and PARTNER_SURVEY_URL, with OWN_SURVEY_TOKEN and PARTNER_SURVEY_KEY.
@@ -80,28 +80,10 @@ fn Surveys.read(self, policy: Plan, month: time.YearMonth) -> intake.Month {
     () => @partner.rows_for(month) catch e { fail survey_failure(:partner, month, "{e}") },
   )
   assembled = intake.assemble(policy, month, own + partner)
-  warn_about(assembled, policy)
+
+  // These are logged at once, since they may help even if the run goes on to fail.
+  for warning in warnings.about(assembled, policy) { Log.line("basics: warning: {warning}") }
   assembled
-}
-
-fn warn_about(assembled: intake.Month, policy: Plan) {
-  proved require assembled.by_item.size == policy.basket.size
-
-  // A survey that has changed its names or its format would otherwise drop out quietly.
-  month = assembled.month
-  for survey in surveys.Survey.all {
-    if assembled.used_from(survey) == 0 {
-      Log.line("basics: warning: no price from the {survey} survey was used for {month}")
-    }
-  }
-
-  for i, item in policy.basket {
-    if assembled.by_item[i].kept.any((_, quote) => quote.price < money.min_accurate_price) {
-      Log.line(
-        "basics: warning: rounding may overstate the cost of {item.name} for {month}, so give it a larger priced_per"
-      )
-    }
-  }
 }
 
 fn survey_failure(survey: surveys.Survey, month: time.YearMonth, reason: LogLine) -> Failure {

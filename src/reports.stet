@@ -6,6 +6,7 @@ import ./costings { Costing }
 import ./intake { Month }
 import ./plan { District, Plan }
 import ./pricing { ShopPrice }
+import ./warnings
 
 pub data DistrictReport {
   name: Text,
@@ -112,6 +113,11 @@ fn all_shop_costings(policy: Plan, month: Month) -> List<Costing> {
   by_item = month.by_item.map(cleaned => cleaned.kept.map((_, quote) => quote.shop_price()))
   prove by_item == kept_prices(month)
   costings.for_districts(policy, by_item)
+}
+
+pub fn Report.warnings(self) -> List<Text> {
+  lines = warnings.about(@months.current, @policy) + warnings.about(@months.previous, @policy)
+  lines.map(line => "{line}")
 }
 
 pub fn Report.has_every_total(self) -> Bool {

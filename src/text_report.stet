@@ -11,7 +11,11 @@ import ./reports { DistrictReport, Report }
 import ./surveys { Survey }
 
 pub fn render(report: Report, lists_set_aside: Bool) -> Text {
-  var sections: List<Text> = [totals(report), monthly_changes(report)]
+  var sections = List<Text>()
+  warnings = report.warnings().map(warning => "- {warning}\n")
+  if not warnings.is_empty() { sections.push("Warnings\n" + warnings.join("")) }
+
+  sections += [totals(report), monthly_changes(report)]
   for district in report.districts { sections.push(items(report.policy, district)) }
   for month in [report.months.current, report.months.previous] {
     sections.push(record_counts(month))

@@ -55,7 +55,9 @@ fn runs_left_to_right(line: Str) -> Bool {
 }
 
 test "a district with an Arabic name has each total under its own household size" {
-  row = report_on("إربد", "Ramtha", "rice").lines()[2]
+  report = report_on("إربد", "Ramtha", "rice")
+  (_, some(table)) = report.cut_text("Cost of the basket") else panic("every report has that table")
+  row = table.lines()[2]
   expect row.ends_with("1.000     4.000     7.000")
   expect runs_left_to_right(row)
 }

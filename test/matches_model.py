@@ -93,6 +93,8 @@ def tables(report):
 
 def check_text(text, report, seed):
     sections = text.split("\n\n")
+    if report["warnings"]:
+        assert sections.pop(0).split("\n- ") == ["Warnings", *report["warnings"]], seed
     for i, rows in enumerate(tables(report)):
         lines = sections[i].splitlines()[2 if i < 2 else 1:]
         shown = [re.split("  +", line.strip()) for line in lines]
