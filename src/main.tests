@@ -537,6 +537,50 @@ test "every shop that's visited counts once in its own market" (visits: List<Vis
   expect printed(policy).shops() == [in_a.size, in_b.size]
 }
 
+// ## Which prices are believed
+
+fn plan_with_range(low: Int = 400, high: Int = 6000) -> Text {
+  rice_plan.replace(`"3 kg"`, "\"3 kg\", \"plausible_fils\": \{\"min\": {low}, \"max\": {high}\}")
+}
+
+// Returns a district's real change for one person, in fils and as a percentage.
+fn Printed.real_change(self, district: Size) -> Text {
+  report = json.parse(@json.stdout)
+  change = report.at("districts").item(district).at("changes").item(0)
+  "{change.at("real_fils").json()}, {change.at("real_percent").json()}%"
+}
+
+// Most of the shops are recorded in dinars where fils were meant.
+fn add_majority_mistake() {
+  for month in ["2026-11", "2026-12"] {
+    add_rice("{month}-05", "A", 6, 1000)
+    add_rice("{month}-05", "B", 7, 1_000_000)
+  }
+}
+
+fn add_shortage() {
+  for month in ["2026-11", "2026-12"] {
+    add_rice("{month}-05", "A", 6, 1000)
+    add_rice("{month}-05", "B", 3, 1000)
+  }
+
+  add_rice("2026-12-20", "B", 3, 4200)
+}
+
+test "with a range, a mistake isn't believed just because most shops share it" {
+  add_majority_mistake()
+  report = printed(plan_with_range())
+  expect report.text.exit_code == 1
+  expect report.totals() == [3000, none] and report.real_change(0) == "0, 0.0%"
+}
+
+test "with a range, a shortage in one district is a real change" {
+  add_shortage()
+  report = printed(plan_with_range())
+  expect report.text.exit_code == 0
+  expect report.totals() == [3000, 12_600] and report.real_change(1) == "9600, 320.0%"
+}
+
 // ## Warnings
 
 // Returns the warnings, once it has checked that standard error, the text and the JSON agree.
