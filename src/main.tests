@@ -518,15 +518,27 @@ type Code = Int where 1 <= it <= 3
 type Day = Int where 1 <= it <= 2
 data Visit { survey: surveys.Survey, is_in_a: Bool, code: Code, day: Day }
 
+// Records this price for a kilogram of rice, and returns the record's survey and id.
+fn Visit.add(self, fils: Int) -> Text {
+  date = "2026-12-0{@day}"
+  market = if @is_in_a { "A" } else { "B" }
+  match @survey {
+    :own => {
+      Peers.add_own(date, market, "{@code}", "rice", 1, fils)
+      "own v{Peers.own.size - 1}"
+    }
+    :partner => {
+      Peers.add_partner(date, market, "{@code}", "rice", "1 kg", money.dinars(fils))
+      "partner {Peers.partner.size - 1}"
+    }
+  }
+}
+
 test "every shop that's visited counts once in its own market" (visits: List<Visit>) {
   var in_a = Set<Text>(), in_b = Set<Text>()
   for visit in visits {
-    Visit { survey, is_in_a, code, day } = visit
-    market = if is_in_a { "A" } else { "B" }
-    match survey {
-      :own => Peers.add_own("2026-12-0{day}", market, "{code}", "rice", 1, 1000)
-      :partner => Peers.add_partner("2026-12-0{day}", market, "{code}", "rice", "1 kg", "1.000")
-    }
+    _ = visit.add(1000)
+    Visit { survey, is_in_a, code, .. } = visit
 
     // The pair makes the partner's shop 2 our shop 1, in each market.
     edit seen = if is_in_a { in_a } else { in_b }
@@ -548,6 +560,19 @@ fn Printed.real_change(self, district: Size) -> Text {
   report = json.parse(@json.stdout)
   change = report.at("districts").item(district).at("changes").item(0)
   "{change.at("real_fils").json()}, {change.at("real_percent").json()}%"
+}
+
+// Returns the survey and the id of each of the month's likely unit mistakes.
+fn Printed.mistakes(self) -> List<Text> {
+  report = json.parse(@json.stdout)
+  var mistakes = List<Text>()
+  for row in report.at("records").item(0).at("set_aside").items() {
+    if row.at("reason").text() == "unit_mistake" {
+      mistakes.push("{row.at("survey").text()} {row.at("id").text()}")
+    }
+  }
+
+  mistakes
 }
 
 // Most of the shops are recorded in dinars where fils were meant.
@@ -579,6 +604,29 @@ test "with a range, a shortage in one district is a real change" {
   report = printed(plan_with_range())
   expect report.text.exit_code == 0
   expect report.totals() == [3000, 12_600] and report.real_change(1) == "9600, 320.0%"
+}
+
+// These are often on a range's ends, and often many times apart.
+type Fils = Int where 1 <= it <= 20
+
+test "with a range, just the prices outside it are mistakes, whatever other shops ask" (
+  ends: (Fils, Fils),
+  visits: List<(Visit, Fils)>,
+) {
+  (low, high) = (min(ends.0, ends.1), max(ends.0, ends.1))
+  var outside = Set<Text>(), in_a = Set<Text>(), in_b = Set<Text>()
+  for (visit, fils) in visits {
+    id = visit.add(fils)
+    edit believed = if visit.is_in_a { in_a } else { in_b }
+    if low <= fils <= high { believed.add("{visit.survey} {visit.code}") } else { outside.add(id) }
+  }
+
+  report = printed(plan_with_range(low, high).replace("[]", `[], "rules": {"min_shops": 1}`))
+  expect report.text.exit_code == if in_a.is_empty() or in_b.is_empty() { 1 } else { 0 }
+  expect Set.of(report.mistakes()) == outside and report.shops() == [in_a.size, in_b.size]
+  for total in report.totals() {
+    if total is some(fils) { expect 3 * low <= fils <= 3 * high }
+  }
 }
 
 // ## Warnings
