@@ -1,17 +1,8 @@
 # Notes
 
 ## Open questions
-SPEC.md is a brief, so these were decided without the owner. The first two can give a wrong total.
+SPEC.md is a brief, so these were decided without the owner.
 
-- **What if most shops have the same unit mistake?** The usual price comes from that month's records
-  alone, so the majority is believed, and the right prices are the ones set aside. If seven shops give
-  fils as dinars and six are right, rice is reported at 1,000 dinars a kilogram. If that happens in both
-  months, the change is 0.0%. A plausible range for each item in the plan would catch it.
-- **Can a real shortage be told from a unit mistake?** Not now, since the usual price is the whole
-  country's. If all of a district's shops go from 1.000 to 4.200 while the rest stay at 1.000, it keeps
-  its earlier visits or borrows, and shows 1.000 and 0.0%. With the rest at 1.100 it shows +320%. Only
-  the records set aside give it away. The alternative is to believe a market whose shops agree, which
-  would also believe one visitor's repeated mistake.
 - **What do the two surveys' APIs look like?** The brief names neither, so both are made up. Each
   has a small module of its own, to be adapted to the real service.
 - **What are the basket and the thresholds?** They're the agency's policy, so they come from a plan
@@ -37,7 +28,8 @@ SPEC.md is a brief, so these were decided without the owner. The first two can g
 4. Item costs add up to the total exactly, in fils.
 5. Visiting different shops never shows up as a real price change.
 6. A shop counts once for an item in a month, and is never a duplicate of a shop in another market.
-7. A likely unit mistake doesn't count at all.
+7. A likely unit mistake doesn't count at all. No price outside an item's range is used, and other
+   shops never make one inside it a mistake.
 8. No report is made from part of a survey, and no record is left out without a reason.
 
 ## Other rules
@@ -51,7 +43,9 @@ SPEC.md is a brief, so these were decided without the owner. The first two can g
 - If two nearby markets are equally far, the one that's listed first lends.
 - `nearby` goes one way: listing a market doesn't let its district borrow back.
 - A price that's null, blank, zero or negative means that the shop didn't have the item.
-- A price above 10,000 dinars, before or after it's converted, is a likely unit mistake.
+- A price above 10,000 dinars, before or after it's converted, is a likely unit mistake, whatever the
+  item's range.
+- A price is rounded up before it's compared with a range, so 399.2 fils is within one that starts at 400.
 - An amount has to come to whole grams, milliliters or thousandths of a piece, and to at most 100,000
   kilograms, liters or pieces. Weights, volumes and counts are never converted into each other.
 - A record that can't be read is set aside. But one with no id, an id that's repeated, or a total

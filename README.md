@@ -47,6 +47,9 @@ two months, there's one if:
   `per_person`, `per_household` or both. Amounts are in g, kg, ml, l, m3, pieces or dozen, as in
   `900 g` or `6 x 1.5 l`. Prices are rounded up to a whole fils for `priced_per`, so choose a size that
   costs at least 100 fils, such as `1 m3` of water and not `1 l`.
+- `plausible_fils`: an item's range, if it has one, such as `{"min": 400, "max": 6000}`. It's in whole
+  fils for the item's `priced_per`, from 1 to 10,000,000. The report's rules state each range. In the
+  JSON they're in `rules.plausible_fils`, by item, which is left out if no item has one.
 - `districts`: each has its `markets`, and the other districts' markets that are `nearby`.
 - `also_called`: the surveys' other names for an item or a market.
 - `same_shops`: the shops that both surveys visit, under each one's code. A pair with a `market`, written
@@ -57,9 +60,10 @@ two months, there's one if:
 ## How a cost is worked out
 1. Each price is converted to the size that its item is priced per. Here and below, a part of a fils
    is rounded up.
-2. A price that's `unit_mistake_factor` (4) or more times above or below the item's usual price that
-   month is set aside. The usual price is the middle one of all the shops in all markets. If there
-   are two in the middle, a price has to be near both.
+2. Likely unit mistakes are set aside. If the item has a range, those are the prices below its `min`
+   or above its `max`. Otherwise they're the ones that are `unit_mistake_factor` (4) or more times above
+   or below its usual price that month. That's the middle one of all the shops in all markets, and if
+   there are two in the middle, a price has to be near both.
 3. A shop is known by its survey, its market and its code. It keeps one price for each item: the
    latest, then our own survey's, and then the cheapest.
 4. A market with at least `min_shops` (3) shops has a median. A district's price is the median of its
@@ -72,6 +76,10 @@ two months, there's one if:
    A shop is left out of this if it moved to another market, or if the months disagree about it: it
    fell back on another visit because a price was set aside as a mistake, and that price is within the
    factor of its price in the other month.
+
+**Give each item a range if you can.** Without one, the other shops decide what's believed. If most of
+them share a unit mistake, it's reported, and the right prices are set aside. A real fourfold rise in
+one district is set aside too, and can show as no change.
 
 ## The surveys
 Both are read for the month and the one before. The agency's own takes a bearer token, and is asked
@@ -127,7 +135,7 @@ These are only tested:
 - percentages, the counts of records, the JSON's other fields and its encoding, and the text report
 - the warnings, and that without one, rounding adds no more than about 2% and a fils to an item's cost
 
-The built program is compared with a separate model on 120 made-up surveys, where its text also has to
+The built program is compared with a separate model on 150 made-up surveys, where its text also has to
 agree with its JSON, and is run on about half a million records. A survey's own count is believed, so
 a record that it leaves out of that too can't be noticed. Nor can one that slips between the partner's
 numbered pages, if another is deleted and a third is added during the run.

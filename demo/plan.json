@@ -3,7 +3,10 @@
   "rules": {"min_shops": 3, "unit_mistake_factor": 4, "max_borrow_km": 50, "max_borrowed_percent": 25},
   "basket": [
     {"name": "bread", "also_called": ["Bread (pita)"], "priced_per": "1 kg", "per_person": "7.5 kg"},
-    {"name": "rice", "also_called": ["Rice (medium grain)"], "priced_per": "1 kg", "per_person": "3 kg"},
+    {
+      "name": "rice", "also_called": ["Rice (medium grain)"], "priced_per": "1 kg", "per_person": "3 kg",
+      "plausible_fils": {"min": 400, "max": 6000}
+    },
     {"name": "lentils", "priced_per": "1 kg", "per_person": "1.2 kg"},
     {"name": "oil", "also_called": ["Oil (vegetable)"], "priced_per": "1 l", "per_person": "990 ml"},
     {"name": "eggs", "priced_per": "30 pieces", "per_person": "12 pieces"},

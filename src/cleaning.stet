@@ -2,7 +2,7 @@
 import time
 import ./medians
 import ./money { Price }
-import ./plan { Factor }
+import ./plan { Factor, PriceRange }
 import ./pricing { ShopPrice }
 import ./surveys { Survey }
 
@@ -18,13 +18,14 @@ pub fn Quote.shop_price(self) -> ShopPrice { ShopPrice { market: @shop.market, p
 // The one quote that counts for each shop.
 pub type ByShop = Map<Shop, Quote>
 
-// One item's quotes for a month, sorted out. The last four fields say how, for the claims.
+// One item's quotes for a month, sorted out. The last five fields say how, for the claims.
 pub type Cleaned {
   pub readonly kept: ByShop = Map(),
   pub readonly duplicates: List<Quote> = [],
   pub readonly mistakes: List<Quote> = [],
   pub readonly quotes: ProofOnly<List<Quote>> = proof_only([]),
   pub readonly factor: ProofOnly<Factor>,
+  pub readonly range: ProofOnly<PriceRange?>,
   votes: ProofOnly<ByShop> = proof_only(Map()),
   usual: ProofOnly<(Price, Price)> = proof_only((1, 1)),
 }
@@ -33,13 +34,13 @@ pub type Cleaned {
   claim @quotes.is_empty()
     or medians.are_middle(@usual.0, @usual.1, @votes.entry_list().map(vote => vote.value.price))
 
-  // The mistakes are just the quotes that are far from those.
-  claim @mistakes == @quotes.filter(quote => not is_near_both(quote.price, @usual, @factor))
+  // The mistakes are just the quotes that are outside the range, or with no range, far from those.
+  claim @mistakes == @quotes.filter(quote => not is_believed(quote.price, @range, @usual, @factor))
 
   // Every shop that has any other quote keeps the best of them.
   claim is_best_of_each_shop(
     @kept,
-    @quotes.filter(quote => is_near_both(quote.price, @usual, @factor)),
+    @quotes.filter(quote => is_believed(quote.price, @range, @usual, @factor)),
   )
 
   // Any quote that's neither kept nor a mistake is listed as a duplicate, and no mistake is.
@@ -47,14 +48,15 @@ pub type Cleaned {
     @kept.get(quote.shop) == quote or @duplicates.has(quote) or @mistakes.has(quote)
   }
   claim every quote in @duplicates {
-    @quotes.has(quote) and is_near_both(quote.price, @usual, @factor)
+    @quotes.has(quote) and is_believed(quote.price, @range, @usual, @factor)
   }
 
 pub spec fn is_near(price: Int, other: Int, factor: Int) -> Bool {
   price < other * factor and other < price * factor
 }
 
-spec fn is_near_both(price: Int, usual: (Price, Price), factor: Int) -> Bool {
+spec fn is_believed(price: Int, range: PriceRange?, usual: (Price, Price), factor: Int) -> Bool {
+  if range is some(plausible) { return plausible.min <= price <= plausible.max }
   is_near(price, usual.0, factor) and is_near(price, usual.1, factor)
 }
 
@@ -72,8 +74,8 @@ spec fn is_best_of_each_shop(best: ByShop, quotes: [Quote]) -> Bool {
     }
 }
 
-pub fn clean(quotes: [Quote], factor: Factor) -> Cleaned {
-  claim result.quotes == quotes and result.factor == factor
+pub fn clean(quotes: [Quote], factor: Factor, range: PriceRange? = none) -> Cleaned {
+  claim result.quotes == quotes and result.factor == factor and result.range == range
 
   // Every quote is accounted for, and the one that's kept for a shop is that shop's own.
   claim result.kept.size + result.duplicates.size + result.mistakes.size == quotes.size
@@ -84,17 +86,31 @@ pub fn clean(quotes: [Quote], factor: Factor) -> Cleaned {
     result.kept.get(quote.shop) is some(winner) and winner.shop.market == quote.shop.market
   }
 
-  // Prices in two different units are never both believed.
-  claim every _, cheap in result.kept {
-    every _, dear in result.kept { dear.price < cheap.price * factor * factor }
+  // No price outside the range is used, and other shops never make one inside it a mistake.
+  claim if range is some(ends) {
+    (every _, quote in result.kept { ends.min <= quote.price <= ends.max })
+      and every quote in quotes {
+        if ends.min <= quote.price <= ends.max {
+          result.kept.has(quote.shop) and not result.mistakes.has(quote)
+        }
+      }
   }
 
-  // If the prices agree with each other, every shop counts.
-  claim if quotes.all(a => quotes.all(b => a.price < b.price * factor)) {
+  // With no range, prices in two different units are never both believed.
+  claim if range is none {
+    every _, cheap in result.kept {
+      every _, dear in result.kept { dear.price < cheap.price * factor * factor }
+    }
+  }
+
+  // With no range, if the prices agree with each other, every shop counts.
+  claim if range is none and quotes.all(a => quotes.all(b => a.price < b.price * factor)) {
     result.mistakes.is_empty() and quotes.all(quote => result.kept.has(quote.shop))
   }
 
-  if quotes.is_empty() { return Cleaned { factor: proof_only(factor) } }
+  if quotes.is_empty() {
+    return Cleaned { factor: proof_only(factor), range: proof_only(range) }
+  }
 
   // Each shop has one vote on what's usual, however often it was visited.
   (votes, _) = one_per_shop(quotes)
@@ -103,26 +119,31 @@ pub fn clean(quotes: [Quote], factor: Factor) -> Cleaned {
   // Mistakes go first, so that a shop whose last visit was mistyped still has its earlier one.
   var plausible = List<Quote>(), mistakes = List<Quote>()
   for quote in quotes {
-    if is_unit_mistake(quote.price, usual, factor) {
-      mistakes.push(quote)
-    } else {
-      plausible.push(quote)
+    is_mistake = match range {
+      some(ends) => quote.price < ends.min or quote.price > ends.max
+      none => is_far_from(quote.price, usual, factor)
     }
+
+    if is_mistake { mistakes.push(quote) } else { plausible.push(quote) }
   }
 
-  prove plausible == quotes.filter(quote => is_near_both(quote.price, usual, factor))
+  prove plausible == quotes.filter(quote => is_believed(quote.price, range, usual, factor))
+  prove mistakes == quotes.filter(quote => not is_believed(quote.price, range, usual, factor))
+  prove every quote in mistakes { not is_believed(quote.price, range, usual, factor) }
   prove quotes.any(quote => quote.price == usual.0) and quotes.any(quote => quote.price == usual.1)
-  prove if quotes.all(a => quotes.all(b => a.price < b.price * factor)) {
-    quotes.all(quote => is_near_both(quote.price, usual, factor)) and plausible == quotes
+  prove if range is none and quotes.all(a => quotes.all(b => a.price < b.price * factor)) {
+    quotes.all(quote => is_believed(quote.price, range, usual, factor)) and plausible == quotes
   }
 
   (kept, duplicates) = one_per_shop(plausible)
+  prove every _, quote in kept { is_believed(quote.price, range, usual, factor) }
   Cleaned {
     kept,
     duplicates,
     mistakes,
     quotes: proof_only(quotes),
     factor: proof_only(factor),
+    range: proof_only(range),
     votes: proof_only(votes),
     usual: proof_only(usual),
   }
@@ -130,7 +151,7 @@ pub fn clean(quotes: [Quote], factor: Factor) -> Cleaned {
 
 // A price has to be near both of the middle prices, and not just their mean. If half of the shops
 // are a thousand times too high, the mean is too, and only the mistakes would be near it.
-fn is_unit_mistake(price: Price, middle: (Price, Price), factor: Factor) -> Bool {
+fn is_far_from(price: Price, middle: (Price, Price), factor: Factor) -> Bool {
   (low, high) = middle
   price >= low * factor or price * factor <= high
 }
@@ -148,15 +169,15 @@ pub fn Cleaned.disputed_by(self, other_month: Cleaned, factor: Factor) -> Set<Sh
       }
     }
 
-    prove not is_near_both(mistake.price, @usual, @factor)
+    prove not is_believed(mistake.price, @range, @usual, @factor)
     prove if @kept.get(mistake.shop) is some(fallback) {
-      is_near_both(fallback.price, @usual, @factor) and fallback.price != mistake.price
+      is_believed(fallback.price, @range, @usual, @factor) and fallback.price != mistake.price
     }
 
     if @kept.get(mistake.shop) is some(fallback)
         and other_month.kept.get(mistake.shop) is some(believed)
         and mistake.is_better_than(fallback)
-        and not is_unit_mistake(mistake.price, (believed.price, believed.price), factor) {
+        and not is_far_from(mistake.price, (believed.price, believed.price), factor) {
       shops.add(mistake.shop)
     }
   }

@@ -27,10 +27,11 @@ pub fn assemble(policy: Plan, month: time.YearMonth, rows: [Row]) -> Month {
   claim result.by_item.sum(cleaned => cleaned.kept.size) + result.set_aside.size == rows.size
   claim result.by_item.size == policy.basket.size and result.month == month
 
-  // Each item is cleaned by the plan's factor, from all of the rows that price it and no others.
+  // Each item is cleaned by the plan's factor and its own range, from just the rows that price it.
   claim every position, cleaned in result.by_item {
     cleaned.quotes == quotes_for(position, policy, month, rows)
       and cleaned.factor == policy.rules.unit_mistake_factor
+      and cleaned.range == policy.basket[position].plausible_fils
   }
 
   // A row that gives no quote is listed, and so is each quote that isn't kept, with its reason.
@@ -82,10 +83,13 @@ pub fn assemble(policy: Plan, month: time.YearMonth, rows: [Row]) -> Month {
     }
 
     invariant every i, cleaned in by_item {
-      cleaned.quotes == quotes[i] and cleaned.factor == policy.rules.unit_mistake_factor
+      cleaned.quotes == quotes[i]
+        and cleaned.factor == policy.rules.unit_mistake_factor
+        and cleaned.range == policy.basket[i].plausible_fils
     }
 
-    cleaned = cleaning.clean(quotes[position], policy.rules.unit_mistake_factor)
+    cleaned =
+      cleaning.clean(quotes[position], policy.rules.unit_mistake_factor, item.plausible_fils)
     set_aside.append(cleaned.duplicates.map(quote => left_out(quote, item, :duplicate)))
     set_aside.append(cleaned.mistakes.map(quote => left_out(quote, item, :unit_mistake)))
     by_item.push(cleaned)

@@ -1,20 +1,24 @@
 // The report as JSON, for other programs. Money is in whole fils, and what isn't known is null.
+import format
 import json { Json }
 import time
 import ./bills
 import ./changes { Percent }
 import ./costings { Costing }
 import ./intake { Month, SetAside }
-import ./plan { Nearby, Plan, Rules }
+import ./plan { Nearby, Plan, PriceRange, Rules }
 import ./reports { DistrictReport, Report }
 
 data Document is Json {
   month: time.YearMonth,
   warnings: List<Text>,
-  rules: Rules,
+  rules: StatedRules,
   districts: List<District>,
   records: List<Records>,
 }
+
+// The ranges go by their items' names, and are left out if there are none.
+data StatedRules { thresholds: format.Flat<Rules>, plausible_fils: Map<plan.Name, PriceRange>? }
 
 data District is Json {
   name: Text,
@@ -88,9 +92,18 @@ fn document(report: Report) -> Document {
   Document {
     month: report.months.current.month,
     warnings: report.warnings(),
-    rules: report.policy.rules,
+    rules: stated_rules(report.policy),
     districts: report.districts.map(each_district => district(report.policy, each_district)),
     records: [records(report.months.current), records(report.months.previous)],
+  }
+}
+
+fn stated_rules(policy: Plan) -> StatedRules {
+  ranges =
+    Map.of_pairs(policy.basket.filter_map(listed => (listed.name, try listed.plausible_fils)))
+  StatedRules {
+    thresholds: format.Flat(policy.rules),
+    plausible_fils: if ranges.is_empty() { none } else { ranges },
   }
 }
 

@@ -606,6 +606,43 @@ test "with a range, a shortage in one district is a real change" {
   expect report.totals() == [3000, 12_600] and report.real_change(1) == "9600, 320.0%"
 }
 
+test "a range includes its ends, and is for the converted price" {
+  for shop, (size, fils) in [(1, 399), (1, 400), (1, 1000), (1, 6000), (5, 30_001)] {
+    Peers.add_own("2026-12-05", "A", "{shop}", "rice", size, fils)
+  }
+
+  report = printed(plan_with_range())
+  expect report.mistakes() == ["own v0", "own v4"]
+  expect report.totals() == [3000, none] and report.shops() == [3, 0]
+  expect not report.warnings().any(warning => warning.contains("A"))
+}
+
+test "a package of over 10,000 dinars is a mistake even if its converted price is in range" {
+  Peers.add_own("2026-12-05", "A", "1", "rice", 10_000, 10_000_000)
+  Peers.add_own("2026-12-05", "A", "2", "rice", 10_000, 10_000_001)
+  expect printed(plan_with_range()).mistakes() == ["own v1"]
+}
+
+test "with a range, a shop that the months disagree about is still left out of the real change" {
+  add_rice("2026-11-05", "A", 3, 5000)
+  add_rice("2026-12-05", "A", 3, 5000)
+  (fils, change) = each((6001, "null, null%"), (20_000, "0, 0.0%"))
+  add_rice("2026-12-20", "A", 1, fils)
+  report = printed(plan_with_range())
+  expect report.totals() == [15_000, none] and report.real_change(0) == change
+}
+
+test "the report's rules state each range" {
+  report = printed(plan_with_range())
+  expect report.text.stdout.contains(
+    "mistake.\n- For rice, a likely unit mistake is instead any price outside 0.400 to 6.000 per 1 kg.\n- A"
+  )
+
+  document = json.parse(report.json.stdout)
+  expect document.at("rules").at("plausible_fils").json() == `{"rice":{"min":400,"max":6000}}`
+  expect document.at("rules").at("min_shops").int() == 3
+}
+
 // These are often on a range's ends, and often many times apart.
 type Fils = Int where 1 <= it <= 20
 

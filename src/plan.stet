@@ -2,6 +2,7 @@
 import json { Json }
 import unicode
 import ./amounts { Amount }
+import ./money { Price }
 
 pub type Name = Text where not key(it).is_empty(), "can't be blank"
 pub type Km = Int where it >= 0
@@ -40,7 +41,11 @@ pub data Item {
   priced_per: Amount,
   per_person: Amount? = none,
   per_household: Amount? = none,
+  plausible_fils: PriceRange? = none,
 } where per_person is not none or per_household is not none, "needs per_person or per_household"
+
+// The prices that are believed for an item's `priced_per`, including both ends.
+pub data PriceRange { min: Price, max: Price } where min <= max, "min can't be above max"
 
 pub data District { name: Name, markets: List<Market>, nearby: List<Nearby> = [] }
 pub data Market { name: Name, also_called: List<Name> = [] }

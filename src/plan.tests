@@ -92,6 +92,27 @@ test "an item needs a quantity, in the measure that it's priced by" {
   expect refusal("25 kg", "2 pc") == "gas is priced per 12.5 kg, so it can't be 2 pc"
 }
 
+fn refusal_of_range(fields: Str) -> Text {
+  refusal(`"3 kg"`, "\"3 kg\", \"plausible_fils\": \{{fields}\}")
+}
+
+test "a range goes up, in whole fils from 1 to 10,000,000" {
+  expect refusal_of_range(each(`"min": 400, "max": 400`, `"min": 1, "max": 10000000`)) == "accepted"
+  expect refusal_of_range(
+    each(
+      `"min": 401, "max": 400`,
+      `"min": 0, "max": 400`,
+      `"min": -1, "max": 400`,
+      `"min": 1, "max": 10000001`,
+      `"min": 1, "max": 99999999999999999999`,
+      `"min": 0.5, "max": 400`,
+      `"min": "1", "max": 400`,
+      `"min": 400`,
+      `"min": 1, "max": 400, "usual": 9`,
+    )
+  ).contains("plausible_fils")
+}
+
 test "a nearby market has to be another district's" {
   name = each("Zaatari", "Amman")
   expect refusal(`"market": "Ramtha"`, "\"market\": \"{name}\"")

@@ -5,7 +5,7 @@ import ./changes { Percent }
 import ./costings { Costing }
 import ./intake { Month, Reason }
 import ./money
-import ./plan { Plan, Rules }
+import ./plan { Plan }
 import ./pricing { DistrictPrice }
 import ./reports { DistrictReport, Report }
 import ./surveys { Survey }
@@ -22,7 +22,7 @@ pub fn render(report: Report, lists_set_aside: Bool) -> Text {
     if lists_set_aside { sections.push(set_aside(month)) }
   }
 
-  sections.push(stated(report.policy.rules))
+  sections.push(stated(report.policy))
   sections.join("\n")
 }
 
@@ -117,16 +117,28 @@ fn set_aside(month: Month) -> Text {
   "Set aside for {month.month}\n" + left_to_right(unicode.format_table(rows, []))
 }
 
-fn stated(rules: Rules) -> Text {
+fn stated(policy: Plan) -> Text {
+  rules = policy.rules
   """
     Rules
     - A price {rules.unit_mistake_factor} or more times above or below the usual one is a likely unit mistake.
-    - A market's median takes {rules.min_shops.with_noun("shop", "shops")}. A district's price is the median of its markets'.
+    {stated_ranges(policy)}- A market's median takes {rules.min_shops.with_noun("shop", "shops")}. A district's price is the median of its markets'.
     - A gap is filled from the nearest market within {rules.max_borrow_km} km that has a median of its own.
     - There's no total if a price is missing, or more than {rules.max_borrowed_percent}% of them are borrowed.
     - A real change follows the same rules, with only the shops that were seen in both months.
 
     """
+}
+
+// Returns a line for each item that has a range. format_table makes the item's name safe to print.
+fn stated_ranges(policy: Plan) -> Text {
+  rows: List<List<Text>> = policy.basket.filter_map(item => {
+    range = try item.plausible_fils
+    prices = "{money.dinars(range.min)} to {money.dinars(range.max)} per {item.priced_per}"
+    ["- For {item.name}, a likely unit mistake is instead any price outside {prices}."]
+  })
+
+  unicode.format_table(rows, [])
 }
 
 fn household_headings(policy: Plan) -> List<Text> {

@@ -5,7 +5,9 @@ import ./surveys { Record, Row }
 const named_plan = `
   {
     "household_sizes": [1, 4, 7],
-    "basket": [{"name": "ITEM", "priced_per": "1 kg", "per_person": "1 kg"}],
+    "basket": [
+      {"name": "ITEM", "priced_per": "1 kg", "per_person": "1 kg", "plausible_fils": {"min": 400, "max": 6000}}
+    ],
     "districts": [
       {"name": "DISTRICT", "markets": [{"name": "MARKET"}]},
       {"name": "Borrower", "markets": [], "nearby": [{"market": "MARKET", "km": 12}]}

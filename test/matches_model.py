@@ -39,6 +39,16 @@ def share_codes(rng, records):
     ]
 
 
+def set_ranges(rng, chance):
+    """Gives some items a range, which is wide, or narrow enough to cut through the usual prices."""
+    for item, (_, _, usual, unit, _) in zip(plan["basket"], surveys.ITEMS):
+        item.pop("plausible_fils", None)
+        if chance and rng.random() < chance:
+            price = usual * model.amount(item["priced_per"]) / model.amount(f"1 {unit}")
+            low, high = rng.choice([0.1, 0.4, 0.95]), rng.choice([1.1, 3, 20])
+            item["plausible_fils"] = {"min": round(price * low), "max": round(price * high)}
+
+
 def dinars(fils, plus=""):
     if fils is None:
         return "-"
@@ -101,7 +111,7 @@ def check_text(text, report, seed):
         assert shown == [[cell for cell in row if cell] for row in rows], (seed, sections[i])
 
 
-for seed in range(120):
+for seed in range(150):
     rng = random.Random(seed)
     plan["rules"] = {
         "min_shops": rng.randint(1, 5),
@@ -114,6 +124,7 @@ for seed in range(120):
         scatter(rng, records)
     if seed >= 90:
         share_codes(rng, records)
+    set_ranges(rng, chance=0.7 if seed >= 120 else 0)
     pathlib.Path("plan.json").write_text(json.dumps(plan))
     command = [os.environ["PROGRAM"], "plan.json", "2026-12"]
     run = surveys.run(command + ["--json"], records, page_size=rng.randint(30, 300), capture_output=True)

@@ -47,8 +47,10 @@ def visits(plan, records, month, item):
     return [visit for _, visit in sorted(found, key=lambda pair: pair[0])]
 
 
-def clean(plan, seen):
+def clean(plan, item, seen):
     """Returns the price of each (shop, market)."""
+    if ends := item.get("plausible_fils"):
+        return {(shop, market): price for shop, market, price in seen if ends["min"] <= price <= ends["max"]}
     votes = {shop: price for shop, _, price in seen}.values()
     middle = [statistics.median_low(votes), statistics.median_high(votes)] if votes else []
     factor = plan["rules"]["unit_mistake_factor"]
@@ -58,10 +60,10 @@ def clean(plan, seen):
     }
 
 
-def same_shops(plan, previous, current):
+def same_shops(plan, item, previous, current):
     """Takes an item's visits in two months, and returns both months' prices in the shops to compare."""
     factor = plan["rules"]["unit_mistake_factor"]
-    before, after = clean(plan, previous), clean(plan, current)
+    before, after = clean(plan, item, previous), clean(plan, item, current)
 
     def is_disputed(place, seen, kept, believed):
         asked = [price for shop, _, price in seen if shop == place[0]]
@@ -112,10 +114,10 @@ def report(plan, records):
     previous, current = (
         [visits(plan, records, month, item) for item in plan["basket"]] for month in ["2026-11", "2026-12"]
     )
-    same = [same_shops(plan, *months) for months in zip(previous, current)]
+    same = [same_shops(plan, *item) for item in zip(plan["basket"], previous, current)]
     views = {
-        "current": [clean(plan, seen) for seen in current],
-        "previous": [clean(plan, seen) for seen in previous],
+        "current": [clean(plan, *item) for item in zip(plan["basket"], current)],
+        "previous": [clean(plan, *item) for item in zip(plan["basket"], previous)],
         "same_shops_current": [after for _, after in same],
         "same_shops_previous": [before for before, _ in same],
     }
