@@ -691,6 +691,34 @@ test "a saved report says that rounding may have inflated it" {
   expect report.text.stdout.contains(warning) and report.json.stdout.contains(warning)
 }
 
+fn Printed.mistake_warnings(self) -> List<Text> {
+  @warnings().filter(warning => warning.contains("unit mistake"))
+}
+
+fn mistake_warning(shops: Int, market: Str, month: Str) -> Text {
+  "{shops} of the shops in {market} had a price for rice set aside as a likely unit mistake for {month}"
+}
+
+test "with no range, a shortage that's set aside gets a warning" {
+  add_shortage()
+  report = printed(rice_plan)
+  expect report.text.exit_code == 0
+  expect report.totals() == [3000, 3000] and report.real_change(1) == "0, 0.0%"
+  expect report.mistake_warnings() == [mistake_warning(3, "B", "2026-12")]
+}
+
+test "with a range, a shortage gets no such warning" {
+  add_shortage()
+  expect printed(plan_with_range()).mistake_warnings() == []
+}
+
+test "a market whose prices are all set aside gets a warning for each month" {
+  add_majority_mistake()
+  (policy, shops, market) = each((plan_with_range(), 7, "B"), ("{rice_plan}", 6, "A"))
+  expect printed(policy).mistake_warnings()
+    == [mistake_warning(shops, market, "2026-12"), mistake_warning(shops, market, "2026-11")]
+}
+
 table ItemName | text: Str {
   plain        | "rice"
   two_words    | "long rice"
