@@ -534,15 +534,17 @@ fn Visit.add(self, fils: Int) -> Text {
   }
 }
 
+// Returns which of its market's shops it was, if the partner's shop 2 is our shop 1.
+fn Visit.paired_shop(self) -> Text {
+  if @survey == :partner and @code == 2 { "own 1" } else { "{@survey} {@code}" }
+}
+
 test "every shop that's visited counts once in its own market" (visits: List<Visit>) {
   var in_a = Set<Text>(), in_b = Set<Text>()
   for visit in visits {
     _ = visit.add(1000)
-    Visit { survey, is_in_a, code, .. } = visit
-
-    // The pair makes the partner's shop 2 our shop 1, in each market.
-    edit seen = if is_in_a { in_a } else { in_b }
-    seen.add(if survey == :partner and code == 2 { "own 1" } else { "{survey} {code}" })
+    edit seen = if visit.is_in_a { in_a } else { in_b }
+    seen.add(visit.paired_shop())
   }
 
   policy = rice_plan.replace("[]", `[{"own": "1", "partner": "2"}], "rules": {"min_shops": 1}`)
@@ -717,6 +719,43 @@ test "a market whose prices are all set aside gets a warning for each month" {
   (policy, shops, market) = each((plan_with_range(), 7, "B"), ("{rice_plan}", 6, "A"))
   expect printed(policy).mistake_warnings()
     == [mistake_warning(shops, market, "2026-12"), mistake_warning(shops, market, "2026-11")]
+}
+
+// The last is set aside before it's compared with anything, since it's over 10,000 dinars.
+table Price  | fils: Int {
+  absent     | 0
+  low        | 1
+  fair       | 1000
+  high       | 1_000_000
+  over_limit | 10_000_001
+}
+
+test "there's a warning just when enough of a market's shops had a price set aside as a mistake" (
+  has_range: Bool,
+  min_shops: Code,
+  visits: List<(Visit, Price)>,
+) {
+  ids = visits.map(((visit, price)) => visit.add(price.fils))
+  policy = if has_range { plan_with_range() } else { "{rice_plan}" }
+  pair = `[{"own": "1", "partner": "2"}]`
+  report = printed(policy.replace("[]", "{pair}, \"rules\": \{\"min_shops\": {min_shops}\}"))
+
+  mistakes = report.mistakes()
+  var expected = List<Text>()
+  for market in ["A", "B"] {
+    var shops = Set<Text>()
+    for i, (visit, _) in visits {
+      if visit.is_in_a == (market == "A") and mistakes.has(ids[i]) {
+        shops.add(visit.paired_shop())
+      }
+    }
+
+    if shops.size >= min_shops {
+      expected.push(mistake_warning(shops.size, market, "2026-12"))
+    }
+  }
+
+  expect report.mistake_warnings() == expected
 }
 
 table ItemName | text: Str {
