@@ -54,6 +54,9 @@ SPEC.md is a brief, so these were decided without the owner.
   a 429, 500, 502, 503 or 504. A Retry-After is waited for, up to about two minutes. Any other bad reply
   fails the run at once, as does a page of over 16 MB.
 - A failure for the month before also fails the run, but a month with no records doesn't.
+- A shop counts toward the warning about unit mistakes even if another of its prices was used, and even
+  if its price was over the 10,000 dinar limit.
+- In a warning, a name is in quotes unless it's one plain ASCII word.
 - If the shops seen both times give no total, the two months' totals are shown with no change.
 - The text's tables run from left to right, even with Arabic names. For that, a cell that isn't plain
   ASCII has an invisible U+200E on each side and before each comma. The JSON has none added.

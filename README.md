@@ -38,6 +38,8 @@ them under `Warnings`, if there are any, and the JSON always has the list `warni
 two months, there's one if:
 - no price from one of the surveys was used
 - a shop's price for an item is under 100 fils, so that rounding may overstate its cost
+- `min_shops` or more shops of one market each had a price for one item set aside as a likely unit
+  mistake. That may be a real shortage, or a range that's out of date
 
 ## The plan
 [demo/plan.json](demo/plan.json) uses every field.
@@ -79,7 +81,8 @@ two months, there's one if:
 
 **Give each item a range if you can.** Without one, the other shops decide what's believed. If most of
 them share a unit mistake, it's reported, and the right prices are set aside. A real fourfold rise in
-one district is set aside too, and can show as no change.
+one district is set aside too, and can show as no change. Only a warning gives either away, and only
+if it affects enough shops of one market.
 
 ## The surveys
 Both are read for the month and the one before. The agency's own takes a bearer token, and is asked

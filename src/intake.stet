@@ -19,8 +19,15 @@ pub table Reason | label: Str {
 
 pub data SetAside { survey: Survey, id: Text, reason: Reason, detail: Text }
 
-// `by_item` has an entry for each item, in the basket's order.
-pub data Month { month: time.YearMonth, by_item: List<Cleaned>, set_aside: List<SetAside> }
+// A shop, and the position in the basket of an item that it was asked about.
+pub data ShopItem { shop: Shop, position: Size }
+
+pub data Month {
+  month: time.YearMonth,
+  by_item: List<Cleaned>,  // in the basket's order
+  set_aside: List<SetAside>,
+  mistaken: Set<ShopItem>,  // where a price was set aside as a likely unit mistake, by any rule
+}
 
 pub fn assemble(policy: Plan, month: time.YearMonth, rows: [Row]) -> Month {
   // Every row is either used or set aside.
@@ -47,6 +54,7 @@ pub fn assemble(policy: Plan, month: time.YearMonth, rows: [Row]) -> Month {
 
   names = Names.new(policy)
   var quotes = List.filled(policy.basket.size, List<Quote>()), set_aside = List<SetAside>()
+  var mistaken = Set<ShopItem>()
   for done, row in rows {
     invariant quotes.sum(seen => seen.size) + set_aside.size == done
     invariant every earlier in rows[..done] {
@@ -60,8 +68,9 @@ pub fn assemble(policy: Plan, month: time.YearMonth, rows: [Row]) -> Month {
 
     (position, quote) = quote_from(
       row, month, policy.basket, names,
-    ) catch Refusal { reason, detail } {
+    ) catch Refusal { reason, detail, source } {
       set_aside.push(SetAside { survey: row.survey, id: row.id, reason, detail })
+      if reason == :unit_mistake and source is some(known) { mistaken.add(known) }
       continue
     }
 
@@ -92,10 +101,11 @@ pub fn assemble(policy: Plan, month: time.YearMonth, rows: [Row]) -> Month {
       cleaning.clean(quotes[position], policy.rules.unit_mistake_factor, item.plausible_fils)
     set_aside.append(cleaned.duplicates.map(quote => left_out(quote, item, :duplicate)))
     set_aside.append(cleaned.mistakes.map(quote => left_out(quote, item, :unit_mistake)))
+    mistaken.extend(cleaned.mistakes.map(quote => ShopItem { shop: quote.shop, position }))
     by_item.push(cleaned)
   }
 
-  Month { month, by_item, set_aside }
+  Month { month, by_item, set_aside, mistaken }
 }
 
 spec fn are_listed(quotes: [Quote], reason: Reason, set_aside: [SetAside]) -> Bool {
@@ -123,7 +133,8 @@ pub fn Month.used_from(self, survey: Survey) -> Int {
   used
 }
 
-data Refusal { reason: Reason, detail: Text }
+// There's a source if the row's shop and item are known, and its price is what's refused.
+data Refusal { reason: Reason, detail: Text, source: ShopItem? = none }
 
 fn refuse(reason: Reason, detail: Str) -> Refusal { Refusal { reason, detail } }
 
@@ -145,7 +156,10 @@ fn quote_from(row: Row, month: time.YearMonth, basket: [Item], names: Names) -> 
     names.markets.get(plan.key(record.market)) else fail refuse(:unknown_market, record.market)
   shop =
     names.shop(row.survey, market, record.shop) else fail refuse(:unreadable, "the shop is blank")
-  price = converted_price(record, basket[position])
+  price = converted_price(record, basket[position]) catch refusal {
+    fail Refusal { ..refusal, source: ShopItem { shop, position } }
+  }
+
   (position, Quote { survey: row.survey, id: row.id, date: record.date, shop, price })
 }
 

@@ -721,6 +721,14 @@ test "a market whose prices are all set aside gets a warning for each month" {
     == [mistake_warning(shops, market, "2026-12"), mistake_warning(shops, market, "2026-11")]
 }
 
+test "shops count toward that warning once each, even for a price of over 10,000 dinars" {
+  add_rice("2026-12-05", "A", 2, 1_000_000)
+  add_rice("2026-12-06", "A", 2, 20_000_000)
+  add_rice("2026-12-05", "B", 2, 1_000_000)
+  Peers.add_partner("2026-12-05", "B", "1", "rice", "25 kg", "25000")
+  expect printed(plan_with_range()).mistake_warnings() == [mistake_warning(3, "B", "2026-12")]
+}
+
 // The last is set aside before it's compared with anything, since it's over 10,000 dinars.
 table Price  | fils: Int {
   absent     | 0

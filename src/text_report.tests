@@ -15,16 +15,17 @@ const named_plan = `
   }
   `
 
-// Returns a report with a local price, a borrowed one and a duplicate, under these names.
+// Returns a report with a local price, a borrowed one, a duplicate and mistakes, under these names.
 fn report_on(district: Str, market: Str, item: Str) -> Text {
   policy = plan.decode(
     named_plan.replace("DISTRICT", district).replace("MARKET", market).replace("ITEM", item)
   )
   months = [11, 12].map(number => {
     month = time.YearMonth.parse("2026-{number}") else panic("that's a month")
-    rows = List.filled_by(4, i => {
+    rows = List.filled_by(7, i => {
       shop = "{i % 3}"
-      record = Record { date: month.first_day(), market, shop, item, package: "1 kg", fils: 1000 }
+      fils = if i < 4 { 1000 } else { 1 }
+      record = Record { date: month.first_day(), market, shop, item, package: "1 kg", fils }
       Row { survey: :own, id: "{i}", content: :record(record) }
     })
 
@@ -32,6 +33,12 @@ fn report_on(district: Str, market: Str, item: Str) -> Text {
   })
 
   render(reports.build(policy, BothMonths { previous: months[0], current: months[1] }), true)
+}
+
+// Leaves out the warnings and the rules.
+fn tables_in(report: Str) -> Str {
+  (_, some(rest)) = report.cut_text("Cost of the basket") else panic("every report has that table")
+  rest.cut_text("\nRules\n").0
 }
 
 // By Unicode's rules, a line runs the way of its first letter, and numbers go the way of the last
@@ -57,9 +64,7 @@ fn runs_left_to_right(line: Str) -> Bool {
 }
 
 test "a district with an Arabic name has each total under its own household size" {
-  report = report_on("إربد", "Ramtha", "rice")
-  (_, some(table)) = report.cut_text("Cost of the basket") else panic("every report has that table")
-  row = table.lines()[2]
+  row = tables_in(report_on("إربد", "Ramtha", "rice")).lines()[2]
   expect row.ends_with("1.000     4.000     7.000")
   expect runs_left_to_right(row)
 }
@@ -87,5 +92,7 @@ test "whatever the names, figures keep their places and names are whole" (
   for line in report.lines() { expect runs_left_to_right(line) }
 
   // A mark inside a name would change the order of its words.
-  for name in names { expect report.contains(name.replace("\u{200f}", "")) }
+  for name in names {
+    expect tables_in(report).contains(name.replace("\u{200f}", ""))
+  }
 }

@@ -27,5 +27,22 @@ pub fn about(assembled: Month, policy: Plan) -> List<LogLine> {
     }
   }
 
+  // So many mistakes in one market may be a real shortage, or the only prices that are right.
+  var mistaken_shops = Map<(Size, Text), Int>()
+  for mistake in assembled.mistaken {
+    mistaken_shops.increment((mistake.position, mistake.shop.market))
+  }
+
+  markets = policy.districts.flat_map(district => district.markets)
+  for i, item in policy.basket {
+    for market in markets {
+      if mistaken_shops.get((i, market.name)) is some(shops) and shops >= policy.rules.min_shops {
+        warnings.push(
+          "{shops} of the shops in {market.name} had a price for {item.name} set aside as a likely unit mistake for {month}"
+        )
+      }
+    }
+  }
+
   warnings
 }

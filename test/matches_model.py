@@ -160,4 +160,9 @@ for seed in range(150):
         sent = len(records["own", month["month"]]) + len(records["partner", month["month"]])
         assert month["used_from_own"] + month["used_from_partner"] + len(month["set_aside"]) == sent, seed
 
-assert all(reached[kind] > 20 for kind in [None, "missing", "too_many_borrowed", "change"]), reached
+        mistakes = {(row["survey"], row["id"]) for row in month["set_aside"] if row["reason"] == "unit_mistake"}
+        warned = [line.replace('"', "") for line in report["warnings"] if f"mistake for {month['month']}" in line]
+        assert warned == list(model.mistake_warnings(plan, records, month["month"], mistakes)), seed
+        reached["warning"] += bool(warned)
+
+assert all(reached[kind] > 20 for kind in [None, "missing", "too_many_borrowed", "change", "warning"]), reached

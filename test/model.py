@@ -125,3 +125,19 @@ def report(plan, records):
         {name: basket(plan, district, by_item) for name, by_item in views.items()}
         for district in plan["districts"]
     ]
+
+
+def mistake_warnings(plan, records, month, mistakes):
+    """Takes the (survey, id) of a month's likely unit mistakes, and returns the warnings about them."""
+    rows = [("own", r["id"], r["shop"], r["market"], r["item"]) for r in records["own", month]]
+    rows += [("partner", str(r["id"]), r["outlet"], r["market"], r["commodity"]) for r in records["partner", month]]
+    rows = [row for row in rows if row[:2] in mistakes]
+    for item in plan["basket"]:
+        for market in [market for district in plan["districts"] for market in district["markets"]]:
+            shops = {
+                shop_of(plan, survey, market["name"], code) for survey, _, code, place, name in rows
+                if is_called(item, name) and is_called(market, place)
+            }
+            if len(shops) >= plan["rules"]["min_shops"]:
+                yield (f"{len(shops)} of the shops in {market['name']} had a price for {item['name']} "
+                       f"set aside as a likely unit mistake for {month}")
