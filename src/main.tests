@@ -421,6 +421,23 @@ test "a wrong month or plan is refused" {
   })
 }
 
+test "a plan's ranges and pairs are checked before any setting is needed" {
+  in_a = `{"own": "1", "partner": "7", "market": "A"}`
+  in_b = `{"own": "2", "partner": "7", "market": "B"}`
+  anywhere = `{"own": "2", "partner": "٧"}`
+  (policy, named) = each(
+    (plan_with_range(400, 400).replace("[]", "[{in_a}, {in_b}]"), "OWN_SURVEY_URL"),
+    (plan_with_range(401, 400), "plausible_fils"),
+    (rice_plan.replace("[]", `[{"own": "1", "partner": "7", "market": "Zarqa"}]`), "Zarqa"),
+    (rice_plan.replace("[]", "[{in_a}, {anywhere}]"), "twice"),
+  )
+  with_settings([], () => {
+    write_file("plan.json", policy)
+    result = run_command("plan.json 2026-12")
+    expect result.exit_code == 2 and result.stdout == "" and result.stderr.contains(named)
+  })
+}
+
 test "a setting that's missing is named" {
   name = each("OWN_SURVEY_URL", "OWN_SURVEY_TOKEN", "PARTNER_SURVEY_URL", "PARTNER_SURVEY_KEY")
   with_settings((urls() + secrets()).filter(line => not line.starts_with(name)), () => {

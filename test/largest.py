@@ -22,12 +22,13 @@ pathlib.Path("plan.json").write_text(json.dumps(plan))
 records = surveys.make_records(1, items, markets)
 
 
-def run(*options):
+def run(*options, exit_code=0):
     start = time.monotonic()
     command = [os.environ["PROGRAM"], "plan.json", "2026-12", *options]
-    output = surveys.run(command, records, page_size=1000, capture_output=True, check=True).stdout
+    result = surveys.run(command, records, page_size=1000, capture_output=True)
+    assert result.returncode == exit_code, result.stderr[-1000:]
     print(f"{sum(map(len, records.values()))} records, {options}: {time.monotonic() - start:.1f} s")
-    return output
+    return result.stdout
 
 
 assert run("--set-aside").count(b"\nTotal ") == len(markets)
@@ -35,3 +36,13 @@ for district in json.loads(run("--json"))["districts"]:
     basket = district["current"]
     assert len(basket["items"]) == len(items)
     assert basket["total_fils"] == [sum(costs) for costs in zip(*[i["cost_fils"] for i in basket["items"]])]
+
+# With a range that no price is in, every record is set aside, and every market gets a warning for
+# every item in both months.
+for item in plan["basket"]:
+    item["plausible_fils"] = {"min": 1, "max": 1}
+plan["same_shops"] = [
+    {"own": f"{market[0]}-0", "partner": f"P-{market[0]}-0", "market": market[0]} for market in markets
+]
+pathlib.Path("plan.json").write_text(json.dumps(plan))
+assert len(json.loads(run("--json", exit_code=1))["warnings"]) == 2 * (2 + len(items) * len(markets))
