@@ -1,25 +1,13 @@
 # Notes
 
 ## Open questions
-SPEC.md is a brief, so these were decided without the owner.
-
-- **What do the two surveys' APIs look like?** The brief names neither, so both are made up. Each
-  has a small module of its own, to be adapted to the real service.
-- **What are the basket and the thresholds?** They're the agency's policy, so they come from a plan
-  file. The defaults are guesses: 3 shops for a median, 4 times off for a unit mistake, 50 km for
-  "nearby", and more than 25% of the items for "too many".
-- **Is "too many borrowed prices" a count or a share of the cost?** It's a count, so a district has
-  a total for every household size or for none. One costly item can be borrowed without losing it,
-  even if that's 97% of the cost.
-- **What if the two months disagree about a shop's price?** The usual price depends on the shops that
-  were visited, so a shop's last price can be a mistake in one month and believed in the other. Such
-  a shop is left out of the real change for that item, rather than guessing which month is right. If
-  that leaves too few shops, the district shows no change, and not a change of zero.
-- **Is a shop's switch to another package size a real change?** It counts as one, since the price
-  for a kilogram at that shop did change. Brands aren't recorded. So a cheap sack that's recorded in
-  just one month shows as a change, though the shop's 1 kg bag cost the same in both.
-- **Does a shop that has run out still count?** Yes, at its last price that month. The alternative is to
-  let the latest visit decide, which would leave more gaps.
+- **Should a shop that's recorded under two markets be noticed?** It's two shops, so it counts once in
+  each market. If the two surveys put one shop in different markets, no pair can join it.
+- **Should step 7 still leave out a disputed shop if the item has a range?** It does, as the owner
+  asked, though other shops no longer decide what's believed. With a range up to 6.000, a shop that goes
+  from 5.000 to 6.001 late in the month is left out, and with too few shops left there's no real change.
+- **Should a package's size be read with Arabic digits too?** Only names and codes are. A record of
+  `٥ kg` is set aside as an unusable size.
 
 ## Rules that must always hold
 1. A missing item is never priced at zero or dropped from the basket.
@@ -40,6 +28,9 @@ SPEC.md is a brief, so these were decided without the owner.
 - Equal codes in the two surveys are different shops, unless `same_shops` pairs them. One of our own
   codes may be in several pairs.
 - A shop that's recorded in two markets is two shops, within a month or from one month to the next.
+- "Too many borrowed prices" is a count of items, so one can be borrowed even if it's most of the cost.
+- A shop's switch to another package size is a real change, if its converted price changes.
+- A shop that has run out still counts, at its last price that month.
 - If two nearby markets are equally far, the one that's listed first lends.
 - `nearby` goes one way: listing a market doesn't let its district borrow back.
 - A price that's null, blank, zero or negative means that the shop didn't have the item.

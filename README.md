@@ -37,7 +37,7 @@ Warnings go to standard error and into the report, and don't change the exit cod
 them under `Warnings`, if there are any, and the JSON always has the list `warnings`. For each of the
 two months, there's one if:
 - no price from one of the surveys was used
-- a shop's price for an item is under 100 fils, so that rounding may overstate its cost
+- a price that's kept for an item is under 100 fils, so that rounding may overstate its cost
 - `min_shops` or more shops of one market each had a price for one item set aside as a likely unit
   mistake. That may be a real shortage, or a range that's out of date
 
@@ -81,10 +81,11 @@ two months, there's one if:
 
 **Give each item a range if you can.** Without one, the other shops decide what's believed. If most of
 them share a unit mistake, it's reported, and the right prices are set aside. A real fourfold rise in
-one district is set aside too, and can show as no change. Only a warning gives either away, and only
-if it affects enough shops of one market.
+one district is set aside too, and can show as no change. There's a warning only if that sets aside
+prices from enough shops of one market.
 
 ## The surveys
+Their APIs are made up, and each has a small module of its own, to be adapted to the real service.
 Both are read for the month and the one before. The agency's own takes a bearer token, and is asked
 for `/prices?month=2026-12`, and then with `&cursor=` and each `next` until that's null:
 
@@ -106,13 +107,15 @@ the report that's handed over for printing. They say what a run does if it doesn
   before. Each was read up to a page that says it's the last, and no page failed. Every record on
   those pages is passed on, no id is repeated, and there are as many as each page said.
 - **Records.** Each one is used or listed as set aside, and the two counts add up to the number read.
-  Duplicates and prices that are far from the usual one are listed as such.
+  Duplicates and the unit mistakes of step 2 are listed as such.
 - **Conversion.** A record of the month with a known item, market and shop gives a price just when
-  its package has the item's measure and its price is in range. That price is the exact one for the
-  item's size, rounded up to a fils.
+  its package has the item's measure and its price is from 1 fils to 10,000 dinars, before and after
+  it's converted. That price is the exact one for the item's size, rounded up to a fils.
 - **Cleaning.** Of those prices, the unit mistakes are exactly the ones of step 2, and every shop that
-  has another keeps just the one of step 3. With the default factor, no two kept prices are 16 or more
-  times apart, and there are no mistakes if all of an item's prices are less than 4 times apart.
+  has another keeps just the one of step 3. A price is only a duplicate of one in the same market. If
+  an item has a range, no price outside it is kept, and none inside it is a mistake, whatever other
+  shops ask. With no range and the default factor, no two kept prices are 16 or more times apart, and
+  there are no mistakes if all of an item's prices are less than 4 times apart.
 - **Prices.** A local price is the median of the medians of the district's markets that have enough
   shops. A price is borrowed only if there are none. It's then the median of the named market's own
   shops, so it was never borrowed before. That market is within the limit, and no nearer one in the
@@ -125,18 +128,21 @@ the report that's handed over for printing. They say what a run does if it doesn
   shops seen both times have the same records in both months, day for day, or each asked one price
   throughout, no district has a real change other than zero, whichever other shops were visited. The
   two parts of a change add up to the whole. Once any price moves, only the rule of step 7 is proved.
-  Other shops still decide which prices are believed, so they can hide a steep rise or let it through.
+  For an item with no range, other shops decide which prices are believed, so they can hide a steep
+  rise or let it through.
 - **Output.** The JSON's prices, sources, costs, totals and changes in fils are the report's. Once a
   report is printed, the exit code is 0 if every district has every total for the month, and else 1.
 - **No overflow.** No plan or records can stop a run with a sum that's too large or an index that's out
   of range. That leaves out the libraries, counting one by one, and four checks that only a bug can fail.
 
 These are only tested:
-- reading the plan, the surveys' replies and package sizes, and matching names and shops
+- reading the plan, the surveys' replies and package sizes, and matching names and shops, which
+  includes pairs, digits, invisible marks and which market a shop is in
 - which page is asked for, whether it's the last, that a whole survey is accepted, and retries
 - the other reasons for setting a record aside, and which of two equally near markets lends
 - percentages, the counts of records, the JSON's other fields and its encoding, and the text report
-- the warnings, and that without one, rounding adds no more than about 2% and a fils to an item's cost
+- the warnings, that the report has them all, and that without one, rounding adds no more than about
+  2% and a fils to an item's cost
 
 The built program is compared with a separate model on 150 made-up surveys, where its text also has to
 agree with its JSON, and is run on about half a million records. A survey's own count is believed, so
