@@ -1,13 +1,9 @@
 # Notes
 
 ## Open questions
-- **Should a shop that's recorded under two markets be noticed?** It's two shops, so it counts once in
-  each market. If the two surveys put one shop in different markets, no pair can join it.
-- **Should step 7 still leave out a disputed shop if the item has a range?** It does, as the owner
-  asked, though other shops no longer decide what's believed. With a range up to 6.000, a shop that goes
-  from 5.000 to 6.001 late in the month is left out, and with too few shops left there's no real change.
-- **Should a package's size be read with Arabic digits too?** Only names and codes are. A record of
-  `٥ kg` is set aside as an unusable size.
+- **Should a shop be listed to revisit if it only changes which market a gap names?** It is, since the
+  outlook isn't the same without it. That happens if its price would bring its market level with one
+  that's listed later, so the district would need as many more shops either way.
 
 ## Rules that must always hold
 1. A missing item is never priced at zero or dropped from the basket.
@@ -19,15 +15,24 @@
 7. A likely unit mistake doesn't count at all. No price outside an item's range is used, and other
    shops never make one inside it a mistake.
 8. No report is made from part of a survey, and no record is left out without a reason.
+9. If the shops that are listed to revisit give their prices as supposed, the next report has just the
+   totals and real changes that the outlook promised.
+10. No listed shop is needless, and no other shop's owed prices would improve any outlook.
+11. A supposed price never reaches a figure: the rest of the report is the same with or without
+    `--revisit`.
 
 ## Other rules
 - Names and shop codes are matched without case or surrounding spaces, with Arabic and Persian digits
   read as 0 to 9, and ignoring U+061C, U+200B to U+200F, U+202A to U+202E, U+2066 to U+2069 and U+FEFF.
-  One that has nothing else is blank. That doesn't apply to package sizes, prices, dates or ids.
+  One that has nothing else is blank. That doesn't apply to package sizes, prices, dates or ids, so a
+  record of `٥ kg` is set aside as an unusable size.
 - A `nearby` market has to be written exactly as its `name` is.
 - Equal codes in the two surveys are different shops, unless `same_shops` pairs them. One of our own
   codes may be in several pairs.
-- A shop that's recorded in two markets is two shops, within a month or from one month to the next.
+- A shop that's recorded in two markets is two shops, within a month or from one month to the next. No
+  pair can join them.
+- Step 7 leaves out a disputed shop even if the item has a range. With a range up to 6.000, a shop that
+  goes from 5.000 to 6.001 late in the month is left out, which can leave too few for a real change.
 - "Too many borrowed prices" is a count of items, so one can be borrowed even if it's most of the cost.
 - A shop's switch to another package size is a real change, if its converted price changes.
 - A shop that has run out still counts, at its last price that month.
@@ -52,3 +57,10 @@
 - The text's tables run from left to right, even with Arabic names. For that, a cell that isn't plain
   ASCII has an invisible U+200E on each side and before each comma. The JSON has none added.
 - A real change's percentage is of the same shops' total for the month before, to the nearest tenth.
+- A "no price" record cancels what a shop owes for that item, whatever its date in the month, its
+  package size or the shop's other records. If the shop is paired, it may be from either survey.
+- A price over the 10,000 dinar limit makes a shop owe the item, like any other likely unit mistake. A
+  record that's unreadable or dated in another month neither makes nor cancels a debt.
+- A shop that has a kept price doesn't owe the item, even if step 7 leaves it out as disputed.
+- Shops' codes are ordered by their characters, so `10` is listed before `2`.
+- Without `--revisit`, the JSON has no `revisit`.
