@@ -27,6 +27,8 @@ pub data Month {
   by_item: List<Cleaned>,  // in the basket's order
   set_aside: List<SetAside>,
   mistaken: Set<ShopItem>,  // where a price was set aside as a likely unit mistake, by any rule
+  unsized: Set<ShopItem>,   // where one was set aside for its package size
+  unpriced: Set<ShopItem>,  // where a record had no price
 }
 
 pub fn assemble(policy: Plan, month: time.YearMonth, rows: [Row]) -> Month {
@@ -54,7 +56,7 @@ pub fn assemble(policy: Plan, month: time.YearMonth, rows: [Row]) -> Month {
 
   names = Names.new(policy)
   var quotes = List.filled(policy.basket.size, List<Quote>()), set_aside = List<SetAside>()
-  var mistaken = Set<ShopItem>()
+  var mistaken = Set<ShopItem>(), unsized = Set<ShopItem>(), unpriced = Set<ShopItem>()
   for done, row in rows {
     invariant quotes.sum(seen => seen.size) + set_aside.size == done
     invariant every earlier in rows[..done] {
@@ -70,7 +72,12 @@ pub fn assemble(policy: Plan, month: time.YearMonth, rows: [Row]) -> Month {
       row, month, policy.basket, names,
     ) catch Refusal { reason, detail, source } {
       set_aside.push(SetAside { survey: row.survey, id: row.id, reason, detail })
-      if reason == :unit_mistake and source is some(known) { mistaken.add(known) }
+      if source is some(known) {
+        if reason == :unit_mistake { mistaken.add(known) }
+        if reason == :unusable_size { unsized.add(known) }
+        if reason == :no_price { unpriced.add(known) }
+      }
+
       continue
     }
 
@@ -105,7 +112,7 @@ pub fn assemble(policy: Plan, month: time.YearMonth, rows: [Row]) -> Month {
     by_item.push(cleaned)
   }
 
-  Month { month, by_item, set_aside, mistaken }
+  Month { month, by_item, set_aside, mistaken, unsized, unpriced }
 }
 
 spec fn are_listed(quotes: [Quote], reason: Reason, set_aside: [SetAside]) -> Bool {
