@@ -112,7 +112,7 @@ spec fn is_compared(shop: Shop, quotes: BothMonths<Cleaned>, factor: Int) -> Boo
 // A shop is left out if the months disagree about its prices. What's a mistake can depend on the
 // other shops that were visited, so with the very same records, a shop can have its last price
 // believed in one month and fall back on an earlier one in the other. That isn't a real change.
-fn same_shops(quotes: BothMonths<Cleaned>, factor: Factor) -> BothMonths<List<ShopPrice>> {
+pub fn same_shops(quotes: BothMonths<Cleaned>, factor: Factor) -> BothMonths<List<ShopPrice>> {
   claim if no_shop_changed(quotes) { result.previous == result.current }
   claim if asked_the_same(quotes.previous.quotes, quotes.current.quotes) {
     result.previous == result.current

@@ -1,0 +1,98 @@
+// Says what a district would have if some shops gave the prices that they owe.
+//
+// That depends only on how many shops each market would have. So this counts shops, and there's
+// never a supposed price that could reach a figure.
+import ./changes { BothMonths }
+import ./debts { Debtor }
+import ./plan { District, Plan, Rules }
+import ./pricing { ShopPrice }
+import ./reports { Report }
+
+pub type Source = local | borrowed | missing
+
+// `market` is the district's own one that's nearest to having a median, if it has any markets.
+pub data Gap { item: Text, source: Source, market: Text?, more_shops: Int? }
+
+// There are gaps only if there's no total.
+pub data Outlook { name: Text, total: Bool, real_change: Bool, gaps: List<Gap> }
+
+// How many shops price one item, by market.
+pub type ShopCounts = Map<Text, Size>
+
+// Each item's counts, in the basket's order: of all shops, and of those that can be compared.
+pub data Coverage { all_shops: List<ShopCounts>, same_shops: List<ShopCounts> }
+
+pub fn Coverage.new(report: Report) -> Coverage {
+  var coverage = Coverage { all_shops: [], same_shops: [] }
+  for item, current in report.months.current.by_item {
+    quotes = BothMonths { previous: report.months.previous.by_item[item], current }
+    same = changes.same_shops(quotes, report.policy.rules.unit_mistake_factor)
+    coverage.all_shops.push(counted(current.kept.map((_, quote) => quote.shop_price())))
+    coverage.same_shops.push(counted(same.current))
+  }
+
+  coverage
+}
+
+fn counted(shops: [ShopPrice]) -> ShopCounts {
+  var counts = ShopCounts()
+  for shop in shops { counts.get_or_insert(shop.market, 0) += 1 }
+  counts
+}
+
+// Supposes that the shop gives every price that it owes.
+pub fn Coverage.add(edit self, debtor: Debtor) {
+  for debt in debtor.debts {
+    @all_shops[debt.item].get_or_insert(debtor.shop.market, 0) += 1
+    if debt.is_compared {
+      @same_shops[debt.item].get_or_insert(debtor.shop.market, 0) += 1
+    }
+  }
+}
+
+// The shops that can be compared are among each month's shops. So if they give a total, both months
+// have one too, and there's a real change.
+pub fn Coverage.outlook(self, policy: Plan, district: District) -> Outlook {
+  total = has_total(policy.rules, district, @all_shops)
+  var gaps = List<Gap>()
+  if not total {
+    for i, item in policy.basket {
+      if gap(policy.rules, district, item.name, @all_shops[i]) is some(found) { gaps.push(found) }
+    }
+  }
+
+  real_change = has_total(policy.rules, district, @same_shops)
+  Outlook { name: district.name, total, real_change, gaps }
+}
+
+pub fn has_total(rules: Rules, district: District, by_item: [ShopCounts]) -> Bool {
+  sources = by_item.map(counts => source(rules, district, counts))
+  borrowed = sources.count(found => found == :borrowed)
+  not sources.has(:missing) and borrowed * 100 <= rules.max_borrowed_percent * sources.size
+}
+
+pub fn source(rules: Rules, district: District, counts: ShopCounts) -> Source {
+  if district.markets.any(market => shops_in(counts, market.name) >= rules.min_shops) {
+    return :local
+  }
+
+  can_borrow = district.nearby.any(
+    nearby => nearby.km <= rules.max_borrow_km
+      and shops_in(counts, nearby.market) >= rules.min_shops
+  )
+  if can_borrow { :borrowed } else { :missing }
+}
+
+fn gap(rules: Rules, district: District, item: Str, counts: ShopCounts) -> Gap? {
+  found = source(rules, district, counts)
+  if found == :local { return none }
+  fullest = district.markets.min_by(market => -shops_in(counts, market.name))
+  Gap {
+    item,
+    source: found,
+    market: fullest.map(market => "{market.name}"),
+    more_shops: fullest.map(market => rules.min_shops - shops_in(counts, market.name)),
+  }
+}
+
+pub fn shops_in(counts: ShopCounts, market: Str) -> Size { counts.get(market) else 0 }
