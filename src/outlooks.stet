@@ -50,6 +50,14 @@ pub fn Coverage.add(edit self, debtor: Debtor) {
   }
 }
 
+// Undoes `add`.
+pub fn Coverage.remove(edit self, debtor: Debtor) {
+  for debt in debtor.debts {
+    @all_shops[debt.item][debtor.shop.market] -= 1
+    if debt.is_compared { @same_shops[debt.item][debtor.shop.market] -= 1 }
+  }
+}
+
 // The shops that can be compared are among each month's shops. So if they give a total, both months
 // have one too, and there's a real change.
 pub fn Coverage.outlook(self, policy: Plan, district: District) -> Outlook {
