@@ -1,6 +1,7 @@
 // Finds the prices that shops owe for the month, which another visit could still collect.
 import ./cleaning { Shop }
 import ./intake { ShopItem }
+import ./plan { Plan }
 import ./reports { Report }
 
 // `item` is a position in the basket. `is_compared` says whether the price would count toward the
@@ -9,6 +10,10 @@ pub data Debt { item: Size, is_compared: Bool }
 
 // Its debts are in the basket's order.
 pub data Debtor { shop: Shop, debts: List<Debt> }
+
+pub fn Debtor.item_names(self, policy: Plan) -> List<Text> {
+  @debts.map(debt => policy.basket[debt.item].name)
+}
 
 // Returns each shop that owes something, by market as in the plan, then by survey and code.
 pub fn debtors(report: Report) -> List<Debtor> {

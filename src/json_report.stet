@@ -6,8 +6,11 @@ import ./bills
 import ./changes { Percent }
 import ./costings { Costing }
 import ./intake { Month, SetAside }
+import ./outlooks { Outlook }
 import ./plan { Nearby, Plan, PriceRange, Rules }
 import ./reports { DistrictReport, Report }
+import ./revisits
+import ./surveys { Survey }
 
 data Document is Json {
   month: time.YearMonth,
@@ -15,6 +18,7 @@ data Document is Json {
   rules: StatedRules,
   districts: List<District>,
   records: List<Records>,
+  revisit: Revisit?,  // left out unless it's asked for
 }
 
 // The ranges go by their items' names, and are left out if there are none.
@@ -77,13 +81,18 @@ data Records is Json {
   set_aside: List<SetAside>,
 }
 
+data Revisit { shops: List<ShopToRevisit>, districts: List<Outlook> }
+data ShopToRevisit { market: Text, survey: Survey, code: Text, items: List<Text> }
+
 Basket is Json { writes_null = true }
 Item is Json { writes_null = true }
 Change is Json { writes_null = true }
 
-pub fn render(report: Report) -> Text { json.pretty(json.encode(document(report))) + "\n" }
+pub fn render(report: Report, lists_revisits: Bool) -> Text {
+  json.pretty(json.encode(document(report, lists_revisits))) + "\n"
+}
 
-fn document(report: Report) -> Document {
+fn document(report: Report, lists_revisits: Bool) -> Document {
   claim result.districts.size == report.districts.size
   claim every i, costed in report.districts {
     shows_district(result.districts[i], report.policy, costed)
@@ -95,6 +104,7 @@ fn document(report: Report) -> Document {
     rules: stated_rules(report.policy),
     districts: report.districts.map(each_district => district(report.policy, each_district)),
     records: [records(report.months.current), records(report.months.previous)],
+    revisit: if lists_revisits { revisit(report) } else { none },
   }
 }
 
@@ -175,6 +185,18 @@ fn records(month: Month) -> Records {
     used_from_partner: month.used_from(:partner),
     set_aside: month.set_aside,
   }
+}
+
+fn revisit(report: Report) -> Revisit {
+  chosen = revisits.choose(report)
+  shops = chosen.shops.map(debtor => ShopToRevisit {
+    market: debtor.shop.market,
+    survey: debtor.shop.survey,
+    code: debtor.shop.code,
+    items: debtor.item_names(report.policy),
+  })
+
+  Revisit { shops, districts: chosen.outlooks }
 }
 
 // ## What the document has to show

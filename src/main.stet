@@ -1,4 +1,4 @@
-// basics PLAN MONTH [--set-aside] [--json]
+// basics PLAN MONTH [--set-aside] [--revisit] [--json]
 //
 // Reads both price surveys, and prints what the plan's basket costs in each district, and how that
 // has changed since the month before.
@@ -30,7 +30,8 @@ data Options {
   plan: cli.File,         // the basket, the districts and the rules, as JSON
   month: time.YearMonth,  // such as 2026-12
   set_aside: Bool,        // list each record that wasn't used, and why
-  json: Bool,             // print JSON, which always has that list
+  revisit: Bool,          // list the shops to revisit, and what that would achieve
+  json: Bool,             // print JSON, which always lists the records that weren't used
 }
 
 Options is cli.Cli { plan as "PLAN", month as "MONTH" }
@@ -119,7 +120,7 @@ fn run(options: Options) -> Bool {
     last reports.build(_, _) returned report
       and output
         == if options.json {
-          json_report.render(report).bytes
+          json_report.render(report, options.revisit).bytes
         } else {
           text_report.render(report, options.set_aside).bytes
         }
@@ -140,7 +141,7 @@ fn run(options: Options) -> Bool {
   report = reports.build(policy, BothMonths { previous, current })
 
   output = if options.json {
-    json_report.render(report)
+    json_report.render(report, options.revisit)
   } else {
     text_report.render(report, options.set_aside)
   }

@@ -5,6 +5,7 @@ import server/scenarios {
   run_command, set_peer, set_peer_behavior, start_command, write_file,
 }
 import ./money
+import ./samples
 
 with scenarios
 
@@ -465,14 +466,14 @@ fn add_rice(date: Str, market: Str, shops: Int, fils: Int) {
 
 data Printed { text: CommandResult, json: CommandResult }
 
-// Returns both forms of the report for 2026-12.
-fn printed(policy: Str) -> Printed {
+// Returns both forms of the report for 2026-12. Each of the options begins with a space.
+fn printed(policy: Str, options: Str = "") -> Printed {
   var both: Printed? = none
   with_settings(urls() + secrets(), () => {
     write_file("plan.json", policy)
     both = Printed {
-      text: run_command("plan.json 2026-12"),
-      json: run_command("plan.json 2026-12 --json"),
+      text: run_command("plan.json 2026-12{options}"),
+      json: run_command("plan.json 2026-12 --json{options}"),
     }
   })
 
@@ -813,6 +814,140 @@ test "whatever is warned of is in both forms of the report" (name: ItemName, ask
   if asked.has(:nothing) { expect not warnings.is_empty() }
   expect report.text.exit_code == if report.totals().has(none) { 1 } else { 0 }
   expect not report.text.stdout.contains("\u{1b}")
+}
+
+// ## Shops to revisit
+
+const only_a = `[{"name": "A", "markets": [{"name": "A"}]}]`
+
+// Each of these shops of ours asks 1.000 for a kilogram of each item, on the 5th.
+fn add_prices(month: Str, market: Str, shops: [Int], items: [Str]) {
+  for shop in shops {
+    for item in items { Peers.add_own("{month}-05", market, "{shop}", item, 1, 1000) }
+  }
+}
+
+// Returns the JSON of each of the `shops` or the `districts`.
+fn Printed.revisit(self, list: Str) -> List<Text> {
+  report = json.parse(@json.stdout)
+  var entries = List<Text>()
+  for entry in report.at("revisit").at(list).items() { entries.push(entry.json()) }
+  entries
+}
+
+test "with --revisit, the month, the plan and the settings are still checked" {
+  near_zarqa = only_a.replace("}]}]", `}], "nearby": [{"market": "Zarqa", "km": 10}]}]`)
+  (arguments, districts, named) = each<(Str, Str, Str)>(
+    ("2026-12 --revisit", only_a, "OWN_SURVEY_URL"),
+    ("2026-12 --json --revisit --set-aside", only_a, "OWN_SURVEY_URL"),
+    ("2026-13 --revisit", only_a, "MONTH"),
+    ("2026-12 --revisit", near_zarqa, "Zarqa"),
+  )
+  with_settings([], () => {
+    write_file("plan.json", samples.plan_text(["rice"], districts))
+    result = run_command("plan.json {arguments}")
+    expect result.exit_code == 2 and result.stdout == "" and result.stderr.contains(named)
+  })
+}
+
+test "one visit can give a total and a real change, and then there's no shop to revisit" {
+  add_prices("2026-11", "A", [1, 2, 3, 4, 5], ["rice", "sugar"])
+  add_prices("2026-12", "A", [1, 2], ["rice", "sugar"])
+  add_prices("2026-12", "A", [3], ["rice"])
+  is_revisited = each(false, true)
+  if is_revisited { add_prices("2026-12", "A", [4], ["rice", "sugar"]) }
+
+  report = printed(samples.plan_text(["rice", "sugar"], only_a), " --revisit")
+  expect report.revisit("districts") == [`{"name":"A","total":true,"real_change":true,"gaps":[]}`]
+  if is_revisited {
+    expect report.revisit("shops") == []
+    expect report.totals() == [6000] and report.json.exit_code == 0
+  } else {
+    expect report.revisit("shops")
+      == [`{"market":"A","survey":"own","code":"4","items":["rice","sugar"]}`]
+    expect report.totals() == [none] and report.json.exit_code == 1
+  }
+}
+
+test "a mistyped shop and a paired one are listed, and a disputed one gives no real change" {
+  add_prices("2026-11", "A", [1, 2, 3], ["rice"])
+  Peers.add_partner("2026-11-05", "A", "P9", "rice", "1 kg", "5.000")
+  for i, fils in [1000, 0, 1_000_000] {
+    Peers.add_own("2026-12-05", "A", "{i + 1}", "rice", 1, fils)
+  }
+
+  is_disputed = each(false, true)
+  if is_disputed {
+    Peers.add_partner("2026-11-20", "A", "P9", "rice", "1 kg", "6.001")
+  }
+
+  pair = `, "same_shops": [{"own": "4", "partner": "P9"}]`
+  report = printed(samples.plan_text(["rice"], only_a, pair), " --revisit")
+  expect report.revisit("shops") == [
+    `{"market":"A","survey":"own","code":"3","items":["rice"]}`,
+    `{"market":"A","survey":"own","code":"4","items":["rice"]}`,
+  ]
+  expect report.revisit("districts") == [
+    `{"name":"A","total":true,"real_change":REAL,"gaps":[]}`.replace("REAL", "{not is_disputed}"),
+  ]
+}
+
+test "a visit helps the district that borrows from its market, and not the next one" {
+  for market in ["A", "B", "C"] {
+    for month in ["2026-11", "2026-12"] { add_prices(month, market, [1, 2, 3], ["rice"]) }
+  }
+
+  add_prices("2026-11", "A", [1, 2, 3], ["sugar"])
+  add_prices("2026-12", "A", [1, 2], ["sugar"])
+  districts = `
+    [
+      {"name": "A", "markets": [{"name": "A"}]},
+      {"name": "B", "markets": [{"name": "B"}], "nearby": [{"market": "A", "km": 10}]},
+      {"name": "C", "markets": [{"name": "C"}], "nearby": [{"market": "B", "km": 10}]}
+    ]
+    `
+  rules = `, "rules": {"max_borrowed_percent": 50}`
+  report = printed(samples.plan_text(["rice", "sugar"], districts, rules), " --revisit")
+  expect report.revisit("shops") == [`{"market":"A","survey":"own","code":"3","items":["sugar"]}`]
+  expect report.revisit("districts") == [
+    `{"name":"A","total":true,"real_change":true,"gaps":[]}`,
+    `{"name":"B","total":true,"real_change":true,"gaps":[]}`,
+    `{"name":"C","total":false,"real_change":false,"gaps":[{"item":"sugar","source":"missing","market":"C","more_shops":3}]}`,
+  ]
+}
+
+fn add_thin_markets() {
+  for market in ["A", "B"] {
+    add_prices("2026-11", market, [1], ["rice"])
+    add_prices("2026-12", market, [2], ["rice"])
+  }
+
+  Peers.own.push(
+    (
+      "2026-12",
+      `{"id": "bag", "date": "2026-12-05", "market": "A", "shop": "3", "item": "rice", "size": 1, "unit": "bag", "fils": 1000}`,
+    )
+  )
+}
+
+test "a shop is listed for an unusable size, or if it only narrows a gap" {
+  add_thin_markets()
+  report = printed(plan_with_range(), " --revisit")
+  expect report.revisit("shops") == [
+    `{"market":"A","survey":"own","code":"1","items":["rice"]}`,
+    `{"market":"A","survey":"own","code":"3","items":["rice"]}`,
+    `{"market":"B","survey":"own","code":"1","items":["rice"]}`,
+  ]
+  expect report.revisit("districts") == [
+    `{"name":"A","total":true,"real_change":false,"gaps":[]}`,
+    `{"name":"B","total":false,"real_change":false,"gaps":[{"item":"rice","source":"missing","market":"B","more_shops":1}]}`,
+  ]
+}
+
+test "a district with no markets has nulls in its gaps" {
+  report = printed(samples.plan_text(["rice"], `[{"name": "A", "markets": []}]`), " --revisit")
+  expect json.parse(report.json.stdout).at("revisit").json()
+    == `{"shops":[],"districts":[{"name":"A","total":false,"real_change":false,"gaps":[{"item":"rice","source":"missing","market":null,"more_shops":null}]}]}`
 }
 
 // ## When things fail

@@ -2,6 +2,7 @@
 //
 // That depends only on how many shops each market would have. So this counts shops, and there's
 // never a supposed price that could reach a figure.
+import json { Json }
 import ./changes { BothMonths }
 import ./debts { Debtor }
 import ./plan { District, Plan, Rules }
@@ -12,6 +13,8 @@ pub type Source = local | borrowed | missing
 
 // `market` is the district's own one that's nearest to having a median, if it has any markets.
 pub data Gap { item: Text, source: Source, market: Text?, more_shops: Int? }
+
+pub Gap is Json { writes_null = true }
 
 // There are gaps only if there's no total.
 pub data Outlook { name: Text, total: Bool, real_change: Bool, gaps: List<Gap> }
