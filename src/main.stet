@@ -122,7 +122,7 @@ fn run(options: Options) -> Bool {
         == if options.json {
           json_report.render(report, options.revisit).bytes
         } else {
-          text_report.render(report, options.set_aside).bytes
+          text_report.render(report, options.set_aside, options.revisit).bytes
         }
   }
 
@@ -143,7 +143,7 @@ fn run(options: Options) -> Bool {
   output = if options.json {
     json_report.render(report, options.revisit)
   } else {
-    text_report.render(report, options.set_aside)
+    text_report.render(report, options.set_aside, options.revisit)
   }
 
   io.write_stdout(output) catch e {

@@ -861,6 +861,9 @@ test "one visit can give a total and a real change, and then there's no shop to 
   expect report.revisit("districts") == [`{"name":"A","total":true,"real_change":true,"gaps":[]}`]
   if is_revisited {
     expect report.revisit("shops") == []
+    expect report.text.stdout.contains(
+      "\n\nShops to revisit\nThere are none.\n\nAfter these visits\n"
+    )
     expect report.totals() == [6000] and report.json.exit_code == 0
   } else {
     expect report.revisit("shops")
@@ -948,6 +951,31 @@ test "a district with no markets has nulls in its gaps" {
   report = printed(samples.plan_text(["rice"], `[{"name": "A", "markets": []}]`), " --revisit")
   expect json.parse(report.json.stdout).at("revisit").json()
     == `{"shops":[],"districts":[{"name":"A","total":false,"real_change":false,"gaps":[{"item":"rice","source":"missing","market":null,"more_shops":null}]}]}`
+}
+
+test "the rest of the report is the same with or without --revisit" (visits: List<(Visit, Price)>) {
+  add_november()
+  add_december()
+  for (visit, price) in visits { _ = visit.add(price.fils) }
+  add_prices("2026-11", "A", [1, 2, 3], ["rice"])
+
+  policy = each(sample_plan, rice_plan)
+  with_settings(urls() + secrets(), () => {
+    write_file("plan.json", policy)
+    for form in ["--set-aside", "--json"] {
+      plain = run_command("plan.json 2026-12 {form}")
+      result = run_command("plan.json 2026-12 {form} --revisit")
+      expect result.stdout != plain.stdout
+      expect CommandResult { ..result, stdout: without_revisits(result.stdout) } == plain
+    }
+  })
+}
+
+fn without_revisits(output: Str) -> Text {
+  if output.cut_text(",\n  \"revisit\": ") is (rest, some(_)) { return "{rest}\n}\n" }
+  output.split_text("\n\n")
+    .filter(part => not (part.starts_with("Shops to revisit") or part.starts_with("After these")))
+    .join("\n\n")
 }
 
 // ## When things fail

@@ -3,19 +3,27 @@ import unicode { Align }
 import ./bills
 import ./changes { Percent }
 import ./costings { Costing }
+import ./debts { Debtor }
 import ./intake { Month, Reason }
 import ./money
+import ./outlooks { Outlook }
 import ./plan { Plan }
 import ./pricing { DistrictPrice }
 import ./reports { DistrictReport, Report }
+import ./revisits
 import ./surveys { Survey }
 
-pub fn render(report: Report, lists_set_aside: Bool) -> Text {
+pub fn render(report: Report, lists_set_aside: Bool, lists_revisits: Bool) -> Text {
   var sections = List<Text>()
   warnings = report.warnings().map(warning => "- {warning}\n")
   if not warnings.is_empty() { sections.push("Warnings\n" + warnings.join("")) }
 
   sections += [totals(report), monthly_changes(report)]
+  if lists_revisits {
+    chosen = revisits.choose(report)
+    sections += [shops_to_revisit(report.policy, chosen.shops), after_visits(chosen.outlooks)]
+  }
+
   for district in report.districts { sections.push(items(report.policy, district)) }
   for month in [report.months.current, report.months.previous] {
     sections.push(record_counts(month))
@@ -66,6 +74,45 @@ fn monthly_changes(report: Report) -> Text {
   }
 
   "Change since {previous}, in dinars\n" + columns(rows, 1, 6)
+}
+
+fn shops_to_revisit(policy: Plan, shops: [Debtor]) -> Text {
+  if shops.is_empty() { return "Shops to revisit\nThere are none.\n" }
+  var rows: List<List<Text>> = [["Market", "Survey", "Code", "Items"]]
+  for debtor in shops {
+    shop = debtor.shop
+    rows.push([shop.market, "{shop.survey}", shop.code, debtor.item_names(policy).join(", ")])
+  }
+
+  "Shops to revisit\n" + left_to_right(unicode.format_table(rows, []))
+}
+
+// A district has a row for each of its gaps.
+fn after_visits(districts: [Outlook]) -> Text {
+  var rows: List<List<Text>> = [
+    ["District", "Total", "Real change", "Gap", "Source", "Market", "More shops"],
+  ]
+  for outlook in districts {
+    summary = [outlook.name] + [outlook.total, outlook.real_change].map(has => yes_or_no(has))
+    if outlook.gaps.is_empty() { rows.push(summary) }
+    for i, gap in outlook.gaps {
+      more_shops = gap.more_shops.map(count => "{count}") else "-"
+      start: List<Text> = if i == 0 { summary } else { ["", "", ""] }
+      rows.push(start + [gap.item, "{gap.source}", gap.market else "-", more_shops])
+    }
+  }
+
+  """
+    After these visits
+    This supposes that each listed shop gives every price that it owes, as its latest visit, and asks
+    the same as the month before if it had a price then. It also supposes that those prices are
+    believed, and that no other price's standing changes.
+    {columns(rows, 6, 6)}
+    """
+}
+
+fn yes_or_no(answer: Bool) -> Text {
+  if answer { "yes" } else { "no" }
 }
 
 fn items(policy: Plan, district: DistrictReport) -> Text {

@@ -1,5 +1,7 @@
+import arrays
 import time
 import ./changes { BothMonths }
+import ./samples { Visit }
 import ./surveys { Record, Row }
 
 const named_plan = `
@@ -32,7 +34,7 @@ fn report_on(district: Str, market: Str, item: Str) -> Text {
     intake.assemble(policy, month, rows)
   })
 
-  render(reports.build(policy, BothMonths { previous: months[0], current: months[1] }), true)
+  render(reports.build(policy, BothMonths { previous: months[0], current: months[1] }), true, false)
 }
 
 // Leaves out the warnings and the rules.
@@ -94,5 +96,49 @@ test "whatever the names, figures keep their places and names are whole" (
   // A mark inside a name would change the order of its words.
   for name in names {
     expect tables_in(report).contains(name.replace("\u{200f}", ""))
+  }
+}
+
+// Returns the two sections on revisits, for one shop that owes two items.
+fn revisits_on(district: Str, market: Str, code: Str, item: Str) -> Text {
+  districts =
+    `[{"name": "DISTRICT", "markets": [{"name": "MARKET"}]}, {"name": "Badia", "markets": []}]`
+      .replace("DISTRICT", district)
+      .replace("MARKET", market)
+  names: List<Str> = [item, "7 spices"]
+  visits = names.map(name => Visit { month: 11, market, shop: code, item: name })
+  report = samples.report_on(plan.decode(samples.plan_text(names, districts)), visits)
+  render(report, false, true).split_text("\n\n").list()[3..5].join("\n\n")
+}
+
+test "the shops to revisit and the outlooks follow the table of changes" {
+  expect revisits_on("Irbid", "Ramtha", "R1", "rice") == """
+    Shops to revisit
+    Market  Survey  Code  Items
+    Ramtha  own     r1    rice, 7 spices
+
+    After these visits
+    This supposes that each listed shop gives every price that it owes, as its latest visit, and asks
+    the same as the month before if it had a price then. It also supposes that those prices are
+    believed, and that no other price's standing changes.
+    District  Total  Real change  Gap       Source   Market  More shops
+    Irbid     no     no           rice      missing  Ramtha           2
+                                  7 spices  missing  Ramtha           2
+    Badia     no     no           rice      missing  -                -
+                                  7 spices  missing  -                -
+    """
+}
+
+test "a shop's code can't send control codes to the terminal" {
+  text = revisits_on("Irbid", "Ramtha", "\u{1b}[2j", "rice")
+  expect text.contains("[2j") and not text.contains("\u{1b}")
+}
+
+test "whatever the names, the sections on revisits run from left to right" (names: [Words; 4]) {
+  [district, market, code, item] = arrays.map(names, words => name_of(words))
+  text = revisits_on(district, market, code, item)
+  for line in text.lines() { expect runs_left_to_right(line) }
+  for name in [district, market, plan.key(code), item] {
+    expect text.contains(name.replace("\u{200f}", ""))
   }
 }
