@@ -26,8 +26,8 @@ def shop_of(plan, survey, market, code):
     return survey, market, code
 
 
-def visits(plan, records, month, item):
-    """Returns an item's priced visits as (shop, market, price), from the worst claim to the best."""
+def item_records(plan, records, month, item):
+    """Yields an item's records as (date, is_own, shop, package, fils)."""
     markets = [market for district in plan["districts"] for market in district["markets"]]
     rows = [
         (r["date"], True, r["shop"], r["market"], r["item"], f"{r['size']} {r['unit']}", r["fils"])
@@ -37,13 +37,19 @@ def visits(plan, records, month, item):
          r["commodity"], r["package"], Fraction(r["price"] or 0) * 1000)
         for r in records["partner", month]
     ]
-    found = []
     for date, is_own, code, place, name, package, fils in rows:
-        if fils > 0 and is_called(item, name):
+        if is_called(item, name):
             [market] = [market["name"] for market in markets if is_called(market, place)]
-            shop = shop_of(plan, "own" if is_own else "partner", market, code)
+            yield date, is_own, shop_of(plan, "own" if is_own else "partner", market, code), package, fils
+
+
+def visits(plan, records, month, item):
+    """Returns an item's priced visits as (shop, market, price), from the worst claim to the best."""
+    found = []
+    for date, is_own, shop, package, fils in item_records(plan, records, month, item):
+        if fils > 0 and package.split()[1] in UNITS:
             price = math.ceil(fils * amount(item["priced_per"]) / amount(package))
-            found.append(((date, is_own, -price), (shop, market, price)))
+            found.append(((date, is_own, -price), (shop, shop[1], price)))
     return [visit for _, visit in sorted(found, key=lambda pair: pair[0])]
 
 
@@ -60,10 +66,15 @@ def clean(plan, item, seen):
     }
 
 
-def same_shops(plan, item, previous, current):
-    """Takes an item's visits in two months, and returns both months' prices in the shops to compare."""
+def same_shops(plan, item, previous, current, supposed=()):
+    """Takes an item's visits in two months, and returns both months' prices in the shops to compare.
+
+    The supposed visits come after all the others, and are believed.
+    """
     factor = plan["rules"]["unit_mistake_factor"]
     before, after = clean(plan, item, previous), clean(plan, item, current)
+    after |= {(shop, market): price for shop, market, price in supposed}
+    current = [*current, *supposed]
 
     def is_disputed(place, seen, kept, believed):
         asked = [price for shop, _, price in seen if shop == place[0]]
@@ -141,3 +152,55 @@ def mistake_warnings(plan, records, month, mistakes):
             if len(shops) >= plan["rules"]["min_shops"]:
                 yield (f"{len(shops)} of the shops in {market['name']} had a price for {item['name']} "
                        f"set aside as a likely unit mistake for {month}")
+
+
+def revisit(plan, records):
+    """Returns the JSON's `revisit`. It supposes prices, and works out every outlook again for each shop."""
+    rules = plan["rules"]
+    owed, views = {}, []
+    for item in plan["basket"]:
+        previous, current = (visits(plan, records, month, item) for month in ["2026-11", "2026-12"])
+        before, after = clean(plan, item, previous), clean(plan, item, current)
+        rows = list(item_records(plan, records, "2026-12", item))
+
+        # If a shop has records with a price, and none is kept, they're mistakes or unusable sizes.
+        shops = {shop for shop, _ in before} | {shop for _, _, shop, _, _ in rows}
+        shops -= {shop for shop, _ in after} | {shop for _, _, shop, _, fils in rows if fils <= 0}
+        for shop in shops:
+            owed.setdefault(shop, []).append(item["name"])
+        supposed = [(shop, shop[1], before.get((shop, shop[1]), 1)) for shop in shops]
+        after |= {(shop, market): price for shop, market, price in supposed}
+        views.append((shops, after, same_shops(plan, item, previous, current, supposed)[1]))
+
+    def outlooks(listed):
+        def given(prices, owing):
+            return {place: price for place, price in prices.items() if place[0] in listed or place[0] not in owing}
+
+        kept = [given(prices, owing) for owing, prices, _ in views]
+        same = [given(prices, owing) for owing, _, prices in views]
+        return [outlook(district, kept, same) for district in plan["districts"]]
+
+    def outlook(district, kept, same):
+        lines, [total, *_] = basket(for_one, district, kept)
+        gaps = []
+        for item, prices, (price, lender, _) in zip(plan["basket"], kept, lines):
+            if total is None and (lender or not price):
+                counts = {m["name"]: sum(market == m["name"] for _, market in prices) for m in district["markets"]}
+                market = max(counts, key=counts.get, default=None)
+                gaps.append({
+                    "item": item["name"], "source": "borrowed" if lender else "missing",
+                    "market": market, "more_shops": market and rules["min_shops"] - counts[market],
+                })
+        real_change = basket(for_one, district, same)[1] != [None]
+        return {"name": district["name"], "total": total is not None, "real_change": real_change, "gaps": gaps}
+
+    for_one = {**plan, "household_sizes": [1]}
+    markets = [market["name"] for district in plan["districts"] for market in district["markets"]]
+    listed = sorted(owed, key=lambda shop: (markets.index(shop[1]), shop[0] != "own", shop[2].lower()))
+    for shop in sorted(reversed(listed), key=lambda shop: len(owed[shop])):
+        others = [other for other in listed if other != shop]
+        if outlooks(others) == outlooks(listed):
+            listed = others
+
+    shops = [{"market": shop[1], "survey": shop[0], "code": shop[2].lower(), "items": owed[shop]} for shop in listed]
+    return {"shops": shops, "districts": outlooks(listed)}
