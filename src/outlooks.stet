@@ -53,14 +53,6 @@ pub fn Coverage.add(edit self, debtor: Debtor) {
   }
 }
 
-// Undoes `add`.
-pub fn Coverage.remove(edit self, debtor: Debtor) {
-  for debt in debtor.debts {
-    @all_shops[debt.item][debtor.shop.market] -= 1
-    if debt.is_compared { @same_shops[debt.item][debtor.shop.market] -= 1 }
-  }
-}
-
 // The shops that can be compared are among each month's shops. So if they give a total, both months
 // have one too, and there's a real change.
 pub fn Coverage.outlook(self, policy: Plan, district: District) -> Outlook {
@@ -76,20 +68,20 @@ pub fn Coverage.outlook(self, policy: Plan, district: District) -> Outlook {
   Outlook { name: district.name, total, real_change, gaps }
 }
 
-pub fn has_total(rules: Rules, district: District, by_item: [ShopCounts]) -> Bool {
-  sources = by_item.map(counts => source(rules, district, counts))
+fn has_total(rules: Rules, district: District, by_item: [ShopCounts]) -> Bool {
+  give_total(rules, by_item.map(counts => source(rules, district, counts)))
+}
+
+// Takes the source of each item's price.
+pub fn give_total(rules: Rules, sources: [Source]) -> Bool {
   borrowed = sources.count(found => found == :borrowed)
   not sources.has(:missing) and borrowed * 100 <= rules.max_borrowed_percent * sources.size
 }
 
-pub fn source(rules: Rules, district: District, counts: ShopCounts) -> Source {
-  if district.markets.any(market => shops_in(counts, market.name) >= rules.min_shops) {
-    return :local
-  }
-
+fn source(rules: Rules, district: District, counts: ShopCounts) -> Source {
+  if district.markets.any(market => has_median(rules, counts, market.name)) { return :local }
   can_borrow = district.nearby.any(
-    nearby => nearby.km <= rules.max_borrow_km
-      and shops_in(counts, nearby.market) >= rules.min_shops
+    nearby => nearby.km <= rules.max_borrow_km and has_median(rules, counts, nearby.market)
   )
   if can_borrow { :borrowed } else { :missing }
 }
@@ -107,3 +99,7 @@ fn gap(rules: Rules, district: District, item: Str, counts: ShopCounts) -> Gap? 
 }
 
 pub fn shops_in(counts: ShopCounts, market: Str) -> Size { counts.get(market) else 0 }
+
+pub fn has_median(rules: Rules, counts: ShopCounts, market: Str) -> Bool {
+  shops_in(counts, market) >= rules.min_shops
+}

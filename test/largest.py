@@ -32,6 +32,7 @@ def run(*options, exit_code=0):
 
 
 assert run("--set-aside").count(b"\nTotal ") == len(markets)
+assert run("--revisit").count(b"  yes    yes\n") == len(markets)
 for district in json.loads(run("--json"))["districts"]:
     basket = district["current"]
     assert len(basket["items"]) == len(items)
@@ -46,3 +47,7 @@ plan["same_shops"] = [
 ]
 pathlib.Path("plan.json").write_text(json.dumps(plan))
 assert len(json.loads(run("--json", exit_code=1))["warnings"]) == 2 * (2 + len(items) * len(markets))
+
+# Every shop then owes what it priced this month, and none has a price to compare it with.
+revisit = json.loads(run("--json", "--revisit", exit_code=1))["revisit"]
+assert all(district["total"] and not district["real_change"] for district in revisit["districts"])

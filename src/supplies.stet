@@ -1,0 +1,86 @@
+// Says whether some districts can spare a shop, as one shop after another is taken away.
+//
+// Working out every outlook again for each shop would take too long. So this keeps count of the
+// medians that each district can use, and only looks at those that the shop would take with it.
+import ./outlooks { ShopCounts, Source }
+import ./plan { District, Rules }
+
+// How many markets could give one district a price for one item.
+data Medians { own: Int, nearby: Int }
+
+fn Medians.source(self) -> Source {
+  if @own > 0 { :local } else if @nearby > 0 { :borrowed } else { :missing }
+}
+
+fn Medians.less_one(self, is_own: Bool) -> Medians {
+  if is_own { Medians { ..self, own: @own - 1 } } else { Medians { ..self, nearby: @nearby - 1 } }
+}
+
+// A district that can use a market's medians, by its position.
+data User { district: Size, is_own: Bool }
+
+pub type Supply {
+  rules: Rules,
+  shops: List<ShopCounts>,       // by item
+  medians: List<List<Medians>>,  // by district, and then by item
+  users: Map<Text, List<User>>,  // by market
+}
+
+pub fn Supply.new(rules: Rules, districts: [District], shops: [ShopCounts]) -> Supply {
+  var medians = List<List<Medians>>(), users = Map<Text, List<User>>()
+  for i, district in districts {
+    own = district.markets.map(market => market.name)
+    nearby =
+      district.nearby.filter(other => other.km <= rules.max_borrow_km).map(other => other.market)
+    for market in own {
+      users.get_or_insert(market, []).push(User { district: i, is_own: true })
+    }
+
+    for market in nearby {
+      users.get_or_insert(market, []).push(User { district: i, is_own: false })
+    }
+
+    medians.push(shops.map(counts => Medians {
+      own: own.count(market => outlooks.has_median(rules, counts, market)),
+      nearby: nearby.count(market => outlooks.has_median(rules, counts, market)),
+    }))
+  }
+
+  Supply { rules, shops, medians, users }
+}
+
+// Takes a shop's market, and the positions of the items that it prices. Without it, each district
+// has to keep its total, or if it has none, the source of every price.
+pub fn Supply.can_spare(self, market: Str, items: [Size]) -> Bool {
+  lost = @lost_medians(market, items)
+  if lost.is_empty() { return true }
+  users = @users.get(market) else return true
+  users.all(user => {
+    medians = @medians[user.district]
+    if lost.all(item => medians[item].less_one(user.is_own).source() == medians[item].source()) {
+      return true
+    }
+
+    var sources = medians.map(each_item => each_item.source())
+    for item in lost { sources[item] = medians[item].less_one(user.is_own).source() }
+    outlooks.give_total(@rules, sources)
+  })
+}
+
+pub fn Supply.remove(edit self, market: Str, items: [Size]) {
+  if @users.get(market) is some(users) {
+    for item in @lost_medians(market, items) {
+      for user in users {
+        edit medians = @medians[user.district][item]
+        medians = medians.less_one(user.is_own)
+      }
+    }
+  }
+
+  for item in items { @shops[item][market] -= 1 }
+}
+
+// Returns the items for which the market has only just enough shops.
+fn Supply.lost_medians(self, market: Str, items: [Size]) -> List<Size> {
+  items.filter(item => outlooks.shops_in(@shops[item], market) == @rules.min_shops)
+}
