@@ -11,34 +11,122 @@ pub data Debt { item: Size, is_compared: Bool }
 // Its debts are in the basket's order.
 pub data Debtor { shop: Shop, debts: List<Debt> }
 
+pub spec fn Debtor.fits(self, basket_size: Int) -> Bool {
+  every debt in @debts { debt.item < basket_size }
+}
+
 pub fn Debtor.item_names(self, policy: Plan) -> List<Text> {
+  proved require @fits(policy.basket.size)
+
   @debts.map(debt => policy.basket[debt.item].name)
 }
 
 // Returns each shop that owes something, by market as in the plan, then by survey and code.
 pub fn debtors(report: Report) -> List<Debtor> {
+  claim every debtor in result { is_owed(debtor, report) }
+
   current = report.months.current
-  refused = current.mistaken.union(current.unsized).keys().group_by(record => record.position)
+  refused = shops_by_item(current.mistaken.union(current.unsized), report.policy.basket.size)
   var by_shop = Map<Shop, List<Debt>>()
   for item, previous in report.months.previous.by_item {
+    invariant every shop, debts in by_shop {
+      every debt in debts { owes(shop, debt.item, report) }
+    }
+
     // A shop is supposed to ask last month's price again, as its latest visit. So only a mistake of
     // last month's can dispute it, by being near that same price.
     disputed = previous.disputed_by(previous, report.policy.rules.unit_mistake_factor)
-    var expected = Set.of(previous.kept.keys())
-    if refused.get(item) is some(records) { expected.extend(records.map(record => record.shop)) }
+    for shop in owing(item, refused[item], report) {
+      invariant every debtor, debts in by_shop {
+        every debt in debts { owes(debtor, debt.item, report) }
+      }
 
-    for shop in expected {
-      if current.by_item[item].kept.has(shop) { continue }
-      if current.unpriced.has(ShopItem { shop, position: item }) { continue }
       is_compared = previous.kept.has(shop) and not disputed.has(shop)
       by_shop.get_or_insert(shop, []).push(Debt { item, is_compared })
     }
   }
 
-  by_market =
-    by_shop.map((shop, debts) => Debtor { shop, debts }).group_by(debtor => debtor.shop.market)
-  report.policy.districts.flat_map(district => district.markets).flat_map(market => {
-    in_market = by_market.get(market.name) else return []
-    in_market.sorted_by(debtor => (debtor.shop.survey != :own, debtor.shop.code[..]))
+  in_order(by_shop.map((shop, debts) => Debtor { shop, debts }), report.policy)
+}
+
+// Returns the shops that owe an item, given those whose price for it was refused this month.
+fn owing(item: Size, refused: Set<Shop>, report: Report) -> Set<Shop> {
+  proved require item < report.policy.basket.size
+  proved require every shop: Shop { refused.has(shop) == was_refused(shop, item, report) }
+
+  claim every shop: Shop { result.has(shop) == owes(shop, item, report) }
+
+  var shops = copy refused
+  for shop, _ in report.months.previous.by_item[item].kept { shops.add(shop) }
+  prove every shop: Shop {
+    shops.has(shop) == (refused.has(shop) or report.months.previous.by_item[item].kept.has(shop))
+  }
+
+  current = report.months.current
+  shops.retain(shop => {
+    not current.by_item[item].kept.has(shop)
+      and not current.unpriced.has(ShopItem { shop, position: item })
   })
+
+  shops
+}
+
+fn shops_by_item(records: Set<ShopItem>, basket_size: Size) -> List<Set<Shop>> {
+  claim result.size == basket_size
+  claim every position, shops in result {
+    every shop: Shop { shops.has(shop) == records.has(ShopItem { shop, position }) }
+  }
+
+  var by_item = List.filled(basket_size, Set<Shop>())
+  for record in records {
+    invariant every position, shops in by_item {
+      every shop: Shop {
+        shops.has(shop)
+          == (records.has(ShopItem { shop, position })
+            and not _rest.has(ShopItem { shop, position }))
+      }
+    }
+
+    edit shops =
+      by_item.get(record.position) else panic("a refused price is for an item of the basket")
+    shops.add(record.shop)
+  }
+
+  by_item
+}
+
+fn in_order(unsorted: [Debtor], policy: Plan) -> List<Debtor> {
+  claim every debtor in result { unsorted.has(debtor) }
+
+  by_market = unsorted.group_by(debtor => debtor.shop.market)
+  var sorted = List<Debtor>()
+  for market in policy.districts.flat_map(district => district.markets) {
+    invariant every debtor in sorted { unsorted.has(debtor) }
+
+    if by_market.get(market.name) is some(in_market) {
+      sorted += in_market.sorted_by(debtor => (debtor.shop.survey != :own, debtor.shop.code[..]))
+    }
+  }
+
+  sorted
+}
+
+// The shop owes each of its debts.
+pub spec fn is_owed(debtor: Debtor, report: Report) -> Bool {
+  every debt in debtor.debts { owes(debtor.shop, debt.item, report) }
+}
+
+spec fn owes(shop: Shop, item: Size, report: Report) -> Bool {
+  opaque
+
+  previous = report.months.previous.by_item.get(item) else return false
+  current = report.months.current.by_item.get(item) else return false
+  not current.kept.has(shop)
+    and not report.months.current.unpriced.has(ShopItem { shop, position: item })
+    and (previous.kept.has(shop) or was_refused(shop, item, report))
+}
+
+spec fn was_refused(shop: Shop, item: Size, report: Report) -> Bool {
+  record = ShopItem { shop, position: item }
+  report.months.current.mistaken.has(record) or report.months.current.unsized.has(record)
 }

@@ -4,10 +4,12 @@
 // never a supposed price that could reach a figure.
 import json { Json }
 import ./changes { BothMonths }
+import ./costings { Costing }
 import ./debts { Debtor }
 import ./plan { District, Plan, Rules }
-import ./pricing { ShopPrice }
+import ./pricing { DistrictPrice, ShopPrice }
 import ./reports { Report }
+import ./bills
 
 pub type Source = local | borrowed | missing
 
@@ -25,7 +27,13 @@ pub type ShopCounts = Map<Text, Size>
 // Each item's counts, in the basket's order: of all shops, and of those that can be compared.
 pub data Coverage { all_shops: List<ShopCounts>, same_shops: List<ShopCounts> }
 
+pub spec fn Coverage.fits(self, policy: Plan) -> Bool {
+  @all_shops.size == @same_shops.size == policy.basket.size
+}
+
 pub fn Coverage.new(report: Report) -> Coverage {
+  claim result.fits(report.policy)
+
   var coverage = Coverage { all_shops: [], same_shops: [] }
   for item, current in report.months.current.by_item {
     quotes = BothMonths { previous: report.months.previous.by_item[item], current }
@@ -45,6 +53,8 @@ fn counted(shops: [ShopPrice]) -> ShopCounts {
 
 // Supposes that the shop gives every price that it owes.
 pub fn Coverage.add(edit self, debtor: Debtor) {
+  proved require debtor.fits(@all_shops.size) and debtor.fits(@same_shops.size)
+
   for debt in debtor.debts {
     @all_shops[debt.item].get_or_insert(debtor.shop.market, 0) += 1
     if debt.is_compared {
@@ -56,6 +66,11 @@ pub fn Coverage.add(edit self, debtor: Debtor) {
 // The shops that can be compared are among each month's shops. So if they give a total, both months
 // have one too, and there's a real change.
 pub fn Coverage.outlook(self, policy: Plan, district: District) -> Outlook {
+  proved require @fits(policy)
+
+  claim result.total == has_total(policy.rules, district, @all_shops)
+  claim result.real_change == has_total(policy.rules, district, @same_shops)
+
   total = has_total(policy.rules, district, @all_shops)
   var gaps = List<Gap>()
   if not total {
@@ -102,4 +117,40 @@ pub fn shops_in(counts: ShopCounts, market: Str) -> Size { counts.get(market) el
 
 pub fn has_median(rules: Rules, counts: ShopCounts, market: Str) -> Bool {
   shops_in(counts, market) >= rules.min_shops
+}
+
+// Whatever the shops ask, if there are as many as were counted, then the report's own rules give
+// each price the source that's foreseen here, and a total just when one is foreseen.
+pub proof fn counts_foresee_the_costing(
+  policy: Plan,
+  district: District,
+  counts: [ShopCounts],
+  by_item: [List<ShopPrice>],
+  costed: Costing,
+) {
+  require counts.size == by_item.size
+  require every i, shops in by_item {
+    every market: Text {
+      shops_in(counts[i], market) == shops.filter(shop => shop.market == market).size
+    }
+  }
+
+  require costings.is_costing(costed, policy, district, by_item)
+
+  claim counts.map(shops => source(policy.rules, district, shops))
+    == costed.prices.map(price => source_of(price))
+  claim has_total(policy.rules, district, counts) == (costed.gap is none)
+
+  sources = counts.map(shops => source(policy.rules, district, shops))
+  prove sources == costed.prices.map(price => source_of(price))
+  prove sources.has(:missing) == not costed.prices.all(price => price is not none)
+  prove sources.count(found => found == :borrowed)
+    == costed.prices.count(price => price is some(found) and found.source is not :local)
+  prove (costed.gap is none)
+    == bills.deserves_total(costed.prices, policy.rules.max_borrowed_percent)
+}
+
+spec fn source_of(price: DistrictPrice?) -> Source {
+  found = price else return :missing
+  if found.source is :local { :local } else { :borrowed }
 }

@@ -9,6 +9,8 @@ import ./supplies { Supply }
 pub data Revisits { shops: List<Debtor>, outlooks: List<Outlook> }
 
 pub fn choose(report: Report) -> Revisits {
+  claim every debtor in result.shops { debts.is_owed(debtor, report) }
+
   policy = report.policy
   debtors = debts.debtors(report)
   var coverage = Coverage(report)
@@ -20,6 +22,11 @@ pub fn choose(report: Report) -> Revisits {
 // Strikes off each shop that no outlook depends on. The coverage and the outlooks are those with
 // all of the shops. One pass is enough: with fewer shops left, one that was needed is still needed.
 fn needed(debtors: [Debtor], policy: Plan, coverage: Coverage, best: [Outlook]) -> List<Debtor> {
+  proved require coverage.fits(policy) and best.size == policy.districts.size
+  proved require every debtor in debtors { debtor.fits(policy.basket.size) }
+
+  claim every debtor in result { debtors.has(debtor) }
+
   var with_change = List<District>(), gaps = Set<(Text, Text)>()
   for i, outlook in best {
     if outlook.real_change { with_change.push(policy.districts[i]) }

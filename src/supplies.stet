@@ -6,14 +6,22 @@ import ./outlooks { ShopCounts, Source }
 import ./plan { District, Rules }
 
 // How many markets could give one district a price for one item.
-data Medians { own: Int, nearby: Int }
+data Medians { own: Size, nearby: Size }
 
 fn Medians.source(self) -> Source {
   if @own > 0 { :local } else if @nearby > 0 { :borrowed } else { :missing }
 }
 
 fn Medians.less_one(self, is_own: Bool) -> Medians {
-  if is_own { Medians { ..self, own: @own - 1 } } else { Medians { ..self, nearby: @nearby - 1 } }
+  if is_own {
+    Medians { ..self, own: one_fewer(@own) }
+  } else {
+    Medians { ..self, nearby: one_fewer(@nearby) }
+  }
+}
+
+fn one_fewer(count: Size) -> Size {
+  Size.of(count - 1) else panic("a shop or a median is only taken away if it was counted")
 }
 
 // A district that can use a market's medians, by its position.
@@ -25,8 +33,14 @@ pub type Supply {
   medians: List<List<Medians>>,  // by district, and then by item
   users: Map<Text, List<User>>,  // by market
 }
+  claim every district in @medians { district.size == @shops.size }
+  claim every _, users in @users { users.all(user => user.district < @medians.size) }
+
+pub spec fn Supply.basket_size(self) -> Int { @shops.size }
 
 pub fn Supply.new(rules: Rules, districts: [District], shops: [ShopCounts]) -> Supply {
+  claim result.basket_size() == shops.size
+
   var medians = List<List<Medians>>(), users = Map<Text, List<User>>()
   for i, district in districts {
     own = district.markets.map(market => market.name)
@@ -52,6 +66,8 @@ pub fn Supply.new(rules: Rules, districts: [District], shops: [ShopCounts]) -> S
 // Takes a shop's market, and the positions of the items that it prices. Without it, each district
 // has to keep its total, or if it has none, the source of every price.
 pub fn Supply.can_spare(self, market: Str, items: [Size]) -> Bool {
+  proved require items.all(item => item < @basket_size())
+
   lost = @lost_medians(market, items)
   if lost.is_empty() { return true }
   users = @users.get(market) else return true
@@ -68,6 +84,10 @@ pub fn Supply.can_spare(self, market: Str, items: [Size]) -> Bool {
 }
 
 pub fn Supply.remove(edit self, market: Str, items: [Size]) {
+  proved require items.all(item => item < @basket_size())
+
+  claim @basket_size() == (old self).basket_size()
+
   if @users.get(market) is some(users) {
     for item in @lost_medians(market, items) {
       for user in users {
@@ -77,10 +97,14 @@ pub fn Supply.remove(edit self, market: Str, items: [Size]) {
     }
   }
 
-  for item in items { @shops[item][market] -= 1 }
+  for item in items {
+    @shops[item][market] = one_fewer(outlooks.shops_in(@shops[item], market))
+  }
 }
 
 // Returns the items for which the market has only just enough shops.
 fn Supply.lost_medians(self, market: Str, items: [Size]) -> List<Size> {
+  proved require items.all(item => item < @basket_size())
+
   items.filter(item => outlooks.shops_in(@shops[item], market) == @rules.min_shops)
 }

@@ -77,6 +77,8 @@ fn monthly_changes(report: Report) -> Text {
 }
 
 fn shops_to_revisit(policy: Plan, shops: [Debtor]) -> Text {
+  proved require every debtor in shops { debtor.fits(policy.basket.size) }
+
   if shops.is_empty() { return "Shops to revisit\nThere are none.\n" }
   var rows: List<List<Text>> = [["Market", "Survey", "Code", "Items"]]
   for debtor in shops {
