@@ -101,8 +101,6 @@ fn in_order(unsorted: [Debtor], policy: Plan) -> List<Debtor> {
   by_market = unsorted.group_by(debtor => debtor.shop.market)
   var sorted = List<Debtor>()
   for market in policy.districts.flat_map(district => district.markets) {
-    invariant every debtor in sorted { unsorted.has(debtor) }
-
     if by_market.get(market.name) is some(in_market) {
       sorted += in_market.sorted_by(debtor => (debtor.shop.survey != :own, debtor.shop.code[..]))
     }

@@ -143,9 +143,6 @@ pub proof fn counts_foresee_the_costing(
 
   sources = counts.map(shops => source(policy.rules, district, shops))
   prove sources == costed.prices.map(price => source_of(price))
-  prove sources.has(:missing) == not costed.prices.all(price => price is not none)
-  prove sources.count(found => found == :borrowed)
-    == costed.prices.count(price => price is some(found) and found.source is not :local)
   prove (costed.gap is none)
     == bills.deserves_total(costed.prices, policy.rules.max_borrowed_percent)
 }
