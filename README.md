@@ -20,7 +20,8 @@ The report begins like this, and goes on to the changes, each district's items a
     Ruwaished           -         -         -  1 of 8 missing, so no total
 
 `--set-aside` lists each record that wasn't used, and why. `--json` prints everything as JSON, with
-money in whole fils (1,000 to the dinar), and null for what isn't known.
+money in whole fils (1,000 to the dinar), and null for what isn't known. `--revisit` says
+[which shops to revisit](#shops-to-revisit) before the month ends. They can be combined.
 
 For real surveys, set `OWN_SURVEY_URL`, `OWN_SURVEY_TOKEN`, `PARTNER_SURVEY_URL` and
 `PARTNER_SURVEY_KEY`, and run `tmp/main PLAN MONTH`. The URLs have to be https, or on this machine.
@@ -84,6 +85,39 @@ them share a unit mistake, it's reported, and the right prices are set aside. A 
 one district is set aside too, and can show as no change. There's a warning only if that sets aside
 prices from enough shops of one market.
 
+## Shops to revisit
+`--revisit` lists the shops that are worth another visit, and what visiting them would achieve. It
+changes nothing else in the report, nor the exit code.
+
+A shop **owes** an item if it has no kept price for it this month, and either had one the month before,
+or had a record of it set aside this month as a likely unit mistake or an unusable package size. It
+doesn't owe an item for which it has a "no price" record this month.
+
+A district's **outlook** supposes that some shops give every price they owe, as their latest visit, that
+those prices are believed, and that no other price's standing changes. A shop that had a kept price the
+month before is supposed to ask it again. By steps 4 to 7, the outlook says whether the district would
+have a total, and whether it would have a real change. If it would have no total, each item that would be
+missing or borrowed is a **gap**. A gap names the district's own market with the most shops for the item,
+the first listed on a tie, and how many more it needs for a median.
+
+The **list** is ordered by market as in the plan, then our own survey before the partner's, and then by
+code as text. Codes are shown as they're matched, such as `r1`, and a paired shop goes by our own. It
+begins with every shop that owes something. Each is considered once, those that owe the fewest items
+first, and on a tie the later in the list. It's struck off if every district's outlook, gaps included, is
+the same without it. The rest are listed with all that they owe.
+
+The text has the sections `Shops to revisit` and `After these visits`, after the changes. The JSON has
+this, where a gap's `market` and `more_shops` are null if the district has no markets:
+
+    "revisit": {
+      "shops": [{"market": "A", "survey": "own", "code": "3", "items": ["rice"]}],
+      "districts": [{"name": "A", "total": false, "real_change": false, "gaps": [
+        {"item": "rice", "source": "missing", "market": "A", "more_shops": 1}]}]}
+
+**An outlook isn't a guarantee.** Shops may be shut or sold out, and for an item with no range, new prices
+can change which ones are believed. Records have dates but no times, so a visit is only sure to be a
+shop's latest if it's on a later day than the others.
+
 ## The surveys
 Their APIs are made up, and each has a small module of its own, to be adapted to the real service.
 Both are read for the month and the one before. The agency's own takes a bearer token, and is asked
@@ -130,10 +164,14 @@ the report that's handed over for printing. They say what a run does if it doesn
   two parts of a change add up to the whole. Once any price moves, only the rule of step 7 is proved.
   For an item with no range, other shops decide which prices are believed, so they can hide a steep
   rise or let it through.
-- **Output.** The JSON's prices, sources, costs, totals and changes in fils are the report's. Once a
-  report is printed, the exit code is 0 if every district has every total for the month, and else 1.
+- **Revisits.** A shop is only listed for items that it owes, going by the kept prices and by which
+  shops' records were set aside for what. Given how many shops each market would have, an outlook has a
+  total just when steps 4 to 6 would give one, whatever those shops ask. Counting them is only tested.
+- **Output.** The JSON's prices, sources, costs, totals and changes in fils are the report's, with or
+  without `--revisit`. Once a report is printed, the exit code is 0 if every district has every total
+  for the month, and else 1.
 - **No overflow.** No plan or records can stop a run with a sum that's too large or an index that's out
-  of range. That leaves out the libraries, counting one by one, and four checks that only a bug can fail.
+  of range. That leaves out the libraries, counting one by one, and six checks that only a bug can fail.
 
 These are only tested:
 - reading the plan, the surveys' replies and package sizes, and matching names and shops, which
@@ -143,8 +181,12 @@ These are only tested:
 - percentages, the counts of records, the JSON's other fields and its encoding, and the text report
 - the warnings, that the report has them all, and that without one, rounding adds no more than about
   2% and a fils to an item's cost
+- the rest of `--revisit`: which shop and item a set-aside record counts for, the list and its order, the
+  gaps and the real changes. On drawn surveys, the listed shops give their prices and the next report
+  has to be as promised, no listed shop may be needless, and no other may improve an outlook
 
 The built program is compared with a separate model on 150 made-up surveys, where its text also has to
-agree with its JSON, and is run on about half a million records. A survey's own count is believed, so
-a record that it leaves out of that too can't be noticed. Nor can one that slips between the partner's
-numbered pages, if another is deleted and a third is added during the run.
+agree with its JSON, and on 60 more with `--revisit`. It's run on about half a million records, with and
+without that option. A survey's own count is believed, so a record that it leaves out of that too can't
+be noticed. Nor can one that slips between the partner's numbered pages, if another is deleted and a
+third is added during the run.
