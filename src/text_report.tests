@@ -1,4 +1,3 @@
-import arrays
 import time
 import ./changes { BothMonths }
 import ./samples { Visit }
@@ -135,7 +134,8 @@ test "a shop's code can't send control codes to the terminal" {
 }
 
 test "whatever the names, the sections on revisits run from left to right" (names: [Words; 4]) {
-  [district, market, code, item] = arrays.map(names, words => name_of(words))
+  (district, market, code, item) =
+    (name_of(names[0]), name_of(names[1]), name_of(names[2]), name_of(names[3]))
   text = revisits_on(district, market, code, item)
   for line in text.lines() { expect runs_left_to_right(line) }
   for name in [district, market, plan.key(code), item] {
