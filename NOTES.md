@@ -1,15 +1,15 @@
 # Notes
 
 ## Open questions
-- **Should a shop be listed to revisit if it only changes which market a gap names?** It is, since the
-  outlook isn't the same without it. That happens if its price would bring its market level with one
-  that's listed later, so the district would need as many more shops either way.
+- **Should the table `All districts` say which of its costs rest on borrowed prices?** It doesn't, since
+  the ticket gives it only costs. A district with a total counts in full, and its own table labels what
+  it borrowed.
 
 ## Rules that must always hold
 1. A missing item is never priced at zero or dropped from the basket.
 2. A borrowed price says where it's from, and is never borrowed again.
 3. A district with a missing price, or too many borrowed ones, gets no total.
-4. Item costs add up to the total exactly, in fils.
+4. Item costs add up to the total exactly, in fils, in each district and for all districts.
 5. Visiting different shops never shows up as a real price change.
 6. A shop counts once for an item in a month, and is never a duplicate of a shop in another market.
 7. A likely unit mistake doesn't count at all. No price outside an item's range is used, and other
@@ -20,6 +20,8 @@
 10. No listed shop is needless, and no other shop's owed prices would improve any outlook.
 11. A supposed price never reaches a figure: the rest of the report is the same with or without
     `--revisit`.
+12. The total for all districts is never below the lowest total that counts, or above the highest.
+13. Every other figure is the same with or without `households`.
 
 ## Other rules
 - Names and shop codes are matched without case or surrounding spaces, with Arabic and Persian digits
@@ -64,3 +66,10 @@
 - A shop that has a kept price doesn't owe the item, even if step 7 leaves it out as disputed.
 - Shops' codes are ordered by their characters, so `10` is listed before `2`.
 - Without `--revisit`, the JSON has no `revisit`.
+- A shop is listed to revisit even if it only changes which market a gap names, on a tie.
+- For all districts, it's the running sum of the items' exact averages that's rounded up, in the basket's
+  order, so that they add up to the total. An item can therefore be rounded down, and its cost can move by
+  a fils with the basket's order, or between household sizes that need the same amount of it.
+- A `households` of null is the same as none. If no district has it, the JSON has no `all_districts`.
+- The note on the row `All districts` always has plurals, as in `1 of 1 districts`.
+- A district may itself be named `All districts`. The average is then the last row and table of that name.
