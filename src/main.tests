@@ -978,6 +978,42 @@ fn without_revisits(output: Str) -> Text {
     .join("\n\n")
 }
 
+// ## All districts
+
+// A district with one market, of its own name.
+fn district_text(name: Str, households: Int?) -> Text {
+  field = households.map(count => "\"households\": {count}, ") else ""
+  "\{\"name\": \"{name}\", {field}\"markets\": [\{\"name\": \"{name}\"\}]\}"
+}
+
+// The household sizes are 1 and 4, and one person needs 3 kg of each item.
+fn plan_of(items: [Str], districts: [Text]) -> Text {
+  basket = items.map(
+    item => "\{\"name\": \"{item}\", \"priced_per\": \"1 kg\", \"per_person\": \"3 kg\"\}"
+  )
+  json.object()
+    .raw_list("household_sizes", ["1", "4"])
+    .raw_list("basket", basket)
+    .raw_list("districts", districts)
+    .finish()
+}
+
+test "a plan's households are checked before any setting is needed" {
+  (households, named) = each<(List<Int?>, Str)>(
+    ([1, 10_000_000], "OWN_SURVEY_URL"),
+    ([300, none, none], "Mafraq"),
+    ([300, 0], "households"),
+    ([10_000_001, 100], "households"),
+  )
+  names = ["Irbid", "Mafraq", "Ramtha"]
+  districts = List.filled_by(households.size, i => district_text(names[i], households[i]))
+  with_settings([], () => {
+    write_file("plan.json", plan_of(["rice"], districts))
+    result = run_command("plan.json 2026-12")
+    expect result.exit_code == 2 and result.stdout == "" and result.stderr.contains(named)
+  })
+}
+
 // ## When things fail
 
 test "if either survey can't be read, there's no report" {

@@ -16,6 +16,7 @@ pub type Districts = List<District> where it.size > 0, "can't be empty"
 pub type ShopCount = Int where it >= 1
 pub type Factor = Int where 2 <= it <= 1000
 pub type Percent = Int where 0 <= it <= 100
+pub type Households = Int where 1 <= it <= 10_000_000
 
 pub data Plan {
   household_sizes: HouseholdSizes,
@@ -47,7 +48,13 @@ pub data Item {
 // The prices that are believed for an item's `priced_per`, including both ends.
 pub data PriceRange { min: Price, max: Price } where min <= max, "min can't be above max"
 
-pub data District { name: Name, markets: List<Market>, nearby: List<Nearby> = [] }
+pub data District {
+  name: Name,
+  households: Households? = none,  // its weight in the cost for all districts
+  markets: List<Market>,
+  nearby: List<Nearby> = [],
+}
+
 pub data Market { name: Name, also_called: List<Name> = [] }
 
 // A market in another district, from which this one may borrow.
@@ -88,6 +95,7 @@ pub fn decode(file: [u8]) -> Plan {
   check_unique("district", plan.districts.map(district => key(district.name)))
   check_unique("market", markets.flat_map(market => spellings(market.name, market.also_called)))
   check_pairs(plan.same_shops, markets)
+  check_households(plan.districts)
   for item in plan.basket { check_measures(item) }
   for district in plan.districts { check_nearby(district, markets) }
 
@@ -125,6 +133,13 @@ fn check_pairs(pairs: [SameShop], all_markets: [Market]) {
     if with_code.size > 1 and named_markets.size < with_code.size {
       fail listed_twice("partner's shop", code)
     }
+  }
+}
+
+fn check_households(districts: [District]) {
+  lacking = districts.first_where(district => district.households is none) else return
+  if districts.any(district => district.households is not none) {
+    fail Invalid { message: "{lacking.name} needs households, since another district has it" }
   }
 }
 

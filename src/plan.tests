@@ -119,6 +119,22 @@ test "a nearby market has to be another district's" {
     == "\"{name}\" is near Mafraq, but isn't another district's market"
 }
 
+test "if one district has households, they all need it" {
+  (having, lacking) = each(("Irbid", "Mafraq"), ("Mafraq", "Irbid"))
+  expect refusal("{having}\"", "{having}\", \"households\": 300")
+    == "{lacking} needs households, since another district has it"
+}
+
+fn refusal_of_households(number: Str) -> Text {
+  refusal(`"markets"`, "\"households\": {number}, \"markets\"")
+}
+
+test "households is a whole number from 1 to 10,000,000" {
+  expect refusal_of_households(each("1", "10000000", "null")) == "accepted"
+  expect refusal_of_households(each("0", "-1", "10000001", "99999999999999999999", "1.5", `"300"`))
+    .contains("households")
+}
+
 test "a misspelled field or a number out of range is refused" {
   expect refusal("same_shops", "same_shop").contains("same_shop")
   expect refusal("[1, 5]", each("[]", "[0]", "[31]")).contains("household_sizes")
