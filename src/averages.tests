@@ -1,0 +1,70 @@
+import ./samples { Visit }
+
+// A district's households, and its price for each item. It has none for an item past the list's
+// end.
+data Place { households: Households, prices: List<Int> }
+
+// One person needs 3 kg of each item. The districts are named 0, 1 and so on.
+fn average_of(items: [Str], places: [Place]) -> Average {
+  var districts = List<Text>(), visits = List<Visit>()
+  for at, place in places {
+    districts.push(
+      `{"name": "NAME", "households": COUNT, "markets": [{"name": "NAME"}]}`
+        .replace("NAME", "{at}")
+        .replace("COUNT", "{place.households}")
+    )
+    for i, fils in place.prices {
+      visits.push(Visit { month: 12, market: "{at}", item: items[i], fils })
+    }
+  }
+
+  policy = samples.plan_text(items, "[{districts.join(", ")}]", `, "rules": {"min_shops": 1}`)
+  of_districts(samples.report_on(plan.decode(policy), visits)) else panic("the plan has households")
+}
+
+test "with no households, there's no average" {
+  policy = plan.decode(samples.plan_text(["rice"], `[{"name": "A", "markets": [{"name": "A"}]}]`))
+  expect of_districts(samples.report_on(policy, [])) is none
+}
+
+test "a district with no total doesn't count, even for the items that it has" {
+  places = [
+    Place { households: 300, prices: [1000, 800] },
+    Place { households: 600, prices: [2000] },
+    Place { households: 100, prices: [1400, 1000] },
+  ]
+  expect average_of(["rice", "sugar"], places) == Average {
+    districts: ["0", "2"],
+    households: 400,
+    planned_households: 1000,
+    bills: [Bill { people: 1, costs: [3300, 2550], total: 5850 }],
+  }
+}
+
+test "if no district counts, every item keeps its line and has no cost" {
+  expect average_of(["rice", "sugar"], [Place { households: 7, prices: [1000] }]) == Average {
+    districts: [],
+    households: 0,
+    planned_households: 7,
+    bills: [Bill { people: 1, costs: [none, none], total: none }],
+  }
+}
+
+test "the items add up to the total, though each rounded up by itself wouldn't" {
+  places = [
+    Place { households: 9, prices: [1000, 1000, 1000, 1000] },
+    Place { households: 1, prices: [1001, 1001, 1001, 1001] },
+  ]
+
+  // Each item is exactly 3000.3, and the total is 12,001.2.
+  expect average_of(["rice", "sugar", "salt", "tea"], places).bills
+    == [Bill { people: 1, costs: [3001, 3000, 3000, 3001], total: 12_002 }]
+}
+
+test "the largest bills and the most households don't overflow" {
+  most = 31_000_000_000_000_000
+  dearest = Weighted { households: 10_000_000, costs: List.filled(250, most), total: 250 * most }
+  cheapest = Weighted { households: 1, costs: List.filled(250, 1), total: 250 }
+  expect average_bill(List.filled(1000, dearest), 30, 250).total == 7_750_000_000_000_000_000
+  expect average_bill([dearest, cheapest], 30, 250).total == 7_749_999_225_000_077_500
+}
