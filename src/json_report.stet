@@ -2,6 +2,7 @@
 import format
 import json { Json }
 import time
+import ./averages { Average }
 import ./bills
 import ./changes { Percent }
 import ./costings { Costing }
@@ -17,6 +18,7 @@ data Document is Json {
   warnings: List<Text>,
   rules: StatedRules,
   districts: List<District>,
+  all_districts: AllDistricts?,  // left out unless the plan has households
   records: List<Records>,
   revisit: Revisit?,  // left out unless it's asked for
 }
@@ -53,6 +55,16 @@ data Item {
   shops: Int?,
   cost_fils: List<bills.Cost?>,
 }
+
+data AllDistricts {
+  districts: List<Text>,
+  households: Int,
+  household_sizes: List<plan.People>,
+  total_fils: List<Int?>,
+  items: List<AverageItem>,
+}
+
+data AverageItem { name: Text, cost_fils: List<bills.Cost?> }
 
 data Change {
   people: Int,
@@ -103,6 +115,8 @@ fn document(report: Report, lists_revisits: Bool) -> Document {
     warnings: report.warnings(),
     rules: stated_rules(report.policy),
     districts: report.districts.map(each_district => district(report.policy, each_district)),
+    all_districts: averages.of_districts(report)
+      .map(average => all_districts(report.policy, average)),
     records: [records(report.months.current), records(report.months.previous)],
     revisit: if lists_revisits { revisit(report) } else { none },
   }
@@ -175,6 +189,21 @@ fn item(policy: Plan, costing: Costing, position: Size) -> Item {
     borrowed_from: if found?.source is some(:borrowed(lender)) { lender } else { none },
     shops: found?.shops,
     cost_fils: costing.bills.map(bill => bill.costs[position]),
+  }
+}
+
+fn all_districts(policy: Plan, average: Average) -> AllDistricts {
+  AllDistricts {
+    districts: average.districts,
+    households: average.households,
+    household_sizes: average.bills.map(bill => bill.people),
+    total_fils: average.bills.map(bill => bill.total),
+    items: List.filled_by(policy.basket.size, i => {
+      AverageItem {
+        name: policy.basket[i].name,
+        cost_fils: average.bills.map(bill => bill.costs[i]),
+      }
+    }),
   }
 }
 

@@ -1014,6 +1014,59 @@ test "a plan's households are checked before any setting is needed" {
   })
 }
 
+// Three shops in the market all ask these prices for rice and, if there's a second, for sugar.
+fn add_market(market: Str, prices: [Int]) {
+  for i, fils in prices {
+    for shop in 1..=3 {
+      Peers.add_own("2026-12-05", market, "{shop}", ["rice", "sugar"][i], 1, fils)
+    }
+  }
+}
+
+fn printed_for(items: [Str], households: [Int]) -> Printed {
+  districts = List.filled_by(households.size, i => district_text(["A", "B", "C"][i], households[i]))
+  printed(plan_of(items, districts))
+}
+
+fn Printed.all_districts(self) -> Text { json.parse(@json.stdout).at("all_districts").json() }
+
+const average_of_a_and_b = `{"districts":["A","B"],"households":400,"household_sizes":[1,4],"total_fils":[5850,23400],"items":[{"name":"rice","cost_fils":[3300,13200]},{"name":"sugar","cost_fils":[2550,10200]}]}`
+
+test "the cost for all districts is weighted by their households" {
+  add_market("A", [1000, 800])
+  add_market("B", [1400, 1000])
+  report = printed_for(["rice", "sugar"], [300, 100])
+  expect report.all_districts() == average_of_a_and_b
+  expect report.json.exit_code == 0
+}
+
+test "a district with no total is left out of the cost for all districts" {
+  add_market("A", [1000, 800])
+  add_market("B", [1400, 1000])
+  add_market("C", [2000])
+  report = printed_for(["rice", "sugar"], [300, 100, 600])
+  expect report.all_districts() == average_of_a_and_b
+  expect report.json.exit_code == 1
+}
+
+test "if no district has a total, there's no cost for all districts" {
+  add_market("A", [1000])
+  add_market("B", [1400])
+  add_market("C", [2000])
+  report = printed_for(["rice", "sugar"], [300, 100, 600])
+  expect report.all_districts()
+    == `{"districts":[],"households":0,"household_sizes":[1,4],"total_fils":[null,null],"items":[{"name":"rice","cost_fils":[null,null]},{"name":"sugar","cost_fils":[null,null]}]}`
+  expect report.json.exit_code == 1
+}
+
+test "the total for all districts is rounded up" {
+  add_market("A", [1000])
+  add_market("B", [1001])
+  report = printed_for(["rice"], [9, 1])
+  expect json.parse(report.all_districts()).at("total_fils").json() == "[3001,12002]"
+  expect report.json.exit_code == 0
+}
+
 // ## When things fail
 
 test "if either survey can't be read, there's no report" {
