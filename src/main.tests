@@ -1030,6 +1030,12 @@ fn printed_for(items: [Str], households: [Int]) -> Printed {
 
 fn Printed.all_districts(self) -> Text { json.parse(@json.stdout).at("all_districts").json() }
 
+// Returns the last row of the first table, with one space between its words.
+fn Printed.last_row(self) -> Text {
+  (table_of_totals, _) = @text.stdout.cut_text("\n\nChange since")
+  (table_of_totals.lines().last() else "").words().list().join(" ")
+}
+
 const average_of_a_and_b = `{"districts":["A","B"],"households":400,"household_sizes":[1,4],"total_fils":[5850,23400],"items":[{"name":"rice","cost_fils":[3300,13200]},{"name":"sugar","cost_fils":[2550,10200]}]}`
 
 test "the cost for all districts is weighted by their households" {
@@ -1037,7 +1043,21 @@ test "the cost for all districts is weighted by their households" {
   add_market("B", [1400, 1000])
   report = printed_for(["rice", "sugar"], [300, 100])
   expect report.all_districts() == average_of_a_and_b
-  expect report.json.exit_code == 0
+  expect report.last_row() == "All districts 5.850 23.400 2 of 2 districts, 400 of 400 households"
+  expect report.json.exit_code == 0 and report.text.exit_code == 0
+
+  after_districts = """
+    7.200    28.800
+
+    All districts  1 person  4 people
+    rice              3.300    13.200
+    sugar             2.550    10.200
+    Total             5.850    23.400
+
+    Records for 2026-12
+    """
+  expect report.text.stdout.contains(after_districts)
+  expect report.text.stdout.contains("those with a total this month, weighted by households.\n")
 }
 
 test "a district with no total is left out of the cost for all districts" {
@@ -1046,7 +1066,8 @@ test "a district with no total is left out of the cost for all districts" {
   add_market("C", [2000])
   report = printed_for(["rice", "sugar"], [300, 100, 600])
   expect report.all_districts() == average_of_a_and_b
-  expect report.json.exit_code == 1
+  expect report.last_row() == "All districts 5.850 23.400 2 of 3 districts, 400 of 1000 households"
+  expect report.json.exit_code == 1 and report.text.exit_code == 1
 }
 
 test "if no district has a total, there's no cost for all districts" {
@@ -1056,7 +1077,16 @@ test "if no district has a total, there's no cost for all districts" {
   report = printed_for(["rice", "sugar"], [300, 100, 600])
   expect report.all_districts()
     == `{"districts":[],"households":0,"household_sizes":[1,4],"total_fils":[null,null],"items":[{"name":"rice","cost_fils":[null,null]},{"name":"sugar","cost_fils":[null,null]}]}`
-  expect report.json.exit_code == 1
+  expect report.last_row() == "All districts - - 0 of 3 districts, 0 of 1000 households"
+  expect report.json.exit_code == 1 and report.text.exit_code == 1
+
+  no_costs = """
+    All districts  1 person  4 people
+    rice                  -         -
+    sugar                 -         -
+    Total                 -         -
+    """
+  expect report.text.stdout.contains("\n\n{no_costs}\n\n")
 }
 
 test "the total for all districts is rounded up" {
@@ -1064,7 +1094,8 @@ test "the total for all districts is rounded up" {
   add_market("B", [1001])
   report = printed_for(["rice"], [9, 1])
   expect json.parse(report.all_districts()).at("total_fils").json() == "[3001,12002]"
-  expect report.json.exit_code == 0
+  expect report.last_row() == "All districts 3.001 12.002 2 of 2 districts, 10 of 10 households"
+  expect report.json.exit_code == 0 and report.text.exit_code == 0
 }
 
 // ## When things fail

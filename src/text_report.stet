@@ -1,5 +1,6 @@
 // The report as tables, for people to read.
 import unicode { Align }
+import ./averages { Average }
 import ./bills
 import ./changes { Percent }
 import ./costings { Costing }
@@ -18,27 +19,34 @@ pub fn render(report: Report, lists_set_aside: Bool, lists_revisits: Bool) -> Te
   warnings = report.warnings().map(warning => "- {warning}\n")
   if not warnings.is_empty() { sections.push("Warnings\n" + warnings.join("")) }
 
-  sections += [totals(report), monthly_changes(report)]
+  average = averages.of_districts(report)
+  sections += [totals(report, average), monthly_changes(report)]
   if lists_revisits {
     chosen = revisits.choose(report)
     sections += [shops_to_revisit(report.policy, chosen.shops), after_visits(chosen.outlooks)]
   }
 
   for district in report.districts { sections.push(items(report.policy, district)) }
+  if average is some(found) { sections.push(average_items(report.policy, found)) }
   for month in [report.months.current, report.months.previous] {
     sections.push(record_counts(month))
     if lists_set_aside { sections.push(set_aside(month)) }
   }
 
-  sections.push(stated(report.policy))
+  sections.push(stated(report.policy, average is not none))
   sections.join("\n")
 }
 
-fn totals(report: Report) -> Text {
+fn totals(report: Report, average: Average?) -> Text {
   var rows: List<List<Text>> = [["District"] + household_headings(report.policy) + ["Notes"]]
   for district in report.districts {
     costing = district.all_shops.current
     rows.push([district.name] + costing.bills.map(bill => amount(bill.total)) + [note(costing)])
+  }
+
+  if average is some(found) {
+    counted = "{found.districts.size} of {report.districts.size} districts, {found.households} of {found.planned_households} households"
+    rows.push(["All districts"] + found.bills.map(bill => amount(bill.total)) + [counted])
   }
 
   "Cost of the basket in {report.months.current.month}, in dinars\n"
@@ -143,6 +151,16 @@ fn items(policy: Plan, district: DistrictReport) -> Text {
   columns(rows, 2, 3 + policy.household_sizes.size)
 }
 
+fn average_items(policy: Plan, average: Average) -> Text {
+  var rows: List<List<Text>> = [["All districts"] + household_headings(policy)]
+  for i, item in policy.basket {
+    rows.push([item.name] + average.bills.map(bill => amount(bill.costs[i])))
+  }
+
+  rows.push(["Total"] + average.bills.map(bill => amount(bill.total)))
+  columns(rows, 1, policy.household_sizes.size)
+}
+
 fn record_counts(month: Month) -> Text {
   var rows: List<List<Text>> = [
     ["Records for {month.month}"] + Survey.all.map(survey => "{survey}"),
@@ -166,7 +184,13 @@ fn set_aside(month: Month) -> Text {
   "Set aside for {month.month}\n" + left_to_right(unicode.format_table(rows, []))
 }
 
-fn stated(policy: Plan) -> Text {
+const stated_average = """
+  - The cost for all districts is the average of those with a total this month, weighted by households.
+  - Its total is rounded up to a fils, and its items are rounded up or down so that they add up to it.
+
+  """
+
+fn stated(policy: Plan, has_average: Bool) -> Text {
   rules = policy.rules
   """
     Rules
@@ -175,7 +199,7 @@ fn stated(policy: Plan) -> Text {
     - A gap is filled from the nearest market within {rules.max_borrow_km} km that has a median of its own.
     - There's no total if a price is missing, or more than {rules.max_borrowed_percent}% of them are borrowed.
     - A real change follows the same rules, with only the shops that were seen in both months.
-
+    {if has_average { stated_average } else { "" }}
     """
 }
 

@@ -128,6 +128,18 @@ test "the shops to revisit and the outlooks follow the table of changes" {
     """
 }
 
+test "whatever an item's name, the table for all districts runs from left to right" (item: Words) {
+  name = name_of(item)
+  districts = `[{"name": "A", "households": 5, "markets": [{"name": "A"}]}]`
+  visits = ["1", "2", "3"].map(shop => Visit { month: 12, shop, item: name })
+  report = samples.report_on(plan.decode(samples.plan_text([name], districts)), visits)
+  (_, some(rest)) =
+    render(report, false, false).cut_text("\n\nAll districts") else panic("the plan has households")
+  row = rest.lines()[1]
+  expect row.contains(name.replace("\u{200f}", "")) and row.ends_with("3.000")
+  expect runs_left_to_right(row)
+}
+
 test "a shop's code can't send control codes to the terminal" {
   text = revisits_on("Irbid", "Ramtha", "\u{1b}[2j", "rice")
   expect text.contains("[2j") and not text.contains("\u{1b}")
