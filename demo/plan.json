@@ -15,15 +15,27 @@
     {"name": "cooking gas", "priced_per": "12.5 kg", "per_household": "12.5 kg"}
   ],
   "districts": [
-    {"name": "Irbid", "markets": [{"name": "Irbid Center", "also_called": ["Irbid City"]}, {"name": "Huwwara"}]},
-    {"name": "Ramtha", "markets": [{"name": "Ramtha"}], "nearby": [{"market": "Huwwara", "km": 12}]},
     {
-      "name": "Mafraq",
+      "name": "Irbid", "households": 9000,
+      "markets": [{"name": "Irbid Center", "also_called": ["Irbid City"]}, {"name": "Huwwara"}]
+    },
+    {
+      "name": "Ramtha", "households": 3500,
+      "markets": [{"name": "Ramtha"}], "nearby": [{"market": "Huwwara", "km": 12}]
+    },
+    {
+      "name": "Mafraq", "households": 6000,
       "markets": [{"name": "Mafraq"}],
       "nearby": [{"market": "Ramtha", "km": 35}, {"market": "Huwwara", "km": 42}]
     },
-    {"name": "North Badia", "markets": [{"name": "Sabha"}], "nearby": [{"market": "Mafraq", "km": 32}]},
-    {"name": "Ruwaished", "markets": [{"name": "Ruwaished"}], "nearby": [{"market": "Sabha", "km": 180}]}
+    {
+      "name": "North Badia", "households": 1200,
+      "markets": [{"name": "Sabha"}], "nearby": [{"market": "Mafraq", "km": 32}]
+    },
+    {
+      "name": "Ruwaished", "households": 300,
+      "markets": [{"name": "Ruwaished"}], "nearby": [{"market": "Sabha", "km": 180}]
+    }
   ],
   "same_shops": [
     {"own": "Ramtha-0", "partner": "P-Ramtha-0"},

@@ -1098,6 +1098,49 @@ test "the total for all districts is rounded up" {
   expect report.json.exit_code == 0 and report.text.exit_code == 0
 }
 
+test "every other figure is the same with or without households" (
+  visits: List<(Visit, Price)>,
+  households: [plan.Households; 2],
+) {
+  add_rice("2026-11-05", "A", 3, 1000)
+  for (visit, price) in visits { _ = visit.add(price.fils) }
+
+  plain = plan_of(["rice"], [district_text("A", none), district_text("B", none)])
+  weighted =
+    plan_of(["rice"], [district_text("A", households[0]), district_text("B", households[1])])
+  with_settings(urls() + secrets(), () => {
+    for form in ["--set-aside", "--json"] {
+      write_file("plan.json", plain)
+      before = run_command("plan.json 2026-12 --revisit {form}")
+      write_file("plan.json", weighted)
+      after = run_command("plan.json 2026-12 --revisit {form}")
+      expect after.stdout != before.stdout
+      expect after.exit_code == before.exit_code and after.stderr == before.stderr
+      expect words_by_line(without_average(after.stdout)) == words_by_line(before.stdout)
+    }
+  })
+}
+
+fn without_average(output: Str) -> Text {
+  if output.cut_text("\n  \"all_districts\": ") is (start, some(rest)) {
+    return start + (rest.cut_text("\n  \},").1 else panic("the records come after it"))
+  }
+
+  added_rules = ["- The cost for all districts ", "- Its total is "]
+  output.split('\n')
+    .filter(line => not added_rules.any(rule => line.starts_with(rule)))
+    .join("\n")
+    .split_text("\n\n")
+    .filter(part => not part.starts_with("All districts"))
+    .map(part => part.cut_text("\nAll districts").0)
+    .join("\n\n")
+}
+
+// The row for all districts can widen the first table's columns.
+fn words_by_line(output: Str) -> List<Text> {
+  output.lines().map(line => line.words().list().join(" "))
+}
+
 // ## When things fail
 
 test "if either survey can't be read, there's no report" {

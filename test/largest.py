@@ -16,7 +16,10 @@ markets = [(f"market {i}", f"Market {i}", 14, []) for i in range(60)]
 plan = {
     "household_sizes": list(range(1, 31)),
     "basket": [{"name": item[0], "priced_per": "1 kg", "per_person": "2 kg"} for item in items],
-    "districts": [{"name": market[0], "markets": [{"name": market[0]}]} for market in markets],
+    "districts": [
+        {"name": market[0], "households": 10_000_000 - i, "markets": [{"name": market[0]}]}
+        for i, market in enumerate(markets)
+    ],
 }
 pathlib.Path("plan.json").write_text(json.dumps(plan))
 records = surveys.make_records(1, items, markets)
@@ -31,10 +34,10 @@ def run(*options, exit_code=0):
     return result.stdout
 
 
-assert run("--set-aside").count(b"\nTotal ") == len(markets)
+assert run("--set-aside").count(b"\nTotal ") == len(markets) + 1  # One is for all districts.
 assert run("--revisit").count(b"  yes    yes\n") == len(markets)
-for district in json.loads(run("--json"))["districts"]:
-    basket = district["current"]
+report = json.loads(run("--json"))
+for basket in [*(district["current"] for district in report["districts"]), report["all_districts"]]:
     assert len(basket["items"]) == len(items)
     assert basket["total_fils"] == [sum(costs) for costs in zip(*[i["cost_fils"] for i in basket["items"]])]
 

@@ -49,6 +49,14 @@ def set_ranges(rng, chance):
             item["plausible_fils"] = {"min": round(price * low), "max": round(price * high)}
 
 
+def set_households(rng, top):
+    """Gives each district up to this many households, or takes them all away."""
+    for district in plan["districts"]:
+        district.pop("households", None)
+        if top:
+            district["households"] = rng.randint(1, top)
+
+
 def dinars(fils, plus=""):
     if fils is None:
         return "-"
@@ -82,7 +90,7 @@ def item_row(item, before, after):
 
 
 def tables(report):
-    """Returns the rows that the text should have for the totals, the changes and each district."""
+    """Returns the rows that the text should have for the totals, the changes, each district and all of them."""
     totals, changes, items = [], [], []
     for district in report["districts"]:
         name, previous, current = district["name"], district["previous"], district["current"]
@@ -98,6 +106,12 @@ def tables(report):
                 percent(before["total_fils"][i], after["total_fils"][i]), dinars(current["total_fils"][i]),
                 "; ".join(f"{label}: {text}" for label, text in notes if text and i == 0),
             ])
+    if average := report.get("all_districts"):
+        summary = [*map(dinars, average["total_fils"])]
+        counted = (f"{len(average['districts'])} of {len(plan['districts'])} districts, "
+                   f"{average['households']} of {sum(d['households'] for d in plan['districts'])} households")
+        totals.append(["All districts", *summary, counted])
+        items.append([*([i["name"], *map(dinars, i["cost_fils"])] for i in average["items"]), ["Total", *summary]])
     return [totals, changes, *items]
 
 
@@ -109,6 +123,23 @@ def check_text(text, report, seed):
         lines = sections[i].splitlines()[2 if i < 2 else 1:]
         shown = [re.split("  +", line.strip()) for line in lines]
         assert shown == [[cell for cell in row if cell] for row in rows], (seed, sections[i])
+
+
+def check_average(average, expected, seed):
+    counted, totals, exact_costs = model.all_districts(plan, expected)
+    assert average["districts"] == [district["name"] for district in counted], seed
+    assert average["households"] == sum(district["households"] for district in counted), seed
+    assert (average["household_sizes"], average["total_fils"]) == (plan["household_sizes"], totals), seed
+    assert [item["name"] for item in average["items"]] == [item["name"] for item in plan["basket"]], seed
+    for i, total in enumerate(totals):
+        costs = [item["cost_fils"][i] for item in average["items"]]
+        if counted:
+            assert sum(costs) == total, seed
+            assert all(abs(cost - exact[i]) < 1 for cost, exact in zip(costs, exact_costs)), seed
+        else:
+            assert costs == [None] * len(costs), seed
+    reached["average"] += len(counted) > 1
+    reached["no average"] += not counted
 
 
 for seed in range(150):
@@ -125,6 +156,7 @@ for seed in range(150):
     if seed >= 90:
         share_codes(rng, records)
     set_ranges(rng, chance=0.7 if seed >= 120 else 0)
+    set_households(random.Random(seed), top=[None, 10, 1000, 10_000_000][seed % 4])
     pathlib.Path("plan.json").write_text(json.dumps(plan))
     command = [os.environ["PROGRAM"], "plan.json", "2026-12"]
     run = surveys.run(command + ["--json"], records, page_size=rng.randint(30, 300), capture_output=True)
@@ -156,6 +188,10 @@ for seed in range(150):
             change = district["changes"][i]
             assert (change["real_fils"], change["from_shops_visited_fils"], change["real_percent"]) == parts, where
 
+    assert ("all_districts" in report) == ("households" in plan["districts"][0]), seed
+    if "all_districts" in report:
+        check_average(report["all_districts"], expected, seed)
+
     for month in report["records"]:
         sent = len(records["own", month["month"]]) + len(records["partner", month["month"]])
         assert month["used_from_own"] + month["used_from_partner"] + len(month["set_aside"]) == sent, seed
@@ -165,4 +201,5 @@ for seed in range(150):
         assert warned == list(model.mistake_warnings(plan, records, month["month"], mistakes)), seed
         reached["warning"] += bool(warned)
 
-assert all(reached[kind] > 20 for kind in [None, "missing", "too_many_borrowed", "change", "warning"]), reached
+kinds = [None, "missing", "too_many_borrowed", "change", "warning", "average", "no average"]
+assert all(reached[kind] > 20 for kind in kinds), reached

@@ -138,6 +138,24 @@ def report(plan, records):
     ]
 
 
+def all_districts(plan, baskets):
+    """Takes what `report` returns, and returns the districts that count, the totals and each item's exact costs."""
+    counted = [
+        (district, *views["current"]) for district, views in zip(plan["districts"], baskets)
+        if None not in views["current"][1]
+    ]
+    weights = [district["households"] for district, _, _ in counted]
+
+    def averages(rows):
+        if not counted:
+            return [None] * len(plan["household_sizes"])
+        return [Fraction(sum(w * fils for w, fils in zip(weights, column)), sum(weights)) for column in zip(*rows)]
+
+    totals = [exact and math.ceil(exact) for exact in averages([totals for _, _, totals in counted])]
+    costs = [averages([lines[i][2] for _, lines, _ in counted]) for i in range(len(plan["basket"]))]
+    return [district for district, _, _ in counted], totals, costs
+
+
 def mistake_warnings(plan, records, month, mistakes):
     """Takes the (survey, id) of a month's likely unit mistakes, and returns the warnings about them."""
     rows = [("own", r["id"], r["shop"], r["market"], r["item"]) for r in records["own", month]]

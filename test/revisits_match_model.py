@@ -16,7 +16,7 @@ import model
 import surveys
 
 plan = json.loads((demo / "plan.json").read_text())
-plan["districts"].append({"name": "Azraq", "markets": [], "nearby": [{"market": "Mafraq", "km": 50}]})
+plan["districts"].append({"name": "Azraq", "households": 500, "markets": [], "nearby": [{"market": "Mafraq", "km": 50}]})
 reached = collections.Counter()
 
 
