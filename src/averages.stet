@@ -1,6 +1,6 @@
 // This month's cost for all districts: the average of those with a total, weighted by households.
-import ./bills { Bill, Cost, Total }
-import ./plan { Households, People }
+import ./bills { Bill, Cost, max_cost }
+import ./plan { Households, Plan }
 import ./reports { Report }
 
 // `districts` and `households` are those that count. There's a bill for each household size.
@@ -11,63 +11,136 @@ pub data Average {
   bills: List<Bill>,
 }
 
-// A district's bill for one household size, and how many households it stands for.
-data Weighted { households: Households, costs: List<Cost>, total: Total }
+// A district's bills for this month, and how many households they stand for.
+data District { name: Text, households: Households, bills: List<Bill> }
 
 // Returns none if the plan doesn't give households.
 pub fn of_districts(report: Report) -> Average? {
+  claim (result is none) == report.policy.districts.any(district => district.households is none)
+  claim if result is some(average) {
+    average.fits(report.policy)
+      and average.planned_households == districts_in(report).sum(district => district.households)
+      and is_average(
+        average,
+        districts_in(report).filter(district => district.counts()),
+        report.policy,
+      )
+  }
+
   policy = report.policy
-  var households = List<Households>()
-  for district in policy.districts { households.push(try district.households) }
+  if policy.districts.any(district => district.households is none) { return none }
+  planned = List.filled_by(policy.districts.size, i => {
+    District {
+      name: policy.districts[i].name,
+      households: policy.districts[i].households else never,
+      bills: report.districts[i].all_shops.current.bills,
+    }
+  })
 
-  counted = List
-    .filled_by(households.size, i => i)
-    .filter(i => report.districts[i].all_shops.current.gap is none)
+  prove planned == districts_in(report)
+  prove every i, district in planned {
+    report.districts[i].all_shops.current.fits(policy) and district.fits(policy)
+  }
+
+  // A district has a total for every household size, or for none.
+  counted = planned.filter(district => district.bills[0].total is not none)
+  proof filter_same(
+    planned,
+    district => district.bills[0].total is not none,
+    district => district.counts(),
+  )
+  prove counted == districts_in(report).filter(district => district.counts())
+  prove every district in counted {
+    every size in 0..policy.household_sizes.size {
+      district.has_whole_bill(size, policy.basket.size)
+    }
+  }
+
   Average {
-    districts: counted.map(i => report.districts[i].name),
-    households: sum_of(counted.map(i => households[i])),
-    planned_households: sum_of(households),
-    bills: List.filled_by(policy.household_sizes.size, size => {
-      parts =
-        counted.map(i => weighted(report.districts[i].all_shops.current.bills[size], households[i]))
-      average_bill(parts, policy.household_sizes[size], policy.basket.size)
-    }),
+    districts: counted.map(district => district.name),
+    households: households_in(counted),
+    planned_households: households_in(planned),
+    bills: List.filled_by(policy.household_sizes.size, size => average_bill(counted, policy, size)),
   }
 }
 
-fn weighted(bill: Bill, households: Households) -> Weighted {
-  Weighted {
-    households,
-    costs: bill.costs.map(cost => cost else panic("with a total, every item has a cost")),
-    total: bill.total else panic("with no gap, there's a total"),
-  }
-}
+fn households_in(districts: [District]) -> Int {
+  claim result == districts.sum(district => district.households)
 
-fn sum_of(households: [Households]) -> Int {
   var sum = 0
-  for count in households {
-    sum = sum.checked_add(count) else panic("a plan that fits in memory has far fewer districts")
+  for district in districts {
+    sum = sum.checked_add(district.households)
+      else panic("a plan that fits in memory has far fewer districts")
   }
 
   sum
 }
 
-fn average_bill(parts: [Weighted], people: People, item_count: Size) -> Bill {
-  if parts.is_empty() {
+// `size` is a position in the plan's household sizes.
+fn average_bill(counted: [District], policy: Plan, size: Size) -> Bill {
+  proved require size < policy.household_sizes.size
+  proved require every district in counted { district.has_whole_bill(size, policy.basket.size) }
+
+  claim result.people == policy.household_sizes[size] and result.costs.size == policy.basket.size
+  claim is_average_bill(result, counted, size)
+  claim is_among_totals(result, counted, size)
+
+  people = policy.household_sizes[size]
+  item_count = policy.basket.size
+  if counted.is_empty() {
     return Bill { people, costs: List.filled(item_count, none), total: none }
   }
 
-  households = sum_of(parts.map(part => part.households))
-  spent = List.filled_by(item_count, i => parts.sum(part => i128(part.households) * part.costs[i]))
+  households = households_in(counted)
+  spent = List.filled_by(item_count, item => spent_on(counted, size, item))
   costs = per_household(spent, households)
-  Bill { people, costs: costs.map(cost => some(cost)), total: costs.sum() }
+  proof items_add_up(counted, size, item_count)
+  prove spent.sum() == spent_in_all(counted, size)
+  proof sum_bounds(costs, cost => cost, 1, max_cost)
+  total = costs.sum()
+  proof lies_between(counted, size, total)
+  Bill { people, costs: costs.map(cost => some(cost)), total }
+}
+
+// Returns what an item would cost all the households together, if they were all of one size.
+fn spent_on(counted: [District], size: Size, item: Size) -> i128 {
+  proved require counted.sum(district => district.households) <= Int.max_value()
+  proved require every district in counted {
+    size < district.bills.size and district.bills[size].costs.get(item) is some(some(_))
+  }
+
+  claim result == spent_on_item(counted, size, item)
+  claim counted.sum(district => district.households)
+    <= result
+    <= counted.sum(district => district.households) * max_cost
+
+  var spent: i128 = 0
+  for at, district in counted {
+    invariant spent == spent_on_item(counted[..at], size, item)
+    invariant counted[..at].sum(done => done.households)
+      <= spent
+      <= counted[..at].sum(done => done.households) * max_cost
+
+    spent += i128(district.households) * (district.bills[size].costs[item] else never)
+  }
+
+  spent
 }
 
 // Divides what's spent on each item among the households. If each cost were rounded up by itself,
 // they could add up to more than the total. So what one is rounded up by comes off the next.
 fn per_household(spent: [i128], households: Int) -> List<Cost> {
+  proved require households > 0
+  proved require every amount in spent { households <= amount <= households * max_cost }
+
+  claim result.size == spent.size and is_rounded_up(result.sum(), spent.sum(), households)
+  claim every i, amount in spent { is_rounded(result[i], amount, households) }
+
   var costs = List<Cost>(), excess: i128 = 0
-  for amount in spent {
+  for at, amount in spent {
+    invariant 0 <= excess < households and costs.sum() * households == spent[..at].sum() + excess
+    invariant costs.size == at and every i in 0..at { is_rounded(costs[i], spent[i], households) }
+
     due = amount - excess
     cost = (due + households - 1) / households
     excess = cost * households - due
@@ -75,4 +148,130 @@ fn per_household(spent: [i128], households: Int) -> List<Cost> {
   }
 
   costs
+}
+
+// ## What the average has to be
+
+pub spec fn Average.fits(self, policy: Plan) -> Bool {
+  @bills.size == policy.household_sizes.size
+    and every bill in @bills { bill.costs.size == policy.basket.size }
+}
+
+spec fn is_average(average: Average, counted: [District], policy: Plan) -> Bool {
+  average.districts == counted.map(district => district.name)
+    and average.households == counted.sum(district => district.households)
+    and average.bills.map(bill => bill.people) == policy.household_sizes
+    and every size, bill in average.bills {
+      is_average_bill(bill, counted, size) and is_among_totals(bill, counted, size)
+    }
+}
+
+spec fn is_average_bill(bill: Bill, counted: [District], size: Int) -> Bool {
+  if counted.is_empty() {
+    return bill.total is none and bill.costs.all(cost => cost is none)
+  }
+
+  households = counted.sum(district => district.households)
+  bill.total is some(total)
+    and is_rounded_up(total, spent_in_all(counted, size), households)
+    and bills.adds_up(bill)
+    and every item, line in bill.costs {
+      line is some(cost) and is_rounded(cost, spent_on_item(counted, size, item), households)
+    }
+}
+
+// Nobody is paid by a figure that's below every district's, or above them all.
+spec fn is_among_totals(bill: Bill, counted: [District], size: Int) -> Bool {
+  total = bill.total else return true
+  counted.any(district => district.total(size) <= total)
+    and counted.any(district => district.total(size) >= total)
+}
+
+spec fn is_rounded_up(fils: Int, spent: Int, households: Int) -> Bool {
+  (fils - 1) * households < spent <= fils * households
+}
+
+// It's less than a fils from the exact figure, either way.
+spec fn is_rounded(fils: Int, spent: Int, households: Int) -> Bool {
+  (fils - 1) * households < spent < (fils + 1) * households
+}
+
+spec fn spent_in_all(counted: [District], size: Int) -> Int {
+  counted.sum(district => district.households * district.total(size))
+}
+
+spec fn spent_on_item(counted: [District], size: Int, item: Int) -> Int {
+  counted.sum(district => district.households * district.cost(size, item))
+}
+
+// It's only used of a plan in which every district has households.
+spec fn districts_in(report: Report) -> [District] {
+  range_list(0, report.districts.size).map(i => District {
+    name: report.districts[i].name,
+    households: report.policy.districts[i].households else 1,
+    bills: report.districts[i].all_shops.current.bills,
+  })
+}
+
+spec fn District.fits(self, policy: Plan) -> Bool {
+  @bills.size == policy.household_sizes.size and every bill in @bills {
+    bill.costs.size == policy.basket.size
+      and bills.adds_up(bill)
+      and (bill.total is none) == (@bills[0].total is none)
+  }
+}
+
+spec fn District.counts(self) -> Bool { @bills.any(bill => bill.total is not none) }
+
+spec fn District.total(self, size: Int) -> Int { @bills.get(size)?.total else 0 }
+
+spec fn District.cost(self, size: Int, item: Int) -> Int {
+  bill = @bills.get(size) else return 0
+  if bill.costs.get(item) is some(some(cost)) { cost } else { 0 }
+}
+
+spec fn District.has_whole_bill(self, size: Int, item_count: Int) -> Bool {
+  bill = @bills.get(size) else return false
+  bill.total is not none and bill.costs.size == item_count and bills.adds_up(bill)
+}
+
+// ## Lemmas
+
+proof fn items_add_up(counted: [District], size: Int, item_count: Size) {
+  require every district in counted { district.has_whole_bill(size, item_count) }
+
+  claim range_list(0, item_count).sum(item => spent_on_item(counted, size, item))
+    == spent_in_all(counted, size)
+
+  items = range_list(0, item_count)
+  prove every district in counted {
+    district.households * district.total(size)
+      == items.sum(item => district.households * district.cost(size, item))
+  } by {
+    prove district.total(size) == items.sum(item => district.cost(size, item))
+    sum_scaled(
+      items,
+      district.households,
+      item => district.cost(size, item),
+      item => district.households * district.cost(size, item),
+    )
+  }
+
+  sum_by_rows_or_columns(
+    counted,
+    items,
+    (district, item) => district.households * district.cost(size, item),
+    district => district.households * district.total(size),
+    item => spent_on_item(counted, size, item),
+  )
+}
+
+proof fn lies_between(counted: [District], size: Int, total: Int) {
+  claim if counted.all(district => district.total(size) > total) {
+    spent_in_all(counted, size) >= (total + 1) * counted.sum(district => district.households)
+  }
+
+  claim if counted.all(district => district.total(size) < total) {
+    spent_in_all(counted, size) <= (total - 1) * counted.sum(district => district.households)
+  }
 }

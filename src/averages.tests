@@ -61,10 +61,16 @@ test "the items add up to the total, though each rounded up by itself wouldn't" 
     == [Bill { people: 1, costs: [3001, 3000, 3000, 3001], total: 12_002 }]
 }
 
+fn district_at(households: Households, cost: Cost) -> District {
+  bill = Bill { people: 1, costs: List.filled(250, some(cost)), total: 250 * cost }
+  District { name: "A", households, bills: [bill] }
+}
+
 test "the largest bills and the most households don't overflow" {
-  most = 31_000_000_000_000_000
-  dearest = Weighted { households: 10_000_000, costs: List.filled(250, most), total: 250 * most }
-  cheapest = Weighted { households: 1, costs: List.filled(250, 1), total: 250 }
-  expect average_bill(List.filled(1000, dearest), 30, 250).total == 7_750_000_000_000_000_000
-  expect average_bill([dearest, cheapest], 30, 250).total == 7_749_999_225_000_077_500
+  items = List.filled_by(250, i => "{i}")
+  policy =
+    plan.decode(samples.plan_text(items.map(item => item[..]), `[{"name": "A", "markets": []}]`))
+  dearest = district_at(10_000_000, max_cost)
+  expect average_bill(List.filled(1000, dearest), policy, 0).total == 7_750_000_000_000_000_000
+  expect average_bill([dearest, district_at(1, 1)], policy, 0).total == 7_749_999_225_000_077_500
 }

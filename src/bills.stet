@@ -6,7 +6,9 @@ import ./pricing { DistrictPrice }
 // A district's price for each item, in the basket's order. A missing one is none.
 pub type Prices = List<DistrictPrice?>
 
-pub type Cost = Int where 1 <= it <= 31_000_000_000_000_000
+pub const max_cost = 31_000_000_000_000_000
+
+pub type Cost = Int where 1 <= it <= max_cost
 pub type Total = Int where it >= 0
 
 // `costs` has an entry for each item, in the basket's order.

@@ -110,6 +110,12 @@ fn document(report: Report, lists_revisits: Bool) -> Document {
     shows_district(result.districts[i], report.policy, costed)
   }
 
+  claim if averages.of_districts(report) is some(average) {
+    result.all_districts is some(shown) and shows_average(shown, report.policy, average)
+  } else {
+    result.all_districts is none
+  }
+
   Document {
     month: report.months.current.month,
     warnings: report.warnings(),
@@ -193,6 +199,10 @@ fn item(policy: Plan, costing: Costing, position: Size) -> Item {
 }
 
 fn all_districts(policy: Plan, average: Average) -> AllDistricts {
+  proved require average.fits(policy)
+
+  claim shows_average(result, policy, average)
+
   AllDistricts {
     districts: average.districts,
     households: average.households,
@@ -280,4 +290,16 @@ spec fn shows_item(shown: Item, policy: Plan, costing: Costing, position: Int) -
     and is_labeled
     and shown.cost_fils.size == costing.bills.size
     and every i, bill in costing.bills { bill.costs.get(position) == some(shown.cost_fils[i]) }
+}
+
+spec fn shows_average(shown: AllDistricts, policy: Plan, average: Average) -> Bool {
+  shown.districts == average.districts
+    and shown.households == average.households
+    and shown.household_sizes == average.bills.map(bill => bill.people)
+    and shown.total_fils == average.bills.map(bill => bill.total)
+    and shown.items.map(line => line.name) == policy.basket.map(listed => listed.name)
+    and every position, line in shown.items {
+      line.cost_fils.size == average.bills.size
+        and every i, bill in average.bills { bill.costs.get(position) == some(line.cost_fils[i]) }
+    }
 }

@@ -152,6 +152,8 @@ fn items(policy: Plan, district: DistrictReport) -> Text {
 }
 
 fn average_items(policy: Plan, average: Average) -> Text {
+  proved require average.fits(policy)
+
   var rows: List<List<Text>> = [["All districts"] + household_headings(policy)]
   for i, item in policy.basket {
     rows.push([item.name] + average.bills.map(bill => amount(bill.costs[i])))
