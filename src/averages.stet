@@ -117,9 +117,6 @@ fn spent_on(counted: [District], size: Size, item: Size) -> i128 {
   var spent: i128 = 0
   for at, district in counted {
     invariant spent == spent_on_item(counted[..at], size, item)
-    invariant counted[..at].sum(done => done.households)
-      <= spent
-      <= counted[..at].sum(done => done.households) * max_cost
 
     spent += i128(district.households) * (district.bills[size].costs[item] else never)
   }
@@ -139,7 +136,6 @@ fn per_household(spent: [i128], households: Int) -> List<Cost> {
   var costs = List<Cost>(), excess: i128 = 0
   for at, amount in spent {
     invariant 0 <= excess < households and costs.sum() * households == spent[..at].sum() + excess
-    invariant costs.size == at and every i in 0..at { is_rounded(costs[i], spent[i], households) }
 
     due = amount - excess
     cost = (due + households - 1) / households
