@@ -12,12 +12,13 @@ Build it, and try it on two made-up surveys, which the demo serves for as long a
 The report begins like this, and goes on to the changes, each district's items and the rules:
 
     Cost of the basket in 2026-12, in dinars
-    District     1 person  4 people  7 people  Notes
-    Irbid          20.800    61.705   102.612
-    Ramtha         22.130    65.819   109.507
-    Mafraq         21.758    64.371   106.985  1 of 8 borrowed
-    North Badia         -         -         -  3 of 8 borrowed, so no total
-    Ruwaished           -         -         -  1 of 8 missing, so no total
+    District       1 person  4 people  7 people  Notes
+    Irbid            20.800    61.705   102.612
+    Ramtha           22.130    65.819   109.507
+    Mafraq           21.758    64.371   106.985  1 of 8 borrowed
+    North Badia           -         -         -  3 of 8 borrowed, so no total
+    Ruwaished             -         -         -  1 of 8 missing, so no total
+    All districts    21.363    63.348   105.335  3 of 5 districts, 18500 of 20000 households
 
 `--set-aside` lists each record that wasn't used, and why. `--json` prints everything as JSON, with
 money in whole fils (1,000 to the dinar), and null for what isn't known. `--revisit` says
@@ -54,6 +55,8 @@ two months, there's one if:
   fils for the item's `priced_per`, from 1 to 10,000,000. The report's rules state each range. In the
   JSON they're in `rules.plausible_fils`, by item, which is left out if no item has one.
 - `districts`: each has its `markets`, and the other districts' markets that are `nearby`.
+- `households`: a district's weight in [the cost for all districts](#all-districts), from 1 to
+  10,000,000. Every district has to have it, or none.
 - `also_called`: the surveys' other names for an item or a market.
 - `same_shops`: the shops that both surveys visit, under each one's code. A pair with a `market`, written
   exactly as that market's `name`, holds only there. One without holds within each market. A partner's
@@ -84,6 +87,26 @@ two months, there's one if:
 them share a unit mistake, it's reported, and the right prices are set aside. A real fourfold rise in
 one district is set aside too, and can show as no change. There's a warning only if that sets aside
 prices from enough shops of one market.
+
+## All districts
+If the plan has `households`, the report also gives this month's cost for all districts, for each
+household size. That changes no other figure, nor the exit code.
+
+The districts that **count** are those with a total this month, including any with borrowed prices. The
+total is the average of their totals, weighted by households, and rounded up to a fils. Each item's cost
+is the same average of its costs, rounded up or down so that the items add up to the total exactly. If no
+district counts, there's no total and no item has a cost.
+
+The text has the row `All districts` at the end of the first table, and a table of that name after the
+districts' items. The JSON has this, with the districts that count and their households:
+
+    "all_districts": {"districts": ["A", "B"], "households": 400,
+      "household_sizes": [1, 4], "total_fils": [5850, 23400],
+      "items": [{"name": "rice", "cost_fils": [3300, 13200]},
+                {"name": "sugar", "cost_fils": [2550, 10200]}]}
+
+**The figure speaks only for the districts that count,** which can differ from month to month. So it can
+move when no price has, and the difference between two months' figures isn't a real change.
 
 ## Shops to revisit
 `--revisit` lists the shops that are worth another visit, and what visiting them would achieve. It
@@ -158,6 +181,11 @@ the report that's handed over for printing. They say what a run does if it doesn
   with no price has no cost, and any other costs its exact amount rounded up to a fils, which is never
   zero. There's a total just when no price is missing and few enough are borrowed, and it's the exact
   sum of the lines. Otherwise the report has the true reason.
+- **All districts.** There's an average just when every district has `households`, and it's of just
+  the districts with a total this month. Its total is their exact weighted average, rounded up to a fils,
+  and is never below the lowest of their totals or above the highest. Every item has a cost, which is
+  never zero and is less than a fils from its exact average, and those add up to the total. If no
+  district counts, there's no total and no cost.
 - **Real changes.** They compare exactly the shops of step 7, each month at its own prices. If the
   shops seen both times have the same records in both months, day for day, or each asked one price
   throughout, no district has a real change other than zero, whichever other shops were visited. The
@@ -168,10 +196,11 @@ the report that's handed over for printing. They say what a run does if it doesn
   shops' records were set aside for what. Given how many shops each market would have, an outlook has a
   total just when steps 4 to 6 would give one, whatever those shops ask. Counting them is only tested.
 - **Output.** The JSON's prices, sources, costs, totals and changes in fils are the report's, with or
-  without `--revisit`. Once a report is printed, the exit code is 0 if every district has every total
-  for the month, and else 1.
+  without `--revisit`, and its `all_districts` is that average. Once a report is printed, the exit code
+  is 0 if every district has every total for the month, and else 1.
 - **No overflow.** No plan or records can stop a run with a sum that's too large or an index that's out
-  of range. That leaves out the libraries, counting one by one, and six checks that only a bug can fail.
+  of range. That leaves out the libraries, counting one by one, six checks that only a bug can fail,
+  and one that the households' sum fits, which it does in any plan of under 900 billion districts.
 
 These are only tested:
 - reading the plan, the surveys' replies and package sizes, and matching names and shops, which
@@ -179,6 +208,7 @@ These are only tested:
 - which page is asked for, whether it's the last, that a whole survey is accepted, and retries
 - the other reasons for setting a record aside, and which of two equally near markets lends
 - percentages, the counts of records, the JSON's other fields and its encoding, and the text report
+- that every other figure is the same with or without `households`
 - the warnings, that the report has them all, and that without one, rounding adds no more than about
   2% and a fils to an item's cost
 - the rest of `--revisit`: which shop and item a set-aside record counts for, the list and its order, the
