@@ -158,25 +158,28 @@ The partner's takes an `x-api-key` header, and is asked for
        "commodity": "Rice (medium grain)", "package": "900 g", "price": "1.150", "currency": "JOD"}]}
 
 ## What's proved, and what's tested
-These are proved for every plan and all records, from the records that the surveys' modules return to
-the report that's handed over for printing. They say what a run does if it doesn't crash.
+These are proved for every plan and all records, in any run that doesn't crash. The proofs start once the
+plan and the surveys' replies have been decoded. They cover the JSON's figures, but not the text report.
+The steps that they name are those of [How a cost is worked out](#how-a-cost-is-worked-out).
 - **Whole surveys.** A report is only made after both surveys were read for the month and the one
   before. Each was read up to a page that says it's the last, and no page failed. Every record on
   those pages is passed on, no id is repeated, and there are as many as each page said.
 - **Records.** Each one is used or listed as set aside, and the two counts add up to the number read.
-  Duplicates and the unit mistakes of step 2 are listed as such.
+  Duplicates and the unit mistakes of step 2 are listed as such. "Used" means kept as its shop's price,
+  even if the market has too few shops for it to reach any figure.
 - **Conversion.** A record of the month with a known item, market and shop gives a price just when
   its package has the item's measure and its price is from 1 fils to 10,000 dinars, before and after
   it's converted. That price is the exact one for the item's size, rounded up to a fils.
-- **Cleaning.** Of those prices, the unit mistakes are exactly the ones of step 2, and every shop that
-  has another keeps just the one of step 3. A price is only a duplicate of one in the same market. If
-  an item has a range, no price outside it is kept, and none inside it is a mistake, whatever other
-  shops ask. With no range and the default factor, no two kept prices are 16 or more times apart, and
-  there are no mistakes if all of an item's prices are less than 4 times apart.
+- **Cleaning.** Of those prices, the unit mistakes are exactly the ones of step 2. From the rest, each
+  shop keeps just the one of step 3. A price is only a duplicate of one in the same market. If an item
+  has a range, no price outside it is kept, and none inside it is a mistake, whatever other shops ask.
+  With no range and the default factor, an item's kept prices for a month are less than 16 times apart,
+  and none is a mistake if all of its prices are less than 4 times apart.
 - **Prices.** A local price is the median of the medians of the district's markets that have enough
   shops. A price is borrowed only if there are none. It's then the median of the named market's own
-  shops, so it was never borrowed before. That market is within the limit, and no nearer one in the
-  plan has a median. A price is missing only if there's no such market either.
+  shops, so it was never borrowed before. That market is in the district's `nearby` list and within
+  the limit, and no nearer one in that list has a median. A price is missing only if there's no such
+  market either.
 - **Costs.** Every district has a bill for every household size, with a line for every item. An item
   with no price has no cost, and any other costs its exact amount rounded up to a fils, which is never
   zero. There's a total just when no price is missing and few enough are borrowed, and it's the exact
@@ -192,15 +195,17 @@ the report that's handed over for printing. They say what a run does if it doesn
   two parts of a change add up to the whole. Once any price moves, only the rule of step 7 is proved.
   For an item with no range, other shops decide which prices are believed, so they can hide a steep
   rise or let it through.
-- **Revisits.** A shop is only listed for items that it owes, going by the kept prices and by which
-  shops' records were set aside for what. Given how many shops each market would have, an outlook has a
-  total just when steps 4 to 6 would give one, whatever those shops ask. Counting them is only tested.
+- **Revisits.** A shop is only listed for items that it owes. Which shop and item a set-aside record
+  counts for is only tested, and so is that the right shops are listed. Given how many shops each market
+  would have, an outlook has a total just when steps 4 to 6 would give one, whatever those shops ask.
+  Counting those shops, and putting the outlooks in the report, are only tested.
 - **Output.** The JSON's prices, sources, costs, totals and changes in fils are the report's, with or
   without `--revisit`, and its `all_districts` is that average. Once a report is printed, the exit code
   is 0 if every district has every total for the month, and else 1.
 - **No overflow.** No plan or records can stop a run with a sum that's too large or an index that's out
-  of range. That leaves out the libraries, counting one by one, six checks that only a bug can fail,
-  and one that the households' sum fits, which it does in any plan of under 900 billion districts.
+  of range. That doesn't cover Stet's libraries, or counters that go up by one. Seven more things are
+  checked on every call, and stop the run if they fail. Only a bug can fail six of them. The seventh is
+  that the households can be added up, which holds in any plan of under 900 billion districts.
 
 These are only tested:
 - reading the plan, the surveys' replies and package sizes, and matching names and shops, which
@@ -211,9 +216,9 @@ These are only tested:
 - that every other figure is the same with or without `households`
 - the warnings, that the report has them all, and that without one, rounding adds no more than about
   2% and a fils to an item's cost
-- the rest of `--revisit`: which shop and item a set-aside record counts for, the list and its order, the
-  gaps and the real changes. On drawn surveys, the listed shops give their prices and the next report
-  has to be as promised, no listed shop may be needless, and no other may improve an outlook
+- the rest of `--revisit`: the list and its order, the gaps and the real changes. On random surveys, the
+  next report has to be as promised once the listed shops give their prices. No listed shop may be
+  needless, and no other may improve an outlook
 
 The built program is compared with a separate model on 150 made-up surveys, where its text also has to
 agree with its JSON, and on 60 more with `--revisit`. It's run on about half a million records, with and
