@@ -60,3 +60,51 @@ the default ones, and the totals are for one person who needs 3 kg of each item.
 7. **A record can slip between the partner's pages.** Of five shops at 1.000, 1.000, 2.000, 2.000 and 2.000,
    in pages of two, the first is deleted after page 1 and another at 1.000 is added. The total is 3.000,
    where the survey gives 6.000 both before and after the edit.
+
+## 2027-01-09, a second review, of 9280d04
+I found no new bug. The code is the same as in the review above, so its two bugs are still open.
+
+### What I tried
+All of it was on the built program, with surveys served on the loopback address.
+- `--revisit` on 575 drawn surveys, with ranges, pairs, borrowing and ties. Once the listed shops gave their
+  prices, the totals, real changes and gaps were as promised, and no shop was left to revisit. With one
+  visit left out, some shop always was. Sending every record twice, shuffled, changed no figure.
+- https, with a good, an untrusted and a wrongly named certificate, and a dropped handshake. Replies that
+  were cut in their headers or their gzip, trickled, doubled or over 16 MB. One survey failing while the
+  other hung, rate limits, signals, and a reply that echoed the token, which wasn't printed.
+- About 35 odd records, with repeated fields, deep nesting, half a surrogate pair and the like. A plan
+  from a pipe or a link, a report given as the plan, and an output that was full or closed.
+- 250 items for 30 household sizes in 100 districts, 5,000 markets with 50,000 pairs, 5,000 pages, and
+  10,000 warnings. Each run took under 2 s. The one slow case was a server that drops the connection after
+  every reply without saying that it will: 500 pages took 150 s, and were read in full.
+
+### For the owner to decide
+These go on from the list above, with the same rules and household. None of 8 to 10 gets a warning.
+
+8. **Swapping one shop can turn a real rise into "shops visited", even with a range.** A district has the
+   markets A1 and A2, each with three shops at 1.000 in November. In December, A1's shops 1 and 2 ask
+   2.000, and so does shop 4, which is visited in place of shop 3. The total goes from 3.000 to 4.500, with
+   a real change of 0.0% and +1.500 from the shops visited. Had shop 3 been visited at that price, it would
+   be +50.0%. Nothing says that A1 was left out of the comparison, and `--revisit` lists no shop, since
+   the district has a real change already. This is the one most likely to mislead in an ordinary month.
+9. **One shop under two codes can make a median.** A market has two shops, at 1.000 and 3.000. The dear one
+   is recorded as both `2` and `02`. The district gets a total of 9.000, where two shops should give none.
+   The same happens if `same_shops` has `07` for the partner's `7`: a pair that matches nothing isn't
+   reported. Codes that differ by an inner space, a tatweel or a vowel mark are different shops too.
+10. **With no range, a shared unit mistake is reported as a real rise** (as README.md warns). Four shops ask
+    1.000 for 1 kg in both months, but in December three are recorded as 100 g. The right price is set aside,
+    the total is 30.000 and not 3.000, the real change is +900.0%, and the exit code is 0.
+11. **One missed shop can nearly halve the cost for all districts** (the limit in README.md). A has 100
+    households and a total of 3.000, and B has 900 and 6.000, which gives 5.700. If one of B's three shops
+    is missed, it's 3.000. The note says `100 of 1000 households` and the exit code is 1, but there's no
+    share below which the figure is withheld.
+12. **One bad byte in one record stops the report.** A November record has a `note`, which the program
+    doesn't use, that's cut in the middle of an Arabic letter. The run exits with 3 and "must be JSON in
+    UTF-8", and doesn't say which page or record. NOTES.md can be read either way: a bad reply fails the
+    run, but a record that can't be read is set aside.
+13. **A size can't have four decimals, which no page says.** `0.0189 m3` is set aside, though it comes to
+    whole milliliters and `18.9 l` is used. The surveys also differ. The partner's `0.4536 kg` is an unusable
+    size, so its shop is listed to revisit. Ours is unreadable, so the shop isn't listed, and the outlook
+    has no total.
+14. **The two minutes for Retry-After are for all of a call's tries together.** One wait of 115 s is kept.
+    But three 429s that each ask for 60 s end the run with exit code 3, without a fourth try.
