@@ -1141,6 +1141,68 @@ fn words_by_line(output: Str) -> List<Text> {
   output.lines().map(line => line.words().list().join(" "))
 }
 
+// ## Markets that are left out of a change
+
+// The district A has the markets A1 to A4.
+fn four_markets(items: [Str]) -> Text {
+  markets = `[{"name": "A1"}, {"name": "A2"}, {"name": "A3"}, {"name": "A4"}]`
+  samples.plan_text(items, "[\{\"name\": \"A\", \"markets\": {markets}\}]")
+}
+
+// Returns the cells of a row that aren't empty.
+fn Printed.row(self, heading: Str, name: Str) -> List<Text> {
+  section = @text.stdout.split_text("\n\n").first_where(part => part.starts_with(heading))
+    else panic("the report has that table")
+  row = section.split('\n').first_where(line => line.starts_with("{name}  "))
+    else panic("the table has that row")
+  row.split_text("  ").map(cell => "{cell.trim()}").filter(cell => not cell.is_empty())
+}
+
+fn Printed.source(self, item: Str) -> Text { @row("A  ", item).last() else "" }
+
+fn Printed.left_out(self) -> Text {
+  json.parse(@json.stdout).at("districts").item(0).at("left_out_of_change").json()
+}
+
+test "a rise isn't put down to the shops visited without naming the market that was left out" {
+  for market in ["A1", "A2"] { add_rice("2026-11-05", market, 3, 1000) }
+  for shop in ["1", "2", "4"] { Peers.add_own("2026-12-05", "A1", shop, "rice", 1, 2000) }
+  add_rice("2026-12-05", "A2", 3, 1000)
+
+  report = printed(four_markets(["rice"]))
+  expect report.source("rice") == "local, 6 shops; change without A1"
+  expect report.row("Change since", "A")
+    == ["A", "1", "3.000", "+1.500", "0.000", "0.0%", "4.500", "a market left out for 1 of 1 items"]
+  expect report.left_out() == `[{"item":"rice","markets":["A1"]}]`
+}
+
+test "a new market is left out too, but not a thin one, nor any if there's no month before" {
+  has_november = each(true, false)
+  if has_november {
+    for market in ["A1", "A2"] { add_prices("2026-11", market, [1, 2, 3], ["rice", "sugar"]) }
+    add_prices("2026-11", "A4", [1], ["rice", "sugar"])
+  }
+
+  for shop in ["1", "2", "4"] { Peers.add_own("2026-12-05", "A1", shop, "rice", 1, 2000) }
+  add_prices("2026-12", "A1", [1, 2, 3], ["sugar"])
+  add_prices("2026-12", "A2", [1, 2, 3], ["rice", "sugar"])
+  add_rice("2026-12-05", "A3", 3, 1500)
+  add_prices("2026-12", "A4", [1], ["rice", "sugar"])
+
+  report = printed(four_markets(["rice", "sugar"]))
+  expect report.totals() == [7500] and report.source("sugar") == "local, 6 shops"
+  if has_november {
+    note = "a market left out for 1 of 2 items"
+    expect report.row("Change since", "A")
+      == ["A", "1", "6.000", "+1.500", "0.000", "0.0%", "7.500", note]
+    expect report.source("rice") == "local, 9 shops; change without A1, A3"
+    expect report.left_out() == `[{"item":"rice","markets":["A1","A3"]}]`
+  } else {
+    expect report.source("rice") == "local, 9 shops" and not report.text.stdout.contains("left out")
+    expect report.left_out() == "[]"
+  }
+}
+
 // ## When things fail
 
 test "if either survey can't be read, there's no report" {
