@@ -1203,6 +1203,38 @@ test "a new market is left out too, but not a thin one, nor any if there's no mo
   }
 }
 
+// The shops of a market that are visited in a month.
+table Round | first: Int | last: Int {
+  usual     | 1          | 3
+  full      | 1          | 4
+  swapped   | 2          | 4
+  thin      | 1          | 2
+  missed    | 1          | 0
+}
+
+type Level = Int where 500 <= it <= 5000
+
+// A market's shops all ask one price in a month, so it makes no difference which are visited.
+test "a rise or a fall is only put down to the shops visited if a market is named as left out" (
+  markets: [[(Round, Level); 2]; 4],
+) {
+  for at, months in markets {
+    for i, (round, fils) in months {
+      for shop in round.first..=round.last {
+        Peers.add_own("2026-{11 + i}-05", "A{at + 1}", "{shop}", "rice", 1, fils)
+      }
+    }
+  }
+
+  report = printed(four_markets(["rice"]))
+  change = json.parse(report.json.stdout).at("districts").item(0).at("changes").item(0).json()
+  if json.parse(change).at("from_shops_visited_fils").opt_int() is some(fils) and fils != 0 {
+    expect report.source("rice").contains("; change without A")
+    expect report.row("Change since", "A").last() == "a market left out for 1 of 1 items"
+    expect report.left_out().contains("rice")
+  }
+}
+
 // ## When things fail
 
 test "if either survey can't be read, there's no report" {

@@ -78,13 +78,15 @@ def note(basket):
     return f"{sources.count(kind)} of {len(sources)} {kind}{ending}" if kind in sources else ""
 
 
-def item_row(item, before, after):
+def item_row(item, before, after, left_out):
     shops = f"{item['shops']} shop" + "s" * (item["shops"] != 1)
     label = f"local, {shops}" if item["price_fils"] else "MISSING"
     if lender := item["borrowed_from"]:
         label = f"BORROWED from {lender['market']}, {lender['km']} km, {shops}"
     if lender := after["borrowed_from"]:
         label += f"; change BORROWED from {lender['market']}"
+    if left_out:
+        label += f"; change without {', '.join(left_out)}"
     change = percent(before["price_fils"], after["price_fils"])
     return [item["name"], item["priced_per"], dinars(item["price_fils"]), change, *map(dinars, item["cost_fils"]), label]
 
@@ -97,14 +99,19 @@ def tables(report):
         before, after = district["same_shops_previous"], district["same_shops_current"]
         summary = [*map(dinars, current["total_fils"]), note(current)]
         totals.append([name, *summary])
-        items.append([*map(item_row, current["items"], before["items"], after["items"]), ["Total", *summary]])
-        notes = [("2026-11", note(previous)), ("same shops", note(after))]
+        left_out = {entry["item"]: entry["markets"] for entry in district["left_out_of_change"]}
+        without = [left_out.get(item["name"]) for item in current["items"]]
+        items.append([*map(item_row, current["items"], before["items"], after["items"], without), ["Total", *summary]])
+        notes = [f"{label}: {text}" for label, text in [("2026-11", note(previous)), ("same shops", note(after))] if text]
+        if left_out and district["changes"][0]["real_fils"] is not None:
+            notes.append(f"a market left out for {len(left_out)} of {len(without)} items")
+        reached["left out", district["changes"][0]["real_fils"] is not None] += bool(left_out)
         for i, change in enumerate(district["changes"]):
             changes.append([
                 name * (i == 0), str(change["people"]), dinars(previous["total_fils"][i]),
                 dinars(change["from_shops_visited_fils"], "+"), dinars(change["real_fils"], "+"),
                 percent(before["total_fils"][i], after["total_fils"][i]), dinars(current["total_fils"][i]),
-                "; ".join(f"{label}: {text}" for label, text in notes if text and i == 0),
+                "; ".join(notes) * (i == 0),
             ])
     if average := report.get("all_districts"):
         summary = [*map(dinars, average["total_fils"])]
@@ -188,6 +195,9 @@ for seed in range(150):
             change = district["changes"][i]
             assert (change["real_fils"], change["from_shops_visited_fils"], change["real_percent"]) == parts, where
 
+    left_out = [district["left_out_of_change"] for district in report["districts"]]
+    assert left_out == model.left_out_of_change(plan, records), seed
+
     assert ("all_districts" in report) == ("households" in plan["districts"][0]), seed
     if "all_districts" in report:
         check_average(report["all_districts"], expected, seed)
@@ -202,4 +212,5 @@ for seed in range(150):
         reached["warning"] += bool(warned)
 
 kinds = [None, "missing", "too_many_borrowed", "change", "warning", "average", "no average"]
+kinds += [("left out", True), ("left out", False)]
 assert all(reached[kind] > 20 for kind in kinds), reached

@@ -120,22 +120,45 @@ def basket(plan, district, by_item):
     return lines, [sum(costs) if has_total else None for costs in zip(*[line[2] for line in lines])]
 
 
-def report(plan, records):
-    """Returns each district's four baskets for 2026-12, by their names in the JSON."""
+def price_views(plan, records):
+    """Returns the four sets of each item's prices for 2026-12, by their baskets' names in the JSON."""
     previous, current = (
         [visits(plan, records, month, item) for item in plan["basket"]] for month in ["2026-11", "2026-12"]
     )
     same = [same_shops(plan, *item) for item in zip(plan["basket"], previous, current)]
-    views = {
+    return {
         "current": [clean(plan, *item) for item in zip(plan["basket"], current)],
         "previous": [clean(plan, *item) for item in zip(plan["basket"], previous)],
         "same_shops_current": [after for _, after in same],
         "same_shops_previous": [before for before, _ in same],
     }
+
+
+def report(plan, records):
+    """Returns each district's four baskets for 2026-12, by their names in the JSON."""
+    views = price_views(plan, records)
     return [
         {name: basket(plan, district, by_item) for name, by_item in views.items()}
         for district in plan["districts"]
     ]
+
+
+def left_out_of_change(plan, records):
+    """Returns each district's `left_out_of_change`."""
+    views = price_views(plan, records)
+
+    def with_median(district, view, item):
+        places = [market for _, market in views[view][item]]
+        return {m["name"] for m in district["markets"] if places.count(m["name"]) >= plan["rules"]["min_shops"]}
+
+    def left_out(district):
+        for i, item in enumerate(plan["basket"]):
+            compared = with_median(district, "same_shops_current", i)
+            lost = (with_median(district, "previous", i) | with_median(district, "current", i)) - compared
+            if compared and lost:
+                yield {"item": item["name"], "markets": [m["name"] for m in district["markets"] if m["name"] in lost]}
+
+    return [list(left_out(district)) for district in plan["districts"]]
 
 
 def all_districts(plan, baskets):
