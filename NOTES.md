@@ -22,6 +22,7 @@
     `--revisit`.
 12. The total for all districts is never below the lowest total that counts, or above the highest.
 13. Every other figure is the same with or without `households`.
+14. No real change leaves out a market without the report saying so.
 
 ## Other rules
 - Names and shop codes are matched without case or surrounding spaces, with Arabic and Persian digits
@@ -58,6 +59,8 @@
 - If the shops seen both times give no total, the two months' totals are shown with no change.
 - The text's tables run from left to right, even with Arabic names. For that, a cell that isn't plain
   ASCII has an invisible U+200E on each side and before each comma. The JSON has none added.
+- An item names the markets that its change leaves out even if its district has no real change. A change
+  that's borrowed says that instead, and names none.
 - A real change's percentage is of the same shops' total for the month before, to the nearest tenth.
 - A "no price" record cancels what a shop owes for that item, whatever its date in the month, its
   package size or the shop's other records. If the shop is paired, it may be from either survey.

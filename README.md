@@ -88,6 +88,17 @@ them share a unit mistake, it's reported, and the right prices are set aside. A 
 one district is set aside too, and can show as no change. There's a warning only if that sets aside
 prices from enough shops of one market.
 
+**A real change can leave out a market.** Where an item's price among the shops of step 7 is local, one of
+the district's markets is **left out** if it has a median for the item in either month, but none among
+those shops. Swapping one of three shops is enough. Whatever happened to prices there is then put down to
+the shops visited, so a real rise can show as 0.0%. The records can't settle the true change, so the
+figures stand, and are labeled:
+- The item's `Source` ends like `; change without A1, A3`.
+- If the district has a real change, its last note in the table of changes is like
+  `a market left out for 1 of 8 items`.
+- In the JSON, every district has `"left_out_of_change": [{"item": "rice", "markets": ["A1", "A3"]}]`, with
+  only such items, so it may be empty. Items and markets are in the plan's order.
+
 ## All districts
 If the plan has `households`, the report also gives this month's cost for all districts, for each
 household size. That changes no other figure, nor the exit code.
@@ -220,7 +231,7 @@ These are only tested:
   next report has to be as promised once the listed shops give their prices. No listed shop may be
   needless, and no other may improve an outlook
 
-The built program is compared with a separate model on 150 made-up surveys, where its text also has to
+The built program is compared with a separate model on 180 made-up surveys, where its text also has to
 agree with its JSON, and on 60 more with `--revisit`. It's run on about half a million records, with and
 without that option. A survey's own count is believed, so a record that it leaves out of that too can't
 be noticed. Nor can one that slips between the partner's numbered pages, if another is deleted and a

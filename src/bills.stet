@@ -48,7 +48,7 @@ pub spec fn deserves_total(prices: Prices, max_borrowed: Int) -> Bool {
 }
 
 spec fn not_local(prices: Prices) -> Int {
-  prices.count(price => price is some(found) and found.source is not :local)
+  prices.count(price => price is some(found) and found.source is not :local(_))
 }
 
 pub spec fn is_bill(

@@ -11,7 +11,9 @@ fn sample_basket() -> Basket {
   ]
 }
 
-fn local(price: money.Price) -> DistrictPrice? { DistrictPrice { price, source: :local, shops: 3 } }
+fn local(price: money.Price) -> DistrictPrice? {
+  DistrictPrice { price, source: :local(Set.of(["Irbid"])), shops: 3 }
+}
 
 fn borrowed(price: money.Price) -> DistrictPrice? {
   DistrictPrice { price, source: :borrowed(plan.Nearby { market: "Ramtha", km: 9 }), shops: 3 }

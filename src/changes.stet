@@ -7,7 +7,7 @@ import ./bills { Total }
 import ./cleaning { Cleaned, Quote, Shop }
 import ./costings { Costing }
 import ./plan { District, Factor, Plan }
-import ./pricing { ShopPrice }
+import ./pricing { DistrictPrice, ShopPrice }
 
 pub data BothMonths<T> { previous: T, current: T }
 
@@ -172,6 +172,28 @@ proof fn only_real_differences_are_compared(
     and cleaning.is_near(after.price, after.price, factor)
   prove not went_on_to(quotes.previous.quotes, before, after.price)
   prove not went_on_to(quotes.current.quotes, after, before.price)
+}
+
+// Takes one item's prices, and returns the district's markets that count toward either month's but
+// not toward the same shops'. What happened to prices there is put down to the shops visited.
+pub fn left_out(
+  district: District,
+  previous: DistrictPrice?,
+  current: DistrictPrice?,
+  same: DistrictPrice?,
+) -> List<Text> {
+  // A change that's borrowed or missing has a label of its own.
+  if same?.source is not some(:local(_)) { return [] }
+  district.markets
+    .filter(market => {
+      (is_from(previous, market.name) or is_from(current, market.name))
+        and not is_from(same, market.name)
+    })
+    .map(market => market.name)
+}
+
+fn is_from(price: DistrictPrice?, market: Str) -> Bool {
+  price?.source is some(:local(markets)) and markets.has(market)
 }
 
 // The two parts of the change in a total, in fils. If they go opposite ways, the second can be

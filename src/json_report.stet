@@ -33,7 +33,10 @@ data District is Json {
   same_shops_current: Basket,
   same_shops_previous: Basket,
   changes: List<Change>,
+  left_out_of_change: List<LeftOut>,
 }
+
+data LeftOut { item: Text, markets: List<Text> }
 
 type NoTotal = missing | too_many_borrowed
 type Source = local | borrowed | missing
@@ -142,6 +145,10 @@ fn district(policy: Plan, report: DistrictReport) -> District {
 
   claim shows_district(result, policy, report)
 
+  left_out = List.filled_by(policy.basket.size, i => {
+    LeftOut { item: policy.basket[i].name, markets: report.left_out[i] }
+  })
+
   District {
     name: report.name,
     current: basket(policy, report.all_shops.current),
@@ -157,6 +164,7 @@ fn district(policy: Plan, report: DistrictReport) -> District {
         from_shops_visited_fils: change.map(parts => WideFils { fils: parts.from_shops_visited }),
       }
     }),
+    left_out_of_change: left_out.filter(entry => not entry.markets.is_empty()),
   }
 }
 
@@ -188,7 +196,7 @@ fn item(policy: Plan, costing: Costing, position: Size) -> Item {
     priced_per: "{policy.basket[position].priced_per}",
     price_fils: found?.price,
     source: match found?.source {
-      some(:local) => :local
+      some(:local(_)) => :local
       some(:borrowed(_)) => :borrowed
       none => :missing
     },
@@ -281,7 +289,7 @@ spec fn shows_item(shown: Item, policy: Plan, costing: Costing, position: Int) -
   price = costing.prices.get(position) else return false
   is_labeled = match price?.source {
     none => shown.source == :missing and shown.borrowed_from is none
-    some(:local) => shown.source == :local and shown.borrowed_from is none
+    some(:local(_)) => shown.source == :local and shown.borrowed_from is none
     some(:borrowed(lender)) => shown.source == :borrowed and shown.borrowed_from == lender
   }
 

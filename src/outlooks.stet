@@ -149,5 +149,5 @@ pub proof fn counts_foresee_the_costing(
 
 spec fn source_of(price: DistrictPrice?) -> Source {
   found = price else return :missing
-  if found.source is :local { :local } else { :borrowed }
+  if found.source is :local(_) { :local } else { :borrowed }
 }

@@ -1,7 +1,7 @@
 // Works out one item's price in each market, and from those its price in a district.
 import ./medians
 import ./money { Price }
-import ./plan { District, Km, Nearby, ShopCount }
+import ./plan { District, Km, Name, Nearby, ShopCount }
 
 // One shop's price, with nothing else about the visit.
 pub data ShopPrice { market: Text, price: Price }
@@ -22,7 +22,9 @@ pub type MarketMedians {
     median.price == median_in(@shops, market) and median.shops == shops_in(@shops, market).size
   }
 
-pub type Source = local | borrowed(Nearby)
+// A local price is from those of the district's markets that have a median.
+pub type Source = local(markets: Set<Name>) | borrowed(Nearby)
+
 pub data DistrictPrice { price: Price, source: Source, shops: Int }
 
 // A market with too few shops has no median.
@@ -76,7 +78,8 @@ pub spec fn is_district_price(
   )
   found = price else return local.is_empty() and lenders.is_empty()
   match found.source {
-    :local => not local.is_empty()
+    :local(markets) => not local.is_empty()
+      and markets == Set.of(local.map(market => market.name))
       and found.price == medians.median_of(local.map(market => median_in(shops, market.name)))
       and found.shops == local.sum(market => shops_in(shops, market.name).size)
     :borrowed(lender) => local.is_empty()
@@ -100,7 +103,7 @@ pub fn MarketMedians.price_in(self, district: District, max_km: Km) -> DistrictP
   claim is_district_price(result, district, @shops, @min_shops, max_km)
 
   // A price is labeled local just when one of the district's own markets has a median.
-  claim (result is some(found) and found.source is :local)
+  claim (result is some(found) and found.source is :local(_))
     == district.markets.any(market => @has(market.name))
 
   // A borrowed price is the median of the market that its label names, and none is nearer.
@@ -128,7 +131,8 @@ pub fn MarketMedians.price_in(self, district: District, max_km: Km) -> DistrictP
     price = medians.median(local.map(median => median.price))
     shops = Int.of(local.sum(median => i128(median.shops)))
       else panic("a shop is in one market, so there are no more shops than records")
-    return DistrictPrice { price, source: :local, shops }
+    markets = district.markets.filter(market => @has(market.name)).map(market => market.name)
+    return DistrictPrice { price, source: :local(Set.of(markets)), shops }
   }
 
   lenders = district.nearby.filter(nearby => nearby.km <= max_km and @has(nearby.market))

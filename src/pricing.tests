@@ -21,13 +21,13 @@ fn district(markets: [Str], nearby: [(Str, Km)] = []) -> District {
 test "each market counts once, however many of its shops were visited" {
   seen = medians_of([("a", [700, 700, 700, 700, 700, 700, 700]), ("b", [890, 900, 990])])
   expect seen.price_in(district(["a", "b"]), 50)
-    == DistrictPrice { price: 800, source: :local, shops: 10 }
+    == DistrictPrice { price: 800, source: :local(Set.of(["a", "b"])), shops: 10 }
 }
 
 test "a market with too few shops is left out, and a local price beats a nearby one" {
   seen = medians_of([("a", [100, 100]), ("b", [890, 900, 990]), ("c", [500, 500, 500])])
   expect seen.price_in(district(["a", "b"], [("c", 0)]), 50)
-    == DistrictPrice { price: 900, source: :local, shops: 3 }
+    == DistrictPrice { price: 900, source: :local(Set.of(["b"])), shops: 3 }
 }
 
 test "a gap is filled from the nearest market that has a median, or the first listed in a tie" {

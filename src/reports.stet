@@ -12,6 +12,7 @@ pub data DistrictReport {
   name: Text,
   all_shops: BothMonths<Costing>,
   same_shops: BothMonths<Costing>,
+  left_out: List<List<Text>>,  // for each item, the markets that its real change leaves out
 }
 
 // Each of its costings has a price for every item, and a bill for every household size.
@@ -20,6 +21,7 @@ pub spec fn DistrictReport.fits(self, policy: Plan) -> Bool {
     and @all_shops.current.fits(policy)
     and @same_shops.previous.fits(policy)
     and @same_shops.current.fits(policy)
+    and @left_out.size == policy.basket.size
 }
 
 pub type Report {
@@ -96,6 +98,14 @@ pub fn build(take policy: Plan, take months: BothMonths<Month>) -> Report {
       name: policy.districts[i].name,
       all_shops: BothMonths { previous: previous[i], current: current[i] },
       same_shops: BothMonths { previous: same.previous[i], current: same.current[i] },
+      left_out: List.filled_by(policy.basket.size, item => {
+        changes.left_out(
+          policy.districts[i],
+          previous[i].prices[item],
+          current[i].prices[item],
+          same.current[i].prices[item],
+        )
+      }),
     }
   })
 

@@ -60,12 +60,7 @@ fn monthly_changes(report: Report) -> Text {
     ["District", "People", previous, "Shops visited", "Real change", "%", current, "Notes"],
   ]
   for district in report.districts {
-    labeled = [
-      (previous, note(district.all_shops.previous)),
-      ("same shops", note(district.same_shops.current)),
-    ]
-    notes =
-      labeled.filter(pair => pair.1 != "").map(((label, text)) => "{label}: {text}").join("; ")
+    notes = change_notes(district, previous)
     for i, people in report.policy.household_sizes {
       change = district.change(i)
       rows.push([
@@ -82,6 +77,22 @@ fn monthly_changes(report: Report) -> Text {
   }
 
   "Change since {previous}, in dinars\n" + columns(rows, 1, 6)
+}
+
+fn change_notes(district: DistrictReport, previous_month: Str) -> Text {
+  labeled = [
+    (previous_month, note(district.all_shops.previous)),
+    ("same shops", note(district.same_shops.current)),
+  ]
+  var notes = labeled.filter(pair => pair.1 != "").map(((label, text)) => "{label}: {text}")
+
+  // A district has a real change for every household size, or for none.
+  partly_compared = district.left_out.count(markets => not markets.is_empty())
+  if partly_compared > 0 and district.change(0) is not none {
+    notes.push("a market left out for {partly_compared} of {district.left_out.size} items")
+  }
+
+  notes.join("; ")
 }
 
 fn shops_to_revisit(policy: Plan, shops: [Debtor]) -> Text {
@@ -137,6 +148,10 @@ fn items(policy: Plan, district: DistrictReport) -> Text {
     var label = source(found)
     if district.same_shops.current.prices[i]?.source is some(:borrowed(lender)) {
       label.add("; change BORROWED from {lender.market}")
+    }
+
+    if not district.left_out[i].is_empty() {
+      label.add("; change without {district.left_out[i].join(", ")}")
     }
 
     price: List<Text> = [
@@ -236,7 +251,7 @@ fn source(price: DistrictPrice?) -> Text {
   found = price else return "MISSING"
   shops = found.shops.with_noun("shop", "shops")
   match found.source {
-    :local => "local, {shops}"
+    :local(_) => "local, {shops}"
     :borrowed(lender) => "BORROWED from {lender.market}, {lender.km} km, {shops}"
   }
 }
@@ -270,7 +285,7 @@ fn left_to_right(lined_up: Str) -> Text {
     .join("\n")
 }
 
-// A lender's name is followed by a comma and its distance.
+// A name may be followed by a comma, and then a distance or another name.
 fn marked(cell: Str) -> Text {
   if cell.is_ascii() { return cell }
   left_to_right_mark + cell.replace(",", "{left_to_right_mark},") + left_to_right_mark

@@ -140,6 +140,23 @@ test "whatever an item's name, the table for all districts runs from left to rig
   expect runs_left_to_right(row)
 }
 
+test "whatever their names, the markets that a change leaves out run from left to right" (
+  name: Words,
+) {
+  names = ["Old town", name_of(name), "7 hills"]
+  markets = names.map(market => "\{\"name\": \"{market}\"\}").join(", ")
+  var visits = ["1", "2", "3"].map(shop => Visit { month: 11, market: "Old town", shop })
+  for market in names {
+    visits += ["1", "2", "3"].map(shop => Visit { month: 12, market, shop })
+  }
+
+  policy = samples.plan_text(["rice"], "[\{\"name\": \"A\", \"markets\": [{markets}]\}]")
+  text = render(samples.report_on(plan.decode(policy), visits), false, false)
+  for line in text.lines() { expect runs_left_to_right(line) }
+  expect text.replace("\u{200e}", "")
+    .contains("; change without {names[1].replace("\u{200f}", "")}, 7 hills\n")
+}
+
 test "a shop's code can't send control codes to the terminal" {
   text = revisits_on("Irbid", "Ramtha", "\u{1b}[2j", "rice")
   expect text.contains("[2j") and not text.contains("\u{1b}")

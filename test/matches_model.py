@@ -149,7 +149,7 @@ def check_average(average, expected, seed):
     reached["no average"] += not counted
 
 
-for seed in range(150):
+for seed in range(180):
     rng = random.Random(seed)
     plan["rules"] = {
         "min_shops": rng.randint(1, 5),
@@ -162,6 +162,8 @@ for seed in range(150):
         scatter(rng, records)
     if seed >= 90:
         share_codes(rng, records)
+    if seed == 150:  # From here on, Irbid has Ramtha's market too, so that a change can leave out two.
+        plan["districts"][0]["markets"].insert(0, plan["districts"][1]["markets"].pop())
     set_ranges(rng, chance=0.7 if seed >= 120 else 0)
     set_households(random.Random(seed), top=[None, 10, 1000, 10_000_000][seed % 4])
     pathlib.Path("plan.json").write_text(json.dumps(plan))
