@@ -784,6 +784,53 @@ test "there's a warning just when enough of a market's shops had a price set asi
   expect report.mistake_warnings() == expected
 }
 
+// The district has the markets إربد and B. `also_called` is JSON.
+fn irbid_plan(also_called: Str) -> Text {
+  districts =
+    `[{"name": "Irbid", "markets": [{"name": "إربد", "also_called": NAMES}, {"name": "B"}]}]`
+  samples.plan_text(["rice"], districts.replace("NAMES", also_called))
+}
+
+fn Printed.market_warnings(self) -> List<Text> {
+  @warnings().filter(warning => warning.contains("unknown market"))
+}
+
+fn market_warning(month: Str, markets: Str) -> Text {
+  "records for {month} were set aside as from an unknown market: {markets}"
+}
+
+test "a market doesn't drop out over a spelling without a warning" {
+  add_rice("2026-12-05", "اربد", 3, 2000)
+  add_rice("2026-12-05", "B", 3, 1000)
+  add_rice("2026-12-05", "Zarqa", 1, 1000)
+  Peers.add_partner("2026-12-05", " ZARQA ", "1", "rice", "1 kg", "1.000")
+  Peers.add_partner("2026-12-05", "Aqaba", "1", "tea", "1 kg", "1.000")
+
+  (also_called, total, markets) = each(
+    ("[]", 3000, `zarqa with 2 records, "اربد" with 3 records`),
+    (`["اربد"]`, 4500, "zarqa with 2 records"),
+  )
+  report = printed(irbid_plan(also_called))
+  expect report.totals() == [total] and report.text.exit_code == 0
+  expect report.market_warnings() == [market_warning("2026-12", markets)]
+}
+
+test "markets' spellings are checked before any setting is needed" {
+  ramtha = `, {"name": "Ramtha", "markets": [{"name": "Ramtha"}], "nearby": [{"market": "اربد", "km": 20}]}`
+  (markets, others, named) = each<(Str, Str, Str)>(
+    (`{"name": "إربد", "also_called": ["اربد"]}, {"name": "B"}`, "", "OWN_SURVEY_URL"),
+    (`{"name": "إربد"}, {"name": "اربد"}`, "", "OWN_SURVEY_URL"),
+    (`{"name": "إربد", "also_called": ["اربد"]}, {"name": "اربد"}`, "", "twice"),
+    (`{"name": "إربد", "also_called": ["اربد"]}`, ramtha, "اربد"),
+  )
+  districts = "[\{\"name\": \"Irbid\", \"markets\": [{markets}]\}{others}]"
+  with_settings([], () => {
+    write_file("plan.json", samples.plan_text(["rice"], districts))
+    result = run_command("plan.json 2026-12")
+    expect result.exit_code == 2 and result.stdout == "" and result.stderr.contains(named)
+  })
+}
+
 table ItemName | text: Str {
   plain        | "rice"
   two_words    | "long rice"
