@@ -815,6 +815,54 @@ test "a market doesn't drop out over a spelling without a warning" {
   expect report.market_warnings() == [market_warning("2026-12", markets)]
 }
 
+// What a survey writes for a market, and how a warning names it if it's unknown. They're in the
+// order of their characters, as they're matched.
+table Spelling | typed: Str            | named: Str {
+  blank        | " \u{200f}"           | `""`
+  hostile      | "\u{1b}[2J\n\"b\", c" | `"\x1b[2j\x0a\x22b\x22, c"`
+  ten          | "10"                  | "10"
+  arabic_ten   | "١٠"                  | "10"
+  two          | "2"                   | "2"
+  aqaba        | "aqaba"               | "aqaba"
+  zarqa        | "Zarqa"               | "zarqa"
+  loud_zarqa   | " ZARQA "             | "zarqa"
+  no_hamza     | "اربد"                | `"اربد"`
+  irbid        | "إربد"                | ""
+  small_b      | "b "                  | ""
+}
+
+data Sighting { survey: surveys.Survey, is_december: Bool, market: Spelling, is_rice: Bool }
+
+test "every market that the plan doesn't know is named once a month, with its records" (
+  sightings: List<Sighting>,
+) {
+  for seen in sightings {
+    date = if seen.is_december { "2026-12-05" } else { "2026-11-05" }
+    item = if seen.is_rice { "rice" } else { "tea" }
+    match seen.survey {
+      :own => Peers.add_own(date, seen.market.typed, "1", item, 1, 1000)
+      :partner => Peers.add_partner(date, seen.market.typed, "1", item, "1 kg", "1.000")
+    }
+  }
+
+  names = Set.of(Spelling.all.map(market => "{market.named}")).keys().filter(name => name != "")
+  var expected = List<Text>()
+  for (month, is_december) in [("2026-12", true), ("2026-11", false)] {
+    of_rice = sightings.filter(seen => seen.is_rice and seen.is_december == is_december)
+    var markets = List<Text>()
+    for name in names {
+      count = of_rice.count(seen => seen.market.named == name)
+      if count > 0 {
+        markets.push("{name} with {count.with_noun("record", "records")}")
+      }
+    }
+
+    if not markets.is_empty() { expected.push(market_warning(month, markets.join(", "))) }
+  }
+
+  expect printed(irbid_plan("[]")).market_warnings() == expected
+}
+
 test "markets' spellings are checked before any setting is needed" {
   ramtha = `, {"name": "Ramtha", "markets": [{"name": "Ramtha"}], "nearby": [{"market": "اربد", "km": 20}]}`
   (markets, others, named) = each<(Str, Str, Str)>(
