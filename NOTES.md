@@ -55,7 +55,9 @@
 - A failure for the month before also fails the run, but a month with no records doesn't.
 - A shop counts toward the warning about unit mistakes even if another of its prices was used, and even
   if its price was over the 10,000 dinar limit.
-- In a warning, a name is in quotes unless it's one plain ASCII word.
+- In a warning, a name is in quotes unless it's one plain ASCII word, and is cut off at 1,000 bytes.
+- A record only counts as from an unknown market if it's readable, is dated in the month and is of an item
+  in the basket. A blank market is unknown too, and is named as `""`.
 - If the shops seen both times give no total, the two months' totals are shown with no change.
 - The text's tables run from left to right, even with Arabic names. For that, a cell that isn't plain
   ASCII has an invisible U+200E on each side and before each comma. The JSON has none added.

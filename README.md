@@ -39,6 +39,9 @@ Warnings go to standard error and into the report, and don't change the exit cod
 them under `Warnings`, if there are any, and the JSON always has the list `warnings`. For each of the
 two months, there's one if:
 - no price from one of the surveys was used
+- any record was set aside as an unknown market. It names each such market once, as it's matched, with its
+  number of records from both surveys, in the order of their characters. If one is a market of the plan
+  that's spelled another way, add it to that market's `also_called`
 - a price that's kept for an item is under 100 fils, so that rounding may overstate its cost
 - `min_shops` or more shops of one market each had a price for one item set aside as a likely unit
   mistake. That may be a real shortage, or a range that's out of date

@@ -17,6 +17,7 @@ pub table Reason | label: Str {
   unreadable     | "unreadable"
 }
 
+// The `detail` of an unknown market is its name, as the survey wrote it.
 pub data SetAside { survey: Survey, id: Text, reason: Reason, detail: Text }
 
 // A shop, and the position in the basket of an item that it was asked about.

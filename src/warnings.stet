@@ -19,6 +19,8 @@ pub fn about(assembled: Month, policy: Plan) -> List<LogLine> {
     }
   }
 
+  if unknown_markets(assembled) is some(warning) { warnings.push(warning) }
+
   for i, item in policy.basket {
     if assembled.by_item[i].kept.any((_, quote) => quote.price < money.min_accurate_price) {
       warnings.push(
@@ -45,4 +47,24 @@ pub fn about(assembled: Month, policy: Plan) -> List<LogLine> {
   }
 
   warnings
+}
+
+// A market that a survey spells in another way would otherwise drop out quietly.
+fn unknown_markets(assembled: Month) -> LogLine? {
+  var records = Map<Text, Int>()
+  for row in assembled.set_aside {
+    if row.reason == :unknown_market { records.increment(plan.key(row.detail)) }
+  }
+
+  if records.is_empty() { return none }
+  var warning: LogLine = "records for {assembled.month} were set aside as from an unknown market"
+  for i, market in records.keys().sorted() {
+    warning.add(if i == 0 { ":" } else { "," })
+
+    // Without a word between them, a number would be shown on the wrong side of an Arabic name.
+    noun: LogLine = if records[market] == 1 { "record" } else { "records" }
+    warning.add(" {market} with {records[market]} {noun}")
+  }
+
+  warning
 }

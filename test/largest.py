@@ -54,3 +54,11 @@ assert len(json.loads(run("--json", exit_code=1))["warnings"]) == 2 * (2 + len(i
 # Every shop then owes what it priced this month, and none has a price to compare it with.
 revisit = json.loads(run("--json", "--revisit", exit_code=1))["revisit"]
 assert all(district["total"] and not district["real_change"] for district in revisit["districts"])
+
+# If every record is from a market of its own that the plan doesn't know, one warning a month names them all.
+for (survey, _), listed in records.items():
+    for i, record in enumerate(listed):
+        record["market"] = f"{survey} {i}"
+warnings = [line for line in json.loads(run("--json", exit_code=1))["warnings"] if "unknown market" in line]
+assert len(warnings) == 2
+assert sum(line.count(" with 1 record") for line in warnings) == sum(map(len, records.values()))
