@@ -1193,6 +1193,38 @@ test "the total for all districts is rounded up" {
   expect report.json.exit_code == 0 and report.text.exit_code == 0
 }
 
+test "the cost for all districts says where it's borrowed, in the districts that count" {
+  items: List<Str> = ["rice", "sugar", "oil", "meat"]
+  for (market, sold) in [("A", 4), ("B", 3), ("C", 2)] {
+    for item in items[..sold] {
+      fils = if item == "meat" { 9000 } else { 100 }
+      for shop in 1..=3 { Peers.add_own("2026-12-05", market, "{shop}", item, 1, fils) }
+    }
+  }
+
+  borrowers = [district_text("B", 900), district_text("C", 500)].map(
+    district => district.replace("}]}", `}], "nearby": [{"market": "A", "km": 10}]}`)
+  )
+  report = printed(plan_of(items, [district_text("A", 100)] + borrowers))
+  expect report.last_row()
+    == "All districts 27.900 111.600 2 of 3 districts, 1000 of 1500 households; 1 of 4 items borrowed somewhere"
+  expect report.json.exit_code == 1 and report.text.exit_code == 1
+
+  labeled = """
+    All districts  1 person  4 people  Source
+    rice              0.300     1.200
+    sugar             0.300     1.200
+    oil               0.300     1.200
+    meat             27.000   108.000  BORROWED in B
+    Total            27.900   111.600
+    """
+  expect report.text.stdout.contains("\n\n{labeled}\n\n")
+
+  average = json.parse(report.all_districts())
+  expect List.filled_by(4, i => average.at("items").item(i).at("borrowed_in").json())
+    == ["[]", "[]", "[]", `["B"]`]
+}
+
 test "every other figure is the same with or without households" (
   visits: List<(Visit, Price)>,
   households: [plan.Households; 2],
