@@ -1193,6 +1193,13 @@ test "the total for all districts is rounded up" {
   expect report.json.exit_code == 0 and report.text.exit_code == 0
 }
 
+// B and C can borrow from A.
+fn near_a() -> List<Text> {
+  nearby = `}], "nearby": [{"market": "A", "km": 10}]}`
+  borrowers = [district_text("B", 900), district_text("C", 500)]
+  [district_text("A", 100)] + borrowers.map(district => district.replace("}]}", nearby))
+}
+
 test "the cost for all districts says where it's borrowed, in the districts that count" {
   items: List<Str> = ["rice", "sugar", "oil", "meat"]
   for (market, sold) in [("A", 4), ("B", 3), ("C", 2)] {
@@ -1202,10 +1209,7 @@ test "the cost for all districts says where it's borrowed, in the districts that
     }
   }
 
-  borrowers = [district_text("B", 900), district_text("C", 500)].map(
-    district => district.replace("}]}", `}], "nearby": [{"market": "A", "km": 10}]}`)
-  )
-  report = printed(plan_of(items, [district_text("A", 100)] + borrowers))
+  report = printed(plan_of(items, near_a()))
   expect report.last_row()
     == "All districts 27.900 111.600 2 of 3 districts, 1000 of 1500 households; 1 of 4 items borrowed somewhere"
   expect report.json.exit_code == 1 and report.text.exit_code == 1
@@ -1223,6 +1227,29 @@ test "the cost for all districts says where it's borrowed, in the districts that
   average = json.parse(report.all_districts())
   expect List.filled_by(4, i => average.at("items").item(i).at("borrowed_in").json())
     == ["[]", "[]", "[]", `["B"]`]
+}
+
+// The lender's own district sells nothing else, so it doesn't count. Its price can only reach the
+// cost for all districts by being borrowed.
+test "an item's cost for all districts is labeled just when a borrowed price is part of it" (
+  sells_rice: [Bool; 2],
+  sells_sugar: [Bool; 2],
+) {
+  items: List<Str> = ["rice", "sugar", "oil", "salt"]
+  add_rice("2026-12-05", "A", 3, 2000)
+  for i, market in ["B", "C"] {
+    add_prices("2026-12", market, [1, 2, 3], items[2..])
+    if sells_rice[i] { add_prices("2026-12", market, [1, 2, 3], ["rice"]) }
+    if sells_sugar[i] { add_prices("2026-12", market, [1, 2, 3], ["sugar"]) }
+  }
+
+  report = printed(plan_of(items, near_a()))
+  average = json.parse(report.all_districts())
+  rice = average.at("items").item(0)
+  is_borrowed = rice.at("cost_fils").item(0).opt_int() is some(fils) and fils != 3000
+  expect report.row("All districts", "rice").any(cell => cell.contains("BORROWED")) == is_borrowed
+  expect report.last_row().ends_with("; 1 of 4 items borrowed somewhere") == is_borrowed
+  expect (rice.at("borrowed_in").json() != "[]") == is_borrowed
 }
 
 test "every other figure is the same with or without households" (

@@ -117,8 +117,12 @@ def tables(report):
         summary = [*map(dinars, average["total_fils"])]
         counted = (f"{len(average['districts'])} of {len(plan['districts'])} districts, "
                    f"{average['households']} of {sum(d['households'] for d in plan['districts'])} households")
+        sources = [i["borrowed_in"] and f"BORROWED in {', '.join(i['borrowed_in'])}" for i in average["items"]]
+        if any(sources):
+            counted += f"; {sum(map(bool, sources))} of {len(sources)} items borrowed somewhere"
         totals.append(["All districts", *summary, counted])
-        items.append([*([i["name"], *map(dinars, i["cost_fils"])] for i in average["items"]), ["Total", *summary]])
+        rows = [[i["name"], *map(dinars, i["cost_fils"]), source] for i, source in zip(average["items"], sources)]
+        items.append([*rows, ["Total", *summary]])
     return [totals, changes, *items]
 
 
@@ -133,11 +137,12 @@ def check_text(text, report, seed):
 
 
 def check_average(average, expected, seed):
-    counted, totals, exact_costs = model.all_districts(plan, expected)
+    counted, totals, exact_costs, borrowers = model.all_districts(plan, expected)
     assert average["districts"] == [district["name"] for district in counted], seed
     assert average["households"] == sum(district["households"] for district in counted), seed
     assert (average["household_sizes"], average["total_fils"]) == (plan["household_sizes"], totals), seed
     assert [item["name"] for item in average["items"]] == [item["name"] for item in plan["basket"]], seed
+    assert [item["borrowed_in"] for item in average["items"]] == borrowers, seed
     for i, total in enumerate(totals):
         costs = [item["cost_fils"][i] for item in average["items"]]
         if counted:
@@ -146,6 +151,7 @@ def check_average(average, expected, seed):
         else:
             assert costs == [None] * len(costs), seed
     reached["average"] += len(counted) > 1
+    reached["borrowed somewhere"] += any(borrowers)
     reached["no average"] += not counted
 
 
@@ -214,5 +220,5 @@ for seed in range(180):
         reached["warning"] += bool(warned)
 
 kinds = [None, "missing", "too_many_borrowed", "change", "warning", "average", "no average"]
-kinds += [("left out", True), ("left out", False)]
+kinds += [("left out", True), ("left out", False), "borrowed somewhere"]
 assert all(reached[kind] > 20 for kind in kinds), reached

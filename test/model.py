@@ -162,7 +162,7 @@ def left_out_of_change(plan, records):
 
 
 def all_districts(plan, baskets):
-    """Takes what `report` returns, and returns the districts that count, the totals and each item's exact costs."""
+    """Takes what `report` returns, and returns the districts that count, the totals, and each item's exact costs and borrowers."""
     counted = [
         (district, *views["current"]) for district, views in zip(plan["districts"], baskets)
         if None not in views["current"][1]
@@ -176,7 +176,8 @@ def all_districts(plan, baskets):
 
     totals = [exact and math.ceil(exact) for exact in averages([totals for _, _, totals in counted])]
     costs = [averages([lines[i][2] for _, lines, _ in counted]) for i in range(len(plan["basket"]))]
-    return [district for district, _, _ in counted], totals, costs
+    borrowers = [[district["name"] for district, lines, _ in counted if lines[i][1]] for i in range(len(costs))]
+    return [district for district, _, _ in counted], totals, costs, borrowers
 
 
 def mistake_warnings(plan, records, month, mistakes):
