@@ -1,13 +1,12 @@
 # Notes
 
 ## Open questions
-- **Should the table `All districts` say which of its costs rest on borrowed prices?** It doesn't, since
-  the ticket gives it only costs. A district with a total counts in full, and its own table labels what
-  it borrowed.
+There are none.
 
 ## Rules that must always hold
 1. A missing item is never priced at zero or dropped from the basket.
-2. A borrowed price says where it's from, and is never borrowed again.
+2. A borrowed price says where it's from, and is never borrowed again. No cost rests on one without the
+   report saying so, in a district or for all districts.
 3. A district with a missing price, or too many borrowed ones, gets no total.
 4. Item costs add up to the total exactly, in fils, in each district and for all districts.
 5. Visiting different shops never shows up as a real price change.
@@ -76,5 +75,6 @@
   order, so that they add up to the total. An item can therefore be rounded down, and its cost can move by
   a fils with the basket's order, or between household sizes that need the same amount of it.
 - A `households` of null is the same as none. If no district has it, the JSON has no `all_districts`.
-- The note on the row `All districts` always has plurals, as in `1 of 1 districts`.
+- The notes on the row `All districts` and on markets that are left out always have plurals, as in
+  `1 of 1 districts`.
 - A district may itself be named `All districts`. The average is then the last row and table of that name.

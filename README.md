@@ -18,7 +18,7 @@ The report begins like this, and goes on to the changes, each district's items a
     Mafraq           21.758    64.371   106.985  1 of 8 borrowed
     North Badia           -         -         -  3 of 8 borrowed, so no total
     Ruwaished             -         -         -  1 of 8 missing, so no total
-    All districts    21.363    63.348   105.335  3 of 5 districts, 18500 of 20000 households
+    All districts    21.363    63.348   105.335  3 of 5 districts, 18500 of 20000 households; 1 of 8 items borrowed somewhere
 
 `--set-aside` lists each record that wasn't used, and why. `--json` prints everything as JSON, with
 money in whole fils (1,000 to the dinar), and null for what isn't known. `--revisit` says
@@ -116,8 +116,12 @@ districts' items. The JSON has this, with the districts that count and their hou
 
     "all_districts": {"districts": ["A", "B"], "households": 400,
       "household_sizes": [1, 4], "total_fils": [5850, 23400],
-      "items": [{"name": "rice", "cost_fils": [3300, 13200]},
-                {"name": "sugar", "cost_fils": [2550, 10200]}]}
+      "items": [{"name": "rice", "cost_fils": [3300, 13200], "borrowed_in": []},
+                {"name": "sugar", "cost_fils": [2550, 10200], "borrowed_in": ["B"]}]}
+
+An item's `borrowed_in` has the districts that count and borrowed it this month, in the plan's order. If any
+item has one, the table has a last column `Source`, like `BORROWED in B, C`, and the row's note ends like
+`; 1 of 8 items borrowed somewhere`.
 
 **The figure speaks only for the districts that count,** which can differ from month to month. So it can
 move when no price has, and the difference between two months' figures isn't a real change.

@@ -1,5 +1,5 @@
 // This month's cost for all districts: the average of those with a total, weighted by households.
-import ./bills { Bill, Cost, max_cost }
+import ./bills { Bill, Cost, Prices, max_cost }
 import ./plan { Households, Plan }
 import ./reports { Report }
 
@@ -9,10 +9,11 @@ pub data Average {
   households: Int,
   planned_households: Int,
   bills: List<Bill>,
+  borrowed_in: List<List<Text>>,  // for each item, the districts that count and borrowed its price
 }
 
-// A district's bills for this month, and how many households they stand for.
-data District { name: Text, households: Households, bills: List<Bill> }
+// A district's prices and bills for this month, and how many households they stand for.
+data District { name: Text, households: Households, prices: Prices, bills: List<Bill> }
 
 // Returns none if the plan doesn't give households.
 pub fn of_districts(report: Report) -> Average? {
@@ -33,6 +34,7 @@ pub fn of_districts(report: Report) -> Average? {
     District {
       name: policy.districts[i].name,
       households: policy.districts[i].households else never,
+      prices: report.districts[i].all_shops.current.prices,
       bills: report.districts[i].all_shops.current.bills,
     }
   })
@@ -61,7 +63,16 @@ pub fn of_districts(report: Report) -> Average? {
     households: households_in(counted),
     planned_households: households_in(planned),
     bills: List.filled_by(policy.household_sizes.size, size => average_bill(counted, policy, size)),
+    borrowed_in: List.filled_by(policy.basket.size, item => borrowers(counted, item)),
   }
+}
+
+fn borrowers(counted: [District], item: Size) -> List<Text> {
+  proved require every district in counted { item < district.prices.size }
+
+  counted
+    .filter(district => district.prices[item]?.source is some(:borrowed(_)))
+    .map(district => district.name)
 }
 
 fn households_in(districts: [District]) -> Int {
@@ -150,6 +161,7 @@ fn per_household(spent: [i128], households: Int) -> List<Cost> {
 
 pub spec fn Average.fits(self, policy: Plan) -> Bool {
   @bills.size == policy.household_sizes.size
+    and @borrowed_in.size == policy.basket.size
     and every bill in @bills { bill.costs.size == policy.basket.size }
 }
 
@@ -205,16 +217,19 @@ spec fn districts_in(report: Report) -> [District] {
   range_list(0, report.districts.size).map(i => District {
     name: report.districts[i].name,
     households: report.policy.districts[i].households else 1,
+    prices: report.districts[i].all_shops.current.prices,
     bills: report.districts[i].all_shops.current.bills,
   })
 }
 
 spec fn District.fits(self, policy: Plan) -> Bool {
-  @bills.size == policy.household_sizes.size and every bill in @bills {
-    bill.costs.size == policy.basket.size
-      and bills.adds_up(bill)
-      and (bill.total is none) == (@bills[0].total is none)
-  }
+  @prices.size == policy.basket.size
+    and @bills.size == policy.household_sizes.size
+    and every bill in @bills {
+      bill.costs.size == policy.basket.size
+        and bills.adds_up(bill)
+        and (bill.total is none) == (@bills[0].total is none)
+    }
 }
 
 spec fn District.counts(self) -> Bool { @bills.any(bill => bill.total is not none) }

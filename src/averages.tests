@@ -38,6 +38,7 @@ test "a district with no total doesn't count, even for the items that it has" {
     households: 400,
     planned_households: 1000,
     bills: [Bill { people: 1, costs: [3300, 2550], total: 5850 }],
+    borrowed_in: [[], []],
   }
 }
 
@@ -47,6 +48,7 @@ test "if no district counts, every item keeps its line and has no cost" {
     households: 0,
     planned_households: 7,
     bills: [Bill { people: 1, costs: [none, none], total: none }],
+    borrowed_in: [[], []],
   }
 }
 
@@ -63,7 +65,7 @@ test "the items add up to the total, though each rounded up by itself wouldn't" 
 
 fn district_at(households: Households, cost: Cost) -> District {
   bill = Bill { people: 1, costs: List.filled(250, some(cost)), total: 250 * cost }
-  District { name: "A", households, bills: [bill] }
+  District { name: "A", households, prices: [], bills: [bill] }
 }
 
 test "the largest bills and the most households don't overflow" {

@@ -67,7 +67,7 @@ data AllDistricts {
   items: List<AverageItem>,
 }
 
-data AverageItem { name: Text, cost_fils: List<bills.Cost?> }
+data AverageItem { name: Text, cost_fils: List<bills.Cost?>, borrowed_in: List<Text> }
 
 data Change {
   people: Int,
@@ -220,6 +220,7 @@ fn all_districts(policy: Plan, average: Average) -> AllDistricts {
       AverageItem {
         name: policy.basket[i].name,
         cost_fils: average.bills.map(bill => bill.costs[i]),
+        borrowed_in: average.borrowed_in[i],
       }
     }),
   }

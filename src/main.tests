@@ -1131,7 +1131,7 @@ fn Printed.last_row(self) -> Text {
   (table_of_totals.lines().last() else "").words().list().join(" ")
 }
 
-const average_of_a_and_b = `{"districts":["A","B"],"households":400,"household_sizes":[1,4],"total_fils":[5850,23400],"items":[{"name":"rice","cost_fils":[3300,13200]},{"name":"sugar","cost_fils":[2550,10200]}]}`
+const average_of_a_and_b = `{"districts":["A","B"],"households":400,"household_sizes":[1,4],"total_fils":[5850,23400],"items":[{"name":"rice","cost_fils":[3300,13200],"borrowed_in":[]},{"name":"sugar","cost_fils":[2550,10200],"borrowed_in":[]}]}`
 
 test "the cost for all districts is weighted by their households" {
   add_market("A", [1000, 800])
@@ -1171,7 +1171,7 @@ test "if no district has a total, there's no cost for all districts" {
   add_market("C", [2000])
   report = printed_for(["rice", "sugar"], [300, 100, 600])
   expect report.all_districts()
-    == `{"districts":[],"households":0,"household_sizes":[1,4],"total_fils":[null,null],"items":[{"name":"rice","cost_fils":[null,null]},{"name":"sugar","cost_fils":[null,null]}]}`
+    == `{"districts":[],"households":0,"household_sizes":[1,4],"total_fils":[null,null],"items":[{"name":"rice","cost_fils":[null,null],"borrowed_in":[]},{"name":"sugar","cost_fils":[null,null],"borrowed_in":[]}]}`
   expect report.last_row() == "All districts - - 0 of 3 districts, 0 of 1000 households"
   expect report.json.exit_code == 1 and report.text.exit_code == 1
 

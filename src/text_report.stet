@@ -45,8 +45,13 @@ fn totals(report: Report, average: Average?) -> Text {
   }
 
   if average is some(found) {
-    counted = "{found.districts.size} of {report.districts.size} districts, {found.households} of {found.planned_households} households"
-    rows.push(["All districts"] + found.bills.map(bill => amount(bill.total)) + [counted])
+    var notes = "{found.districts.size} of {report.districts.size} districts, {found.households} of {found.planned_households} households"
+    borrowed = found.borrowed_in.count(districts => not districts.is_empty())
+    if borrowed > 0 {
+      notes.add("; {borrowed} of {found.borrowed_in.size} items borrowed somewhere")
+    }
+
+    rows.push(["All districts"] + found.bills.map(bill => amount(bill.total)) + [notes])
   }
 
   "Cost of the basket in {report.months.current.month}, in dinars\n"
@@ -170,8 +175,14 @@ fn average_items(policy: Plan, average: Average) -> Text {
   proved require average.fits(policy)
 
   var rows: List<List<Text>> = [["All districts"] + household_headings(policy)]
+  if average.borrowed_in.any(districts => not districts.is_empty()) { rows[0].push("Source") }
   for i, item in policy.basket {
-    rows.push([item.name] + average.bills.map(bill => amount(bill.costs[i])))
+    var row: List<Text> = [item.name] + average.bills.map(bill => amount(bill.costs[i]))
+    if not average.borrowed_in[i].is_empty() {
+      row.push("BORROWED in {average.borrowed_in[i].join(", ")}")
+    }
+
+    rows.push(row)
   }
 
   rows.push(["Total"] + average.bills.map(bill => amount(bill.total)))
