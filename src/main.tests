@@ -14,13 +14,16 @@ with scenarios
 const page_size = 4
 
 // Each survey's records, as their month and their JSON. The next calls get the `refusals` as
-// statuses. Every call whose query has the name and value in `broken_page` gets a 503.
+// statuses. Every call whose query has the name and value in `broken_page` gets a 503. Each page
+// gets the statuses in `first_replies` before it's sent, where 0 is a dropped connection.
 shared type FakeSurveys {
   own: List<(Text, Text)> = [],
   partner: List<(Text, Text)> = [],
   refusals: List<Int> = [],
   broken_page: (Text, Text)? = none,
   broken_calls: Int = 0,
+  first_replies: List<Int> = [],
+  tries: Map<Text, Int> = Map(),
 }
 
 FakeSurveys is Peers {
@@ -31,9 +34,13 @@ FakeSurveys is Peers {
       return FakeResponse { status: 503 }
     }
 
+    edit tries = @tries.get_or_insert("{request.query}", 0)
+    tries += 1
+    if @first_replies.get(tries - 1) is some(status) { return FakeResponse { status } }
+
     token = request.header("authorization")
     key = request.header("x-api-key")
-    if request.peer == "own" {
+    if request.peer == "own" or (request.peer == "both" and request.route.has("prices")) {
       expect key is none  // Neither survey ever sees the other's secret.
       if token != "Bearer own-secret" { return FakeResponse { status: 401 } }
       own_page(@own, request.query)
@@ -1424,6 +1431,31 @@ test "a survey that's busy for a moment is asked again" {
     Peers.refusals = [429, 500, 503]
     expect run_command("plan.json 2026-12") == CommandResult { exit_code: 1, stdout: sample_report }
   })
+}
+
+// Each survey has this many pages for 2026-12. They're at one server, and are read at the same
+// time, so that it gets as many retries as it can. Simulated waits are never cut short, as real
+// ones are.
+fn run_on_pages(pages: Int) -> CommandResult {
+  for shop in 0..pages * page_size {
+    Peers.add_own("2026-12-05", "A", "{shop}", "rice", 1, 1000)
+    Peers.add_partner("2026-12-05", "A", "{shop}", "rice", "1 kg", "1.000")
+  }
+
+  one_server = ["OWN", "PARTNER"].map(survey => "{survey}_SURVEY_URL={peer_address("both")}")
+  var result: CommandResult? = none
+  with_settings(one_server + secrets(), () => {
+    write_file("plan.json", samples.plan_text(["rice"], only_a))
+    result = run_command("plan.json 2026-12")
+  })
+
+  result else panic("the scene was run")
+}
+
+test "a survey that's busy once for each of 150 pages is read" {
+  Peers.first_replies = [503]
+  result = run_on_pages(150)
+  expect result.exit_code == 0 and result.stdout.contains("local, 1200 shops")
 }
 
 test "a reply that isn't a page is refused" {
