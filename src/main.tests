@@ -1458,6 +1458,25 @@ test "a survey that's busy once for each of 150 pages is read" {
   expect result.exit_code == 0 and result.stdout.contains("local, 1200 shops")
 }
 
+table Trouble | status: Int {
+  dropped     | 0
+  too_many    | 429
+  crashed     | 500
+  bad_gateway | 502
+  busy        | 503
+  late        | 504
+}
+
+type Troubles = List<Trouble> where it.size <= 3
+
+test "every page gets its four tries, however the pages before it went" (troubles: Troubles) {
+  set_time_limit(120s)
+  Peers.first_replies = troubles.map(trouble => trouble.status)
+  result = run_on_pages(40)
+  expect result.exit_code == 0 and result.stdout.contains("local, 320 shops")
+  expect Peers.tries.all((_, tries) => tries == troubles.size + 1)
+}
+
 test "a reply that isn't a page is refused" {
   with_surveys(() => {
     set_peer_behavior(each("own", "partner"), Behavior {
