@@ -1455,7 +1455,7 @@ fn run_on_pages(pages: Int) -> CommandResult {
 test "a survey that's busy once for each of 150 pages is read" {
   Peers.first_replies = [503]
   result = run_on_pages(150)
-  expect result.exit_code == 0 and result.stdout.contains("local, 1200 shops")
+  expect result.exit_code == 0 and result.stdout.contains("local, 1,200 shops")
 }
 
 table Trouble | status: Int {

@@ -26,9 +26,16 @@ pub Incomplete is Shown {
   fn text(self) -> LogLine { @message }
 }
 
-// Reading changes nothing, so a call that fails can be made again.
+// Reading changes nothing, so a call that fails can be made again. There's no budget for retries,
+// since one page that's given up on loses the whole run.
 pub fn client(url: Url, take auth: web.Auth) -> web.Client {
-  retry = web.Retry { max_attempts: 4, first_delay: 1s, statuses: [429, 500, 502, 503, 504] }
+  retry = web.Retry {
+    max_attempts: 4,
+    first_delay: 1s,
+    statuses: [429, 500, 502, 503, 504],
+    budget: false,
+  }
+
   web.Client { site: web.site(url), auth, timeout: 30s, retry }
 }
 
