@@ -51,6 +51,8 @@ There are none.
 - A call is tried up to four times, for up to 30 seconds each, if it's lost, broken off or late, or gets
   a 429, 500, 502, 503 or 504, however earlier calls went. A Retry-After is waited for, up to about two
   minutes. Any other bad reply fails the run at once, as does a page of over 16 MB.
+- A reply that has no length and isn't chunked counts as broken off if it's empty, or begins as a JSON
+  object and isn't whole JSON. One that's plainly something else, such as HTML, is a bad reply.
 - A failure for the month before also fails the run, but a month with no records doesn't.
 - A shop counts toward the warning about unit mistakes even if another of its prices was used, and even
   if its price was over the 10,000 dinar limit.

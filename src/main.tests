@@ -1477,7 +1477,7 @@ test "every page gets its four tries, however the pages before it went" (trouble
   expect Peers.tries.all((_, tries) => tries == troubles.size + 1)
 }
 
-test "no page gets a fifth try, even on a connection that was kept open" (troubles: [Trouble; 4]) {
+test "no page gets a fifth try" (troubles: [Trouble; 4]) {
   Peers.first_replies = troubles.map(trouble => trouble.status)
   result = run_on_pages(1)
   expect result.exit_code == 3 and result.stdout == ""

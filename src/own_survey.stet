@@ -3,13 +3,13 @@ import json { Json }
 import time
 import web
 import ./amounts
-import ./surveys { Content, Page, Record, Row }
+import ./surveys { Api, Content, Page, Record, Row }
 
-pub type OwnSurvey { api: web.Client }
+pub type OwnSurvey { api: Api }
 
 // The token goes only to this URL's host.
 pub fn at(url: Url) -> OwnSurvey {
-  OwnSurvey { api: surveys.client(url, web.bearer_from_env("OWN_SURVEY_TOKEN", url)) }
+  OwnSurvey { api: Api.new(url, web.bearer_from_env("OWN_SURVEY_TOKEN", url)) }
 }
 
 // The records are decoded one at a time, so that a bad one doesn't spoil its page.
@@ -34,9 +34,9 @@ pub fn OwnSurvey.rows_for(self, month: time.YearMonth) -> List<Row> {
   var cursor: Text? = none
   surveys.read_pages(() => {
     reply = if cursor is some(after) {
-      @api.get_json<Reply>("/prices?month={month}&cursor={after}")
+      @api.get<Reply>("/prices?month={month}&cursor={after}")
     } else {
-      @api.get_json<Reply>("/prices?month={month}")
+      @api.get<Reply>("/prices?month={month}")
     }
 
     cursor = reply.next

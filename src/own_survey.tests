@@ -5,7 +5,7 @@ fn reply(total: Int, records: [Str], next: Str) -> web.SendResult {
 }
 
 fn december_rows() -> List<Row> {
-  survey = OwnSurvey { api: web.Client { site: web.site("https://own.example/v1") } }
+  survey = OwnSurvey { api: Api.new("https://own.example/v1") }
   survey.rows_for(time.YearMonth { year: 2026, month: 12 })
 }
 
@@ -23,6 +23,7 @@ test "it follows the cursor, and a bad record doesn't spoil its page" {
     "https://own.example/v1/prices?month=2026-12",
     "https://own.example/v1/prices?month=2026-12&cursor=a%26b",
   ]
+  expect http.sent.all(call => call.header("accept") == "application/json")
 }
 
 test "a record with no id can't be counted, so the survey is refused" {

@@ -3,14 +3,14 @@ import json { Json }
 import time
 import web
 import ./money { Dinars }
-import ./surveys { Content, Page, Record, Row }
+import ./surveys { Api, Content, Page, Record, Row }
 
-pub type PartnerSurvey { api: web.Client }
+pub type PartnerSurvey { api: Api }
 
 // The key goes only to this URL's host.
 pub fn at(url: Url) -> PartnerSurvey {
   auth = web.header_from_env("x-api-key", "PARTNER_SURVEY_KEY", url)
-  PartnerSurvey { api: surveys.client(url, auth) }
+  PartnerSurvey { api: Api.new(url, auth) }
 }
 
 // The results are decoded one at a time, so that a bad one doesn't spoil its page.
@@ -35,9 +35,8 @@ pub fn PartnerSurvey.rows_for(self, month: time.YearMonth) -> List<Row> {
   var number = 0
   surveys.read_pages(() => {
     number += 1
-    reply = @api.get_json<Reply>(
-      "/observations?from={month.first_day()}&to={month.last_day()}&page={number}"
-    )
+    reply =
+      @api.get<Reply>("/observations?from={month.first_day()}&to={month.last_day()}&page={number}")
     rows = reply.results.map(raw => {
       Row { survey: :partner, id: "{raw.decode<Identified>().id}", content: content_of(raw) }
     })

@@ -27,7 +27,7 @@ test "it asks for each page of the whole month" {
     }),
   }
 
-  survey = PartnerSurvey { api: web.Client { site: web.site("https://partner.example") } }
+  survey = PartnerSurvey { api: Api.new("https://partner.example") }
   with Http = edit http {
     expect survey.rows_for(time.YearMonth { year: 2028, month: 2 }).map(row => row.id) == ["7", "8"]
   }

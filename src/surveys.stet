@@ -1,4 +1,5 @@
-// What the two surveys have in common: their records, and the checks on their pages.
+// What the two surveys have in common: their records, their calls and the checks on their pages.
+import json { Json }
 import time
 import web
 
@@ -26,17 +27,56 @@ pub Incomplete is Shown {
   fn text(self) -> LogLine { @message }
 }
 
-// Reading changes nothing, so a call that fails can be made again. There's no budget for retries,
-// since one page that's given up on loses the whole run.
-pub fn client(url: Url, take auth: web.Auth) -> web.Client {
+// The client is private, so that every call is made by `get`, which retries it.
+pub type Api { client: web.Client }
+
+pub fn Api.new(url: Url, take auth: web.Auth? = none) -> Api {
+  Api { client: web.Client { site: web.site(url), auth } }
+}
+
+// Reading changes nothing, so a call that fails can be made again. The client's own retries can't
+// see that a page's JSON was cut short, and have a budget that a long, busy survey uses up.
+pub fn Api.get<T: Json + Owned>(self, path: Url) -> T {
   retry = web.Retry {
     max_attempts: 4,
     first_delay: 1s,
     statuses: [429, 500, 502, 503, 504],
-    budget: false,
+    retry_truncated: true,
   }
 
-  web.Client { site: web.site(url), auth, timeout: 30s, retry }
+  // With `truncate_body`, a refusal is retried even if its own body breaks off. But a page that's
+  // too large is then returned in part, as `truncated`.
+  call = web.Request {
+    headers: [("accept", "application/json")],
+    timeout: 30s,
+    decompress: true,
+    allow_close_delimited: true,
+    truncate_body: true,
+  }
+
+  outcome = web.with_retries(call, retry, () => {
+    // Without `once`, the client would resend a lost call by itself, and so give it a fifth try.
+    sent = @client.send(path, web.Request { ..call, effect: :once })
+    if sent is :response(reply) and reply.ok() {
+      if reply.truncated { return :too_large(reply.status, :body) }
+      if reply.maybe_truncated and is_cut_short<T>(reply.body) {
+        return :truncated(reply.status, :ended_early)
+      }
+    }
+
+    sent
+  })
+
+  outcome.require_success(call).parse_json<T>()
+}
+
+// If a reply has no length, and just ends when its connection closes, then only its JSON can show
+// that it was broken off. It begins as an object does, and isn't one.
+fn is_cut_short<T: Json + Owned>(body: [u8]) -> Bool {
+  text = body.trim_partial_char().utf8() else return false
+  start = text.trim_prefix("\u{feff}").trim_start()
+  (start.is_empty() or start.starts_with("\{"))
+    and json.find_read_error<T>(body)?.cause == :not_json
 }
 
 // Returns every row of a month, or fails, since a part of a survey would skew the medians without

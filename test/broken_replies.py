@@ -48,6 +48,7 @@ PASSING = {
     "cut in a byte order mark": lambda body: reply(b"\xef\xbb"),
     "cut after a byte order mark": lambda body: reply(b"\xef\xbb\xbf\n" + body[:20]),
     "busy": lambda body: reply(b"{", status=503),
+    "busy, and cut in its headers": lambda body: reply(b"", status=503)[:25],
     "busy and cut": lambda body: reply(b"{", "Content-Length: 9", status=503),
 }
 
@@ -68,13 +69,19 @@ def spoiled(body, way):
     return reply(body[:way]) if isinstance(way, int) else (PASSING | LASTING)[way](body)
 
 
-def run(survey, first_replies):
+def run(survey, first_replies, keeps_open=False):
     """Returns how often page 2 was asked for, and the result."""
     asked = []
 
     class Surveys(socketserver.StreamRequestHandler):
         def handle(self):
-            url = urllib.parse.urlsplit(self.rfile.readline().split()[1].decode())
+            with contextlib.suppress(ConnectionError):  # The program hangs up on a call that it gives up.
+                while (line := self.rfile.readline()) and self.answer(line.split()[1].decode()):
+                    pass
+
+        def answer(self, path):
+            """Returns whether the connection stays open."""
+            url = urllib.parse.urlsplit(path)
             while self.rfile.readline().strip():
                 pass
             query = dict(urllib.parse.parse_qsl(url.query))
@@ -82,9 +89,12 @@ def run(survey, first_replies):
             number = int(query.get("cursor") or query.get("page", 1))
             body = encoded(page(called, number, 3 if called == survey and "2026-12" in url.query else 0))
             asked.append(number)
-            is_spoiled = number == 2 and asked.count(2) <= len(first_replies)
-            with contextlib.suppress(ConnectionError):  # The program hangs up on a call that it gives up.
-                self.wfile.write(spoiled(body, first_replies[asked.count(2) - 1]) if is_spoiled else reply(body))
+            if number == 2 and asked.count(2) <= len(first_replies):
+                self.wfile.write(spoiled(body, first_replies[asked.count(2) - 1]))
+                return False
+            with_length = b"HTTP/1.1 200 OK\r\nContent-Length: %d\r\n\r\n%s" % (len(body), body)
+            self.wfile.write(with_length if keeps_open else reply(body))
+            return keeps_open
 
     with socketserver.ThreadingTCPServer(("127.0.0.1", 0), Surveys) as server:
         threading.Thread(target=server.serve_forever, args=[0.01], daemon=True).start()
@@ -101,8 +111,8 @@ def run(survey, first_replies):
     return asked.count(2), result
 
 
-def check(survey, first_replies, expected_tries, exit_code):
-    tries, result = run(survey, first_replies)
+def check(survey, first_replies, expected_tries, exit_code, keeps_open=False):
+    tries, result = run(survey, first_replies, keeps_open)
     where = (survey, first_replies, tries, result.stderr)
     assert (tries, result.returncode) == (expected_tries, exit_code), where
     if exit_code == 0:
@@ -119,6 +129,9 @@ cases += [([name], 2, 0) for name in PASSING]
 rng = random.Random(0)
 for failures in [3, 4] * 8:
     cases.append(([rng.choice([20, rng.choice([*PASSING])]) for _ in range(failures)], 4, 0 if failures < 4 else 3))
+
+# That holds too if the first is lost on a connection that page 1 left open.
+cases += [(["dropped"] * 3, 4, 0, True), (["dropped"] * 9, 4, 3, True)]
 
 # A page may be cut after any of its bytes.
 runs = [(survey, *case) for survey in ["own", "partner"] for case in cases]
