@@ -26,6 +26,7 @@ pub fn of_districts(report: Report) -> Average? {
         districts_in(report).filter(district => district.counts()),
         report.policy,
       )
+      and labels_borrowing(average, districts_in(report).filter(district => district.counts()))
   }
 
   policy = report.policy
@@ -39,7 +40,7 @@ pub fn of_districts(report: Report) -> Average? {
     }
   })
 
-  prove planned == districts_in(report)
+  prove identical(planned, districts_in(report))
   prove every i, district in planned {
     report.districts[i].all_shops.current.fits(policy) and district.fits(policy)
   }
@@ -51,24 +52,27 @@ pub fn of_districts(report: Report) -> Average? {
     district => district.bills[0].total is not none,
     district => district.counts(),
   )
-  prove counted == districts_in(report).filter(district => district.counts())
+  prove identical(counted, districts_in(report).filter(district => district.counts()))
   prove every district in counted {
     every size in 0..policy.household_sizes.size {
       district.has_whole_bill(size, policy.basket.size)
     }
   }
 
+  borrowed_in = List.filled_by(policy.basket.size, item => borrowers(counted, item))
   Average {
     districts: counted.map(district => district.name),
     households: households_in(counted),
     planned_households: households_in(planned),
     bills: List.filled_by(policy.household_sizes.size, size => average_bill(counted, policy, size)),
-    borrowed_in: List.filled_by(policy.basket.size, item => borrowers(counted, item)),
+    borrowed_in,
   }
 }
 
 fn borrowers(counted: [District], item: Size) -> List<Text> {
   proved require every district in counted { item < district.prices.size }
+
+  claim result == counted.filter(district => district.borrows(item)).map(district => district.name)
 
   counted
     .filter(district => district.prices[item]?.source is some(:borrowed(_)))
@@ -174,6 +178,13 @@ spec fn is_average(average: Average, counted: [District], policy: Plan) -> Bool 
     }
 }
 
+// Each item names just the districts that count and didn't price it from their own markets.
+spec fn labels_borrowing(average: Average, counted: [District]) -> Bool {
+  every item, names in average.borrowed_in {
+    names == counted.filter(district => district.borrows(item)).map(district => district.name)
+  }
+}
+
 spec fn is_average_bill(bill: Bill, counted: [District], size: Int) -> Bool {
   if counted.is_empty() {
     return bill.total is none and bill.costs.all(cost => cost is none)
@@ -233,6 +244,10 @@ spec fn District.fits(self, policy: Plan) -> Bool {
 }
 
 spec fn District.counts(self) -> Bool { @bills.any(bill => bill.total is not none) }
+
+spec fn District.borrows(self, item: Int) -> Bool {
+  @prices.get(item) is some(some(found)) and found.source is not :local(_)
+}
 
 spec fn District.total(self, size: Int) -> Int { @bills.get(size)?.total else 0 }
 

@@ -6,7 +6,7 @@
 import ./bills { Total }
 import ./cleaning { Cleaned, Quote, Shop }
 import ./costings { Costing }
-import ./plan { District, Factor, Plan }
+import ./plan { District, Factor, Plan, Rules }
 import ./pricing { DistrictPrice, ShopPrice }
 
 pub data BothMonths<T> { previous: T, current: T }
@@ -92,7 +92,11 @@ spec fn went_on_to(quotes: [Quote], from: Quote, price: Int) -> Bool {
 }
 
 // One month's prices, in the shops that can be compared.
-spec fn compared_prices(month: Cleaned, quotes: BothMonths<Cleaned>, factor: Int) -> [ShopPrice] {
+pub spec fn compared_prices(
+  month: Cleaned,
+  quotes: BothMonths<Cleaned>,
+  factor: Int,
+) -> [ShopPrice] {
   quotes.current.kept.entry_list().filter_map(shop => {
     if is_compared(shop.key, quotes, factor) and month.kept.get(shop.key) is some(quote) {
       ShopPrice { market: quote.shop.market, price: quote.price }
@@ -182,6 +186,18 @@ pub fn left_out(
   current: DistrictPrice?,
   same: DistrictPrice?,
 ) -> List<Text> {
+  claim every before: List<ShopPrice>, after: List<ShopPrice>, compared: List<ShopPrice>, rules: Rules {
+    if pricing.is_district_price(previous, district, before, rules.min_shops, rules.max_borrow_km)
+        and pricing.is_district_price(
+          current, district, after, rules.min_shops, rules.max_borrow_km,
+        )
+        and pricing.is_district_price(
+          same, district, compared, rules.min_shops, rules.max_borrow_km,
+        ) {
+      are_left_out(result, district, before, after, compared, rules.min_shops)
+    }
+  }
+
   // A change that's borrowed or missing has a label of its own.
   if same?.source is not some(:local(_)) { return [] }
   district.markets
@@ -194,6 +210,32 @@ pub fn left_out(
 
 fn is_from(price: DistrictPrice?, market: Str) -> Bool {
   price?.source is some(:local(markets)) and markets.has(market)
+}
+
+// Which markets have to be named, given one item's prices in all of each month's shops, and in
+// those that can be compared.
+pub spec fn are_left_out(
+  names: [Text],
+  district: District,
+  previous: [ShopPrice],
+  current: [ShopPrice],
+  same: [ShopPrice],
+  min_shops: Int,
+) -> Bool {
+  opaque
+
+  if not district.markets.any(market => pricing.has_median(same, market.name, min_shops)) {
+    return names.is_empty()
+  }
+
+  names
+    == district.markets
+      .filter(market => {
+        (pricing.has_median(previous, market.name, min_shops)
+            or pricing.has_median(current, market.name, min_shops))
+          and not pricing.has_median(same, market.name, min_shops)
+      })
+      .map(market => market.name)
 }
 
 // The two parts of the change in a total, in fils. If they go opposite ways, the second can be

@@ -255,8 +255,22 @@ spec fn shows_district(shown: District, policy: Plan, report: DistrictReport) ->
     and shows_costing(shown.previous, policy, report.all_shops.previous)
     and shows_costing(shown.same_shops_current, policy, report.same_shops.current)
     and shows_costing(shown.same_shops_previous, policy, report.same_shops.previous)
+    and shows_left_out(shown.left_out_of_change, policy, report)
     and shown.changes.map(change => change.people) == policy.household_sizes
     and every i, change in shown.changes { splits_totals(change, shown, i) }
+}
+
+spec fn shows_left_out(shown: [LeftOut], policy: Plan, report: DistrictReport) -> Bool {
+  report.left_out.size == policy.basket.size
+    and (every i, markets in report.left_out {
+      markets.is_empty()
+        or shown.any(entry => entry.item == policy.basket[i].name and entry.markets == markets)
+    })
+    and every entry in shown {
+      not entry.markets.is_empty() and any i, markets in report.left_out {
+        entry.item == policy.basket[i].name and entry.markets == markets
+      }
+    }
 }
 
 // A change is worked out from the four totals that are shown beside it, and is null without them.
@@ -307,6 +321,7 @@ spec fn shows_average(shown: AllDistricts, policy: Plan, average: Average) -> Bo
     and shown.household_sizes == average.bills.map(bill => bill.people)
     and shown.total_fils == average.bills.map(bill => bill.total)
     and shown.items.map(line => line.name) == policy.basket.map(listed => listed.name)
+    and shown.items.map(line => line.borrowed_in) == average.borrowed_in
     and every position, line in shown.items {
       line.cost_fils.size == average.bills.size
         and every i, bill in average.bills { bill.costs.get(position) == some(line.cost_fils[i]) }

@@ -53,7 +53,7 @@ spec fn shops_in(shops: [ShopPrice], market: Text) -> [ShopPrice] {
   shops.filter(shop => shop.market == market)
 }
 
-spec fn has_median(shops: [ShopPrice], market: Text, min_shops: Int) -> Bool {
+pub spec fn has_median(shops: [ShopPrice], market: Text, min_shops: Int) -> Bool {
   shops_in(shops, market).size >= min_shops
 }
 
@@ -79,7 +79,9 @@ pub spec fn is_district_price(
   found = price else return local.is_empty() and lenders.is_empty()
   match found.source {
     :local(markets) => not local.is_empty()
-      and markets == Set.of(local.map(market => market.name))
+      and district.markets.all(
+        market => markets.has(market.name) == has_median(shops, market.name, min_shops)
+      )
       and found.price == medians.median_of(local.map(market => median_in(shops, market.name)))
       and found.shops == local.sum(market => shops_in(shops, market.name).size)
     :borrowed(lender) => local.is_empty()

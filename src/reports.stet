@@ -55,6 +55,32 @@ pub type Report {
     changes.are_same_shop_costings(@districts[i].same_shops, @policy, district, paired(@months))
   }
 
+  // No market drops out of an item's real change without being named, and no other is named.
+  claim every i, district in @policy.districts {
+    names_left_out(@districts[i].left_out, @policy, district, @months)
+  }
+
+spec fn names_left_out(
+  left_out: [List<Text>],
+  policy: Plan,
+  district: District,
+  months: BothMonths<Month>,
+) -> Bool {
+  opaque
+
+  left_out.size == months.previous.by_item.size == months.current.by_item.size
+    and every item, quotes in paired(months) {
+      changes.are_left_out(
+        left_out[item],
+        district,
+        kept_prices(months.previous)[item],
+        kept_prices(months.current)[item],
+        changes.compared_prices(quotes.current, quotes, policy.rules.unit_mistake_factor),
+        policy.rules.min_shops,
+      )
+    }
+}
+
 // Each item's prices, with one for each shop.
 spec fn kept_prices(month: Month) -> [[ShopPrice]] {
   month.by_item.map(cleaned => cleaned.kept.entry_list()
@@ -93,23 +119,48 @@ pub fn build(take policy: Plan, take months: BothMonths<Month>) -> Report {
   prove identical(by_item, paired(months))
   same = changes.same_shop_costings(policy, by_item)
 
+  costed_from: ProofOnly<BothMonths<Month>> = proof_only(months)
   districts = List.filled_by(policy.districts.size, i => {
-    DistrictReport {
-      name: policy.districts[i].name,
-      all_shops: BothMonths { previous: previous[i], current: current[i] },
-      same_shops: BothMonths { previous: same.previous[i], current: same.current[i] },
-      left_out: List.filled_by(policy.basket.size, item => {
-        changes.left_out(
-          policy.districts[i],
-          previous[i].prices[item],
-          current[i].prices[item],
-          same.current[i].prices[item],
-        )
-      }),
-    }
+    all_shops = BothMonths { previous: previous[i], current: current[i] }
+    same_shops = BothMonths { previous: same.previous[i], current: same.current[i] }
+    left_out = left_out_by_item(policy, policy.districts[i], all_shops, same_shops, costed_from)
+    DistrictReport { name: policy.districts[i].name, all_shops, same_shops, left_out }
   })
 
   Report { policy, months, districts }
+}
+
+fn left_out_by_item(
+  policy: Plan,
+  district: District,
+  all_shops: BothMonths<Costing>,
+  same_shops: BothMonths<Costing>,
+  months: ProofOnly<BothMonths<Month>>,
+) -> List<List<Text>> {
+  proved require costings.is_costing(
+    all_shops.previous,
+    policy,
+    district,
+    kept_prices(months.previous),
+  )
+  proved require costings.is_costing(
+    all_shops.current,
+    policy,
+    district,
+    kept_prices(months.current),
+  )
+  proved require changes.are_same_shop_costings(same_shops, policy, district, paired(months))
+
+  claim result.size == policy.basket.size and names_left_out(result, policy, district, months)
+
+  List.filled_by(policy.basket.size, item => {
+    changes.left_out(
+      district,
+      all_shops.previous.prices[item],
+      all_shops.current.prices[item],
+      same_shops.current.prices[item],
+    )
+  })
 }
 
 fn all_shop_costings(policy: Plan, month: Month) -> List<Costing> {
