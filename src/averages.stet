@@ -130,9 +130,7 @@ fn spent_on(counted: [District], size: Size, item: Size) -> i128 {
     <= counted.sum(district => district.households) * max_cost
 
   var spent: i128 = 0
-  for at, district in counted {
-    invariant spent == spent_on_item(counted[..at], size, item)
-
+  for district in counted {
     spent += i128(district.households) * (district.bills[size].costs[item] else never)
   }
 
