@@ -206,19 +206,24 @@ The steps that they name are those of [How a cost is worked out](#how-a-cost-is-
   the districts with a total this month. Its total is their exact weighted average, rounded up to a fils,
   and is never below the lowest of their totals or above the highest. Every item has a cost, which is
   never zero and is less than a fils from its exact average, and those add up to the total. If no
-  district counts, there's no total and no cost.
+  district counts, there's no total and no cost. Each item names just the districts that count and
+  borrowed it.
 - **Real changes.** They compare exactly the shops of step 7, each month at its own prices. If the
   shops seen both times have the same records in both months, day for day, or each asked one price
   throughout, no district has a real change other than zero, whichever other shops were visited. The
   two parts of a change add up to the whole. Once any price moves, only the rule of step 7 is proved.
   For an item with no range, other shops decide which prices are believed, so they can hide a steep
   rise or let it through.
+- **Markets left out.** Where an item's price among the shops of step 7 is local, the district names just
+  those of its markets that have a median in either month and none among those shops. Otherwise it names
+  none.
 - **Revisits.** A shop is only listed for items that it owes. Which shop and item a set-aside record
   counts for is only tested, and so is that the right shops are listed. Given how many shops each market
   would have, an outlook has a total just when steps 4 to 6 would give one, whatever those shops ask.
   Counting those shops, and putting the outlooks in the report, are only tested.
 - **Output.** The JSON's prices, sources, costs, totals and changes in fils are the report's, with or
-  without `--revisit`, and its `all_districts` is that average. Once a report is printed, the exit code
+  without `--revisit`. Its `left_out_of_change` has just the items that name a market, with those markets,
+  and its `all_districts` is that average, with its `borrowed_in`. Once a report is printed, the exit code
   is 0 if every district has every total for the month, and else 1.
 - **No overflow.** No plan or records can stop a run with a sum that's too large or an index that's out
   of range. That doesn't cover Stet's libraries, or counters that go up by one. Seven more things are
@@ -228,9 +233,11 @@ The steps that they name are those of [How a cost is worked out](#how-a-cost-is-
 These are only tested:
 - reading the plan, the surveys' replies and package sizes, and matching names and shops, which
   includes pairs, digits, invisible marks and which market a shop is in
-- which page is asked for, whether it's the last, that a whole survey is accepted, and retries
+- which page is asked for, whether it's the last, that a whole survey is accepted, retries, and noticing
+  that a reply was broken off
 - the other reasons for setting a record aside, and which of two equally near markets lends
-- percentages, the counts of records, the JSON's other fields and its encoding, and the text report
+- percentages, the counts of records, the JSON's other fields and its encoding, the order of the items in
+  `left_out_of_change`, and the text report, with its labels and notes
 - that every other figure is the same with or without `households`
 - the warnings, that the report has them all, and that without one, rounding adds no more than about
   2% and a fils to an item's cost
@@ -240,6 +247,6 @@ These are only tested:
 
 The built program is compared with a separate model on 180 made-up surveys, where its text also has to
 agree with its JSON, and on 60 more with `--revisit`. It's run on about half a million records, with and
-without that option. A survey's own count is believed, so a record that it leaves out of that too can't
-be noticed. Nor can one that slips between the partner's numbered pages, if another is deleted and a
-third is added during the run.
+without that option, and against a page that's cut off after each of its bytes. A survey's own count is
+believed, so a record that it leaves out of that too can't be noticed. Nor can one that slips between the
+partner's numbered pages, if another is deleted and a third is added during the run.
