@@ -71,7 +71,7 @@ pub fn Api.get<T: Json + Owned>(self, path: Url) -> T {
 }
 
 // If a reply has no length, and just ends when its connection closes, then only its JSON can show
-// that it was broken off. It begins as an object does, and isn't one.
+// that it was broken off. What came is then the start of an object, and may end inside a character.
 fn is_cut_short<T: Json + Owned>(body: [u8]) -> Bool {
   text = body.trim_partial_char().utf8() else return false
   start = text.trim_prefix("\u{feff}").trim_start()
