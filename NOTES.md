@@ -24,59 +24,71 @@ There are none.
 14. No real change leaves out a market without the report saying so.
 
 ## Other rules
+These are the rules that neither SPEC.md nor README.md gives.
+
+### Names and shops
 - Names and shop codes are matched without case or surrounding spaces, with Arabic and Persian digits
   read as 0 to 9, and ignoring U+061C, U+200B to U+200F, U+202A to U+202E, U+2066 to U+2069 and U+FEFF.
-  One that has nothing else is blank. That doesn't apply to package sizes, prices, dates or ids, so a
-  record of `٥ kg` is set aside as an unusable size.
+  One that has nothing else is blank. Every other difference counts, so `2` and `02` are two shops.
 - A `nearby` market has to be written exactly as its `name` is.
-- Equal codes in the two surveys are different shops, unless `same_shops` pairs them. One of our own
-  codes may be in several pairs.
-- A shop that's recorded in two markets is two shops, within a month or from one month to the next. No
-  pair can join them.
-- Step 7 leaves out a disputed shop even if the item has a range. With a range up to 6.000, a shop that
-  goes from 5.000 to 6.001 late in the month is left out, which can leave too few for a real change.
-- "Too many borrowed prices" is a count of items, so one can be borrowed even if it's most of the cost.
-- A shop's switch to another package size is a real change, if its converted price changes.
-- A shop that has run out still counts, at its last price that month.
-- If two nearby markets are equally far, the one that's listed first lends.
-- `nearby` goes one way: listing a market doesn't let its district borrow back.
-- A price that's null, blank, zero or negative means that the shop didn't have the item.
+- One of our own codes may be in several pairs, but no pair can join shops in two markets, within a month
+  or from one month to the next. A pair that matches nothing isn't reported.
+
+### Records
+- A price that's null, zero or negative is "no price", which means that the shop didn't have the item. So is
+  a blank one from the partner. But our own record with a `fils` of `""`, or with a null size and unit, is
+  unreadable.
+- A size has three decimals at most. With more, our own record is unreadable, and the partner's is an
+  unusable size. An amount also has to come to whole grams, milliliters or thousandths of a piece, and to
+  at most 100,000 kilograms, liters or pieces. Weights, volumes and counts are never converted into each
+  other.
+- Package sizes, prices, dates and ids aren't matched as names are, so `٥ kg` is an unusable size.
 - A price above 10,000 dinars, before or after it's converted, is a likely unit mistake, whatever the
-  item's range.
+  item's range. Like any other, it counts toward the warning about them, and makes its shop owe the item.
 - A price is rounded up before it's compared with a range, so 399.2 fils is within one that starts at 400.
-- An amount has to come to whole grams, milliliters or thousandths of a piece, and to at most 100,000
-  kilograms, liters or pieces. Weights, volumes and counts are never converted into each other.
+- A record only counts as from an unknown market if it's readable, is dated in the month and is of an item
+  in the basket. A blank market is unknown too, and its warning names it as `""`.
+
+### Costs and changes
+- A shop that has run out still counts, at its last price that month.
+- `nearby` goes one way: listing a market doesn't let its district borrow back. If two nearby markets are
+  equally far, the one that's listed first lends.
+- "Too many borrowed prices" is a count of items, so one can be borrowed even if it's most of the cost.
+- A real change compares each shop's converted price, whatever the package. So a switch to another size can
+  show as a real change, and so can which of a shop's packages was priced last.
+- A real change's percentage is of the same shops' total for the month before, to the nearest tenth. If
+  those shops give no total, the two months' totals are shown with no change.
+- An item names the markets that its change leaves out even if its district has no real change. A change
+  that's borrowed says that instead, and names none.
+- For all districts, it's the running sum of the items' exact averages that's rounded up, in the basket's
+  order. So an item's cost can move by a fils with that order, or between household sizes that need the
+  same amount of it.
+- A `households` of null is the same as none.
+
+### Shops to revisit
+- A "no price" record cancels what a shop owes for that item, whatever its date in the month, its
+  package size or the shop's other records. If the shop is paired, it may be from either survey.
+- A record that's unreadable or dated in another month neither makes nor cancels a debt.
+- A shop is listed even if it only changes which market a gap names, on a tie.
+
+### Reading the surveys
 - A record that can't be read is set aside. But one with no id, an id that's repeated, or a total
   that changes between pages fails the run, since the survey can't then be shown to be whole.
 - A call is tried up to four times, for up to 30 seconds each, if it's lost, broken off or late, or gets
   a 429, 500, 502, 503 or 504, however earlier calls went. A Retry-After is waited for, up to about two
-  minutes. Any other bad reply fails the run at once, as does a page of over 16 MB.
+  minutes for all of a call's tries together.
 - A reply that has no length and isn't chunked counts as broken off if it's empty, or begins as a JSON
-  object and isn't whole JSON. One that's plainly something else, such as HTML, is a bad reply.
+  object and isn't whole JSON.
+- Any other bad reply fails the run at once. That includes HTML, a page of over 16 MB, and a page with one
+  byte that isn't UTF-8. It also includes a whole page that begins with a byte order mark, if it has no
+  length and isn't chunked.
 - A failure for the month before also fails the run, but a month with no records doesn't.
-- A shop counts toward the warning about unit mistakes even if another of its prices was used, and even
-  if its price was over the 10,000 dinar limit.
+
+### Wording
+- A shop counts toward the warning about unit mistakes even if another of its prices was used.
 - In a warning, a name is in quotes unless it's one plain ASCII word, and is cut off at 1,000 bytes.
-- A record only counts as from an unknown market if it's readable, is dated in the month and is of an item
-  in the basket. A blank market is unknown too, and is named as `""`.
-- If the shops seen both times give no total, the two months' totals are shown with no change.
 - The text's tables run from left to right, even with Arabic names. For that, a cell that isn't plain
-  ASCII has an invisible U+200E on each side and before each comma. The JSON has none added.
-- An item names the markets that its change leaves out even if its district has no real change. A change
-  that's borrowed says that instead, and names none.
-- A real change's percentage is of the same shops' total for the month before, to the nearest tenth.
-- A "no price" record cancels what a shop owes for that item, whatever its date in the month, its
-  package size or the shop's other records. If the shop is paired, it may be from either survey.
-- A price over the 10,000 dinar limit makes a shop owe the item, like any other likely unit mistake. A
-  record that's unreadable or dated in another month neither makes nor cancels a debt.
-- A shop that has a kept price doesn't owe the item, even if step 7 leaves it out as disputed.
-- Shops' codes are ordered by their characters, so `10` is listed before `2`.
-- Without `--revisit`, the JSON has no `revisit`.
-- A shop is listed to revisit even if it only changes which market a gap names, on a tie.
-- For all districts, it's the running sum of the items' exact averages that's rounded up, in the basket's
-  order, so that they add up to the total. An item can therefore be rounded down, and its cost can move by
-  a fils with the basket's order, or between household sizes that need the same amount of it.
-- A `households` of null is the same as none. If no district has it, the JSON has no `all_districts`.
+  ASCII has an invisible U+200E on each side and before each comma. Only the text has those marks.
 - The notes on the row `All districts` and on markets that are left out always have plurals, as in
   `1 of 1 districts`.
 - A district may itself be named `All districts`. The average is then the last row and table of that name.

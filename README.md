@@ -84,7 +84,7 @@ two months, there's one if:
    change in that total is the real change. The rest of the change is put down to the shops visited.
    A shop is left out of this if it moved to another market, or if the months disagree about it: it
    fell back on another visit because a price was set aside as a mistake, and that price is within the
-   factor of its price in the other month.
+   factor of its price in the other month. That holds with or without a range.
 
 **Give each item a range if you can.** Without one, the other shops decide what's believed. If most of
 them share a unit mistake, it's reported, and the right prices are set aside. A real fourfold rise in
@@ -142,10 +142,10 @@ missing or borrowed is a **gap**. A gap names the district's own market with the
 the first listed on a tie, and how many more it needs for a median.
 
 The **list** is ordered by market as in the plan, then our own survey before the partner's, and then by
-code as text. Codes are shown as they're matched, such as `r1`, and a paired shop goes by our own. It
-begins with every shop that owes something. Each is considered once, those that owe the fewest items
-first, and on a tie the later in the list. It's struck off if every district's outlook, gaps included, is
-the same without it. The rest are listed with all that they owe.
+code as text, so `10` comes before `2`. Codes are shown as they're matched, such as `r1`, and a paired shop
+goes by our own. The list begins with every shop that owes something. Each is considered once, those that
+owe the fewest items first, and on a tie the later in the list. It's struck off if every district's outlook,
+gaps included, is the same without it. The rest are listed with all that they owe.
 
 The text has the sections `Shops to revisit` and `After these visits`, after the changes. The JSON has
 this, where a gap's `market` and `more_shops` are null if the district has no markets:
