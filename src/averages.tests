@@ -1,30 +1,25 @@
-import ./samples { Visit }
+import ./samples { SampleDistrict, SamplePlan, SampleRules, Visit, usual_range }
 
 // A district's households, and its price for each item. It has none for an item past the list's
 // end.
 data Place { households: Households, prices: List<Int> }
 
 // One person needs 3 kg of each item. The districts are named 0, 1 and so on.
-fn average_of(items: [Str], places: [Place]) -> Average {
-  var districts = List<Text>(), visits = List<Visit>()
+fn average_of(items: List<Text>, places: [Place]) -> Average {
+  var districts = List<SampleDistrict>(), visits = List<Visit>()
   for at, place in places {
-    districts.push(
-      `{"name": "NAME", "households": COUNT, "markets": [{"name": "NAME"}]}`
-        .replace("NAME", "{at}")
-        .replace("COUNT", "{place.households}")
-    )
+    districts.push(samples.district("{at}", households: place.households))
     for i, fils in place.prices {
       visits.push(Visit { month: 12, market: "{at}", item: items[i], fils })
     }
   }
 
-  policy = samples.plan_text(items, "[{districts.join(", ")}]", `, "rules": {"min_shops": 1}`)
-  of_districts(samples.report_on(plan.decode(policy), visits)) else panic("the plan has households")
+  sample = SamplePlan { items, range: usual_range, districts, rules: SampleRules { min_shops: 1 } }
+  of_districts(samples.report_on(sample, visits)) else panic("the plan has households")
 }
 
 test "with no households, there's no average" {
-  policy = plan.decode(samples.plan_text(["rice"], `[{"name": "A", "markets": [{"name": "A"}]}]`))
-  expect of_districts(samples.report_on(policy, [])) is none
+  expect of_districts(samples.report_on(SamplePlan { range: usual_range }, [])) is none
 }
 
 test "a district with no total doesn't count, even for the items that it has" {
@@ -69,9 +64,7 @@ fn district_at(households: Households, cost: Cost) -> District {
 }
 
 test "the largest bills and the most households don't overflow" {
-  items = List.filled_by(250, i => "{i}")
-  policy =
-    plan.decode(samples.plan_text(items.map(item => item[..]), `[{"name": "A", "markets": []}]`))
+  policy = SamplePlan { items: List.filled_by(250, i => "{i}") }.decoded()
   dearest = district_at(10_000_000, max_cost)
   expect average_bill(List.filled(1000, dearest), policy, 0).total == 7_750_000_000_000_000_000
   expect average_bill([dearest, district_at(1, 1)], policy, 0).total == 7_749_999_225_000_077_500

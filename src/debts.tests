@@ -1,14 +1,16 @@
-import ./samples { Visit }
-import ./plan
+import ./plan { SameShop }
+import ./samples { SamplePlan, Visit, district_with, usual_range }
 
 // Market B is listed first, and our own 4 is the partner's P9.
 fn debtors_after(visits: [Visit]) -> List<Debtor> {
-  policy = samples.plan_text(
-    ["rice", "sugar"],
-    `[{"name": "Irbid", "markets": [{"name": "B"}, {"name": "A"}]}]`,
-    `, "same_shops": [{"own": "4", "partner": "P9"}]`,
-  )
-  debtors(samples.report_on(plan.decode(policy), visits))
+  sample = SamplePlan {
+    items: ["rice", "sugar"],
+    range: usual_range,
+    districts: [district_with("Irbid", ["B", "A"])],
+    same_shops: [SameShop { own: "4", partner: "P9" }],
+  }
+
+  debtors(samples.report_on(sample, visits))
 }
 
 fn owed(visits: [Visit]) -> List<Debt> { debtors_after(visits).flat_map(debtor => debtor.debts) }

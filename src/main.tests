@@ -5,7 +5,10 @@ import server/scenarios {
   run_command, set_peer, set_peer_behavior, start_command, write_file,
 }
 import ./money
-import ./samples
+import ./plan { Market, SameShop }
+import ./samples {
+  SampleDistrict, SamplePlan, SampleRange, SampleRules, district, district_with, usual_range,
+}
 
 with scenarios
 
@@ -123,7 +126,7 @@ fn FakeSurveys.add_partner(
 // ## A small country
 
 // Irbid sells both items. Mafraq has no eggs, and borrows Irbid's. Ruwaished is only near Mafraq.
-const sample_plan = `
+const small_country = `
   {
     "household_sizes": [1, 5],
     "rules": {"min_shops": 2, "max_borrowed_percent": 50},
@@ -175,7 +178,13 @@ fn urls() -> List<Text> {
 
 fn with_settings(variables: [Text], scene: fn()) {
   lines = variables.map(line => line[..])
-  scenarios.run(main, autostart: false, settings: lines, files: [("plan.json", sample_plan)], scene)
+  scenarios.run(
+    main,
+    autostart: false,
+    settings: lines,
+    files: [("plan.json", small_country)],
+    scene,
+  )
 }
 
 fn with_surveys(scene: fn()) {
@@ -215,14 +224,6 @@ test "without last month's records there are still totals, but no changes" {
 }
 
 test "other shops can't turn a district's unchanged records into a real change" {
-  two_districts = `
-    {
-      "household_sizes": [1],
-      "basket": [{"name": "rice", "priced_per": "1 kg", "per_person": "1 kg"}],
-      "districts": [{"name": "A", "markets": [{"name": "A"}]}, {"name": "B", "markets": [{"name": "B"}]}]
-    }
-    `
-
   // B's shops set the usual price, so A's 3.900 is a mistake in just one of the months.
   (november, december) = each((900, 1000), (1000, 900))
   for (month, usual) in [("2026-11", november), ("2026-12", december)] {
@@ -237,7 +238,7 @@ test "other shops can't turn a district's unchanged records into a real change" 
   }
 
   with_settings(urls() + secrets(), () => {
-    write_file("plan.json", two_districts)
+    write_file("plan.json", SamplePlan { ..a_and_b, per_person: "1 kg" }.text())
     report = json.parse(run_command("plan.json 2026-12 --json").stdout)
     expect report.at("districts").item(0).at("changes").json()
       == `[{"people":1,"real_fils":null,"real_percent":null,"from_shops_visited_fils":null}]`
@@ -310,16 +311,14 @@ test "January is compared with December, and a fall has its sign" {
 
 test "the largest basket is reported, even when the two parts of its change pull apart" {
   set_time_limit(120s)
-  amounts = `"priced_per": "1 g", "per_person": "100000 kg", "per_household": "100000 kg"`
-  basket = List.filled_by(250, i => "\{\"name\": \"{i}\", {amounts}\}")
-  largest_plan = `
-    {
-      "household_sizes": [30],
-      "rules": {"min_shops": 1, "unit_mistake_factor": 1000},
-      "basket": [ITEMS],
-      "districts": [{"name": "A", "markets": [{"name": "A"}]}]
-    }
-    `.replace("ITEMS", basket.join(", "))
+  largest = SamplePlan {
+    household_sizes: [30],
+    items: List.filled_by(250, i => "{i}"),
+    priced_per: "1 g",
+    per_person: "100000 kg",
+    per_household: "100000 kg",
+    rules: SampleRules { min_shops: 1, unit_mistake_factor: 1000 },
+  }
 
   // One shop is seen both times, and goes the opposite way from the others.
   (first, second, sign) = each(("10000", "20", "+"), ("20", "10000", "-"))
@@ -333,7 +332,7 @@ test "the largest basket is reported, even when the two parts of its change pull
   }
 
   with_settings(urls() + secrets(), () => {
-    write_file("plan.json", largest_plan)
+    write_file("plan.json", largest.text())
     expect run_command("plan.json 2026-12").stdout.contains("  {sign}15469000000000000.000  ")
     expect run_command("plan.json 2026-12 --json").stdout
       .contains("\"from_shops_visited_fils\": {sign.trim_prefix("+")}15469000000000000000\n")
@@ -357,18 +356,6 @@ test "a month with no records has no totals, and a warning for each survey" {
   })
 }
 
-// A person needs 1,000 liters. A median takes two shops, and the district has two markets.
-fn water_plan(priced_per: Str) -> Text {
-  `
-    {
-      "household_sizes": [1],
-      "rules": {"min_shops": 2},
-      "basket": [{"name": "water", "priced_per": "SIZE", "per_person": "1 m3"}],
-      "districts": [{"name": "A", "markets": [{"name": "A0"}, {"name": "A1"}]}]
-    }
-    `.replace("SIZE", priced_per)
-}
-
 // Returns the total that's reported if four shops ask these prices for 1,000 liters, and whether
 // there was a warning about rounding.
 fn water_total(priced_per: Str, prices: [Int]) -> (Int, Bool) {
@@ -376,9 +363,17 @@ fn water_total(priced_per: Str, prices: [Int]) -> (Int, Bool) {
     Peers.add_partner("2026-12-10", "A{shop / 2}", "{shop}", "water", "1 m3", money.dinars(fils))
   }
 
+  water = SamplePlan {
+    items: ["water"],
+    priced_per,
+    per_person: "1 m3",
+    districts: [district_with("A", ["A0", "A1"])],
+    rules: SampleRules { min_shops: 2 },
+  }
+
   var total = 0, is_warned = false
   with_settings(urls() + secrets(), () => {
-    write_file("plan.json", water_plan(priced_per))
+    write_file("plan.json", water.text())
     result = run_command("plan.json 2026-12 --json")
     report = json.parse(result.stdout)
     total = report.at("districts").item(0).at("current").at("total_fils").item(0).int()
@@ -421,7 +416,7 @@ test "a wrong month or plan is refused" {
     expect run_command("none.json 2026-12")
       == CommandResult { exit_code: 2, stderr: "basics: \"none.json\": no such file or folder\n" }
 
-    write_file("plan.json", sample_plan.replace("2.5 kg", "2.5 l"))
+    write_file("plan.json", small_country.replace("2.5 kg", "2.5 l"))
     expect run_command("plan.json 2026-12") == CommandResult {
       exit_code: 2,
       stderr: "basics: in the plan, rice is priced per 1 kg, so it can't be 2.5 l\n",
@@ -430,17 +425,20 @@ test "a wrong month or plan is refused" {
 }
 
 test "a plan's ranges and pairs are checked before any setting is needed" {
-  in_a = `{"own": "1", "partner": "7", "market": "A"}`
-  in_b = `{"own": "2", "partner": "7", "market": "B"}`
-  anywhere = `{"own": "2", "partner": "٧"}`
-  (policy, named) = each(
-    (plan_with_range(400, 400).replace("[]", "[{in_a}, {in_b}]"), "OWN_SURVEY_URL"),
-    (plan_with_range(401, 400), "plausible_fils"),
-    (rice_plan.replace("[]", `[{"own": "1", "partner": "7", "market": "Zarqa"}]`), "Zarqa"),
-    (rice_plan.replace("[]", "[{in_a}, {anywhere}]"), "twice"),
+  in_a = SameShop { own: "1", partner: "7", market: "A" }
+  in_b = SameShop { own: "2", partner: "7", market: "B" }
+  anywhere = SameShop { own: "2", partner: "٧" }
+  (sample, named) = each(
+    (
+      SamplePlan { ..a_and_b, range: SampleRange { min: 400, max: 400 }, same_shops: [in_a, in_b] },
+      "OWN_SURVEY_URL",
+    ),
+    (SamplePlan { ..a_and_b, range: SampleRange { min: 401, max: 400 } }, "plausible_fils"),
+    (SamplePlan { ..a_and_b, same_shops: [SameShop { ..in_a, market: "Zarqa" }] }, "Zarqa"),
+    (SamplePlan { ..a_and_b, same_shops: [in_a, anywhere] }, "twice"),
   )
   with_settings([], () => {
-    write_file("plan.json", policy)
+    write_file("plan.json", sample.text())
     result = run_command("plan.json 2026-12")
     expect result.exit_code == 2 and result.stdout == "" and result.stderr.contains(named)
   })
@@ -456,15 +454,8 @@ test "a setting that's missing is named" {
 
 // ## Which shops count
 
-// One person needs 3 kg of rice. A and B have one market each, and nothing nearby.
-const rice_plan = `
-  {
-    "household_sizes": [1],
-    "basket": [{"name": "rice", "priced_per": "1 kg", "per_person": "3 kg"}],
-    "districts": [{"name": "A", "markets": [{"name": "A"}]}, {"name": "B", "markets": [{"name": "B"}]}],
-    "same_shops": []
-  }
-  `
+const a_and_b = SamplePlan { districts: [district("A"), district("B")] }
+const with_range = SamplePlan { ..a_and_b, range: usual_range }
 
 // Our own shops, numbered from 1, all ask this for a kilogram.
 fn add_rice(date: Str, market: Str, shops: Int, fils: Int) {
@@ -474,10 +465,10 @@ fn add_rice(date: Str, market: Str, shops: Int, fils: Int) {
 data Printed { text: CommandResult, json: CommandResult }
 
 // Returns both forms of the report for 2026-12. Each of the options begins with a space.
-fn printed(policy: Str, options: Str = "") -> Printed {
+fn printed(sample: SamplePlan, options: Str = "") -> Printed {
   var both: Printed? = none
   with_settings(urls() + secrets(), () => {
-    write_file("plan.json", policy)
+    write_file("plan.json", sample.text())
     both = Printed {
       text: run_command("plan.json 2026-12{options}"),
       json: run_command("plan.json 2026-12 --json{options}"),
@@ -512,7 +503,7 @@ fn Printed.shops(self) -> List<Int> {
 test "two markets that both number their shops from 1 each keep their prices" {
   add_rice("2026-12-05", "A", 3, 1000)
   add_rice("2026-12-05", "B", 3, 1500)
-  expect printed(rice_plan).totals() == [3000, 4500]
+  expect printed(a_and_b).totals() == [3000, 4500]
 }
 
 test "a pair holds only in the market that it names, or else within each market" {
@@ -521,22 +512,20 @@ test "a pair holds only in the market that it names, or else within each market"
     Peers.add_partner("2026-12-05", market, "7", "rice", "1 kg", "1.000")
   }
 
-  (pairs, totals, shops) = each<(Str, List<Int?>, List<Int>)>(
-    (`[{"own": "1", "partner": "7", "market": "A"}]`, [none, 3000], [0, 3]),
-    (`[{"own": "1", "partner": "7"}]`, [none, none], [0, 0]),
-    (
-      `[{"own": "1", "partner": "7", "market": "A"}, {"own": "3", "partner": "7", "market": "B"}]`,
-      [none, 3000],
-      [0, 3],
-    ),
+  pair = SameShop { own: "1", partner: "7" }
+  in_a = SameShop { ..pair, market: "A" }
+  (same_shops, totals, shops) = each<(List<SameShop>, List<Int?>, List<Int>)>(
+    ([in_a], [none, 3000], [0, 3]),
+    ([pair], [none, none], [0, 0]),
+    ([in_a, SameShop { own: "3", partner: "7", market: "B" }], [none, 3000], [0, 3]),
   )
-  report = printed(rice_plan.replace("[]", pairs))
+  report = printed(SamplePlan { ..a_and_b, same_shops })
   expect report.totals() == totals and report.shops() == shops
 }
 
 test "one shop's code, typed in three ways, doesn't make a median" {
   for code in ["R1", "R١", "R1\u{200f}"] { Peers.add_own("2026-12-05", "A", code, "rice", 1, 1000) }
-  expect printed(rice_plan).totals() == [none, none]
+  expect printed(a_and_b).totals() == [none, none]
 }
 
 type Code = Int where 1 <= it <= 3
@@ -559,7 +548,9 @@ fn Visit.add(self, fils: Int) -> Text {
   }
 }
 
-// Returns which of its market's shops it was, if the partner's shop 2 is our shop 1.
+const drawn_pair = SameShop { own: "1", partner: "2" }
+
+// Returns which of its market's shops it was, if the plan has that pair.
 fn Visit.paired_shop(self) -> Text {
   if @survey == :partner and @code == 2 { "own 1" } else { "{@survey} {@code}" }
 }
@@ -572,15 +563,11 @@ test "every shop that's visited counts once in its own market" (visits: List<Vis
     seen.add(visit.paired_shop())
   }
 
-  policy = rice_plan.replace("[]", `[{"own": "1", "partner": "2"}], "rules": {"min_shops": 1}`)
-  expect printed(policy).shops() == [in_a.size, in_b.size]
+  sample = SamplePlan { ..a_and_b, same_shops: [drawn_pair], rules: SampleRules { min_shops: 1 } }
+  expect printed(sample).shops() == [in_a.size, in_b.size]
 }
 
 // ## Which prices are believed
-
-fn plan_with_range(low: Int = 400, high: Int = 6000) -> Text {
-  rice_plan.replace(`"3 kg"`, "\"3 kg\", \"plausible_fils\": \{\"min\": {low}, \"max\": {high}\}")
-}
 
 // Returns a district's real change for one person, in fils and as a percentage.
 fn Printed.real_change(self, district: Size) -> Text {
@@ -621,14 +608,14 @@ fn add_shortage() {
 
 test "with a range, a mistake isn't believed just because most shops share it" {
   add_majority_mistake()
-  report = printed(plan_with_range())
+  report = printed(with_range)
   expect report.text.exit_code == 1
   expect report.totals() == [3000, none] and report.real_change(0) == "0, 0.0%"
 }
 
 test "with a range, a shortage in one district is a real change" {
   add_shortage()
-  report = printed(plan_with_range())
+  report = printed(with_range)
   expect report.text.exit_code == 0
   expect report.totals() == [3000, 12_600] and report.real_change(1) == "9600, 320.0%"
 }
@@ -638,7 +625,7 @@ test "a range includes its ends, and is for the converted price" {
     Peers.add_own("2026-12-05", "A", "{shop}", "rice", size, fils)
   }
 
-  report = printed(plan_with_range())
+  report = printed(with_range)
   expect report.mistakes() == ["own v0", "own v4"]
   expect report.totals() == [3000, none] and report.shops() == [3, 0]
   expect not report.warnings().any(warning => warning.contains("A"))
@@ -647,7 +634,7 @@ test "a range includes its ends, and is for the converted price" {
 test "a package of over 10,000 dinars is a mistake even if its converted price is in range" {
   Peers.add_own("2026-12-05", "A", "1", "rice", 10_000, 10_000_000)
   Peers.add_own("2026-12-05", "A", "2", "rice", 10_000, 10_000_001)
-  expect printed(plan_with_range()).mistakes() == ["own v1"]
+  expect printed(with_range).mistakes() == ["own v1"]
 }
 
 test "with a range, a shop that the months disagree about is still left out of the real change" {
@@ -655,12 +642,12 @@ test "with a range, a shop that the months disagree about is still left out of t
   add_rice("2026-12-05", "A", 3, 5000)
   (fils, change) = each((6001, "null, null%"), (20_000, "0, 0.0%"))
   add_rice("2026-12-20", "A", 1, fils)
-  report = printed(plan_with_range())
+  report = printed(with_range)
   expect report.totals() == [15_000, none] and report.real_change(0) == change
 }
 
 test "the report's rules state each range" {
-  report = printed(plan_with_range())
+  report = printed(with_range)
   expect report.text.stdout.contains(
     "mistake.\n- For rice, a likely unit mistake is instead any price outside 0.400 to 6.000 per 1 kg.\n- A"
   )
@@ -685,7 +672,8 @@ test "with a range, just the prices outside it are mistakes, whatever other shop
     if low <= fils <= high { believed.add("{visit.survey} {visit.code}") } else { outside.add(id) }
   }
 
-  report = printed(plan_with_range(low, high).replace("[]", `[], "rules": {"min_shops": 1}`))
+  range = SampleRange { min: low, max: high }
+  report = printed(SamplePlan { ..a_and_b, range, rules: SampleRules { min_shops: 1 } })
   expect report.text.exit_code == if in_a.is_empty() or in_b.is_empty() { 1 } else { 0 }
   expect Set.of(report.mistakes()) == outside and report.shops() == [in_a.size, in_b.size]
   for total in report.totals() {
@@ -711,7 +699,7 @@ fn Printed.warnings(self) -> List<Text> {
 test "a saved report says that rounding may have inflated it" {
   add_rice("2026-12-05", "A", 3, 1050)
   add_rice("2026-12-05", "B", 3, 1050)
-  report = printed(rice_plan.replace("1 kg", "1 g"))
+  report = printed(SamplePlan { ..a_and_b, priced_per: "1 g" })
   expect report.totals() == [6000, 6000] and report.text.exit_code == 0
 
   warning = "rounding may overstate the cost of rice for 2026-12"
@@ -728,7 +716,7 @@ fn mistake_warning(shops: Int, market: Str, month: Str) -> Text {
 
 test "with no range, a shortage that's set aside gets a warning" {
   add_shortage()
-  report = printed(rice_plan)
+  report = printed(a_and_b)
   expect report.text.exit_code == 0
   expect report.totals() == [3000, 3000] and report.real_change(1) == "0, 0.0%"
   expect report.mistake_warnings() == [mistake_warning(3, "B", "2026-12")]
@@ -736,13 +724,13 @@ test "with no range, a shortage that's set aside gets a warning" {
 
 test "with a range, a shortage gets no such warning" {
   add_shortage()
-  expect printed(plan_with_range()).mistake_warnings() == []
+  expect printed(with_range).mistake_warnings() == []
 }
 
 test "a market whose prices are all set aside gets a warning for each month" {
   add_majority_mistake()
-  (policy, shops, market) = each((plan_with_range(), 7, "B"), ("{rice_plan}", 6, "A"))
-  expect printed(policy).mistake_warnings()
+  (sample, shops, market) = each((with_range, 7, "B"), (a_and_b, 6, "A"))
+  expect printed(sample).mistake_warnings()
     == [mistake_warning(shops, market, "2026-12"), mistake_warning(shops, market, "2026-11")]
 }
 
@@ -751,7 +739,7 @@ test "shops count toward that warning once each, even for a price of over 10,000
   add_rice("2026-12-06", "A", 2, 20_000_000)
   add_rice("2026-12-05", "B", 2, 1_000_000)
   Peers.add_partner("2026-12-05", "B", "1", "rice", "25 kg", "25000")
-  expect printed(plan_with_range()).mistake_warnings() == [mistake_warning(3, "B", "2026-12")]
+  expect printed(with_range).mistake_warnings() == [mistake_warning(3, "B", "2026-12")]
 }
 
 // The last is set aside before it's compared with anything, since it's over 10,000 dinars.
@@ -769,9 +757,12 @@ test "there's a warning just when enough of a market's shops had a price set asi
   visits: List<(Visit, Price)>,
 ) {
   ids = visits.map(((visit, price)) => visit.add(price.fils))
-  policy = if has_range { plan_with_range() } else { "{rice_plan}" }
-  pair = `[{"own": "1", "partner": "2"}]`
-  report = printed(policy.replace("[]", "{pair}, \"rules\": \{\"min_shops\": {min_shops}\}"))
+  report = printed(SamplePlan {
+    ..a_and_b,
+    range: if has_range { usual_range } else { none },
+    same_shops: [drawn_pair],
+    rules: SampleRules { min_shops },
+  })
 
   mistakes = report.mistakes()
   var expected = List<Text>()
@@ -791,11 +782,10 @@ test "there's a warning just when enough of a market's shops had a price set asi
   expect report.mistake_warnings() == expected
 }
 
-// The district has the markets إربد and B. `also_called` is JSON.
-fn irbid_plan(also_called: Str) -> Text {
-  districts =
-    `[{"name": "Irbid", "markets": [{"name": "إربد", "also_called": NAMES}, {"name": "B"}]}]`
-  samples.plan_text(["rice"], districts.replace("NAMES", also_called))
+// The district has the markets إربد, which the surveys may also call by these names, and B.
+fn irbid(also_called: List<plan.Name> = []) -> SamplePlan {
+  markets = [Market { name: "إربد", also_called }, Market { name: "B" }]
+  SamplePlan { range: usual_range, districts: [SampleDistrict { name: "Irbid", markets }] }
 }
 
 fn Printed.market_warnings(self) -> List<Text> {
@@ -813,11 +803,11 @@ test "a market doesn't drop out over a spelling without a warning" {
   Peers.add_partner("2026-12-05", " ZARQA ", "1", "rice", "1 kg", "1.000")
   Peers.add_partner("2026-12-05", "Aqaba", "1", "tea", "1 kg", "1.000")
 
-  (also_called, total, markets) = each(
-    ("[]", 3000, `zarqa with 2 records, "اربد" with 3 records`),
-    (`["اربد"]`, 4500, "zarqa with 2 records"),
+  (also_called, total, markets) = each<(List<plan.Name>, Int, Str)>(
+    ([], 3000, `zarqa with 2 records, "اربد" with 3 records`),
+    (["اربد"], 4500, "zarqa with 2 records"),
   )
-  report = printed(irbid_plan(also_called))
+  report = printed(irbid(also_called))
   expect report.totals() == [total] and report.text.exit_code == 0
   expect report.market_warnings() == [market_warning("2026-12", markets)]
 }
@@ -867,20 +857,22 @@ test "every market that the plan doesn't know is named once a month, with its re
     if not markets.is_empty() { expected.push(market_warning(month, markets.join(", "))) }
   }
 
-  expect printed(irbid_plan("[]")).market_warnings() == expected
+  expect printed(irbid()).market_warnings() == expected
 }
 
 test "markets' spellings are checked before any setting is needed" {
-  ramtha = `, {"name": "Ramtha", "markets": [{"name": "Ramtha"}], "nearby": [{"market": "اربد", "km": 20}]}`
-  (markets, others, named) = each<(Str, Str, Str)>(
-    (`{"name": "إربد", "also_called": ["اربد"]}, {"name": "B"}`, "", "OWN_SURVEY_URL"),
-    (`{"name": "إربد"}, {"name": "اربد"}`, "", "OWN_SURVEY_URL"),
-    (`{"name": "إربد", "also_called": ["اربد"]}, {"name": "اربد"}`, "", "twice"),
-    (`{"name": "إربد", "also_called": ["اربد"]}`, ramtha, "اربد"),
+  with_hamza = Market { name: "إربد" }
+  without = Market { name: "اربد" }
+  either = Market { ..with_hamza, also_called: [without.name] }
+  (markets, others, named) = each<(List<Market>, List<SampleDistrict>, Str)>(
+    ([either, Market { name: "B" }], [], "OWN_SURVEY_URL"),
+    ([with_hamza, without], [], "OWN_SURVEY_URL"),
+    ([either, without], [], "twice"),
+    ([either], [district("Ramtha", nearby: [("اربد", 20)])], "اربد"),
   )
-  districts = "[\{\"name\": \"Irbid\", \"markets\": [{markets}]\}{others}]"
+  districts = [SampleDistrict { name: "Irbid", markets }] + others
   with_settings([], () => {
-    write_file("plan.json", samples.plan_text(["rice"], districts))
+    write_file("plan.json", SamplePlan { range: usual_range, districts }.text())
     result = run_command("plan.json 2026-12")
     expect result.exit_code == 2 and result.stdout == "" and result.stderr.contains(named)
   })
@@ -910,7 +902,7 @@ test "whatever is warned of is in both forms of the report" (name: ItemName, ask
     }
   }
 
-  report = printed(rice_plan.replace(`"rice"`, json.quote(name.text)))
+  report = printed(SamplePlan { ..a_and_b, items: [name.text] })
   warnings = report.warnings()
   if asked.all(price => price == :usual) { expect warnings.is_empty() }
   if asked.has(:nothing) { expect not warnings.is_empty() }
@@ -920,10 +912,10 @@ test "whatever is warned of is in both forms of the report" (name: ItemName, ask
 
 // ## Shops to revisit
 
-const only_a = `[{"name": "A", "markets": [{"name": "A"}]}]`
+const only_a = SamplePlan { range: usual_range }
 
 // Each of these shops of ours asks 1.000 for a kilogram of each item, on the 5th.
-fn add_prices(month: Str, market: Str, shops: [Int], items: [Str]) {
+fn add_prices(month: Str, market: Str, shops: [Int], items: [Text]) {
   for shop in shops {
     for item in items { Peers.add_own("{month}-05", market, "{shop}", item, 1, 1000) }
   }
@@ -938,15 +930,15 @@ fn Printed.revisit(self, list: Str) -> List<Text> {
 }
 
 test "with --revisit, the month, the plan and the settings are still checked" {
-  near_zarqa = only_a.replace("}]}]", `}], "nearby": [{"market": "Zarqa", "km": 10}]}]`)
-  (arguments, districts, named) = each<(Str, Str, Str)>(
+  near_zarqa = SamplePlan { ..only_a, districts: [district("A", nearby: [("Zarqa", 10)])] }
+  (arguments, sample, named) = each(
     ("2026-12 --revisit", only_a, "OWN_SURVEY_URL"),
     ("2026-12 --json --revisit --set-aside", only_a, "OWN_SURVEY_URL"),
     ("2026-13 --revisit", only_a, "MONTH"),
     ("2026-12 --revisit", near_zarqa, "Zarqa"),
   )
   with_settings([], () => {
-    write_file("plan.json", samples.plan_text(["rice"], districts))
+    write_file("plan.json", sample.text())
     result = run_command("plan.json {arguments}")
     expect result.exit_code == 2 and result.stdout == "" and result.stderr.contains(named)
   })
@@ -959,7 +951,7 @@ test "one visit can give a total and a real change, and then there's no shop to 
   is_revisited = each(false, true)
   if is_revisited { add_prices("2026-12", "A", [4], ["rice", "sugar"]) }
 
-  report = printed(samples.plan_text(["rice", "sugar"], only_a), " --revisit")
+  report = printed(SamplePlan { ..only_a, items: ["rice", "sugar"] }, " --revisit")
   expect report.revisit("districts") == [`{"name":"A","total":true,"real_change":true,"gaps":[]}`]
   if is_revisited {
     expect report.revisit("shops") == []
@@ -986,8 +978,8 @@ test "a mistyped shop and a paired one are listed, and a disputed one gives no r
     Peers.add_partner("2026-11-20", "A", "P9", "rice", "1 kg", "6.001")
   }
 
-  pair = `, "same_shops": [{"own": "4", "partner": "P9"}]`
-  report = printed(samples.plan_text(["rice"], only_a, pair), " --revisit")
+  same_shops = [SameShop { own: "4", partner: "P9" }]
+  report = printed(SamplePlan { ..only_a, same_shops }, " --revisit")
   expect report.revisit("shops") == [
     `{"market":"A","survey":"own","code":"3","items":["rice"]}`,
     `{"market":"A","survey":"own","code":"4","items":["rice"]}`,
@@ -1004,15 +996,18 @@ test "a visit helps the district that borrows from its market, and not the next 
 
   add_prices("2026-11", "A", [1, 2, 3], ["sugar"])
   add_prices("2026-12", "A", [1, 2], ["sugar"])
-  districts = `
-    [
-      {"name": "A", "markets": [{"name": "A"}]},
-      {"name": "B", "markets": [{"name": "B"}], "nearby": [{"market": "A", "km": 10}]},
-      {"name": "C", "markets": [{"name": "C"}], "nearby": [{"market": "B", "km": 10}]}
-    ]
-    `
-  rules = `, "rules": {"max_borrowed_percent": 50}`
-  report = printed(samples.plan_text(["rice", "sugar"], districts, rules), " --revisit")
+  chain = SamplePlan {
+    items: ["rice", "sugar"],
+    range: usual_range,
+    districts: [
+      district("A"),
+      district("B", nearby: [("A", 10)]),
+      district("C", nearby: [("B", 10)]),
+    ],
+    rules: SampleRules { max_borrowed_percent: 50 },
+  }
+
+  report = printed(chain, " --revisit")
   expect report.revisit("shops") == [`{"market":"A","survey":"own","code":"3","items":["sugar"]}`]
   expect report.revisit("districts") == [
     `{"name":"A","total":true,"real_change":true,"gaps":[]}`,
@@ -1037,7 +1032,7 @@ fn add_thin_markets() {
 
 test "a shop is listed for an unusable size, or if it only narrows a gap" {
   add_thin_markets()
-  report = printed(plan_with_range(), " --revisit")
+  report = printed(with_range, " --revisit")
   expect report.revisit("shops") == [
     `{"market":"A","survey":"own","code":"1","items":["rice"]}`,
     `{"market":"A","survey":"own","code":"3","items":["rice"]}`,
@@ -1050,7 +1045,7 @@ test "a shop is listed for an unusable size, or if it only narrows a gap" {
 }
 
 test "a district with no markets has nulls in its gaps" {
-  report = printed(samples.plan_text(["rice"], `[{"name": "A", "markets": []}]`), " --revisit")
+  report = printed(SamplePlan { ..only_a, districts: [district_with("A", [])] }, " --revisit")
   expect json.parse(report.json.stdout).at("revisit").json()
     == `{"shops":[],"districts":[{"name":"A","total":false,"real_change":false,"gaps":[{"item":"rice","source":"missing","market":null,"more_shops":null}]}]}`
 }
@@ -1061,7 +1056,7 @@ test "the rest of the report is the same with or without --revisit" (visits: Lis
   for (visit, price) in visits { _ = visit.add(price.fils) }
   add_prices("2026-11", "A", [1, 2, 3], ["rice"])
 
-  policy = each(sample_plan, rice_plan)
+  policy = each("{small_country}", a_and_b.text())
   with_settings(urls() + secrets(), () => {
     write_file("plan.json", policy)
     for form in ["--set-aside", "--json"] {
@@ -1082,23 +1077,7 @@ fn without_revisits(output: Str) -> Text {
 
 // ## All districts
 
-// A district with one market, of its own name.
-fn district_text(name: Str, households: Int?) -> Text {
-  field = households.map(count => "\"households\": {count}, ") else ""
-  "\{\"name\": \"{name}\", {field}\"markets\": [\{\"name\": \"{name}\"\}]\}"
-}
-
-// The household sizes are 1 and 4, and one person needs 3 kg of each item.
-fn plan_of(items: [Str], districts: [Text]) -> Text {
-  basket = items.map(
-    item => "\{\"name\": \"{item}\", \"priced_per\": \"1 kg\", \"per_person\": \"3 kg\"\}"
-  )
-  json.object()
-    .raw_list("household_sizes", ["1", "4"])
-    .raw_list("basket", basket)
-    .raw_list("districts", districts)
-    .finish()
-}
+const two_sizes = SamplePlan { household_sizes: [1, 4] }
 
 test "a plan's households are checked before any setting is needed" {
   (households, named) = each<(List<Int?>, Str)>(
@@ -1108,9 +1087,9 @@ test "a plan's households are checked before any setting is needed" {
     ([10_000_001, 100], "households"),
   )
   names = ["Irbid", "Mafraq", "Ramtha"]
-  districts = List.filled_by(households.size, i => district_text(names[i], households[i]))
+  districts = List.filled_by(households.size, i => district(names[i], households: households[i]))
   with_settings([], () => {
-    write_file("plan.json", plan_of(["rice"], districts))
+    write_file("plan.json", SamplePlan { ..two_sizes, districts }.text())
     result = run_command("plan.json 2026-12")
     expect result.exit_code == 2 and result.stdout == "" and result.stderr.contains(named)
   })
@@ -1125,9 +1104,10 @@ fn add_market(market: Str, prices: [Int]) {
   }
 }
 
-fn printed_for(items: [Str], households: [Int]) -> Printed {
-  districts = List.filled_by(households.size, i => district_text(["A", "B", "C"][i], households[i]))
-  printed(plan_of(items, districts))
+fn printed_for(items: List<Text>, households: [Int]) -> Printed {
+  districts =
+    List.filled_by(households.size, i => district(["A", "B", "C"][i], households: households[i]))
+  printed(SamplePlan { ..two_sizes, items, districts })
 }
 
 fn Printed.all_districts(self) -> Text { json.parse(@json.stdout).at("all_districts").json() }
@@ -1201,14 +1181,14 @@ test "the total for all districts is rounded up" {
 }
 
 // B and C can borrow from A.
-fn near_a() -> List<Text> {
-  nearby = `}], "nearby": [{"market": "A", "km": 10}]}`
-  borrowers = [district_text("B", 900), district_text("C", 500)]
-  [district_text("A", 100)] + borrowers.map(district => district.replace("}]}", nearby))
-}
+const near_a: List<SampleDistrict> = [
+  district("A", households: 100),
+  district("B", nearby: [("A", 10)], households: 900),
+  district("C", nearby: [("A", 10)], households: 500),
+]
 
 test "the cost for all districts says where it's borrowed, in the districts that count" {
-  items: List<Str> = ["rice", "sugar", "oil", "meat"]
+  items: List<Text> = ["rice", "sugar", "oil", "meat"]
   for (market, sold) in [("A", 4), ("B", 3), ("C", 2)] {
     for item in items[..sold] {
       fils = if item == "meat" { 9000 } else { 100 }
@@ -1216,7 +1196,7 @@ test "the cost for all districts says where it's borrowed, in the districts that
     }
   }
 
-  report = printed(plan_of(items, near_a()))
+  report = printed(SamplePlan { ..two_sizes, items, districts: near_a })
   expect report.last_row()
     == "All districts 27.900 111.600 2 of 3 districts, 1000 of 1500 households; 1 of 4 items borrowed somewhere"
   expect report.json.exit_code == 1 and report.text.exit_code == 1
@@ -1242,7 +1222,7 @@ test "an item's cost for all districts is labeled just when a borrowed price is 
   sells_rice: [Bool; 2],
   sells_sugar: [Bool; 2],
 ) {
-  items: List<Str> = ["rice", "sugar", "oil", "salt"]
+  items: List<Text> = ["rice", "sugar", "oil", "salt"]
   add_rice("2026-12-05", "A", 3, 2000)
   for i, market in ["B", "C"] {
     add_prices("2026-12", market, [1, 2, 3], items[2..])
@@ -1250,7 +1230,7 @@ test "an item's cost for all districts is labeled just when a borrowed price is 
     if sells_sugar[i] { add_prices("2026-12", market, [1, 2, 3], ["sugar"]) }
   }
 
-  report = printed(plan_of(items, near_a()))
+  report = printed(SamplePlan { ..two_sizes, items, districts: near_a })
   average = json.parse(report.all_districts())
   rice = average.at("items").item(0)
   is_borrowed = rice.at("cost_fils").item(0).opt_int() is some(fils) and fils != 3000
@@ -1266,14 +1246,17 @@ test "every other figure is the same with or without households" (
   add_rice("2026-11-05", "A", 3, 1000)
   for (visit, price) in visits { _ = visit.add(price.fils) }
 
-  plain = plan_of(["rice"], [district_text("A", none), district_text("B", none)])
-  weighted =
-    plan_of(["rice"], [district_text("A", households[0]), district_text("B", households[1])])
+  plain = SamplePlan { ..two_sizes, districts: [district("A"), district("B")] }
+  weighted = SamplePlan {
+    ..two_sizes,
+    districts: [district("A", households: households[0]), district("B", households: households[1])],
+  }
+
   with_settings(urls() + secrets(), () => {
     for form in ["--set-aside", "--json"] {
-      write_file("plan.json", plain)
+      write_file("plan.json", plain.text())
       before = run_command("plan.json 2026-12 --revisit {form}")
-      write_file("plan.json", weighted)
+      write_file("plan.json", weighted.text())
       after = run_command("plan.json 2026-12 --revisit {form}")
       expect after.stdout != before.stdout
       expect after.exit_code == before.exit_code and after.stderr == before.stderr
@@ -1304,10 +1287,9 @@ fn words_by_line(output: Str) -> List<Text> {
 
 // ## Markets that are left out of a change
 
-// The district A has the markets A1 to A4.
-fn four_markets(items: [Str]) -> Text {
-  markets = `[{"name": "A1"}, {"name": "A2"}, {"name": "A3"}, {"name": "A4"}]`
-  samples.plan_text(items, "[\{\"name\": \"A\", \"markets\": {markets}\}]")
+const four_markets = SamplePlan {
+  range: usual_range,
+  districts: [district_with("A", ["A1", "A2", "A3", "A4"])],
 }
 
 // Returns the cells of a row that aren't empty.
@@ -1330,7 +1312,7 @@ test "a rise isn't put down to the shops visited without naming the market that 
   for shop in ["1", "2", "4"] { Peers.add_own("2026-12-05", "A1", shop, "rice", 1, 2000) }
   add_rice("2026-12-05", "A2", 3, 1000)
 
-  report = printed(four_markets(["rice"]))
+  report = printed(four_markets)
   expect report.source("rice") == "local, 6 shops; change without A1"
   expect report.row("Change since", "A")
     == ["A", "1", "3.000", "+1.500", "0.000", "0.0%", "4.500", "a market left out for 1 of 1 items"]
@@ -1350,7 +1332,7 @@ test "a new market is left out too, but not a thin one, nor any if there's no mo
   add_rice("2026-12-05", "A3", 3, 1500)
   add_prices("2026-12", "A4", [1], ["rice", "sugar"])
 
-  report = printed(four_markets(["rice", "sugar"]))
+  report = printed(SamplePlan { ..four_markets, items: ["rice", "sugar"] })
   expect report.totals() == [7500] and report.source("sugar") == "local, 6 shops"
   if has_november {
     note = "a market left out for 1 of 2 items"
@@ -1387,7 +1369,7 @@ test "a rise or a fall is only put down to the shops visited if a market is name
     }
   }
 
-  report = printed(four_markets(["rice"]))
+  report = printed(four_markets)
   change = json.parse(report.json.stdout).at("districts").item(0).at("changes").item(0).json()
   if json.parse(change).at("from_shops_visited_fils").opt_int() is some(fils) and fils != 0 {
     expect report.source("rice").contains("; change without A")
@@ -1445,7 +1427,7 @@ fn run_on_pages(pages: Int) -> CommandResult {
   one_server = ["OWN", "PARTNER"].map(survey => "{survey}_SURVEY_URL={peer_address("both")}")
   var result: CommandResult? = none
   with_settings(one_server + secrets(), () => {
-    write_file("plan.json", samples.plan_text(["rice"], only_a))
+    write_file("plan.json", only_a.text())
     result = run_command("plan.json 2026-12")
   })
 

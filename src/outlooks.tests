@@ -1,17 +1,17 @@
-import ./samples { Visit }
+import ./samples { SamplePlan, SampleRules, Visit, district_with, usual_range }
 
 // Irbid has the markets B and A, and can borrow from C but not D. Badia can only borrow from A.
-fn sample_plan(max_borrowed_percent: Int = 50) -> Plan {
-  districts = `
-    [
-      {"name": "Irbid", "markets": [{"name": "B"}, {"name": "A"}],
-       "nearby": [{"market": "D", "km": 51}, {"market": "C", "km": 50}]},
-      {"name": "Mafraq", "markets": [{"name": "C"}, {"name": "D"}]},
-      {"name": "Badia", "markets": [], "nearby": [{"market": "A", "km": 10}]}
-    ]
-    `
-  rules = ", \"rules\": \{\"max_borrowed_percent\": {max_borrowed_percent}\}"
-  plan.decode(samples.plan_text(["rice", "sugar"], districts, rules))
+fn sample_plan(max_borrowed_percent: Int = 50) -> SamplePlan {
+  SamplePlan {
+    items: ["rice", "sugar"],
+    range: usual_range,
+    districts: [
+      district_with("Irbid", ["B", "A"], nearby: [("D", 51), ("C", 50)]),
+      district_with("Mafraq", ["C", "D"]),
+      district_with("Badia", [], nearby: [("A", 10)]),
+    ],
+    rules: SampleRules { max_borrowed_percent },
+  }
 }
 
 // Shops that are numbered from 1 price the item.
@@ -20,11 +20,11 @@ fn priced(month: Int, market: Str, item: Str, shops: Int) -> List<Visit> {
 }
 
 // Returns a district's outlook if every shop gives what it owes.
-fn outlook_of(district: Size, visits: [Visit], policy: Plan = sample_plan()) -> Outlook {
-  report = samples.report_on(policy, visits)
+fn outlook_of(district: Size, visits: [Visit], sample: SamplePlan = sample_plan()) -> Outlook {
+  report = samples.report_on(sample, visits)
   var coverage = Coverage(report)
   for debtor in debts.debtors(report) { coverage.add(debtor) }
-  coverage.outlook(policy, policy.districts[district])
+  coverage.outlook(report.policy, report.policy.districts[district])
 }
 
 test "shops that were seen last month give a total and a real change, and new ones just a total" {

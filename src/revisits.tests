@@ -1,9 +1,9 @@
-import ./samples { Visit }
+import ./samples { SamplePlan, SampleRules, Visit, district_with, usual_range }
 
-const one_market = `[{"name": "A", "markets": [{"name": "A"}]}]`
+const rice_plan = SamplePlan { range: usual_range }
 
-fn listed(policy: Str, visits: [Visit]) -> List<Text> {
-  shops = choose(samples.report_on(plan.decode(policy), visits)).shops
+fn listed(sample: SamplePlan, visits: [Visit]) -> List<Text> {
+  shops = choose(samples.report_on(sample, visits)).shops
   shops.map(debtor => "{debtor.shop.market} {debtor.shop.code}")
 }
 
@@ -12,18 +12,18 @@ fn in_november(shops: [Str], item: Str = "rice") -> List<Visit> {
 }
 
 test "of shops that owe the same, the later ones are struck off" {
-  expect listed(samples.plan_text(["rice"], one_market), in_november(["5", "4", "3", "2", "1"]))
-    == ["A 1", "A 2", "A 3"]
+  expect listed(rice_plan, in_november(["5", "4", "3", "2", "1"])) == ["A 1", "A 2", "A 3"]
 }
 
 test "shops that owe fewer items are struck off first" {
   visits = in_november(["1", "2", "3", "4", "5"]) + in_november(["3", "4", "5"], "sugar")
-  expect listed(samples.plan_text(["rice", "sugar"], one_market), visits) == ["A 3", "A 4", "A 5"]
+  expect listed(SamplePlan { ..rice_plan, items: ["rice", "sugar"] }, visits)
+    == ["A 3", "A 4", "A 5"]
 }
 
 test "a shop is listed even if it only changes which market a gap names" {
-  policy = samples.plan_text(["rice"], `[{"name": "A", "markets": [{"name": "A"}, {"name": "B"}]}]`)
-  expect listed(policy, [Visit { month: 11 }, Visit { month: 12, market: "B" }]) == ["A 1"]
+  sample = SamplePlan { ..rice_plan, districts: [district_with("A", ["A", "B"])] }
+  expect listed(sample, [Visit { month: 11 }, Visit { month: 12, market: "B" }]) == ["A 1"]
 }
 
 // ## Drawn surveys
@@ -71,24 +71,23 @@ const items: List<Text> = ["rice", "sugar", "tea"]
 const markets: List<Text> = ["D", "C", "B", "A"]
 const home_districts = [0, 0, 1, 2]
 
-fn Country.policy(self) -> Plan {
+fn Country.sample_plan(self) -> SamplePlan {
   districts = List.filled_by(4, district => {
-    var own = List<Text>(), nearby = List<Text>()
+    var own = List<Str>(), nearby = List<(Str, plan.Km)>()
     for i, market in markets {
-      km = if @distances[district][i] == :near { 50 } else { 51 }
       if home_districts[i] == district {
-        own.push("\{\"name\": \"{market}\"\}")
+        own.push(market)
       } else if @distances[district][i] != :unlisted {
-        nearby.push("\{\"market\": \"{market}\", \"km\": {km}\}")
+        nearby.push((market, if @distances[district][i] == :near { 50 } else { 51 }))
       }
     }
 
-    "\{\"name\": \"{district}\", \"markets\": [{own.join(",")}], \"nearby\": [{nearby.join(",")}]\}"
+    district_with("{district}", own, nearby)
   })
 
-  percent = (100 * (@borrowed_items else 0)).ceil_div(items.size)
-  rules = ", \"rules\": \{\"min_shops\": {@min_shops}, \"max_borrowed_percent\": {percent}\}"
-  plan.decode(samples.plan_text(items.map(item => item[..]), "[{districts.join(",")}]", rules))
+  max_borrowed_percent = (100 * (@borrowed_items else 0)).ceil_div(items.size)
+  rules = SampleRules { min_shops: @min_shops, max_borrowed_percent }
+  SamplePlan { items, range: usual_range, districts, rules }
 }
 
 fn Country.visits(self) -> List<Visit> {
@@ -116,7 +115,7 @@ fn Country.report_after(self, shops: [Debtor]) -> Report {
     }
   }))
 
-  samples.report_on(@policy(), @visits() + revisits)
+  samples.report_on(@sample_plan(), @visits() + revisits)
 }
 
 // Returns the outlooks from prices that were really given, with nothing supposed.

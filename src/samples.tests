@@ -1,18 +1,103 @@
-// Makes small plans and reports, for the tests of what to revisit.
+// Makes small plans, visits and reports, for any module's tests.
+import json { Json }
 import time
 import ./changes { BothMonths }
 import ./intake
-import ./plan { Plan }
+import ./plan { Km, Market, Nearby, Plan, SameShop }
 import ./reports { Report }
 import ./surveys { Record, Row, Survey }
 
-// One person needs 3 kg of each item, which is believed from 0.400 to 6.000. `districts` and `rest`
-// are JSON, and `rest` begins with a comma.
-pub fn plan_text(items: [Str], districts: Str, rest: Str = "") -> Text {
-  terms = `"priced_per": "1 kg", "per_person": "3 kg", "plausible_fils": {"min": 400, "max": 6000}`
-  basket = items.map(item => "\{\"name\": \"{item}\", {terms}\}").join(", ")
-  "\{\"household_sizes\": [1], \"basket\": [{basket}], \"districts\": {districts}{rest}\}"
+// ## Plans
+
+// What a plan's file says, which needn't be valid. All of its items have the same amounts and
+// range.
+pub data SamplePlan {
+  household_sizes: List<Int> = [1],
+  items: List<Text> = ["rice"],
+  priced_per: Text = "1 kg",
+  per_person: Text = "3 kg",
+  per_household: Text? = none,
+  range: SampleRange? = none,
+  districts: List<SampleDistrict> = [district("A")],
+  same_shops: List<SameShop> = [],
+  rules: SampleRules? = none,
 }
+
+pub data SampleRange is Json { min: Int, max: Int }
+
+pub const usual_range = SampleRange { min: 400, max: 6000 }
+
+pub data SampleDistrict is Json {
+  name: Text,
+  households: Int? = none,
+  markets: List<Market>,
+  nearby: List<Nearby> = [],
+}
+
+// A rule that's none is left out of the file, and so has the program's own default.
+pub data SampleRules is Json {
+  min_shops: Int? = none,
+  unit_mistake_factor: Int? = none,
+  max_borrow_km: Int? = none,
+  max_borrowed_percent: Int? = none,
+}
+
+data SampleItem is Json {
+  name: Text,
+  priced_per: Text,
+  per_person: Text,
+  per_household: Text?,
+  plausible_fils: SampleRange?,
+}
+
+data PlanFile is Json {
+  household_sizes: List<Int>,
+  basket: List<SampleItem>,
+  districts: List<SampleDistrict>,
+  same_shops: List<SameShop>,
+  rules: SampleRules?,
+}
+
+// A district with one market, of its own name.
+pub fn district(name: Str, nearby: [(Str, Km)] = [], households: Int? = none) -> SampleDistrict {
+  district_with(name, [name], nearby, households)
+}
+
+pub fn district_with(
+  name: Str,
+  markets: [Str],
+  nearby: [(Str, Km)] = [],
+  households: Int? = none,
+) -> SampleDistrict {
+  SampleDistrict {
+    name,
+    households,
+    markets: markets.map(market => Market { name: "{market}" }),
+    nearby: nearby.map(((market, km)) => Nearby { market: "{market}", km }),
+  }
+}
+
+pub fn SamplePlan.text(self) -> Text {
+  basket = @items.map(name => SampleItem {
+    name,
+    priced_per: @priced_per,
+    per_person: @per_person,
+    per_household: @per_household,
+    plausible_fils: @range,
+  })
+
+  json.encode(PlanFile {
+    household_sizes: @household_sizes,
+    basket,
+    districts: @districts,
+    same_shops: @same_shops,
+    rules: @rules,
+  })
+}
+
+pub fn SamplePlan.decoded(self) -> Plan { plan.decode(@text()) }
+
+// ## Visits and reports
 
 pub data Visit {
   month: Int,
@@ -40,7 +125,8 @@ fn Visit.row(self, id: Int) -> Row {
 }
 
 // Returns the report for December 2026.
-pub fn report_on(policy: Plan, visits: [Visit]) -> Report {
+pub fn report_on(sample: SamplePlan, visits: [Visit]) -> Report {
+  policy = sample.decoded()
   months = [11, 12].map(number => {
     month = time.YearMonth.parse("2026-{number}") else panic("that's a month")
     in_month = visits.filter(visit => visit.month == number)

@@ -1,39 +1,23 @@
-import time
-import ./changes { BothMonths }
-import ./samples { Visit }
-import ./surveys { Record, Row }
-
-const named_plan = `
-  {
-    "household_sizes": [1, 4, 7],
-    "basket": [
-      {"name": "ITEM", "priced_per": "1 kg", "per_person": "1 kg", "plausible_fils": {"min": 400, "max": 6000}}
-    ],
-    "districts": [
-      {"name": "DISTRICT", "markets": [{"name": "MARKET"}]},
-      {"name": "Borrower", "markets": [], "nearby": [{"market": "MARKET", "km": 12}]}
-    ]
-  }
-  `
+import ./samples { SamplePlan, Visit, district_with, usual_range }
 
 // Returns a report with a local price, a borrowed one, a duplicate and mistakes, under these names.
-fn report_on(district: Str, market: Str, item: Str) -> Text {
-  policy = plan.decode(
-    named_plan.replace("DISTRICT", district).replace("MARKET", market).replace("ITEM", item)
-  )
-  months = [11, 12].map(number => {
-    month = time.YearMonth.parse("2026-{number}") else panic("that's a month")
-    rows = List.filled_by(7, i => {
-      shop = "{i % 3}"
-      fils = if i < 4 { 1000 } else { 1 }
-      record = Record { date: month.first_day(), market, shop, item, package: "1 kg", fils }
-      Row { survey: :own, id: "{i}", content: :record(record) }
-    })
+fn text_with_names(district: Str, market: Str, item: Str) -> Text {
+  sample = SamplePlan {
+    household_sizes: [1, 4, 7],
+    items: [item],
+    per_person: "1 kg",
+    range: usual_range,
+    districts: [
+      district_with(district, [market]),
+      district_with("Borrower", [], nearby: [(market, 12)]),
+    ],
+  }
 
-    intake.assemble(policy, month, rows)
-  })
+  visits = [11, 12].flat_map(month => List.filled_by(7, i => {
+    Visit { month, market, shop: "{i % 3}", item, fils: if i < 4 { 1000 } else { 1 } }
+  }))
 
-  render(reports.build(policy, BothMonths { previous: months[0], current: months[1] }), true, false)
+  render(samples.report_on(sample, visits), true, false)
 }
 
 // Leaves out the warnings and the rules.
@@ -65,7 +49,7 @@ fn runs_left_to_right(line: Str) -> Bool {
 }
 
 test "a district with an Arabic name has each total under its own household size" {
-  row = tables_in(report_on("إربد", "Ramtha", "rice")).lines()[2]
+  row = tables_in(text_with_names("إربد", "Ramtha", "rice")).lines()[2]
   expect row.ends_with("1.000     4.000     7.000")
   expect runs_left_to_right(row)
 }
@@ -89,7 +73,7 @@ test "whatever the names, figures keep their places and names are whole" (
   item: Words,
 ) {
   names = [name_of(district), name_of(market), name_of(item)]
-  report = report_on(names[0], names[1], names[2])
+  report = text_with_names(names[0], names[1], names[2])
   for line in report.lines() { expect runs_left_to_right(line) }
 
   // A mark inside a name would change the order of its words.
@@ -100,13 +84,14 @@ test "whatever the names, figures keep their places and names are whole" (
 
 // Returns the two sections on revisits, for one shop that owes two items.
 fn revisits_on(district: Str, market: Str, code: Str, item: Str) -> Text {
-  districts =
-    `[{"name": "DISTRICT", "markets": [{"name": "MARKET"}]}, {"name": "Badia", "markets": []}]`
-      .replace("DISTRICT", district)
-      .replace("MARKET", market)
-  names: List<Str> = [item, "7 spices"]
-  visits = names.map(name => Visit { month: 11, market, shop: code, item: name })
-  report = samples.report_on(plan.decode(samples.plan_text(names, districts)), visits)
+  sample = SamplePlan {
+    items: [item, "7 spices"],
+    range: usual_range,
+    districts: [district_with(district, [market]), district_with("Badia", [])],
+  }
+
+  visits = sample.items.map(name => Visit { month: 11, market, shop: code, item: name })
+  report = samples.report_on(sample, visits)
   render(report, false, true).split_text("\n\n").list()[3..5].join("\n\n")
 }
 
@@ -130,9 +115,9 @@ test "the shops to revisit and the outlooks follow the table of changes" {
 
 test "whatever an item's name, the table for all districts runs from left to right" (item: Words) {
   name = name_of(item)
-  districts = `[{"name": "A", "households": 5, "markets": [{"name": "A"}]}]`
+  districts = [samples.district("A", households: 5)]
   visits = ["1", "2", "3"].map(shop => Visit { month: 12, shop, item: name })
-  report = samples.report_on(plan.decode(samples.plan_text([name], districts)), visits)
+  report = samples.report_on(SamplePlan { items: [name], range: usual_range, districts }, visits)
   (_, some(rest)) =
     render(report, false, false).cut_text("\n\nAll districts") else panic("the plan has households")
   row = rest.lines()[1]
@@ -144,14 +129,14 @@ test "whatever their names, the markets that a change leaves out run from left t
   name: Words,
 ) {
   names = ["Old town", name_of(name), "7 hills"]
-  markets = names.map(market => "\{\"name\": \"{market}\"\}").join(", ")
   var visits = ["1", "2", "3"].map(shop => Visit { month: 11, market: "Old town", shop })
   for market in names {
     visits += ["1", "2", "3"].map(shop => Visit { month: 12, market, shop })
   }
 
-  policy = samples.plan_text(["rice"], "[\{\"name\": \"A\", \"markets\": [{markets}]\}]")
-  text = render(samples.report_on(plan.decode(policy), visits), false, false)
+  districts = [district_with("A", names.map(market => market[..]))]
+  text =
+    render(samples.report_on(SamplePlan { range: usual_range, districts }, visits), false, false)
   for line in text.lines() { expect runs_left_to_right(line) }
   expect text.replace("\u{200e}", "")
     .contains("; change without {names[1].replace("\u{200f}", "")}, 7 hills\n")
