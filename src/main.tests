@@ -7,7 +7,7 @@ import server/scenarios {
 import ./money
 import ./plan { Market, SameShop }
 import ./samples {
-  SampleDistrict, SamplePlan, SampleRange, SampleRules, district, district_with, usual_range,
+  SampleDistrict, SamplePlan, SampleRange, SampleRules, Visit, district, district_with, usual_range,
 }
 
 with scenarios
@@ -80,24 +80,24 @@ fn partner_page(all: [(Text, Text)], query: Map<Text, Text>) -> FakeResponse {
   FakeResponse { body: page.finish() }
 }
 
-// Adds a price in fils, for a package of `size` kilograms, or that many eggs.
 fn FakeSurveys.add_own(
   edit self,
   date: Str,
   market: Str,
   shop: Str,
   item: Str,
-  size: Int,
+  package: Str,
   fils: Int,
 ) {
+  (size, some(unit)) = package.cut(' ') else panic("a package has a size and a unit")
   record = json.object()
     .put("id", "v{@own.size}")
     .put("date", date)
     .put("market", market)
     .put("shop", shop)
     .put("item", item)
-    .put("size", size)
-    .put("unit", if item == "eggs" { "pc" } else { "kg" })
+    .raw("size", size)
+    .put("unit", unit)
     .put("fils", fils)
   @own.push((date[..7], record.finish()))
 }
@@ -123,6 +123,33 @@ fn FakeSurveys.add_partner(
   @partner.push((date[..7], record.finish()))
 }
 
+fn add_visit(visit: Visit) {
+  Visit { market, shop, item, package, fils, .. } = visit
+  date = "{visit.date()}"
+  match visit.survey {
+    :own => Peers.add_own(date, market, shop, item, package, fils)
+    :partner => Peers.add_partner(date, market, shop, item, package, money.dinars(fils))
+  }
+}
+
+// Each of these shops of ours asks the same for a kilogram of each item.
+fn add_prices(
+  month: Int,
+  market: Str,
+  shops: [Int],
+  items: [Text] = ["rice"],
+  fils: Int = 1000,
+  day: Int = 5,
+) {
+  for shop in shops {
+    for item in items {
+      add_visit(Visit { month, day, market, shop: "{shop}", item, fils })
+    }
+  }
+}
+
+fn numbered(shops: Size) -> List<Int> { List.filled_by(shops, i => i + 1) }
+
 // ## A small country
 
 // Irbid sells both items. Mafraq has no eggs, and borrows Irbid's. Ruwaished is only near Mafraq.
@@ -145,22 +172,22 @@ const small_country = `
 
 // Ramtha's cheapest shop isn't visited again, and only one of Zaatari's is.
 fn add_november() {
-  Peers.add_own("2026-11-04", "Ramtha", "R1", "rice", 1, 800)
-  Peers.add_own("2026-11-04", "Ramtha", "R1", "eggs", 30, 3000)
-  Peers.add_own("2026-11-04", "Ramtha", "R2", "rice", 1, 1000)
-  Peers.add_own("2026-11-04", "Ramtha", "R2", "eggs", 30, 3300)
-  Peers.add_own("2026-11-06", "Zaatari", "Z1", "rice", 1, 1100)
-  Peers.add_own("2026-11-06", "Zaatari", "Z2", "rice", 1, 900)
+  Peers.add_own("2026-11-04", "Ramtha", "R1", "rice", "1 kg", 800)
+  Peers.add_own("2026-11-04", "Ramtha", "R1", "eggs", "30 pc", 3000)
+  Peers.add_own("2026-11-04", "Ramtha", "R2", "rice", "1 kg", 1000)
+  Peers.add_own("2026-11-04", "Ramtha", "R2", "eggs", "30 pc", 3300)
+  Peers.add_own("2026-11-06", "Zaatari", "Z1", "rice", "1 kg", 1100)
+  Peers.add_own("2026-11-06", "Zaatari", "Z2", "rice", "1 kg", 900)
   Peers.add_partner("2026-11-30", "Ramtha", "P5", "Medium rice", "1 kg", "0.700")
 }
 
 fn add_december() {
-  Peers.add_own("2026-12-03", "Ramtha", "R1", "rice", 5, 4500)
-  Peers.add_own("2026-12-03", "Ramtha", "R1", "eggs", 30, 3000)
-  Peers.add_own("2026-12-03", "Ramtha", "R2", "rice", 1, 1000)
-  Peers.add_own("2026-12-03", "Ramtha", "R2", "eggs", 12, 1320)
-  Peers.add_own("2026-12-05", "Zaatari", "Z1", "rice", 1, 1100)
-  Peers.add_own("2026-12-05", "Zaatari", "Z1", "eggs", 30, 0)
+  Peers.add_own("2026-12-03", "Ramtha", "R1", "rice", "5 kg", 4500)
+  Peers.add_own("2026-12-03", "Ramtha", "R1", "eggs", "30 pc", 3000)
+  Peers.add_own("2026-12-03", "Ramtha", "R2", "rice", "1 kg", 1000)
+  Peers.add_own("2026-12-03", "Ramtha", "R2", "eggs", "12 pc", 1320)
+  Peers.add_own("2026-12-05", "Zaatari", "Z1", "rice", "1 kg", 1100)
+  Peers.add_own("2026-12-05", "Zaatari", "Z1", "eggs", "30 pc", 0)
   Peers.add_partner("2026-12-01", "Ramtha", "P1", "Medium rice", "1 kg", "0.700")  // R1, earlier
   Peers.add_partner("2026-12-08", "Ramtha", "P2", "Medium rice", "900 g", "1.350")
   Peers.add_partner("2026-12-08", "Ramtha", "P3", "Medium rice", "1 kg", "950")  // fils, not dinars
@@ -206,7 +233,7 @@ test "the report on a small country" {
 test "it exits with 0 if every district has a total" {
   with_surveys(() => {
     for shop in ["K1", "K2"] {
-      Peers.add_own("2026-12-20", "Karama", shop, "eggs", 30, 4000)
+      Peers.add_own("2026-12-20", "Karama", shop, "eggs", "30 pc", 4000)
     }
 
     expect run_command("plan.json 2026-12").exit_code == 0
@@ -226,15 +253,13 @@ test "without last month's records there are still totals, but no changes" {
 test "other shops can't turn a district's unchanged records into a real change" {
   // B's shops set the usual price, so A's 3.900 is a mistake in just one of the months.
   (november, december) = each((900, 1000), (1000, 900))
-  for (month, usual) in [("2026-11", november), ("2026-12", december)] {
+  for (month, usual) in [(11, november), (12, december)] {
     for shop in 0..5 {
-      Peers.add_own("{month}-10", "B", "B{shop} {month}", "rice", 1, usual)
+      add_visit(Visit { month, day: 10, market: "B", shop: "{shop} in {month}", fils: usual })
     }
 
-    for shop in 0..3 {
-      Peers.add_own("{month}-01", "A", "A{shop}", "rice", 1, 1000)
-      Peers.add_own("{month}-20", "A", "A{shop}", "rice", 1, 3900)
-    }
+    add_prices(month, "A", [1, 2, 3], day: 1)
+    add_prices(month, "A", [1, 2, 3], fils: 3900, day: 20)
   }
 
   with_settings(urls() + secrets(), () => {
@@ -298,8 +323,8 @@ test "a record that can't be read is listed, and changes no figure" {
 test "January is compared with December, and a fall has its sign" {
   with_surveys(() => {
     for shop in ["R1", "R2"] {
-      Peers.add_own("2027-01-31", "Ramtha", shop, "rice", 1, 850)
-      Peers.add_own("2027-01-31", "Ramtha", shop, "eggs", 30, 3150)
+      Peers.add_own("2027-01-31", "Ramtha", shop, "rice", "1 kg", 850)
+      Peers.add_own("2027-01-31", "Ramtha", shop, "eggs", "30 pc", 3150)
     }
 
     lines = run_command("plan.json 2027-01").stdout.lines()
@@ -341,7 +366,7 @@ test "the largest basket is reported, even when the two parts of its change pull
 
 test "a survey's text can't send control codes to the terminal" {
   with_surveys(() => {
-    Peers.add_own("2026-12-03", "Ramtha", "R1", "\u{1b}[2Jtea", 1, 900)
+    Peers.add_own("2026-12-03", "Ramtha", "R1", "\u{1b}[2Jtea", "1 kg", 900)
     listing = run_command("plan.json 2026-12 --set-aside").stdout
     expect listing.contains("[2Jtea") and not listing.contains("\u{1b}")
   })
@@ -359,8 +384,9 @@ test "a month with no records has no totals, and a warning for each survey" {
 // Returns the total that's reported if four shops ask these prices for 1,000 liters, and whether
 // there was a warning about rounding.
 fn water_total(priced_per: Str, prices: [Int]) -> (Int, Bool) {
+  tanker = Visit { month: 12, survey: :partner, item: "water", package: "1 m3" }
   for shop, fils in prices {
-    Peers.add_partner("2026-12-10", "A{shop / 2}", "{shop}", "water", "1 m3", money.dinars(fils))
+    add_visit(Visit { ..tanker, market: "A{shop / 2}", shop: "{shop}", fils })
   }
 
   water = SamplePlan {
@@ -457,11 +483,6 @@ test "a setting that's missing is named" {
 const a_and_b = SamplePlan { districts: [district("A"), district("B")] }
 const with_range = SamplePlan { ..a_and_b, range: usual_range }
 
-// Our own shops, numbered from 1, all ask this for a kilogram.
-fn add_rice(date: Str, market: Str, shops: Int, fils: Int) {
-  for shop in 1..=shops { Peers.add_own(date, market, "{shop}", "rice", 1, fils) }
-}
-
 data Printed { text: CommandResult, json: CommandResult }
 
 // Returns both forms of the report for 2026-12. Each of the options begins with a space.
@@ -501,15 +522,15 @@ fn Printed.shops(self) -> List<Int> {
 }
 
 test "two markets that both number their shops from 1 each keep their prices" {
-  add_rice("2026-12-05", "A", 3, 1000)
-  add_rice("2026-12-05", "B", 3, 1500)
+  add_prices(12, "A", [1, 2, 3])
+  add_prices(12, "B", [1, 2, 3], fils: 1500)
   expect printed(a_and_b).totals() == [3000, 4500]
 }
 
 test "a pair holds only in the market that it names, or else within each market" {
   for market in ["A", "B"] {
-    add_rice("2026-12-05", market, 2, 1000)
-    Peers.add_partner("2026-12-05", market, "7", "rice", "1 kg", "1.000")
+    add_prices(12, market, [1, 2])
+    add_visit(Visit { month: 12, survey: :partner, market, shop: "7" })
   }
 
   pair = SameShop { own: "1", partner: "7" }
@@ -524,38 +545,31 @@ test "a pair holds only in the market that it names, or else within each market"
 }
 
 test "one shop's code, typed in three ways, doesn't make a median" {
-  for code in ["R1", "R١", "R1\u{200f}"] { Peers.add_own("2026-12-05", "A", code, "rice", 1, 1000) }
+  for shop in ["R1", "R١", "R1\u{200f}"] { add_visit(Visit { month: 12, shop }) }
   expect printed(a_and_b).totals() == [none, none]
 }
 
 type Code = Int where 1 <= it <= 3
 type Day = Int where 1 <= it <= 2
-data Visit { survey: surveys.Survey, is_in_a: Bool, code: Code, day: Day }
+
+// A visit in December. There are few shops and days, so that repeats and ties are common.
+data DrawnVisit { survey: surveys.Survey, is_in_a: Bool, code: Code, day: Day }
 
 // Records this price for a kilogram of rice, and returns the record's survey and id.
-fn Visit.add(self, fils: Int) -> Text {
-  date = "2026-12-0{@day}"
+fn DrawnVisit.add(self, fils: Int) -> Text {
   market = if @is_in_a { "A" } else { "B" }
-  match @survey {
-    :own => {
-      Peers.add_own(date, market, "{@code}", "rice", 1, fils)
-      "own v{Peers.own.size - 1}"
-    }
-    :partner => {
-      Peers.add_partner(date, market, "{@code}", "rice", "1 kg", money.dinars(fils))
-      "partner {Peers.partner.size - 1}"
-    }
-  }
+  add_visit(Visit { month: 12, day: @day, survey: @survey, market, shop: "{@code}", fils })
+  if @survey == :own { "own v{Peers.own.size - 1}" } else { "partner {Peers.partner.size - 1}" }
 }
 
 const drawn_pair = SameShop { own: "1", partner: "2" }
 
 // Returns which of its market's shops it was, if the plan has that pair.
-fn Visit.paired_shop(self) -> Text {
+fn DrawnVisit.paired_shop(self) -> Text {
   if @survey == :partner and @code == 2 { "own 1" } else { "{@survey} {@code}" }
 }
 
-test "every shop that's visited counts once in its own market" (visits: List<Visit>) {
+test "every shop that's visited counts once in its own market" (visits: List<DrawnVisit>) {
   var in_a = Set<Text>(), in_b = Set<Text>()
   for visit in visits {
     _ = visit.add(1000)
@@ -591,19 +605,19 @@ fn Printed.mistakes(self) -> List<Text> {
 
 // Most of the shops are recorded in dinars where fils were meant.
 fn add_majority_mistake() {
-  for month in ["2026-11", "2026-12"] {
-    add_rice("{month}-05", "A", 6, 1000)
-    add_rice("{month}-05", "B", 7, 1_000_000)
+  for month in [11, 12] {
+    add_prices(month, "A", numbered(6))
+    add_prices(month, "B", numbered(7), fils: 1_000_000)
   }
 }
 
 fn add_shortage() {
-  for month in ["2026-11", "2026-12"] {
-    add_rice("{month}-05", "A", 6, 1000)
-    add_rice("{month}-05", "B", 3, 1000)
+  for month in [11, 12] {
+    add_prices(month, "A", numbered(6))
+    add_prices(month, "B", [1, 2, 3])
   }
 
-  add_rice("2026-12-20", "B", 3, 4200)
+  add_prices(12, "B", [1, 2, 3], fils: 4200, day: 20)
 }
 
 test "with a range, a mistake isn't believed just because most shops share it" {
@@ -622,7 +636,7 @@ test "with a range, a shortage in one district is a real change" {
 
 test "a range includes its ends, and is for the converted price" {
   for shop, (size, fils) in [(1, 399), (1, 400), (1, 1000), (1, 6000), (5, 30_001)] {
-    Peers.add_own("2026-12-05", "A", "{shop}", "rice", size, fils)
+    add_visit(Visit { month: 12, shop: "{shop}", package: "{size} kg", fils })
   }
 
   report = printed(with_range)
@@ -632,16 +646,16 @@ test "a range includes its ends, and is for the converted price" {
 }
 
 test "a package of over 10,000 dinars is a mistake even if its converted price is in range" {
-  Peers.add_own("2026-12-05", "A", "1", "rice", 10_000, 10_000_000)
-  Peers.add_own("2026-12-05", "A", "2", "rice", 10_000, 10_000_001)
+  add_visit(Visit { month: 12, shop: "1", package: "10000 kg", fils: 10_000_000 })
+  add_visit(Visit { month: 12, shop: "2", package: "10000 kg", fils: 10_000_001 })
   expect printed(with_range).mistakes() == ["own v1"]
 }
 
 test "with a range, a shop that the months disagree about is still left out of the real change" {
-  add_rice("2026-11-05", "A", 3, 5000)
-  add_rice("2026-12-05", "A", 3, 5000)
+  add_prices(11, "A", [1, 2, 3], fils: 5000)
+  add_prices(12, "A", [1, 2, 3], fils: 5000)
   (fils, change) = each((6001, "null, null%"), (20_000, "0, 0.0%"))
-  add_rice("2026-12-20", "A", 1, fils)
+  add_prices(12, "A", [1], fils: fils, day: 20)
   report = printed(with_range)
   expect report.totals() == [15_000, none] and report.real_change(0) == change
 }
@@ -662,7 +676,7 @@ type Fils = Int where 1 <= it <= 20
 
 test "with a range, just the prices outside it are mistakes, whatever other shops ask" (
   ends: (Fils, Fils),
-  visits: List<(Visit, Fils)>,
+  visits: List<(DrawnVisit, Fils)>,
 ) {
   (low, high) = (min(ends.0, ends.1), max(ends.0, ends.1))
   var outside = Set<Text>(), in_a = Set<Text>(), in_b = Set<Text>()
@@ -697,8 +711,8 @@ fn Printed.warnings(self) -> List<Text> {
 }
 
 test "a saved report says that rounding may have inflated it" {
-  add_rice("2026-12-05", "A", 3, 1050)
-  add_rice("2026-12-05", "B", 3, 1050)
+  add_prices(12, "A", [1, 2, 3], fils: 1050)
+  add_prices(12, "B", [1, 2, 3], fils: 1050)
   report = printed(SamplePlan { ..a_and_b, priced_per: "1 g" })
   expect report.totals() == [6000, 6000] and report.text.exit_code == 0
 
@@ -735,10 +749,10 @@ test "a market whose prices are all set aside gets a warning for each month" {
 }
 
 test "shops count toward that warning once each, even for a price of over 10,000 dinars" {
-  add_rice("2026-12-05", "A", 2, 1_000_000)
-  add_rice("2026-12-06", "A", 2, 20_000_000)
-  add_rice("2026-12-05", "B", 2, 1_000_000)
-  Peers.add_partner("2026-12-05", "B", "1", "rice", "25 kg", "25000")
+  add_prices(12, "A", [1, 2], fils: 1_000_000)
+  add_prices(12, "A", [1, 2], fils: 20_000_000, day: 6)
+  add_prices(12, "B", [1, 2], fils: 1_000_000)
+  add_visit(Visit { month: 12, survey: :partner, market: "B", package: "25 kg", fils: 25_000_000 })
   expect printed(with_range).mistake_warnings() == [mistake_warning(3, "B", "2026-12")]
 }
 
@@ -746,6 +760,7 @@ test "shops count toward that warning once each, even for a price of over 10,000
 table Price  | fils: Int {
   absent     | 0
   low        | 1
+  tiny       | 50
   fair       | 1000
   high       | 1_000_000
   over_limit | 10_000_001
@@ -754,7 +769,7 @@ table Price  | fils: Int {
 test "there's a warning just when enough of a market's shops had a price set aside as a mistake" (
   has_range: Bool,
   min_shops: Code,
-  visits: List<(Visit, Price)>,
+  visits: List<(DrawnVisit, Price)>,
 ) {
   ids = visits.map(((visit, price)) => visit.add(price.fils))
   report = printed(SamplePlan {
@@ -797,11 +812,11 @@ fn market_warning(month: Str, markets: Str) -> Text {
 }
 
 test "a market doesn't drop out over a spelling without a warning" {
-  add_rice("2026-12-05", "اربد", 3, 2000)
-  add_rice("2026-12-05", "B", 3, 1000)
-  add_rice("2026-12-05", "Zarqa", 1, 1000)
-  Peers.add_partner("2026-12-05", " ZARQA ", "1", "rice", "1 kg", "1.000")
-  Peers.add_partner("2026-12-05", "Aqaba", "1", "tea", "1 kg", "1.000")
+  add_prices(12, "اربد", [1, 2, 3], fils: 2000)
+  add_prices(12, "B", [1, 2, 3])
+  add_prices(12, "Zarqa", [1])
+  add_visit(Visit { month: 12, survey: :partner, market: " ZARQA " })
+  add_visit(Visit { month: 12, survey: :partner, market: "Aqaba", item: "tea" })
 
   (also_called, total, markets) = each<(List<plan.Name>, Int, Str)>(
     ([], 3000, `zarqa with 2 records, "اربد" with 3 records`),
@@ -834,12 +849,9 @@ test "every market that the plan doesn't know is named once a month, with its re
   sightings: List<Sighting>,
 ) {
   for seen in sightings {
-    date = if seen.is_december { "2026-12-05" } else { "2026-11-05" }
+    month = if seen.is_december { 12 } else { 11 }
     item = if seen.is_rice { "rice" } else { "tea" }
-    match seen.survey {
-      :own => Peers.add_own(date, seen.market.typed, "1", item, 1, 1000)
-      :partner => Peers.add_partner(date, seen.market.typed, "1", item, "1 kg", "1.000")
-    }
+    add_visit(Visit { month, survey: seen.survey, market: seen.market.typed, item })
   }
 
   names = Set.of(Spelling.all.map(market => "{market.named}")).keys().filter(name => name != "")
@@ -885,27 +897,20 @@ table ItemName | text: Str {
   hostile      | "\"rice\"\n\u{1b}[2J\u{202e}"
 }
 
-table Asked | fils: Int {
-  nothing   | 0
-  tiny      | 50
-  usual     | 1000
-  huge      | 1_000_000
-}
-
 // Three shops of each survey ask the same in each month, which gives every kind of warning or none.
-test "whatever is warned of is in both forms of the report" (name: ItemName, asked: [Asked; 4]) {
-  for i, month in ["2026-11", "2026-12"] {
+test "whatever is warned of is in both forms of the report" (name: ItemName, asked: [Price; 4]) {
+  for i, month in [11, 12] {
     for shop in 1..=3 {
-      Peers.add_own("{month}-05", "A", "{shop}", name.text, 1, asked[i].fils)
-      price = money.dinars(asked[i + 2].fils)
-      Peers.add_partner("{month}-05", "B", "{shop}", name.text, "1 kg", price)
+      visit = Visit { month, shop: "{shop}", item: name.text, fils: asked[i].fils }
+      add_visit(visit)
+      add_visit(Visit { ..visit, survey: :partner, market: "B", fils: asked[i + 2].fils })
     }
   }
 
   report = printed(SamplePlan { ..a_and_b, items: [name.text] })
   warnings = report.warnings()
-  if asked.all(price => price == :usual) { expect warnings.is_empty() }
-  if asked.has(:nothing) { expect not warnings.is_empty() }
+  if asked.all(price => price == :fair) { expect warnings.is_empty() }
+  if asked.has(:absent) { expect not warnings.is_empty() }
   expect report.text.exit_code == if report.totals().has(none) { 1 } else { 0 }
   expect not report.text.stdout.contains("\u{1b}")
 }
@@ -913,13 +918,6 @@ test "whatever is warned of is in both forms of the report" (name: ItemName, ask
 // ## Shops to revisit
 
 const only_a = SamplePlan { range: usual_range }
-
-// Each of these shops of ours asks 1.000 for a kilogram of each item, on the 5th.
-fn add_prices(month: Str, market: Str, shops: [Int], items: [Text]) {
-  for shop in shops {
-    for item in items { Peers.add_own("{month}-05", market, "{shop}", item, 1, 1000) }
-  }
-}
 
 // Returns the JSON of each of the `shops` or the `districts`.
 fn Printed.revisit(self, list: Str) -> List<Text> {
@@ -945,11 +943,11 @@ test "with --revisit, the month, the plan and the settings are still checked" {
 }
 
 test "one visit can give a total and a real change, and then there's no shop to revisit" {
-  add_prices("2026-11", "A", [1, 2, 3, 4, 5], ["rice", "sugar"])
-  add_prices("2026-12", "A", [1, 2], ["rice", "sugar"])
-  add_prices("2026-12", "A", [3], ["rice"])
+  add_prices(11, "A", [1, 2, 3, 4, 5], ["rice", "sugar"])
+  add_prices(12, "A", [1, 2], ["rice", "sugar"])
+  add_prices(12, "A", [3])
   is_revisited = each(false, true)
-  if is_revisited { add_prices("2026-12", "A", [4], ["rice", "sugar"]) }
+  if is_revisited { add_prices(12, "A", [4], ["rice", "sugar"]) }
 
   report = printed(SamplePlan { ..only_a, items: ["rice", "sugar"] }, " --revisit")
   expect report.revisit("districts") == [`{"name":"A","total":true,"real_change":true,"gaps":[]}`]
@@ -967,16 +965,13 @@ test "one visit can give a total and a real change, and then there's no shop to 
 }
 
 test "a mistyped shop and a paired one are listed, and a disputed one gives no real change" {
-  add_prices("2026-11", "A", [1, 2, 3], ["rice"])
-  Peers.add_partner("2026-11-05", "A", "P9", "rice", "1 kg", "5.000")
-  for i, fils in [1000, 0, 1_000_000] {
-    Peers.add_own("2026-12-05", "A", "{i + 1}", "rice", 1, fils)
-  }
+  add_prices(11, "A", [1, 2, 3])
+  paired = Visit { month: 11, survey: :partner, shop: "P9", fils: 5000 }
+  add_visit(paired)
+  for i, fils in [1000, 0, 1_000_000] { add_visit(Visit { month: 12, shop: "{i + 1}", fils }) }
 
   is_disputed = each(false, true)
-  if is_disputed {
-    Peers.add_partner("2026-11-20", "A", "P9", "rice", "1 kg", "6.001")
-  }
+  if is_disputed { add_visit(Visit { ..paired, day: 20, fils: 6001 }) }
 
   same_shops = [SameShop { own: "4", partner: "P9" }]
   report = printed(SamplePlan { ..only_a, same_shops }, " --revisit")
@@ -991,11 +986,11 @@ test "a mistyped shop and a paired one are listed, and a disputed one gives no r
 
 test "a visit helps the district that borrows from its market, and not the next one" {
   for market in ["A", "B", "C"] {
-    for month in ["2026-11", "2026-12"] { add_prices(month, market, [1, 2, 3], ["rice"]) }
+    for month in [11, 12] { add_prices(month, market, [1, 2, 3]) }
   }
 
-  add_prices("2026-11", "A", [1, 2, 3], ["sugar"])
-  add_prices("2026-12", "A", [1, 2], ["sugar"])
+  add_prices(11, "A", [1, 2, 3], ["sugar"])
+  add_prices(12, "A", [1, 2], ["sugar"])
   chain = SamplePlan {
     items: ["rice", "sugar"],
     range: usual_range,
@@ -1016,22 +1011,13 @@ test "a visit helps the district that borrows from its market, and not the next 
   ]
 }
 
-fn add_thin_markets() {
+test "a shop is listed for an unusable size, or if it only narrows a gap" {
   for market in ["A", "B"] {
-    add_prices("2026-11", market, [1], ["rice"])
-    add_prices("2026-12", market, [2], ["rice"])
+    add_prices(11, market, [1])
+    add_prices(12, market, [2])
   }
 
-  Peers.own.push(
-    (
-      "2026-12",
-      `{"id": "bag", "date": "2026-12-05", "market": "A", "shop": "3", "item": "rice", "size": 1, "unit": "bag", "fils": 1000}`,
-    )
-  )
-}
-
-test "a shop is listed for an unusable size, or if it only narrows a gap" {
-  add_thin_markets()
+  add_visit(Visit { month: 12, shop: "3", package: "1 bag" })
   report = printed(with_range, " --revisit")
   expect report.revisit("shops") == [
     `{"market":"A","survey":"own","code":"1","items":["rice"]}`,
@@ -1050,11 +1036,13 @@ test "a district with no markets has nulls in its gaps" {
     == `{"shops":[],"districts":[{"name":"A","total":false,"real_change":false,"gaps":[{"item":"rice","source":"missing","market":null,"more_shops":null}]}]}`
 }
 
-test "the rest of the report is the same with or without --revisit" (visits: List<(Visit, Price)>) {
+test "the rest of the report is the same with or without --revisit" (
+  visits: List<(DrawnVisit, Price)>,
+) {
   add_november()
   add_december()
   for (visit, price) in visits { _ = visit.add(price.fils) }
-  add_prices("2026-11", "A", [1, 2, 3], ["rice"])
+  add_prices(11, "A", [1, 2, 3])
 
   policy = each("{small_country}", a_and_b.text())
   with_settings(urls() + secrets(), () => {
@@ -1095,15 +1083,6 @@ test "a plan's households are checked before any setting is needed" {
   })
 }
 
-// Three shops in the market all ask these prices for rice and, if there's a second, for sugar.
-fn add_market(market: Str, prices: [Int]) {
-  for i, fils in prices {
-    for shop in 1..=3 {
-      Peers.add_own("2026-12-05", market, "{shop}", ["rice", "sugar"][i], 1, fils)
-    }
-  }
-}
-
 fn printed_for(items: List<Text>, households: [Int]) -> Printed {
   districts =
     List.filled_by(households.size, i => district(["A", "B", "C"][i], households: households[i]))
@@ -1121,8 +1100,10 @@ fn Printed.last_row(self) -> Text {
 const average_of_a_and_b = `{"districts":["A","B"],"households":400,"household_sizes":[1,4],"total_fils":[5850,23400],"items":[{"name":"rice","cost_fils":[3300,13200],"borrowed_in":[]},{"name":"sugar","cost_fils":[2550,10200],"borrowed_in":[]}]}`
 
 test "the cost for all districts is weighted by their households" {
-  add_market("A", [1000, 800])
-  add_market("B", [1400, 1000])
+  add_prices(12, "A", [1, 2, 3], ["rice"], fils: 1000)
+  add_prices(12, "A", [1, 2, 3], ["sugar"], fils: 800)
+  add_prices(12, "B", [1, 2, 3], ["rice"], fils: 1400)
+  add_prices(12, "B", [1, 2, 3], ["sugar"], fils: 1000)
   report = printed_for(["rice", "sugar"], [300, 100])
   expect report.all_districts() == average_of_a_and_b
   expect report.last_row() == "All districts 5.850 23.400 2 of 2 districts, 400 of 400 households"
@@ -1143,9 +1124,11 @@ test "the cost for all districts is weighted by their households" {
 }
 
 test "a district with no total is left out of the cost for all districts" {
-  add_market("A", [1000, 800])
-  add_market("B", [1400, 1000])
-  add_market("C", [2000])
+  add_prices(12, "A", [1, 2, 3], ["rice"], fils: 1000)
+  add_prices(12, "A", [1, 2, 3], ["sugar"], fils: 800)
+  add_prices(12, "B", [1, 2, 3], ["rice"], fils: 1400)
+  add_prices(12, "B", [1, 2, 3], ["sugar"], fils: 1000)
+  add_prices(12, "C", [1, 2, 3], ["rice"], fils: 2000)
   report = printed_for(["rice", "sugar"], [300, 100, 600])
   expect report.all_districts() == average_of_a_and_b
   expect report.last_row() == "All districts 5.850 23.400 2 of 3 districts, 400 of 1000 households"
@@ -1153,9 +1136,9 @@ test "a district with no total is left out of the cost for all districts" {
 }
 
 test "if no district has a total, there's no cost for all districts" {
-  add_market("A", [1000])
-  add_market("B", [1400])
-  add_market("C", [2000])
+  add_prices(12, "A", [1, 2, 3], ["rice"], fils: 1000)
+  add_prices(12, "B", [1, 2, 3], ["rice"], fils: 1400)
+  add_prices(12, "C", [1, 2, 3], ["rice"], fils: 2000)
   report = printed_for(["rice", "sugar"], [300, 100, 600])
   expect report.all_districts()
     == `{"districts":[],"households":0,"household_sizes":[1,4],"total_fils":[null,null],"items":[{"name":"rice","cost_fils":[null,null],"borrowed_in":[]},{"name":"sugar","cost_fils":[null,null],"borrowed_in":[]}]}`
@@ -1172,8 +1155,8 @@ test "if no district has a total, there's no cost for all districts" {
 }
 
 test "the total for all districts is rounded up" {
-  add_market("A", [1000])
-  add_market("B", [1001])
+  add_prices(12, "A", [1, 2, 3], ["rice"], fils: 1000)
+  add_prices(12, "B", [1, 2, 3], ["rice"], fils: 1001)
   report = printed_for(["rice"], [9, 1])
   expect json.parse(report.all_districts()).at("total_fils").json() == "[3001,12002]"
   expect report.last_row() == "All districts 3.001 12.002 2 of 2 districts, 10 of 10 households"
@@ -1192,7 +1175,7 @@ test "the cost for all districts says where it's borrowed, in the districts that
   for (market, sold) in [("A", 4), ("B", 3), ("C", 2)] {
     for item in items[..sold] {
       fils = if item == "meat" { 9000 } else { 100 }
-      for shop in 1..=3 { Peers.add_own("2026-12-05", market, "{shop}", item, 1, fils) }
+      add_prices(12, market, [1, 2, 3], [item], fils)
     }
   }
 
@@ -1223,11 +1206,11 @@ test "an item's cost for all districts is labeled just when a borrowed price is 
   sells_sugar: [Bool; 2],
 ) {
   items: List<Text> = ["rice", "sugar", "oil", "salt"]
-  add_rice("2026-12-05", "A", 3, 2000)
+  add_prices(12, "A", [1, 2, 3], fils: 2000)
   for i, market in ["B", "C"] {
-    add_prices("2026-12", market, [1, 2, 3], items[2..])
-    if sells_rice[i] { add_prices("2026-12", market, [1, 2, 3], ["rice"]) }
-    if sells_sugar[i] { add_prices("2026-12", market, [1, 2, 3], ["sugar"]) }
+    add_prices(12, market, [1, 2, 3], items[2..])
+    if sells_rice[i] { add_prices(12, market, [1, 2, 3]) }
+    if sells_sugar[i] { add_prices(12, market, [1, 2, 3], ["sugar"]) }
   }
 
   report = printed(SamplePlan { ..two_sizes, items, districts: near_a })
@@ -1240,10 +1223,10 @@ test "an item's cost for all districts is labeled just when a borrowed price is 
 }
 
 test "every other figure is the same with or without households" (
-  visits: List<(Visit, Price)>,
+  visits: List<(DrawnVisit, Price)>,
   households: [plan.Households; 2],
 ) {
-  add_rice("2026-11-05", "A", 3, 1000)
+  add_prices(11, "A", [1, 2, 3])
   for (visit, price) in visits { _ = visit.add(price.fils) }
 
   plain = SamplePlan { ..two_sizes, districts: [district("A"), district("B")] }
@@ -1308,9 +1291,9 @@ fn Printed.left_out(self) -> Text {
 }
 
 test "a rise isn't put down to the shops visited without naming the market that was left out" {
-  for market in ["A1", "A2"] { add_rice("2026-11-05", market, 3, 1000) }
-  for shop in ["1", "2", "4"] { Peers.add_own("2026-12-05", "A1", shop, "rice", 1, 2000) }
-  add_rice("2026-12-05", "A2", 3, 1000)
+  for market in ["A1", "A2"] { add_prices(11, market, [1, 2, 3]) }
+  add_prices(12, "A1", [1, 2, 4], fils: 2000)
+  add_prices(12, "A2", [1, 2, 3])
 
   report = printed(four_markets)
   expect report.source("rice") == "local, 6 shops; change without A1"
@@ -1322,15 +1305,15 @@ test "a rise isn't put down to the shops visited without naming the market that 
 test "a new market is left out too, but not a thin one, nor any if there's no month before" {
   has_november = each(true, false)
   if has_november {
-    for market in ["A1", "A2"] { add_prices("2026-11", market, [1, 2, 3], ["rice", "sugar"]) }
-    add_prices("2026-11", "A4", [1], ["rice", "sugar"])
+    for market in ["A1", "A2"] { add_prices(11, market, [1, 2, 3], ["rice", "sugar"]) }
+    add_prices(11, "A4", [1], ["rice", "sugar"])
   }
 
-  for shop in ["1", "2", "4"] { Peers.add_own("2026-12-05", "A1", shop, "rice", 1, 2000) }
-  add_prices("2026-12", "A1", [1, 2, 3], ["sugar"])
-  add_prices("2026-12", "A2", [1, 2, 3], ["rice", "sugar"])
-  add_rice("2026-12-05", "A3", 3, 1500)
-  add_prices("2026-12", "A4", [1], ["rice", "sugar"])
+  add_prices(12, "A1", [1, 2, 4], fils: 2000)
+  add_prices(12, "A1", [1, 2, 3], ["sugar"])
+  add_prices(12, "A2", [1, 2, 3], ["rice", "sugar"])
+  add_prices(12, "A3", [1, 2, 3], fils: 1500)
+  add_prices(12, "A4", [1], ["rice", "sugar"])
 
   report = printed(SamplePlan { ..four_markets, items: ["rice", "sugar"] })
   expect report.totals() == [7500] and report.source("sugar") == "local, 6 shops"
@@ -1364,7 +1347,7 @@ test "a rise or a fall is only put down to the shops visited if a market is name
   for at, months in markets {
     for i, (round, fils) in months {
       for shop in round.first..=round.last {
-        Peers.add_own("2026-{11 + i}-05", "A{at + 1}", "{shop}", "rice", 1, fils)
+        add_visit(Visit { month: 11 + i, market: "A{at + 1}", shop: "{shop}", fils })
       }
     }
   }
@@ -1420,8 +1403,7 @@ test "a survey that's busy for a moment is asked again" {
 // ones are.
 fn run_on_pages(pages: Int) -> CommandResult {
   for shop in 0..pages * page_size {
-    Peers.add_own("2026-12-05", "A", "{shop}", "rice", 1, 1000)
-    Peers.add_partner("2026-12-05", "A", "{shop}", "rice", "1 kg", "1.000")
+    for survey in surveys.Survey.all { add_visit(Visit { month: 12, survey, shop: "{shop}" }) }
   }
 
   one_server = ["OWN", "PARTNER"].map(survey => "{survey}_SURVEY_URL={peer_address("both")}")

@@ -99,6 +99,7 @@ pub fn SamplePlan.decoded(self) -> Plan { plan.decode(@text()) }
 
 // ## Visits and reports
 
+// One record of a survey, in 2026.
 pub data Visit {
   month: Int,
   day: Int = 5,
@@ -110,10 +111,13 @@ pub data Visit {
   fils: Int = 1000,
 }
 
+pub fn Visit.date(self) -> time.Date {
+  time.Date.of(2026, @month, @day) else panic("that's a date")
+}
+
 fn Visit.row(self, id: Int) -> Row {
-  date = time.Date.of(2026, @month, @day) else panic("that's a date")
   record = Record {
-    date,
+    date: @date(),
     market: @market,
     shop: @shop,
     item: @item,
