@@ -450,24 +450,69 @@ test "a wrong month or plan is refused" {
   })
 }
 
-test "a plan's ranges and pairs are checked before any setting is needed" {
-  in_a = SameShop { own: "1", partner: "7", market: "A" }
-  in_b = SameShop { own: "2", partner: "7", market: "B" }
-  anywhere = SameShop { own: "2", partner: "٧" }
-  (sample, named) = each(
-    (
-      SamplePlan { ..a_and_b, range: SampleRange { min: 400, max: 400 }, same_shops: [in_a, in_b] },
-      "OWN_SURVEY_URL",
-    ),
-    (SamplePlan { ..a_and_b, range: SampleRange { min: 401, max: 400 } }, "plausible_fils"),
-    (SamplePlan { ..a_and_b, same_shops: [SameShop { ..in_a, market: "Zarqa" }] }, "Zarqa"),
-    (SamplePlan { ..a_and_b, same_shops: [in_a, anywhere] }, "twice"),
-  )
+// Runs the command with no settings, and returns what it complains of.
+fn complaint(sample: SamplePlan, arguments: Str = "2026-12") -> Text {
+  var message = ""
   with_settings([], () => {
     write_file("plan.json", sample.text())
-    result = run_command("plan.json 2026-12")
-    expect result.exit_code == 2 and result.stdout == "" and result.stderr.contains(named)
+    result = run_command("plan.json {arguments}")
+    expect result.exit_code == 2 and result.stdout == ""
+    message = result.stderr
   })
+
+  message
+}
+
+fn with_pairs(same_shops: List<SameShop>) -> SamplePlan { SamplePlan { ..a_and_b, same_shops } }
+
+fn with_households(counts: [Int?]) -> SamplePlan {
+  names = ["Irbid", "Mafraq", "Ramtha"]
+  districts = List.filled_by(counts.size, i => district(names[i], households: counts[i]))
+  SamplePlan { ..two_sizes, districts }
+}
+
+fn with_markets(markets: List<Market>, others: List<SampleDistrict> = []) -> SamplePlan {
+  SamplePlan { ..only_a, districts: [SampleDistrict { name: "Irbid", markets }] + others }
+}
+
+// If all else is right, the first thing that's wrong is this setting.
+const accepted = "OWN_SURVEY_URL"
+
+test "a plan is checked before any setting is needed" {
+  in_a = SameShop { own: "1", partner: "7", market: "A" }
+  in_b = SameShop { own: "2", partner: "7", market: "B" }
+  with_hamza = Market { name: "إربد" }
+  without_hamza = Market { name: "اربد" }
+  either = Market { ..with_hamza, also_called: [without_hamza.name] }
+  (sample, named) = each<(SamplePlan, Str)>(
+    (
+      SamplePlan { ..with_pairs([in_a, in_b]), range: SampleRange { min: 400, max: 400 } },
+      accepted,
+    ),
+    (SamplePlan { ..a_and_b, range: SampleRange { min: 401, max: 400 } }, "plausible_fils"),
+    (with_pairs([SameShop { ..in_a, market: "Zarqa" }]), "Zarqa"),
+    (with_pairs([in_a, SameShop { own: "2", partner: "٧" }]), "twice"),
+    (with_households([1, 10_000_000]), accepted),
+    (with_households([300, none, none]), "Mafraq"),
+    (with_households([300, 0]), "households"),
+    (with_households([10_000_001, 100]), "households"),
+    (with_markets([either, Market { name: "B" }]), accepted),
+    (with_markets([with_hamza, without_hamza]), accepted),
+    (with_markets([either, without_hamza]), "twice"),
+    (with_markets([either], [district("Ramtha", nearby: [("اربد", 20)])]), "اربد"),
+  )
+  expect complaint(sample).contains(named)
+}
+
+test "with --revisit, the month, the plan and the settings are still checked" {
+  near_zarqa = SamplePlan { ..only_a, districts: [district("A", nearby: [("Zarqa", 10)])] }
+  (sample, arguments, named) = each(
+    (only_a, "2026-12 --revisit", accepted),
+    (only_a, "2026-12 --json --revisit --set-aside", accepted),
+    (only_a, "2026-13 --revisit", "MONTH"),
+    (near_zarqa, "2026-12 --revisit", "Zarqa"),
+  )
+  expect complaint(sample, arguments).contains(named)
 }
 
 test "a setting that's missing is named" {
@@ -799,8 +844,7 @@ test "there's a warning just when enough of a market's shops had a price set asi
 
 // The district has the markets إربد, which the surveys may also call by these names, and B.
 fn irbid(also_called: List<plan.Name> = []) -> SamplePlan {
-  markets = [Market { name: "إربد", also_called }, Market { name: "B" }]
-  SamplePlan { range: usual_range, districts: [SampleDistrict { name: "Irbid", markets }] }
+  with_markets([Market { name: "إربد", also_called }, Market { name: "B" }])
 }
 
 fn Printed.market_warnings(self) -> List<Text> {
@@ -872,24 +916,6 @@ test "every market that the plan doesn't know is named once a month, with its re
   expect printed(irbid()).market_warnings() == expected
 }
 
-test "markets' spellings are checked before any setting is needed" {
-  with_hamza = Market { name: "إربد" }
-  without = Market { name: "اربد" }
-  either = Market { ..with_hamza, also_called: [without.name] }
-  (markets, others, named) = each<(List<Market>, List<SampleDistrict>, Str)>(
-    ([either, Market { name: "B" }], [], "OWN_SURVEY_URL"),
-    ([with_hamza, without], [], "OWN_SURVEY_URL"),
-    ([either, without], [], "twice"),
-    ([either], [district("Ramtha", nearby: [("اربد", 20)])], "اربد"),
-  )
-  districts = [SampleDistrict { name: "Irbid", markets }] + others
-  with_settings([], () => {
-    write_file("plan.json", SamplePlan { range: usual_range, districts }.text())
-    result = run_command("plan.json 2026-12")
-    expect result.exit_code == 2 and result.stdout == "" and result.stderr.contains(named)
-  })
-}
-
 table ItemName | text: Str {
   plain        | "rice"
   two_words    | "long rice"
@@ -925,21 +951,6 @@ fn Printed.revisit(self, list: Str) -> List<Text> {
   var entries = List<Text>()
   for entry in report.at("revisit").at(list).items() { entries.push(entry.json()) }
   entries
-}
-
-test "with --revisit, the month, the plan and the settings are still checked" {
-  near_zarqa = SamplePlan { ..only_a, districts: [district("A", nearby: [("Zarqa", 10)])] }
-  (arguments, sample, named) = each(
-    ("2026-12 --revisit", only_a, "OWN_SURVEY_URL"),
-    ("2026-12 --json --revisit --set-aside", only_a, "OWN_SURVEY_URL"),
-    ("2026-13 --revisit", only_a, "MONTH"),
-    ("2026-12 --revisit", near_zarqa, "Zarqa"),
-  )
-  with_settings([], () => {
-    write_file("plan.json", sample.text())
-    result = run_command("plan.json {arguments}")
-    expect result.exit_code == 2 and result.stdout == "" and result.stderr.contains(named)
-  })
 }
 
 test "one visit can give a total and a real change, and then there's no shop to revisit" {
@@ -1066,22 +1077,6 @@ fn without_revisits(output: Str) -> Text {
 // ## All districts
 
 const two_sizes = SamplePlan { household_sizes: [1, 4] }
-
-test "a plan's households are checked before any setting is needed" {
-  (households, named) = each<(List<Int?>, Str)>(
-    ([1, 10_000_000], "OWN_SURVEY_URL"),
-    ([300, none, none], "Mafraq"),
-    ([300, 0], "households"),
-    ([10_000_001, 100], "households"),
-  )
-  names = ["Irbid", "Mafraq", "Ramtha"]
-  districts = List.filled_by(households.size, i => district(names[i], households: households[i]))
-  with_settings([], () => {
-    write_file("plan.json", SamplePlan { ..two_sizes, districts }.text())
-    result = run_command("plan.json 2026-12")
-    expect result.exit_code == 2 and result.stdout == "" and result.stderr.contains(named)
-  })
-}
 
 fn printed_for(items: List<Text>, households: [Int]) -> Printed {
   districts =
