@@ -1,154 +1,21 @@
 // These tests run the real main against two fake surveys, on a simulated network and clock.
 import json
 import server/scenarios {
-  Behavior, CommandResult, FakeResponse, PeerRequest, PeerResponse, Peers, peer_address,
-  run_command, set_peer, set_peer_behavior, start_command, write_file,
+  Behavior, CommandResult, PeerResponse, Peers, peer_address, run_command, set_peer,
+  set_peer_behavior, start_command, write_file,
 }
-import ./money
+import ./end_to_end/fake_surveys {
+  Code, DrawnVisit, FakeSurveys, Price, add_prices, add_visit, drawn_pair, numbered, page_size,
+  secrets, urls,
+}
+import ./end_to_end/outputs { Printed, printed }
 import ./plan { Market, SameShop }
 import ./samples {
   SampleDistrict, SamplePlan, SampleRange, SampleRules, Visit, district, district_with, usual_range,
 }
 
 with scenarios
-
-// ## The fake surveys
-
-const page_size = 4
-
-// Each survey's records, as their month and their JSON. The next calls get the `refusals` as
-// statuses. Every call whose query has the name and value in `broken_page` gets a 503. Each page
-// gets the statuses in `first_replies` before it's sent, where 0 is a dropped connection.
-shared type FakeSurveys {
-  own: List<(Text, Text)> = [],
-  partner: List<(Text, Text)> = [],
-  refusals: List<Int> = [],
-  broken_page: (Text, Text)? = none,
-  broken_calls: Int = 0,
-  first_replies: List<Int> = [],
-  tries: Map<Text, Int> = Map(),
-}
-
-FakeSurveys is Peers {
-  fn respond(edit self, request: PeerRequest) -> FakeResponse {
-    if @refusals.pop() is some(status) { return FakeResponse { status } }
-    if @broken_page is some((name, value)) and request.query.get(name) == value {
-      @broken_calls += 1
-      return FakeResponse { status: 503 }
-    }
-
-    edit tries = @tries.get_or_insert("{request.query}", 0)
-    tries += 1
-    if @first_replies.get(tries - 1) is some(status) { return FakeResponse { status } }
-
-    token = request.header("authorization")
-    key = request.header("x-api-key")
-    if request.peer == "own" or (request.peer == "both" and request.route.has("prices")) {
-      expect key is none  // Neither survey ever sees the other's secret.
-      if token != "Bearer own-secret" { return FakeResponse { status: 401 } }
-      own_page(@own, request.query)
-    } else {
-      expect token is none
-      if key != "partner-secret" { return FakeResponse { status: 401 } }
-      partner_page(@partner, request.query)
-    }
-  }
-}
-
 with Peers = FakeSurveys {}
-
-fn in_month(records: [(Text, Text)], month: Str) -> List<Text> {
-  records.filter(record => record.0 == month).map(record => record.1)
-}
-
-fn own_page(all: [(Text, Text)], query: Map<Text, Text>) -> FakeResponse {
-  records = in_month(all, query["month"])
-  start = (query.get("cursor") else "0").to_int() else panic("a cursor is one that was sent")
-  end = min(start + page_size, records.size)
-  var page = json.object().put("total", records.size).raw_list("records", records[start..end])
-  if end < records.size { page = page.put("next", "{end}") }
-  FakeResponse { body: page.finish() }
-}
-
-fn partner_page(all: [(Text, Text)], query: Map<Text, Text>) -> FakeResponse {
-  records = in_month(all, query["from"][..7])
-  start = ((query["page"].to_int() else panic("a page is a number")) - 1) * page_size
-  page = json.object()
-    .put("count", records.size)
-    .put("pages", records.size.ceil_div(page_size))
-    .raw_list("results", records[start..].first_items(page_size))
-  FakeResponse { body: page.finish() }
-}
-
-fn FakeSurveys.add_own(
-  edit self,
-  date: Str,
-  market: Str,
-  shop: Str,
-  item: Str,
-  package: Str,
-  fils: Int,
-) {
-  (size, some(unit)) = package.cut(' ') else panic("a package has a size and a unit")
-  record = json.object()
-    .put("id", "v{@own.size}")
-    .put("date", date)
-    .put("market", market)
-    .put("shop", shop)
-    .put("item", item)
-    .raw("size", size)
-    .put("unit", unit)
-    .put("fils", fils)
-  @own.push((date[..7], record.finish()))
-}
-
-fn FakeSurveys.add_partner(
-  edit self,
-  date: Str,
-  market: Str,
-  shop: Str,
-  item: Str,
-  package: Str,
-  price: Str,
-) {
-  record = json.object()
-    .put("id", @partner.size)
-    .put("date", date)
-    .put("market", market)
-    .put("outlet", shop)
-    .put("commodity", item)
-    .put("package", package)
-    .put("price", price)
-    .put("currency", "JOD")
-  @partner.push((date[..7], record.finish()))
-}
-
-fn add_visit(visit: Visit) {
-  Visit { market, shop, item, package, fils, .. } = visit
-  date = "{visit.date()}"
-  match visit.survey {
-    :own => Peers.add_own(date, market, shop, item, package, fils)
-    :partner => Peers.add_partner(date, market, shop, item, package, money.dinars(fils))
-  }
-}
-
-// Each of these shops of ours asks the same for a kilogram of each item.
-fn add_prices(
-  month: Int,
-  market: Str,
-  shops: [Int],
-  items: [Text] = ["rice"],
-  fils: Int = 1000,
-  day: Int = 5,
-) {
-  for shop in shops {
-    for item in items {
-      add_visit(Visit { month, day, market, shop: "{shop}", item, fils })
-    }
-  }
-}
-
-fn numbered(shops: Size) -> List<Int> { List.filled_by(shops, i => i + 1) }
 
 // ## A small country
 
@@ -195,29 +62,20 @@ fn add_december() {
   Peers.add_partner("2026-12-09", "Zaatari", "P4", "Tea", "250 g", "1.900")
 }
 
-fn secrets() -> List<Text> {
-  ["OWN_SURVEY_TOKEN=own-secret", "PARTNER_SURVEY_KEY=partner-secret"]
-}
-
-fn urls() -> List<Text> {
-  ["OWN_SURVEY_URL={peer_address("own")}", "PARTNER_SURVEY_URL={peer_address("partner")}"]
-}
-
-fn with_settings(variables: [Text], scene: fn()) {
+// Runs the scene on a machine that has the command, these settings and the file plan.json.
+pub fn with_settings(variables: [Text], plan_text: Str, scene: fn()) {
   lines = variables.map(line => line[..])
-  scenarios.run(
-    main,
-    autostart: false,
-    settings: lines,
-    files: [("plan.json", small_country)],
-    scene,
-  )
+  scenarios.run(main, autostart: false, settings: lines, files: [("plan.json", plan_text)], scene)
 }
 
-fn with_surveys(scene: fn()) {
+pub fn with_plan(plan_text: Str, scene: fn()) {
+  with_settings(urls() + secrets(), plan_text, scene)
+}
+
+fn with_small_country(scene: fn()) {
   add_november()
   add_december()
-  with_settings(urls() + secrets(), scene)
+  with_plan(small_country, scene)
 }
 
 // ## Tests
@@ -225,13 +83,13 @@ fn with_surveys(scene: fn()) {
 const sample_report: Str = embed "../test/golden/report.txt"
 
 test "the report on a small country" {
-  with_surveys(() => {
+  with_small_country(() => {
     expect run_command("plan.json 2026-12") == CommandResult { exit_code: 1, stdout: sample_report }
   })
 }
 
 test "it exits with 0 if every district has a total" {
-  with_surveys(() => {
+  with_small_country(() => {
     for shop in ["K1", "K2"] {
       Peers.add_own("2026-12-20", "Karama", shop, "eggs", "30 pc", 4000)
     }
@@ -242,7 +100,7 @@ test "it exits with 0 if every district has a total" {
 
 test "without last month's records there are still totals, but no changes" {
   add_december()
-  with_settings(urls() + secrets(), () => {
+  with_plan(small_country, () => {
     row = run_command("plan.json 2026-12").stdout
       .lines()
       .filter(line => line.starts_with("Irbid"))[1]
@@ -262,8 +120,7 @@ test "other shops can't turn a district's unchanged records into a real change" 
     add_prices(month, "A", [1, 2, 3], fils: 3900, day: 20)
   }
 
-  with_settings(urls() + secrets(), () => {
-    write_file("plan.json", SamplePlan { ..a_and_b, per_person: "1 kg" }.text())
+  with_plan(SamplePlan { ..a_and_b, per_person: "1 kg" }.text(), () => {
     report = json.parse(run_command("plan.json 2026-12 --json").stdout)
     expect report.at("districts").item(0).at("changes").json()
       == `[{"people":1,"real_fils":null,"real_percent":null,"from_shops_visited_fils":null}]`
@@ -271,7 +128,7 @@ test "other shops can't turn a district's unchanged records into a real change" 
 }
 
 test "the JSON has the same figures, with nulls for what's missing" {
-  with_surveys(() => {
+  with_small_country(() => {
     result = run_command("plan.json 2026-12 --json")
     expect result.exit_code == 1
 
@@ -301,13 +158,13 @@ test "it can list the records that were set aside" {
     partner  1    duplicate visit      rice in Ramtha at 0.700 per 1 kg
     partner  3    likely unit mistake  rice in Ramtha at 950.000 per 1 kg
     """
-  with_surveys(() => {
+  with_small_country(() => {
     expect run_command("plan.json 2026-12 --set-aside").stdout.contains("\n\n{listed}\n\n")
   })
 }
 
 test "a record that can't be read is listed, and changes no figure" {
-  with_surveys(() => {
+  with_small_country(() => {
     Peers.own.push(("2026-12", `{"id": "torn"}`))
     Peers.partner.push(("2026-12", `{"id": 99, "date": "yesterday"}`))
     result = run_command("plan.json 2026-12 --set-aside")
@@ -321,7 +178,7 @@ test "a record that can't be read is listed, and changes no figure" {
 }
 
 test "January is compared with December, and a fall has its sign" {
-  with_surveys(() => {
+  with_small_country(() => {
     for shop in ["R1", "R2"] {
       Peers.add_own("2027-01-31", "Ramtha", shop, "rice", "1 kg", 850)
       Peers.add_own("2027-01-31", "Ramtha", shop, "eggs", "30 pc", 3150)
@@ -356,8 +213,7 @@ test "the largest basket is reported, even when the two parts of its change pull
     }
   }
 
-  with_settings(urls() + secrets(), () => {
-    write_file("plan.json", largest.text())
+  with_plan(largest.text(), () => {
     expect run_command("plan.json 2026-12").stdout.contains("  {sign}15469000000000000.000  ")
     expect run_command("plan.json 2026-12 --json").stdout
       .contains("\"from_shops_visited_fils\": {sign.trim_prefix("+")}15469000000000000000\n")
@@ -365,7 +221,7 @@ test "the largest basket is reported, even when the two parts of its change pull
 }
 
 test "a survey's text can't send control codes to the terminal" {
-  with_surveys(() => {
+  with_small_country(() => {
     Peers.add_own("2026-12-03", "Ramtha", "R1", "\u{1b}[2Jtea", "1 kg", 900)
     listing = run_command("plan.json 2026-12 --set-aside").stdout
     expect listing.contains("[2Jtea") and not listing.contains("\u{1b}")
@@ -373,7 +229,7 @@ test "a survey's text can't send control codes to the terminal" {
 }
 
 test "a month with no records has no totals, and a warning for each survey" {
-  with_surveys(() => {
+  with_small_country(() => {
     result = run_command("plan.json 2025-06")
     expect result.exit_code == 1 and result.stdout.count("MISSING") == 6
     expect result.stderr.contains("no price from the own survey was used for 2025-06")
@@ -398,8 +254,7 @@ fn water_total(priced_per: Str, prices: [Int]) -> (Int, Bool) {
   }
 
   var total = 0, is_warned = false
-  with_settings(urls() + secrets(), () => {
-    write_file("plan.json", water.text())
+  with_plan(water.text(), () => {
     result = run_command("plan.json 2026-12 --json")
     report = json.parse(result.stdout)
     total = report.at("districts").item(0).at("current").at("total_fils").item(0).int()
@@ -435,7 +290,7 @@ test "a cost is within about 2% of what the shops charge, or there's a warning" 
 }
 
 test "a wrong month or plan is refused" {
-  with_surveys(() => {
+  with_small_country(() => {
     expect run_command("plan.json 2026-13").exit_code == 2
     expect run_command("plan.json 0000-01")
       == CommandResult { exit_code: 2, stderr: "basics: there's no month before 0000-01\n" }
@@ -453,8 +308,7 @@ test "a wrong month or plan is refused" {
 // Runs the command with no settings, and returns what it complains of.
 fn complaint(sample: SamplePlan, arguments: Str = "2026-12") -> Text {
   var message = ""
-  with_settings([], () => {
-    write_file("plan.json", sample.text())
+  with_settings([], sample.text(), () => {
     result = run_command("plan.json {arguments}")
     expect result.exit_code == 2 and result.stdout == ""
     message = result.stderr
@@ -517,54 +371,20 @@ test "with --revisit, the month, the plan and the settings are still checked" {
 
 test "a setting that's missing is named" {
   name = each("OWN_SURVEY_URL", "OWN_SURVEY_TOKEN", "PARTNER_SURVEY_URL", "PARTNER_SURVEY_KEY")
-  with_settings((urls() + secrets()).filter(line => not line.starts_with(name)), () => {
-    result = run_command("plan.json 2026-12")
-    expect result.exit_code == 2 and result.stdout == "" and result.stderr.contains(name)
-  })
+  with_settings(
+    (urls() + secrets()).filter(line => not line.starts_with(name)),
+    small_country,
+    () => {
+      result = run_command("plan.json 2026-12")
+      expect result.exit_code == 2 and result.stdout == "" and result.stderr.contains(name)
+    },
+  )
 }
 
 // ## Which shops count
 
 const a_and_b = SamplePlan { districts: [district("A"), district("B")] }
 const with_range = SamplePlan { ..a_and_b, range: usual_range }
-
-data Printed { text: CommandResult, json: CommandResult }
-
-// Returns both forms of the report for 2026-12. Each of the options begins with a space.
-fn printed(sample: SamplePlan, options: Str = "") -> Printed {
-  var both: Printed? = none
-  with_settings(urls() + secrets(), () => {
-    write_file("plan.json", sample.text())
-    both = Printed {
-      text: run_command("plan.json 2026-12{options}"),
-      json: run_command("plan.json 2026-12 --json{options}"),
-    }
-  })
-
-  both else panic("the scene was run")
-}
-
-// Returns each district's total for one person.
-fn Printed.totals(self) -> List<Int?> {
-  report = json.parse(@json.stdout)
-  var totals = List<Int?>()
-  for district in report.at("districts").items() {
-    totals.push(district.at("current").at("total_fils").item(0).opt_int())
-  }
-
-  totals
-}
-
-// Returns how many shops each district's price is from.
-fn Printed.shops(self) -> List<Int> {
-  report = json.parse(@json.stdout)
-  var shops = List<Int>()
-  for district in report.at("districts").items() {
-    shops.push(district.at("current").at("items").item(0).at("shops").opt_int() else 0)
-  }
-
-  shops
-}
 
 test "two markets that both number their shops from 1 each keep their prices" {
   add_prices(12, "A", [1, 2, 3])
@@ -594,26 +414,6 @@ test "one shop's code, typed in three ways, doesn't make a median" {
   expect printed(a_and_b).totals() == [none, none]
 }
 
-type Code = Int where 1 <= it <= 3
-type Day = Int where 1 <= it <= 2
-
-// A visit in December. There are few shops and days, so that repeats and ties are common.
-data DrawnVisit { survey: surveys.Survey, is_in_a: Bool, code: Code, day: Day }
-
-// Records this price for a kilogram of rice, and returns the record's survey and id.
-fn DrawnVisit.add(self, fils: Int) -> Text {
-  market = if @is_in_a { "A" } else { "B" }
-  add_visit(Visit { month: 12, day: @day, survey: @survey, market, shop: "{@code}", fils })
-  if @survey == :own { "own v{Peers.own.size - 1}" } else { "partner {Peers.partner.size - 1}" }
-}
-
-const drawn_pair = SameShop { own: "1", partner: "2" }
-
-// Returns which of its market's shops it was, if the plan has that pair.
-fn DrawnVisit.paired_shop(self) -> Text {
-  if @survey == :partner and @code == 2 { "own 1" } else { "{@survey} {@code}" }
-}
-
 test "every shop that's visited counts once in its own market" (visits: List<DrawnVisit>) {
   var in_a = Set<Text>(), in_b = Set<Text>()
   for visit in visits {
@@ -627,26 +427,6 @@ test "every shop that's visited counts once in its own market" (visits: List<Dra
 }
 
 // ## Which prices are believed
-
-// Returns a district's real change for one person, in fils and as a percentage.
-fn Printed.real_change(self, district: Size) -> Text {
-  report = json.parse(@json.stdout)
-  change = report.at("districts").item(district).at("changes").item(0)
-  "{change.at("real_fils").json()}, {change.at("real_percent").json()}%"
-}
-
-// Returns the survey and the id of each of the month's likely unit mistakes.
-fn Printed.mistakes(self) -> List<Text> {
-  report = json.parse(@json.stdout)
-  var mistakes = List<Text>()
-  for row in report.at("records").item(0).at("set_aside").items() {
-    if row.at("reason").text() == "unit_mistake" {
-      mistakes.push("{row.at("survey").text()} {row.at("id").text()}")
-    }
-  }
-
-  mistakes
-}
 
 // Most of the shops are recorded in dinars where fils were meant.
 fn add_majority_mistake() {
@@ -711,7 +491,7 @@ test "the report's rules state each range" {
     "mistake.\n- For rice, a likely unit mistake is instead any price outside 0.400 to 6.000 per 1 kg.\n- A"
   )
 
-  document = json.parse(report.json.stdout)
+  document = report.document()
   expect document.at("rules").at("plausible_fils").json() == `{"rice":{"min":400,"max":6000}}`
   expect document.at("rules").at("min_shops").int() == 3
 }
@@ -742,19 +522,6 @@ test "with a range, just the prices outside it are mistakes, whatever other shop
 
 // ## Warnings
 
-// Returns the warnings, once it has checked that standard error, the text and the JSON agree.
-fn Printed.warnings(self) -> List<Text> {
-  expect @text.stderr == @json.stderr and @text.exit_code == @json.exit_code
-  logged = @text.stderr.lines().map(line => "{line.trim_prefix("basics: warning: ")}")
-
-  opening = logged.map(warning => "- {warning}\n").join("")
-  expect @text.stdout.starts_with(
-    if logged.is_empty() { "Cost of the basket" } else { "Warnings\n{opening}\nCost of the basket" }
-  )
-  expect json.parse(@json.stdout).at("warnings").decode<List<Text>>() == logged
-  logged
-}
-
 test "a saved report says that rounding may have inflated it" {
   add_prices(12, "A", [1, 2, 3], fils: 1050)
   add_prices(12, "B", [1, 2, 3], fils: 1050)
@@ -763,10 +530,6 @@ test "a saved report says that rounding may have inflated it" {
 
   warning = "rounding may overstate the cost of rice for 2026-12"
   expect report.text.stdout.contains(warning) and report.json.stdout.contains(warning)
-}
-
-fn Printed.mistake_warnings(self) -> List<Text> {
-  @warnings().filter(warning => warning.contains("unit mistake"))
 }
 
 fn mistake_warning(shops: Int, market: Str, month: Str) -> Text {
@@ -778,18 +541,18 @@ test "with no range, a shortage that's set aside gets a warning" {
   report = printed(a_and_b)
   expect report.text.exit_code == 0
   expect report.totals() == [3000, 3000] and report.real_change(1) == "0, 0.0%"
-  expect report.mistake_warnings() == [mistake_warning(3, "B", "2026-12")]
+  expect report.warnings_about("unit mistake") == [mistake_warning(3, "B", "2026-12")]
 }
 
 test "with a range, a shortage gets no such warning" {
   add_shortage()
-  expect printed(with_range).mistake_warnings() == []
+  expect printed(with_range).warnings_about("unit mistake") == []
 }
 
 test "a market whose prices are all set aside gets a warning for each month" {
   add_majority_mistake()
   (sample, shops, market) = each((with_range, 7, "B"), (a_and_b, 6, "A"))
-  expect printed(sample).mistake_warnings()
+  expect printed(sample).warnings_about("unit mistake")
     == [mistake_warning(shops, market, "2026-12"), mistake_warning(shops, market, "2026-11")]
 }
 
@@ -798,17 +561,7 @@ test "shops count toward that warning once each, even for a price of over 10,000
   add_prices(12, "A", [1, 2], fils: 20_000_000, day: 6)
   add_prices(12, "B", [1, 2], fils: 1_000_000)
   add_visit(Visit { month: 12, survey: :partner, market: "B", package: "25 kg", fils: 25_000_000 })
-  expect printed(with_range).mistake_warnings() == [mistake_warning(3, "B", "2026-12")]
-}
-
-// The last is set aside before it's compared with anything, since it's over 10,000 dinars.
-table Price  | fils: Int {
-  absent     | 0
-  low        | 1
-  tiny       | 50
-  fair       | 1000
-  high       | 1_000_000
-  over_limit | 10_000_001
+  expect printed(with_range).warnings_about("unit mistake") == [mistake_warning(3, "B", "2026-12")]
 }
 
 test "there's a warning just when enough of a market's shops had a price set aside as a mistake" (
@@ -839,16 +592,12 @@ test "there's a warning just when enough of a market's shops had a price set asi
     }
   }
 
-  expect report.mistake_warnings() == expected
+  expect report.warnings_about("unit mistake") == expected
 }
 
 // The district has the markets إربد, which the surveys may also call by these names, and B.
 fn irbid(also_called: List<plan.Name> = []) -> SamplePlan {
   with_markets([Market { name: "إربد", also_called }, Market { name: "B" }])
-}
-
-fn Printed.market_warnings(self) -> List<Text> {
-  @warnings().filter(warning => warning.contains("unknown market"))
 }
 
 fn market_warning(month: Str, markets: Str) -> Text {
@@ -868,7 +617,7 @@ test "a market doesn't drop out over a spelling without a warning" {
   )
   report = printed(irbid(also_called))
   expect report.totals() == [total] and report.text.exit_code == 0
-  expect report.market_warnings() == [market_warning("2026-12", markets)]
+  expect report.warnings_about("unknown market") == [market_warning("2026-12", markets)]
 }
 
 // What a survey writes for a market, and how a warning names it if it's unknown. They're in the
@@ -913,7 +662,7 @@ test "every market that the plan doesn't know is named once a month, with its re
     if not markets.is_empty() { expected.push(market_warning(month, markets.join(", "))) }
   }
 
-  expect printed(irbid()).market_warnings() == expected
+  expect printed(irbid()).warnings_about("unknown market") == expected
 }
 
 table ItemName | text: Str {
@@ -945,14 +694,6 @@ test "whatever is warned of is in both forms of the report" (name: ItemName, ask
 
 const only_a = SamplePlan { range: usual_range }
 
-// Returns the JSON of each of the `shops` or the `districts`.
-fn Printed.revisit(self, list: Str) -> List<Text> {
-  report = json.parse(@json.stdout)
-  var entries = List<Text>()
-  for entry in report.at("revisit").at(list).items() { entries.push(entry.json()) }
-  entries
-}
-
 test "one visit can give a total and a real change, and then there's no shop to revisit" {
   add_prices(11, "A", [1, 2, 3, 4, 5], ["rice", "sugar"])
   add_prices(12, "A", [1, 2], ["rice", "sugar"])
@@ -960,7 +701,7 @@ test "one visit can give a total and a real change, and then there's no shop to 
   is_revisited = each(false, true)
   if is_revisited { add_prices(12, "A", [4], ["rice", "sugar"]) }
 
-  report = printed(SamplePlan { ..only_a, items: ["rice", "sugar"] }, " --revisit")
+  report = printed(SamplePlan { ..only_a, items: ["rice", "sugar"] }, "--revisit")
   expect report.revisit("districts") == [`{"name":"A","total":true,"real_change":true,"gaps":[]}`]
   if is_revisited {
     expect report.revisit("shops") == []
@@ -985,7 +726,7 @@ test "a mistyped shop and a paired one are listed, and a disputed one gives no r
   if is_disputed { add_visit(Visit { ..paired, day: 20, fils: 6001 }) }
 
   same_shops = [SameShop { own: "4", partner: "P9" }]
-  report = printed(SamplePlan { ..only_a, same_shops }, " --revisit")
+  report = printed(SamplePlan { ..only_a, same_shops }, "--revisit")
   expect report.revisit("shops") == [
     `{"market":"A","survey":"own","code":"3","items":["rice"]}`,
     `{"market":"A","survey":"own","code":"4","items":["rice"]}`,
@@ -1013,7 +754,7 @@ test "a visit helps the district that borrows from its market, and not the next 
     rules: SampleRules { max_borrowed_percent: 50 },
   }
 
-  report = printed(chain, " --revisit")
+  report = printed(chain, "--revisit")
   expect report.revisit("shops") == [`{"market":"A","survey":"own","code":"3","items":["sugar"]}`]
   expect report.revisit("districts") == [
     `{"name":"A","total":true,"real_change":true,"gaps":[]}`,
@@ -1029,7 +770,7 @@ test "a shop is listed for an unusable size, or if it only narrows a gap" {
   }
 
   add_visit(Visit { month: 12, shop: "3", package: "1 bag" })
-  report = printed(with_range, " --revisit")
+  report = printed(with_range, "--revisit")
   expect report.revisit("shops") == [
     `{"market":"A","survey":"own","code":"1","items":["rice"]}`,
     `{"market":"A","survey":"own","code":"3","items":["rice"]}`,
@@ -1042,8 +783,8 @@ test "a shop is listed for an unusable size, or if it only narrows a gap" {
 }
 
 test "a district with no markets has nulls in its gaps" {
-  report = printed(SamplePlan { ..only_a, districts: [district_with("A", [])] }, " --revisit")
-  expect json.parse(report.json.stdout).at("revisit").json()
+  report = printed(SamplePlan { ..only_a, districts: [district_with("A", [])] }, "--revisit")
+  expect report.document().at("revisit").json()
     == `{"shops":[],"districts":[{"name":"A","total":false,"real_change":false,"gaps":[{"item":"rice","source":"missing","market":null,"more_shops":null}]}]}`
 }
 
@@ -1056,8 +797,7 @@ test "the rest of the report is the same with or without --revisit" (
   add_prices(11, "A", [1, 2, 3])
 
   policy = each("{small_country}", a_and_b.text())
-  with_settings(urls() + secrets(), () => {
-    write_file("plan.json", policy)
+  with_plan(policy, () => {
     for form in ["--set-aside", "--json"] {
       plain = run_command("plan.json 2026-12 {form}")
       result = run_command("plan.json 2026-12 {form} --revisit")
@@ -1082,14 +822,6 @@ fn printed_for(items: List<Text>, households: [Int]) -> Printed {
   districts =
     List.filled_by(households.size, i => district(["A", "B", "C"][i], households: households[i]))
   printed(SamplePlan { ..two_sizes, items, districts })
-}
-
-fn Printed.all_districts(self) -> Text { json.parse(@json.stdout).at("all_districts").json() }
-
-// Returns the last row of the first table, with one space between its words.
-fn Printed.last_row(self) -> Text {
-  (table_of_totals, _) = @text.stdout.cut_text("\n\nChange since")
-  (table_of_totals.lines().last() else "").words().list().join(" ")
 }
 
 const average_of_a_and_b = `{"districts":["A","B"],"households":400,"household_sizes":[1,4],"total_fils":[5850,23400],"items":[{"name":"rice","cost_fils":[3300,13200],"borrowed_in":[]},{"name":"sugar","cost_fils":[2550,10200],"borrowed_in":[]}]}`
@@ -1230,7 +962,7 @@ test "every other figure is the same with or without households" (
     districts: [district("A", households: households[0]), district("B", households: households[1])],
   }
 
-  with_settings(urls() + secrets(), () => {
+  with_plan(plain.text(), () => {
     for form in ["--set-aside", "--json"] {
       write_file("plan.json", plain.text())
       before = run_command("plan.json 2026-12 --revisit {form}")
@@ -1268,21 +1000,6 @@ fn words_by_line(output: Str) -> List<Text> {
 const four_markets = SamplePlan {
   range: usual_range,
   districts: [district_with("A", ["A1", "A2", "A3", "A4"])],
-}
-
-// Returns the cells of a row that aren't empty.
-fn Printed.row(self, heading: Str, name: Str) -> List<Text> {
-  section = @text.stdout.split_text("\n\n").first_where(part => part.starts_with(heading))
-    else panic("the report has that table")
-  row = section.split('\n').first_where(line => line.starts_with("{name}  "))
-    else panic("the table has that row")
-  row.split_text("  ").map(cell => "{cell.trim()}").filter(cell => not cell.is_empty())
-}
-
-fn Printed.source(self, item: Str) -> Text { @row("A  ", item).last() else "" }
-
-fn Printed.left_out(self) -> Text {
-  json.parse(@json.stdout).at("districts").item(0).at("left_out_of_change").json()
 }
 
 test "a rise isn't put down to the shops visited without naming the market that was left out" {
@@ -1348,7 +1065,7 @@ test "a rise or a fall is only put down to the shops visited if a market is name
   }
 
   report = printed(four_markets)
-  change = json.parse(report.json.stdout).at("districts").item(0).at("changes").item(0).json()
+  change = report.document().at("districts").item(0).at("changes").item(0).json()
   if json.parse(change).at("from_shops_visited_fils").opt_int() is some(fils) and fils != 0 {
     expect report.source("rice").contains("; change without A")
     expect report.row("Change since", "A").last() == "a market left out for 1 of 1 items"
@@ -1361,7 +1078,7 @@ test "a rise or a fall is only put down to the shops visited if a market is name
 test "if either survey can't be read, there's no report" {
   survey = each("own", "partner")
   trouble = each<PeerResponse>(:status(401), :status(404), :status(503), :stall, :drop, :down)
-  with_surveys(() => {
+  with_small_country(() => {
     set_peer(survey, trouble)
     result = run_command("plan.json 2026-12")
     expect result.exit_code == 3 and result.stdout == ""
@@ -1377,7 +1094,7 @@ test "if a later page or the month before can't be read in four tries, there's n
     ("month", "2026-11", "own survey for 2026-11"),
     ("from", "2026-11-01", "partner survey for 2026-11"),
   )
-  with_surveys(() => {
+  with_small_country(() => {
     Peers.broken_page = ("{name}", "{value}")
     result = run_command("plan.json 2026-12")
     expect result.exit_code == 3 and result.stdout == ""
@@ -1387,7 +1104,7 @@ test "if a later page or the month before can't be read in four tries, there's n
 }
 
 test "a survey that's busy for a moment is asked again" {
-  with_surveys(() => {
+  with_small_country(() => {
     Peers.refusals = [429, 500, 503]
     expect run_command("plan.json 2026-12") == CommandResult { exit_code: 1, stdout: sample_report }
   })
@@ -1403,8 +1120,7 @@ fn run_on_pages(pages: Int) -> CommandResult {
 
   one_server = ["OWN", "PARTNER"].map(survey => "{survey}_SURVEY_URL={peer_address("both")}")
   var result: CommandResult? = none
-  with_settings(one_server + secrets(), () => {
-    write_file("plan.json", only_a.text())
+  with_settings(one_server + secrets(), only_a.text(), () => {
     result = run_command("plan.json 2026-12")
   })
 
@@ -1444,7 +1160,7 @@ test "no page gets a fifth try" (troubles: [Trouble; 4]) {
 }
 
 test "a reply that isn't a page is refused" {
-  with_surveys(() => {
+  with_small_country(() => {
     set_peer_behavior(each("own", "partner"), Behavior {
       body: each("<html>", `{}`, `{"total": 1`),
     })
@@ -1455,7 +1171,7 @@ test "a reply that isn't a page is refused" {
 }
 
 test "a survey that sends the same page forever is refused" {
-  with_surveys(() => {
+  with_small_country(() => {
     set_peer_behavior("own", Behavior {
       body: `{"total": 9, "records": [{"id": "a"}], "next": "0"}`,
     })
@@ -1468,7 +1184,7 @@ test "a survey that sends the same page forever is refused" {
 }
 
 test "whatever fails, a report is whole or the run says that it isn't" {
-  with_surveys(() => {
+  with_small_country(() => {
     result = simulate(() => run_command("plan.json 2026-12"))
     match result.exit_code {
       1 => expect result.stdout == sample_report
@@ -1484,7 +1200,7 @@ test "whatever fails, a report is whole or the run says that it isn't" {
 }
 
 test "a report that can't be printed is an error" {
-  with_surveys(() => {
+  with_small_country(() => {
     process = start_command("plan.json 2026-12")
     process.close_output()
     expect process.wait_for_exit(1m) == 4
