@@ -19,7 +19,7 @@ fn average_of(items: List<Text>, places: [Place]) -> Average {
 }
 
 test "with no households, there's no average" {
-  expect of_districts(samples.report_on(SamplePlan { range: usual_range }, [])) is none
+  expect of_districts(samples.report_on(samples.ranged_a, [])) is none
 }
 
 test "a district with no total doesn't count, even for the items that it has" {

@@ -1,6 +1,4 @@
-import ./samples { SamplePlan, SampleRules, Visit, district_with, usual_range }
-
-const rice_plan = SamplePlan { range: usual_range }
+import ./samples { SamplePlan, SampleRules, Visit, district_with, ranged_a, usual_range }
 
 fn listed(sample: SamplePlan, visits: [Visit]) -> List<Text> {
   shops = choose(samples.report_on(sample, visits)).shops
@@ -12,17 +10,17 @@ fn in_november(shops: [Str], item: Str = "rice") -> List<Visit> {
 }
 
 test "of shops that owe the same, the later ones are struck off" {
-  expect listed(rice_plan, in_november(["5", "4", "3", "2", "1"])) == ["A 1", "A 2", "A 3"]
+  expect listed(ranged_a, in_november(["5", "4", "3", "2", "1"])) == ["A 1", "A 2", "A 3"]
 }
 
 test "shops that owe fewer items are struck off first" {
   visits = in_november(["1", "2", "3", "4", "5"]) + in_november(["3", "4", "5"], "sugar")
-  expect listed(SamplePlan { ..rice_plan, items: ["rice", "sugar"] }, visits)
+  expect listed(SamplePlan { ..ranged_a, items: ["rice", "sugar"] }, visits)
     == ["A 3", "A 4", "A 5"]
 }
 
 test "a shop is listed even if it only changes which market a gap names" {
-  sample = SamplePlan { ..rice_plan, districts: [district_with("A", ["A", "B"])] }
+  sample = SamplePlan { ..ranged_a, districts: [district_with("A", ["A", "B"])] }
   expect listed(sample, [Visit { month: 11 }, Visit { month: 12, market: "B" }]) == ["A 1"]
 }
 

@@ -97,6 +97,11 @@ pub fn SamplePlan.text(self) -> Text {
 
 pub fn SamplePlan.decoded(self) -> Plan { plan.decode(@text()) }
 
+// These are the plans that most tests start from. One person needs 3 kg of rice.
+pub const a_and_b = SamplePlan { districts: [district("A"), district("B")] }
+pub const ranged_a_and_b = SamplePlan { ..a_and_b, range: usual_range }
+pub const ranged_a = SamplePlan { range: usual_range }
+
 // ## Visits and reports
 
 // One record of a survey, in 2026.
