@@ -4,7 +4,9 @@ import server/scenarios { CommandResult, Peers, run_command, write_file }
 import ./end_to_end/fake_surveys { FakeSurveys, secrets, urls }
 import ./end_to_end/small_country { small_country, with_small_country }
 import ./plan { Market, SameShop }
-import ./samples { SampleDistrict, SamplePlan, SampleRange, a_and_b, district, ranged_a }
+import ./samples {
+  SampleDistrict, SamplePlan, SampleRange, SampleRules, a_and_b, district, ranged_a,
+}
 
 with scenarios
 with Peers = FakeSurveys {}
@@ -68,6 +70,15 @@ test "a plan is checked before any setting is needed" {
   with_hamza = Market { name: "إربد" }
   without_hamza = Market { name: "اربد" }
   either = Market { ..with_hamza, also_called: [without_hamza.name] }
+  near_a_twice = district("B", nearby: [("A", 10), ("A", 20)])
+  water = SamplePlan { items: ["water"], priced_per: "18.9 l", per_person: "0.09 m3" }
+  extreme_rules = SampleRules {
+    min_shops: 1,
+    unit_mistake_factor: 2,
+    max_borrow_km: 0,
+    max_borrowed_percent: 100,
+  }
+
   (sample, named) = each<(SamplePlan, Str)>(
     (
       SamplePlan { ..with_pairs([in_a, in_b]), range: SampleRange { min: 400, max: 400 } },
@@ -84,6 +95,10 @@ test "a plan is checked before any setting is needed" {
     (with_markets([with_hamza, without_hamza]), accepted),
     (with_markets([either, without_hamza]), "twice"),
     (with_markets([either], [district("Ramtha", nearby: [("اربد", 20)])]), "اربد"),
+    (SamplePlan { districts: [district("A"), near_a_twice] }, "twice"),
+    (SamplePlan { rules: SampleRules { unit_mistake_factor: 1 } }, "unit_mistake_factor"),
+    (SamplePlan { ..water, priced_per: "0.0189 m3", per_person: "90 l" }, "priced_per"),
+    (SamplePlan { ..water, rules: extreme_rules }, accepted),
   )
   expect complaint(sample).contains(named)
 }

@@ -26,6 +26,13 @@ test "it follows the cursor, and a bad record doesn't spoil its page" {
   expect http.sent.all(call => call.header("accept") == "application/json")
 }
 
+test "a null size and unit, or a blank price, is unreadable" {
+  (from, to) =
+    each((`4.5, "unit": "kg", "fils": 4250`, `null, "unit": null, "fils": null`), ("4250", `""`))
+  raw = json.RawJson.read_json(sack.replace(from, to)) else panic("that's JSON")
+  expect content_of(raw) is :unreadable(_)
+}
+
 test "a record with no id can't be counted, so the survey is refused" {
   with Http = web.FakeHttp { replies: [reply(1, [`{"item": "rice"}`], "null")] } {
     expect december_rows() fails json.Error { path: "id", .. }

@@ -113,7 +113,7 @@ pub data Visit {
   shop: Text = "1",
   item: Text = "rice",
   package: Text = "1 kg",
-  fils: Int = 1000,
+  fils: Int? = 1000,
 }
 
 pub fn Visit.date(self) -> time.Date {

@@ -59,6 +59,7 @@ LASTING = {
     "half a page of its true length": lambda body: reply(body[:20], "Content-Length: 20"),
     "whole, but not a page": lambda body: reply(b"{}"),
     "not UTF-8": lambda body: reply(body.replace("ر".encode(), b"\xd8")),
+    "whole, after a byte order mark": lambda body: reply(b"\xef\xbb\xbf" + body),
     "over 16 MB": lambda body: reply(body + b" " * (16 << 20)),
     "not found": lambda body: reply(b"{", status=404),
 }

@@ -28,6 +28,20 @@ test "other shops can't turn a district's unchanged records into a real change" 
   })
 }
 
+test "which of a shop's packages was priced last can show as a real change" {
+  for (month, small_bag_day) in [(11, 5), (12, 8)] {
+    add_prices(month, "A", [1, 2, 3], day: small_bag_day)
+    for shop in ["1", "2", "3"] {
+      add_visit(Visit { month, shop, package: "5 kg", fils: 4000 })
+    }
+  }
+
+  report = printed(SamplePlan {})
+  expect report.row("Change since", "A")
+    == ["A", "1", "2.400", "0.000", "+0.600", "+25.0%", "3.000"]
+  expect report.reasons() == ["duplicate", "duplicate", "duplicate"] and report.text.exit_code == 0
+}
+
 test "the largest basket is reported, even when the two parts of its change pull apart" {
   set_time_limit(120s)
   largest = SamplePlan {

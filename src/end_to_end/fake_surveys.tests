@@ -91,7 +91,7 @@ pub fn FakeSurveys.add_own(
   shop: Str,
   item: Str,
   package: Str,
-  fils: Int,
+  fils: Int?,
 ) {
   (size, some(unit)) = package.cut(' ') else panic("a package has a size and a unit")
   record = json.object()
@@ -102,7 +102,7 @@ pub fn FakeSurveys.add_own(
     .put("item", item)
     .raw("size", size)
     .put("unit", unit)
-    .put("fils", fils)
+    .raw("fils", fils.map(known => "{known}") else "null")
   @own.push((date[..7], record.finish()))
 }
 
@@ -130,9 +130,10 @@ pub fn FakeSurveys.add_partner(
 pub fn add_visit(visit: Visit) {
   Visit { market, shop, item, package, fils, .. } = visit
   date = "{visit.date()}"
+  dinars = fils.map(known => money.dinars(known)) else ""
   match visit.survey {
     :own => Peers.add_own(date, market, shop, item, package, fils)
-    :partner => Peers.add_partner(date, market, shop, item, package, money.dinars(fils))
+    :partner => Peers.add_partner(date, market, shop, item, package, dinars)
   }
 }
 

@@ -46,6 +46,11 @@ pub fn Printed.real_change(self, district: Size) -> Text {
   "{change.at("real_fils").json()}, {change.at("real_percent").json()}%"
 }
 
+// Returns the reason for each of the month's records that was set aside.
+pub fn Printed.reasons(self) -> List<Text> {
+  @document().at("records").item(0).at("set_aside").items().map(row => row.at("reason").text())
+}
+
 // Returns the survey and the id of each of the month's likely unit mistakes.
 pub fn Printed.mistakes(self) -> List<Text> {
   @document().at("records").item(0).at("set_aside").items().filter_map(row => {

@@ -101,6 +101,30 @@ test "a shop is listed for an unusable size, or if it only narrows a gap" {
   ]
 }
 
+test "a shop that has run out counts at its last price, and isn't listed" {
+  add_prices(11, "A", [1, 2, 3])
+  add_prices(12, "A", [1, 2, 3], day: 1)
+  for shop in ["1", "2", "3"] { add_visit(Visit { month: 12, day: 28, shop, fils: none }) }
+
+  report = printed(SamplePlan {}, "--revisit")
+  expect report.row("Change since", "A") == ["A", "1", "3.000", "0.000", "0.000", "0.0%", "3.000"]
+  expect report.reasons() == ["no_price", "no_price", "no_price"]
+  expect report.revisit("shops") == [] and report.text.exit_code == 0
+}
+
+test "a size with four decimals is unreadable in our survey, so only the partner's shop is listed" {
+  add_prices(12, "A", [1, 2])
+  pound = Visit { month: 12, shop: "3", package: "0.4536 kg", fils: 454 }
+  add_visit(pound)
+  add_visit(Visit { ..pound, survey: :partner })
+
+  report = printed(SamplePlan {}, "--revisit")
+  expect report.reasons() == ["unreadable", "unusable_size"]
+  expect report.totals() == [none] and report.text.exit_code == 1
+  expect report.revisit("shops")
+    == [`{"market":"A","survey":"partner","code":"3","items":["rice"]}`]
+}
+
 test "a district with no markets has nulls in its gaps" {
   report = printed(SamplePlan { ..ranged_a, districts: [district_with("A", [])] }, "--revisit")
   expect report.document().at("revisit").json()

@@ -36,6 +36,15 @@ test "one shop's code, typed in three ways, doesn't make a median" {
   expect printed(a_and_b).totals() == [none, none]
 }
 
+test "2 and 02 are two shops" {
+  for (shop, fils) in [("1", 1000), ("2", 3000), ("02", 3000)] {
+    add_visit(Visit { month: 12, shop, fils })
+  }
+
+  report = printed(SamplePlan {})
+  expect report.totals() == [9000] and report.reasons() == [] and report.text.exit_code == 0
+}
+
 test "every shop that's visited counts once in its own market" (visits: List<DrawnVisit>) {
   var in_a = Set<Text>(), in_b = Set<Text>()
   for visit in visits {
