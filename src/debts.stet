@@ -1,6 +1,6 @@
 // Finds the prices that shops owe for the month, which another visit could still collect.
 import ./cleaning { Shop }
-import ./intake { ShopItem }
+import ./intake { Reason }
 import ./plan { Plan }
 import ./reports { Report }
 
@@ -26,7 +26,9 @@ pub fn debtors(report: Report) -> List<Debtor> {
   claim every debtor in result { is_owed(debtor, report) }
 
   current = report.months.current
-  refused = shops_by_item(current.mistaken.union(current.unsized), report.policy.basket.size)
+  mistaken = current.shops_set_aside(:unit_mistake)
+  unsized = current.shops_set_aside(:unusable_size)
+  unpriced = current.shops_set_aside(:no_price)
   var by_shop = Map<Shop, List<Debt>>()
   for item, previous in report.months.previous.by_item {
     invariant every shop, debts in by_shop {
@@ -36,7 +38,7 @@ pub fn debtors(report: Report) -> List<Debtor> {
     // A shop is supposed to ask last month's price again, as its latest visit. So only a mistake of
     // last month's can dispute it, by being near that same price.
     disputed = previous.disputed_by(previous, report.policy.rules.unit_mistake_factor)
-    for shop in owing(item, refused[item], report) {
+    for shop in owing(item, mistaken[item].union(unsized[item]), unpriced[item], report) {
       invariant every debtor, debts in by_shop {
         every debt in debts { owes(debtor, debt.item, report) }
       }
@@ -49,10 +51,14 @@ pub fn debtors(report: Report) -> List<Debtor> {
   in_order(by_shop.map((shop, debts) => Debtor { shop, debts }), report.policy)
 }
 
-// Returns the shops that owe an item, given those whose price for it was refused this month.
-fn owing(item: Size, refused: Set<Shop>, report: Report) -> Set<Shop> {
+// Returns the shops that owe an item, given those whose price for it was refused this month, and
+// those that had none.
+fn owing(item: Size, refused: Set<Shop>, unpriced: Set<Shop>, report: Report) -> Set<Shop> {
   proved require item < report.policy.basket.size
   proved require every shop: Shop { refused.has(shop) == was_refused(shop, item, report) }
+  proved require every shop: Shop {
+    unpriced.has(shop) == was_set_aside(shop, item, :no_price, report)
+  }
 
   claim every shop: Shop { result.has(shop) == owes(shop, item, report) }
 
@@ -62,37 +68,9 @@ fn owing(item: Size, refused: Set<Shop>, report: Report) -> Set<Shop> {
     shops.has(shop) == (refused.has(shop) or report.months.previous.by_item[item].kept.has(shop))
   }
 
-  current = report.months.current
-  shops.retain(shop => {
-    not current.by_item[item].kept.has(shop)
-      and not current.unpriced.has(ShopItem { shop, position: item })
-  })
-
+  kept = report.months.current.by_item[item].kept
+  shops.retain(shop => not kept.has(shop) and not unpriced.has(shop))
   shops
-}
-
-fn shops_by_item(records: Set<ShopItem>, basket_size: Size) -> List<Set<Shop>> {
-  claim result.size == basket_size
-  claim every position, shops in result {
-    every shop: Shop { shops.has(shop) == records.has(ShopItem { shop, position }) }
-  }
-
-  var by_item = List.filled(basket_size, Set<Shop>())
-  for record in records {
-    invariant every position, shops in by_item {
-      every shop: Shop {
-        shops.has(shop)
-          == (records.has(ShopItem { shop, position })
-            and not _rest.has(ShopItem { shop, position }))
-      }
-    }
-
-    edit shops =
-      by_item.get(record.position) else panic("a refused price is for an item of the basket")
-    shops.add(record.shop)
-  }
-
-  by_item
 }
 
 fn in_order(unsorted: [Debtor], policy: Plan) -> List<Debtor> {
@@ -120,11 +98,15 @@ spec fn owes(shop: Shop, item: Size, report: Report) -> Bool {
   previous = report.months.previous.by_item.get(item) else return false
   current = report.months.current.by_item.get(item) else return false
   not current.kept.has(shop)
-    and not report.months.current.unpriced.has(ShopItem { shop, position: item })
+    and not was_set_aside(shop, item, :no_price, report)
     and (previous.kept.has(shop) or was_refused(shop, item, report))
 }
 
 spec fn was_refused(shop: Shop, item: Size, report: Report) -> Bool {
-  record = ShopItem { shop, position: item }
-  report.months.current.mistaken.has(record) or report.months.current.unsized.has(record)
+  was_set_aside(shop, item, :unit_mistake, report)
+    or was_set_aside(shop, item, :unusable_size, report)
+}
+
+spec fn was_set_aside(shop: Shop, item: Size, reason: Reason, report: Report) -> Bool {
+  intake.lists_price(report.months.current.set_aside, shop, item, reason)
 }

@@ -17,19 +17,19 @@ pub table Reason | label: Str {
   unreadable     | "unreadable"
 }
 
-// The `detail` of an unknown market is its name, as the survey wrote it.
-pub data SetAside { survey: Survey, id: Text, reason: Reason, detail: Text }
+// A row that isn't used. `detail` is for people to read, and code goes by the `subject`.
+pub data SetAside { survey: Survey, id: Text, reason: Reason, detail: Text, subject: Subject }
 
-// A shop, and the position in the basket of an item that it was asked about.
-pub data ShopItem { shop: Shop, position: Size }
+// What it is about a row that can't be used.
+pub type Subject =
+  | whole_row
+  | market(key: Text)                  // a market that the plan doesn't know, as it's matched
+  | price(shop: Shop, position: Size)  // a known shop's price for an item of the basket
 
 pub data Month {
   month: time.YearMonth,
   by_item: List<Cleaned>,  // in the basket's order
   set_aside: List<SetAside>,
-  mistaken: Set<ShopItem>,  // where a price was set aside as a likely unit mistake, by any rule
-  unsized: Set<ShopItem>,   // where one was set aside for its package size
-  unpriced: Set<ShopItem>,  // where a record had no price
 }
 
 pub fn assemble(policy: Plan, month: time.YearMonth, rows: [Row]) -> Month {
@@ -57,7 +57,6 @@ pub fn assemble(policy: Plan, month: time.YearMonth, rows: [Row]) -> Month {
 
   names = Names.new(policy)
   var quotes = List.filled(policy.basket.size, List<Quote>()), set_aside = List<SetAside>()
-  var mistaken = Set<ShopItem>(), unsized = Set<ShopItem>(), unpriced = Set<ShopItem>()
   for done, row in rows {
     invariant quotes.sum(seen => seen.size) + set_aside.size == done
     invariant every earlier in rows[..done] {
@@ -69,23 +68,15 @@ pub fn assemble(policy: Plan, month: time.YearMonth, rows: [Row]) -> Month {
       seen == quotes_for(position, policy, month, rows[..done])
     }
 
-    (position, quote) = quote_from(
-      row, month, policy.basket, names,
-    ) catch Refusal { reason, detail, source } {
-      set_aside.push(SetAside { survey: row.survey, id: row.id, reason, detail })
-      if source is some(known) {
-        if reason == :unit_mistake { mistaken.add(known) }
-        if reason == :unusable_size { unsized.add(known) }
-        if reason == :no_price { unpriced.add(known) }
-      }
-
+    (position, quote) = quote_from(row, month, policy.basket, names) catch entry {
+      set_aside.push(entry)
       continue
     }
 
     quotes[position].push(quote)
   }
 
-  spec refused = set_aside
+  spec without_quotes = set_aside
   var by_item = List<Cleaned>()
   for position, item in policy.basket {
     invariant by_item.sum(cleaned => cleaned.kept.size)
@@ -93,7 +84,7 @@ pub fn assemble(policy: Plan, month: time.YearMonth, rows: [Row]) -> Month {
         + set_aside.size
       == rows.size
     invariant by_item.size == position
-    invariant refused.is_prefix_of(set_aside)
+    invariant without_quotes.is_prefix_of(set_aside)
     invariant every cleaned in by_item {
       are_listed(cleaned.duplicates, :duplicate, set_aside)
         and are_listed(cleaned.mistakes, :unit_mistake, set_aside)
@@ -107,13 +98,12 @@ pub fn assemble(policy: Plan, month: time.YearMonth, rows: [Row]) -> Month {
 
     cleaned =
       cleaning.clean(quotes[position], policy.rules.unit_mistake_factor, item.plausible_fils)
-    set_aside.append(cleaned.duplicates.map(quote => left_out(quote, item, :duplicate)))
-    set_aside.append(cleaned.mistakes.map(quote => left_out(quote, item, :unit_mistake)))
-    mistaken.extend(cleaned.mistakes.map(quote => ShopItem { shop: quote.shop, position }))
+    set_aside.append(cleaned.duplicates.map(quote => left_out(quote, item, position, :duplicate)))
+    set_aside.append(cleaned.mistakes.map(quote => left_out(quote, item, position, :unit_mistake)))
     by_item.push(cleaned)
   }
 
-  Month { month, by_item, set_aside, mistaken, unsized, unpriced }
+  Month { month, by_item, set_aside }
 }
 
 spec fn are_listed(quotes: [Quote], reason: Reason, set_aside: [SetAside]) -> Bool {
@@ -124,9 +114,10 @@ spec fn are_listed(quotes: [Quote], reason: Reason, set_aside: [SetAside]) -> Bo
   }
 }
 
-fn left_out(quote: Quote, item: Item, reason: Reason) -> SetAside {
+fn left_out(quote: Quote, item: Item, position: Size, reason: Reason) -> SetAside {
   detail = "{item.name} in {quote.shop.market} at {money.dinars(quote.price)} per {item.priced_per}"
-  SetAside { survey: quote.survey, id: quote.id, reason, detail }
+  subject = Subject.price(quote.shop, position)
+  SetAside { survey: quote.survey, id: quote.id, reason, detail, subject }
 }
 
 // Returns how many of a survey's rows were used.
@@ -141,10 +132,45 @@ pub fn Month.used_from(self, survey: Survey) -> Int {
   used
 }
 
-// There's a source if the row's shop and item are known, and its price is what's refused.
-data Refusal { reason: Reason, detail: Text, source: ShopItem? = none }
+// Returns, for each item of the basket, the shops that had a price for it set aside for this
+// reason.
+pub fn Month.shops_set_aside(self, reason: Reason) -> List<Set<Shop>> {
+  claim result.size == @by_item.size
+  claim every position, shops in result {
+    every shop: Shop {
+      shops.has(shop) == lists_price(@set_aside, shop, position, reason)
+    }
+  }
 
-fn refuse(reason: Reason, detail: Str) -> Refusal { Refusal { reason, detail } }
+  var by_item = List.filled(@by_item.size, Set<Shop>())
+  for done, entry in @set_aside {
+    invariant every position, shops in by_item {
+      every shop: Shop {
+        shops.has(shop) == lists_price(@set_aside[..done], shop, position, reason)
+      }
+    }
+
+    if entry.reason == reason and entry.subject is :price(shop, position) {
+      edit shops = by_item.get(position) else panic("a price is for an item of the basket")
+      shops.add(shop)
+    }
+  }
+
+  by_item
+}
+
+pub spec fn lists_price(set_aside: [SetAside], shop: Shop, position: Size, reason: Reason) -> Bool {
+  set_aside.any(entry => entry.reason == reason and entry.subject == :price(shop, position))
+}
+
+fn refused(
+  row: Row,
+  reason: Reason,
+  take detail: Text,
+  take subject: Subject = :whole_row,
+) -> SetAside {
+  SetAside { survey: row.survey, id: row.id, reason, detail, subject }
+}
 
 // Returns the item's position in the basket, and the row's price for it.
 fn quote_from(row: Row, month: time.YearMonth, basket: [Item], names: Names) -> (Size, Quote) {
@@ -155,17 +181,19 @@ fn quote_from(row: Row, month: time.YearMonth, basket: [Item], names: Names) -> 
 
   record = match row.content {
     :record(record) => record
-    :unreadable(why) => fail refuse(:unreadable, why)
+    :unreadable(why) => fail refused(row, :unreadable, why)
   }
 
-  if record.date.year_month() != month { fail refuse(:other_month, "{record.date}") }
-  position = names.items.get(plan.key(record.item)) else fail refuse(:not_in_basket, record.item)
-  market =
-    names.markets.get(plan.key(record.market)) else fail refuse(:unknown_market, record.market)
-  shop =
-    names.shop(row.survey, market, record.shop) else fail refuse(:unreadable, "the shop is blank")
-  price = converted_price(record, basket[position]) catch refusal {
-    fail Refusal { ..refusal, source: ShopItem { shop, position } }
+  if record.date.year_month() != month { fail refused(row, :other_month, "{record.date}") }
+  position =
+    names.items.get(plan.key(record.item)) else fail refused(row, :not_in_basket, record.item)
+  market_key = plan.key(record.market)
+  market = names.markets.get(market_key)
+    else fail refused(row, :unknown_market, record.market, :market(market_key))
+  shop = names.shop(row.survey, market, record.shop)
+    else fail refused(row, :unreadable, "the shop is blank")
+  price = converted_price(record, basket[position]) catch BadPrice { reason, detail } {
+    fail refused(row, reason, detail, :price(shop, position))
   }
 
   (position, Quote { survey: row.survey, id: row.id, date: record.date, shop, price })
@@ -196,6 +224,8 @@ pub spec fn quotes_for(position: Int, policy: Plan, month: time.YearMonth, rows:
   })
 }
 
+data BadPrice { reason: Reason, detail: Text }
+
 // Returns the record's price for the size that the item is priced per.
 fn converted_price(record: surveys.Record, item: Item) -> Price {
   // A price is accepted just when it can be converted, and the same amount of the item then costs
@@ -213,11 +243,13 @@ fn converted_price(record: surveys.Record, item: Item) -> Price {
 
   // Enumerators write 0 for an item that's out of stock.
   fils = record.fils else 0
-  if fils <= 0 { fail refuse(:no_price, "{item.name} in {record.market}") }
+  if fils <= 0 {
+    fail BadPrice { reason: :no_price, detail: "{item.name} in {record.market}" }
+  }
 
   size = comparable_size(record.package, item) else {
     detail = "{record.package} of {item.name}, which is priced per {item.priced_per}"
-    fail refuse(:unusable_size, detail)
+    fail BadPrice { reason: :unusable_size, detail }
   }
 
   if Price.of(fils) is some(paid) {
@@ -225,7 +257,8 @@ fn converted_price(record: surveys.Record, item: Item) -> Price {
     if Price.of(converted) is some(price) { return price }
   }
 
-  fail refuse(:unit_mistake, "{item.name} in {record.market} at {money.dinars(fils)} per {size}")
+  detail = "{item.name} in {record.market} at {money.dinars(fils)} per {size}"
+  fail BadPrice { reason: :unit_mistake, detail }
 }
 
 spec fn price_for(item: Item, record: surveys.Record) -> Price? {

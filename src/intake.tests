@@ -74,6 +74,19 @@ test "each record that can't be used says why" {
     == "dated in another month: 2025-12-01"
 }
 
+test "a record that's set aside has its market or its shop, as it's matched" {
+  eggs = Record { ..rice(), shop: "P9", item: "eggs", package: "30 pc" }
+  month = assembled([
+    (:own, Record { ..rice(), item: "tea" }),
+    (:own, Record { ..rice(), market: " AMMAN" }),
+    (:partner, Record { ..eggs, fils: none }),
+  ])
+  shop = Shop { survey: :own, market: "Ramtha", code: "r1" }
+  expect month.set_aside.map(row => row.subject) == [:whole_row, :market("amman"), :price(shop, 1)]
+  expect month.shops_set_aside(:no_price).map(shops => shops.keys()) == [[], [shop]]
+  expect month.shops_set_aside(:unit_mistake).all(shops => shops.is_empty())
+}
+
 test "a size isn't guessed, or converted between measures" {
   package = each("1 bag", "1 l")
   expect why(Record { ..rice(), package })

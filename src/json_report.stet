@@ -6,7 +6,7 @@ import ./averages { Average }
 import ./bills
 import ./changes { Percent }
 import ./costings { Costing }
-import ./intake { Month, SetAside }
+import ./intake { Month, Reason }
 import ./outlooks { Outlook }
 import ./plan { Nearby, Plan, PriceRange, Rules }
 import ./reports { DistrictReport, Report }
@@ -95,6 +95,8 @@ data Records is Json {
   used_from_partner: Int,
   set_aside: List<SetAside>,
 }
+
+data SetAside { survey: Survey, id: Text, reason: Reason, detail: Text }
 
 data Revisit { shops: List<ShopToRevisit>, districts: List<Outlook> }
 data ShopToRevisit { market: Text, survey: Survey, code: Text, items: List<Text> }
@@ -231,7 +233,9 @@ fn records(month: Month) -> Records {
     month: month.month,
     used_from_own: month.used_from(:own),
     used_from_partner: month.used_from(:partner),
-    set_aside: month.set_aside,
+    set_aside: month.set_aside.map(row => {
+      SetAside { survey: row.survey, id: row.id, reason: row.reason, detail: row.detail }
+    }),
   }
 }
 

@@ -30,15 +30,13 @@ pub fn about(assembled: Month, policy: Plan) -> List<LogLine> {
   }
 
   // So many mistakes in one market may be a real shortage, or the only prices that are right.
-  var mistaken_shops = Map<(Size, Text), Int>()
-  for mistake in assembled.mistaken {
-    mistaken_shops.increment((mistake.position, mistake.shop.market))
-  }
-
+  mistaken = assembled.shops_set_aside(:unit_mistake)
   markets = policy.districts.flat_map(district => district.markets)
   for i, item in policy.basket {
+    var by_market = Map<Text, Int>()
+    for shop in mistaken[i] { by_market.increment(shop.market) }
     for market in markets {
-      if mistaken_shops.get((i, market.name)) is some(shops) and shops >= policy.rules.min_shops {
+      if by_market.get(market.name) is some(shops) and shops >= policy.rules.min_shops {
         warnings.push(
           "{shops} of the shops in {market.name} had a price for {item.name} set aside as a likely unit mistake for {month}"
         )
@@ -53,7 +51,7 @@ pub fn about(assembled: Month, policy: Plan) -> List<LogLine> {
 fn unknown_markets(assembled: Month) -> LogLine? {
   var records = Map<Text, Int>()
   for row in assembled.set_aside {
-    if row.reason == :unknown_market { records.increment(plan.key(row.detail)) }
+    if row.subject is :market(key) { records.increment(key) }
   }
 
   if records.is_empty() { return none }
