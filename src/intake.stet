@@ -32,94 +32,6 @@ pub data Month {
   set_aside: List<SetAside>,
 }
 
-pub fn assemble(policy: Plan, month: time.YearMonth, rows: [Row]) -> Month {
-  // Every row is either used or set aside.
-  claim result.by_item.sum(cleaned => cleaned.kept.size) + result.set_aside.size == rows.size
-  claim result.by_item.size == policy.basket.size and result.month == month
-
-  // Each item is cleaned by the plan's factor and its own range, from just the rows that price it.
-  claim every position, cleaned in result.by_item {
-    cleaned.quotes == quotes_for(position, policy, month, rows)
-      and cleaned.factor == policy.rules.unit_mistake_factor
-      and cleaned.range == policy.basket[position].plausible_fils
-  }
-
-  // A row that gives no quote is listed, and so is each quote that isn't kept, with its reason.
-  claim every row in rows {
-    read_as(row, policy, month) is not none
-      or result.set_aside.any(entry => entry.survey == row.survey and entry.id == row.id)
-  }
-
-  claim every cleaned in result.by_item {
-    are_listed(cleaned.duplicates, :duplicate, result.set_aside)
-      and are_listed(cleaned.mistakes, :unit_mistake, result.set_aside)
-  }
-
-  names = Names.new(policy)
-  var quotes = List.filled(policy.basket.size, List<Quote>()), set_aside = List<SetAside>()
-  for done, row in rows {
-    invariant quotes.sum(seen => seen.size) + set_aside.size == done
-    invariant every earlier in rows[..done] {
-      read_as(earlier, policy, month) is not none
-        or set_aside.any(entry => entry.survey == earlier.survey and entry.id == earlier.id)
-    }
-
-    invariant every position, seen in quotes {
-      seen == quotes_for(position, policy, month, rows[..done])
-    }
-
-    (position, quote) = quote_from(row, month, policy.basket, names) catch entry {
-      set_aside.push(entry)
-      continue
-    }
-
-    quotes[position].push(quote)
-  }
-
-  spec without_quotes = set_aside
-  var by_item = List<Cleaned>()
-  for position, item in policy.basket {
-    invariant by_item.sum(cleaned => cleaned.kept.size)
-        + quotes[position..].sum(seen => seen.size)
-        + set_aside.size
-      == rows.size
-    invariant by_item.size == position
-    invariant without_quotes.is_prefix_of(set_aside)
-    invariant every cleaned in by_item {
-      are_listed(cleaned.duplicates, :duplicate, set_aside)
-        and are_listed(cleaned.mistakes, :unit_mistake, set_aside)
-    }
-
-    invariant every i, cleaned in by_item {
-      cleaned.quotes == quotes[i]
-        and cleaned.factor == policy.rules.unit_mistake_factor
-        and cleaned.range == policy.basket[i].plausible_fils
-    }
-
-    cleaned =
-      cleaning.clean(quotes[position], policy.rules.unit_mistake_factor, item.plausible_fils)
-    set_aside.append(cleaned.duplicates.map(quote => left_out(quote, item, position, :duplicate)))
-    set_aside.append(cleaned.mistakes.map(quote => left_out(quote, item, position, :unit_mistake)))
-    by_item.push(cleaned)
-  }
-
-  Month { month, by_item, set_aside }
-}
-
-spec fn are_listed(quotes: [Quote], reason: Reason, set_aside: [SetAside]) -> Bool {
-  every quote in quotes {
-    set_aside.any(
-      entry => entry.survey == quote.survey and entry.id == quote.id and entry.reason == reason
-    )
-  }
-}
-
-fn left_out(quote: Quote, item: Item, position: Size, reason: Reason) -> SetAside {
-  detail = "{item.name} in {quote.shop.market} at {money.dinars(quote.price)} per {item.priced_per}"
-  subject = Subject.price(quote.shop, position)
-  SetAside { survey: quote.survey, id: quote.id, reason, detail, subject }
-}
-
 // Returns how many of a survey's rows were used.
 pub fn Month.used_from(self, survey: Survey) -> Int {
   var used = 0
@@ -163,7 +75,123 @@ pub spec fn lists_price(set_aside: [SetAside], shop: Shop, position: Size, reaso
   set_aside.any(entry => entry.reason == reason and entry.subject == :price(shop, position))
 }
 
-fn refused(
+// ## Assembling a month
+
+pub fn assemble(policy: Plan, month: time.YearMonth, rows: [Row]) -> Month {
+  // Every row is either used or set aside.
+  claim result.by_item.sum(cleaned => cleaned.kept.size) + result.set_aside.size == rows.size
+  claim result.by_item.size == policy.basket.size and result.month == month
+
+  // Each item is cleaned by the plan's factor and its own range, from just the rows that price it.
+  claim every position, cleaned in result.by_item {
+    cleaned.quotes == quotes_for(position, policy, month, rows)
+      and cleaned.factor == policy.rules.unit_mistake_factor
+      and cleaned.range == policy.basket[position].plausible_fils
+  }
+
+  // A row that gives no quote is listed, and so is each quote that isn't kept, with its reason.
+  claim lists_unquoted(result.set_aside, rows, policy, month)
+  claim every cleaned in result.by_item { lists_not_kept(result.set_aside, cleaned) }
+
+  Readings { quotes, unquoted } = read_rows(policy, month, rows)
+  by_item = List.filled_by(policy.basket.size, position => {
+    cleaning.clean(
+      quotes[position],
+      policy.rules.unit_mistake_factor,
+      policy.basket[position].plausible_fils,
+    )
+  })
+
+  set_aside = unquoted + not_kept(by_item, policy.basket)
+  Month { month, by_item, set_aside }
+}
+
+// Each item's quotes, in the basket's order, and the rows that give none.
+data Readings { quotes: List<List<Quote>>, unquoted: List<SetAside> }
+
+fn read_rows(policy: Plan, month: time.YearMonth, rows: [Row]) -> Readings {
+  claim result.quotes.sum(seen => seen.size) + result.unquoted.size == rows.size
+  claim result.quotes.size == policy.basket.size
+  claim every position, seen in result.quotes { seen == quotes_for(position, policy, month, rows) }
+  claim lists_unquoted(result.unquoted, rows, policy, month)
+
+  names = Names.new(policy)
+  var quotes = List.filled(policy.basket.size, List<Quote>()), unquoted = List<SetAside>()
+  for done, row in rows {
+    invariant quotes.sum(seen => seen.size) + unquoted.size == done
+    invariant lists_unquoted(unquoted, rows[..done], policy, month)
+    invariant every position, seen in quotes {
+      seen == quotes_for(position, policy, month, rows[..done])
+    }
+
+    (position, quote) = quote_from(row, month, policy.basket, names) catch entry {
+      unquoted.push(entry)
+      continue
+    }
+
+    quotes[position].push(quote)
+  }
+
+  Readings { quotes, unquoted }
+}
+
+// Lists each item's duplicates and then its mistakes.
+fn not_kept(by_item: [Cleaned], basket: [Item]) -> List<SetAside> {
+  proved require by_item.size == basket.size
+
+  claim result.size == by_item.sum(cleaned => cleaned.duplicates.size + cleaned.mistakes.size)
+  claim every cleaned in by_item { lists_not_kept(result, cleaned) }
+
+  var entries = List<SetAside>()
+  for position, cleaned in by_item {
+    invariant entries.size
+      == by_item[..position].sum(earlier => earlier.duplicates.size + earlier.mistakes.size)
+    invariant every earlier in by_item[..position] { lists_not_kept(entries, earlier) }
+
+    item = basket[position]
+    entries.append(cleaned.duplicates.map(quote => unused_quote(quote, item, position, :duplicate)))
+    entries.append(
+      cleaned.mistakes.map(quote => unused_quote(quote, item, position, :unit_mistake))
+    )
+  }
+
+  entries
+}
+
+spec fn lists_unquoted(
+  set_aside: [SetAside],
+  rows: [Row],
+  policy: Plan,
+  month: time.YearMonth,
+) -> Bool {
+  every row in rows {
+    read_as(row, policy, month) is not none
+      or set_aside.any(entry => entry.survey == row.survey and entry.id == row.id)
+  }
+}
+
+spec fn lists_not_kept(set_aside: [SetAside], cleaned: Cleaned) -> Bool {
+  are_listed(cleaned.duplicates, :duplicate, set_aside)
+    and are_listed(cleaned.mistakes, :unit_mistake, set_aside)
+}
+
+spec fn are_listed(quotes: [Quote], reason: Reason, set_aside: [SetAside]) -> Bool {
+  every quote in quotes {
+    set_aside.any(
+      entry => entry.survey == quote.survey and entry.id == quote.id and entry.reason == reason
+    )
+  }
+}
+
+fn unused_quote(quote: Quote, item: Item, position: Size, reason: Reason) -> SetAside {
+  detail = "{item.name} in {quote.shop.market} at {money.dinars(quote.price)} per {item.priced_per}"
+  subject = Subject.price(quote.shop, position)
+  SetAside { survey: quote.survey, id: quote.id, reason, detail, subject }
+}
+
+// ## Reading one row
+
+fn unused_row(
   row: Row,
   reason: Reason,
   take detail: Text,
@@ -181,19 +209,19 @@ fn quote_from(row: Row, month: time.YearMonth, basket: [Item], names: Names) -> 
 
   record = match row.content {
     :record(record) => record
-    :unreadable(why) => fail refused(row, :unreadable, why)
+    :unreadable(why) => fail unused_row(row, :unreadable, why)
   }
 
-  if record.date.year_month() != month { fail refused(row, :other_month, "{record.date}") }
+  if record.date.year_month() != month { fail unused_row(row, :other_month, "{record.date}") }
   position =
-    names.items.get(plan.key(record.item)) else fail refused(row, :not_in_basket, record.item)
+    names.items.get(plan.key(record.item)) else fail unused_row(row, :not_in_basket, record.item)
   market_key = plan.key(record.market)
   market = names.markets.get(market_key)
-    else fail refused(row, :unknown_market, record.market, :market(market_key))
+    else fail unused_row(row, :unknown_market, record.market, :market(market_key))
   shop = names.shop(row.survey, market, record.shop)
-    else fail refused(row, :unreadable, "the shop is blank")
+    else fail unused_row(row, :unreadable, "the shop is blank")
   price = converted_price(record, basket[position]) catch BadPrice { reason, detail } {
-    fail refused(row, reason, detail, :price(shop, position))
+    fail unused_row(row, reason, detail, :price(shop, position))
   }
 
   (position, Quote { survey: row.survey, id: row.id, date: record.date, shop, price })
@@ -278,6 +306,8 @@ fn comparable_size(package: Str, item: Item) -> amounts.Amount? {
   size = try amounts.parse(package)
   if size.measure == item.priced_per.measure { size } else { none }
 }
+
+// ## Matching names
 
 // What the surveys' names mean, by their keys.
 type Names {
