@@ -1,6 +1,6 @@
 // What the basket costs a household, at one district's prices.
 import ./money
-import ./plan { Basket, Item, People, Percent }
+import ./plan { Basket, Item, People, BorrowLimit }
 import ./pricing { DistrictPrice }
 
 // A district's price for each item, in the basket's order. A missing one is none.
@@ -15,14 +15,14 @@ pub type Total = Int where it >= 0
 pub data Bill { people: People, costs: List<Cost?>, total: Total? }
 
 // Why a district gets no total, with the number of items.
-pub type Gap = missing(Int) | too_many_borrowed(Int)
+pub type WhyNoTotal = missing(Int) | too_many_borrowed(Int)
 
 pub fn borrowed_count(prices: Prices) -> Int {
   prices.count(price => price is some(found) and found.source is :borrowed(_))
 }
 
-pub fn gap(prices: Prices, max_borrowed: Percent) -> Gap? {
-  claim is_gap(result, prices, max_borrowed)
+pub fn why_no_total(prices: Prices, max_borrowed: BorrowLimit) -> WhyNoTotal? {
+  claim is_true_reason(result, prices, max_borrowed)
 
   missing = prices.count(price => price is none)
   if missing > 0 { return :missing(missing) }
@@ -31,8 +31,8 @@ pub fn gap(prices: Prices, max_borrowed: Percent) -> Gap? {
   none
 }
 
-// A gap gives the true reason, and the true number of items.
-pub spec fn is_gap(found: Gap?, prices: Prices, max_borrowed: Int) -> Bool {
+// It's the true reason, with the true number of items, or none if there should be a total.
+pub spec fn is_true_reason(found: WhyNoTotal?, prices: Prices, max_borrowed: Int) -> Bool {
   missing = prices.count(price => price is none)
   match found {
     none => deserves_total(prices, max_borrowed)
@@ -83,7 +83,7 @@ pub spec fn adds_up(billed: Bill) -> Bool {
     and billed.costs.all(cost => cost is some(fils) and fils > 0)
 }
 
-pub fn bill(basket: Basket, prices: Prices, people: People, max_borrowed: Percent) -> Bill {
+pub fn bill(basket: Basket, prices: Prices, people: People, max_borrowed: BorrowLimit) -> Bill {
   require prices.size == basket.size
 
   claim is_bill(result, basket, prices, people, max_borrowed)
@@ -92,11 +92,11 @@ pub fn bill(basket: Basket, prices: Prices, people: People, max_borrowed: Percen
     basket.size,
     i => prices[i].map(found => item_cost(basket[i], found.price, people)),
   )
-  if gap(prices, max_borrowed) is not none { return Bill { people, costs, total: none } }
+  if why_no_total(prices, max_borrowed) is not none { return Bill { people, costs, total: none } }
   Bill {
     people,
     costs,
-    total: costs.sum(cost => cost else panic("with no gap, every item has a cost")),
+    total: costs.sum(cost => cost else panic("no price is missing, so every item has a cost")),
   }
 }
 

@@ -31,14 +31,14 @@ test "a missing item keeps its line, and takes away the total" {
   prices: Prices = [local(1000), local(7000), local(250), none]
   expect bill(sample_basket(), prices, 1, 100)
     == Bill { people: 1, costs: [2500, 14_000, 625, none], total: none }
-  expect gap(prices, 100) == :missing(1)
+  expect why_no_total(prices, 100) == :missing(1)
 }
 
 test "the limit on borrowed prices can be reached, but not passed" {
   prices: Prices = [borrowed(1000), local(7000), local(250), local(200)]
   expect bill(sample_basket(), prices, 1, 25).total == 17_126
   expect bill(sample_basket(), prices, 1, 24).total is none
-  expect gap(prices, 24) == :too_many_borrowed(1)
+  expect why_no_total(prices, 24) == :too_many_borrowed(1)
 }
 
 test "the largest basket at the highest prices doesn't overflow" {

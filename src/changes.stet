@@ -260,12 +260,12 @@ pub fn split(all_shops: BothMonths<Total?>, same: BothMonths<Total?>) -> Change?
   Change { real, from_shops_visited: i128(overall) - real }
 }
 
-pub type Percent = Decimal(1)
+pub type PercentChange = Decimal(1)
 
 // Returns by how much a price or a total has risen, to the nearest tenth of a percent.
-pub fn percent(fils: BothMonths<Total?>) -> Percent? {
+pub fn percent(fils: BothMonths<Total?>) -> PercentChange? {
   previous = try fils.previous
   tenths = (try fils.current - previous).mul_div(1000, previous, :half_up)
     else panic("prices are positive and bounded, so their ratio is too")
-  Percent.units(tenths)
+  PercentChange.units(tenths)
 }

@@ -1,17 +1,17 @@
 // Prices the whole basket in every district, from one set of shops' prices.
-import ./bills { Bill, Gap, Prices }
+import ./bills { Bill, WhyNoTotal, Prices }
 import ./plan { District, Plan }
 import ./pricing { MarketMedians, ShopPrice }
 
-// One district's prices, and a bill for each of the plan's household sizes. If there's a gap, the
-// bills have no totals.
+// One district's prices, and a bill for each of the plan's household sizes. Either all of the bills
+// have a total, or `why_no_total` says why none has.
 pub type Costing {
   pub readonly prices: Prices,
-  pub readonly gap: Gap?,
+  pub readonly why_no_total: WhyNoTotal?,
   pub readonly bills: List<Bill>,
 }
   claim @bills.size > 0
-  claim every bill in @bills { (bill.total is none) == (@gap is not none) }
+  claim every bill in @bills { (bill.total is none) == (@why_no_total is not none) }
   claim every bill in @bills { bill.costs.size == @prices.size and bills.adds_up(bill) }
 
 pub spec fn Costing.fits(self, policy: Plan) -> Bool {
@@ -38,7 +38,7 @@ pub spec fn is_costing(
         rules.max_borrow_km,
       )
     })
-    and bills.is_gap(costed.gap, costed.prices, rules.max_borrowed_percent)
+    and bills.is_true_reason(costed.why_no_total, costed.prices, rules.max_borrowed_percent)
     and costed.bills.size == policy.household_sizes.size
     and every i, people in policy.household_sizes {
       bills.is_bill(
@@ -72,7 +72,7 @@ fn costing(policy: Plan, district: District, medians: [MarketMedians]) -> Costin
   prices = medians.map(markets => markets.price_in(district, policy.rules.max_borrow_km))
   Costing {
     prices,
-    gap: bills.gap(prices, limit),
+    why_no_total: bills.why_no_total(prices, limit),
     bills: policy.household_sizes.map(people => bills.bill(policy.basket, prices, people, limit)),
   }
 }

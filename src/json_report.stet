@@ -4,11 +4,12 @@ import json { Json }
 import time
 import ./averages { Average }
 import ./bills
-import ./changes { Percent }
+import ./changes { PercentChange }
 import ./costings { Costing }
 import ./intake { Month, Reason }
 import ./outlooks { Outlook }
 import ./plan { Nearby, Plan, PriceRange, Rules }
+import ./pricing { SourceKind }
 import ./reports { DistrictReport, Report }
 import ./revisits
 import ./surveys { Survey }
@@ -39,7 +40,6 @@ data District is Json {
 data LeftOut { item: Text, markets: List<Text> }
 
 type NoTotal = missing | too_many_borrowed
-type Source = local | borrowed | missing
 
 // `total_fils` and each item's `cost_fils` have an entry for each of `household_sizes`.
 data Basket {
@@ -53,7 +53,7 @@ data Item {
   name: Text,
   priced_per: Text,
   price_fils: Int?,
-  source: Source,
+  source: SourceKind,
   borrowed_from: Nearby?,
   shops: Int?,
   cost_fils: List<bills.Cost?>,
@@ -72,7 +72,7 @@ data AverageItem { name: Text, cost_fils: List<bills.Cost?>, borrowed_in: List<T
 data Change {
   people: Int,
   real_fils: Int?,
-  real_percent: Percent?,
+  real_percent: PercentChange?,
   from_shops_visited_fils: WideFils?,
 }
 
@@ -178,7 +178,7 @@ fn basket(policy: Plan, costing: Costing) -> Basket {
   Basket {
     household_sizes: costing.bills.map(bill => bill.people),
     total_fils: costing.bills.map(bill => bill.total),
-    no_total_because: match costing.gap {
+    no_total_because: match costing.why_no_total {
       some(:missing(_)) => NoTotal.missing
       some(:too_many_borrowed(_)) => NoTotal.too_many_borrowed
       none => none
@@ -295,7 +295,7 @@ spec fn splits_totals(change: Change, shown: District, household: Int) -> Bool {
 spec fn shows_costing(shown: Basket, policy: Plan, costing: Costing) -> Bool {
   shown.household_sizes == costing.bills.map(bill => bill.people)
     and shown.total_fils == costing.bills.map(bill => bill.total)
-    and (shown.no_total_because is some(:missing)) == (costing.gap is some(:missing(_)))
+    and (shown.no_total_because is some(:missing)) == (costing.why_no_total is some(:missing(_)))
     and (every total in shown.total_fils {
       (total is none) == (shown.no_total_because is not none)
     })

@@ -7,14 +7,13 @@ import ./changes { BothMonths }
 import ./costings { Costing }
 import ./debts { Debtor }
 import ./plan { District, Plan, Rules }
-import ./pricing { DistrictPrice, ShopPrice }
+import ./pricing { DistrictPrice, ShopPrice, SourceKind }
 import ./reports { Report }
 import ./bills
 
-pub type Source = local | borrowed | missing
-
-// `market` is the district's own one that's nearest to having a median, if it has any markets.
-pub data Gap { item: Text, source: Source, market: Text?, more_shops: Int? }
+// An item with no local price. `market` is the district's own one that's nearest to having a
+// median, if it has any markets.
+pub data Gap { item: Text, source: SourceKind, market: Text?, more_shops: Int? }
 
 pub Gap is Json { writes_null = true }
 
@@ -88,12 +87,12 @@ fn has_total(rules: Rules, district: District, by_item: [ShopCounts]) -> Bool {
 }
 
 // Takes the source of each item's price.
-pub fn give_total(rules: Rules, sources: [Source]) -> Bool {
+pub fn give_total(rules: Rules, sources: [SourceKind]) -> Bool {
   borrowed = sources.count(found => found == :borrowed)
   not sources.has(:missing) and borrowed * 100 <= rules.max_borrowed_percent * sources.size
 }
 
-fn source(rules: Rules, district: District, counts: ShopCounts) -> Source {
+fn source(rules: Rules, district: District, counts: ShopCounts) -> SourceKind {
   if district.markets.any(market => has_median(rules, counts, market.name)) { return :local }
   can_borrow = district.nearby.any(
     nearby => nearby.km <= rules.max_borrow_km and has_median(rules, counts, nearby.market)
@@ -139,15 +138,15 @@ pub proof fn counts_foresee_the_costing(
 
   claim counts.map(shops => source(policy.rules, district, shops))
     == costed.prices.map(price => source_of(price))
-  claim has_total(policy.rules, district, counts) == (costed.gap is none)
+  claim has_total(policy.rules, district, counts) == (costed.why_no_total is none)
 
   sources = counts.map(shops => source(policy.rules, district, shops))
   prove sources == costed.prices.map(price => source_of(price))
-  prove (costed.gap is none)
+  prove (costed.why_no_total is none)
     == bills.deserves_total(costed.prices, policy.rules.max_borrowed_percent)
 }
 
-spec fn source_of(price: DistrictPrice?) -> Source {
+spec fn source_of(price: DistrictPrice?) -> SourceKind {
   found = price else return :missing
   if found.source is :local(_) { :local } else { :borrowed }
 }

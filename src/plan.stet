@@ -15,7 +15,7 @@ pub type HouseholdSizes = List<People> where it.size > 0, "can't be empty"
 pub type Districts = List<District> where it.size > 0, "can't be empty"
 pub type ShopCount = Int where it >= 1
 pub type Factor = Int where 2 <= it <= 1000
-pub type Percent = Int where 0 <= it <= 100
+pub type BorrowLimit = Int where 0 <= it <= 100  // a percentage of the basket's items
 pub type Households = Int where 1 <= it <= 10_000_000
 
 pub data Plan {
@@ -32,7 +32,7 @@ pub data Rules {
   min_shops: ShopCount = 3,
   unit_mistake_factor: Factor = 4,
   max_borrow_km: Km = 50,
-  max_borrowed_percent: Percent = 25,
+  max_borrowed_percent: BorrowLimit = 25,
 }
 
 // Prices are compared for the size `priced_per`. The two quantities are for a month.

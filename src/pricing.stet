@@ -25,6 +25,9 @@ pub type MarketMedians {
 // A local price is from those of the district's markets that have a median.
 pub type Source = local(markets: Set<Name>) | borrowed(Nearby)
 
+// Which kind of source a price has, or would have, with no markets named.
+pub type SourceKind = local | borrowed | missing
+
 pub data DistrictPrice { price: Price, source: Source, shops: Int }
 
 // A market with too few shops has no median.

@@ -1,6 +1,6 @@
 // All that the command reports, before it's put into words.
 import ./bills { Total }
-import ./changes { BothMonths, Change, Percent }
+import ./changes { BothMonths, Change, PercentChange }
 import ./cleaning { Cleaned }
 import ./costings { Costing }
 import ./intake { Month }
@@ -186,7 +186,7 @@ pub fn Report.has_every_total(self) -> Bool {
     district => district.all_shops.current.bills.all(bill => bill.total is not none)
   )
 
-  @districts.all(district => district.all_shops.current.gap is none)
+  @districts.all(district => district.all_shops.current.why_no_total is none)
 }
 
 // `household` is a position in the plan's household sizes.
@@ -207,14 +207,14 @@ pub fn DistrictReport.change(self, household: Size) -> Change? {
   changes.split(totals(@all_shops, household), totals(@same_shops, household))
 }
 
-pub fn DistrictReport.real_percent(self, household: Size) -> Percent? {
+pub fn DistrictReport.real_percent(self, household: Size) -> PercentChange? {
   proved require has_bill(@same_shops, household)
 
   changes.percent(totals(@same_shops, household))
 }
 
 // `item` is a position in the basket.
-pub fn DistrictReport.item_percent(self, item: Size) -> Percent? {
+pub fn DistrictReport.item_percent(self, item: Size) -> PercentChange? {
   proved require item < @same_shops.previous.prices.size and item < @same_shops.current.prices.size
 
   changes.percent(BothMonths {

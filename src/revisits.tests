@@ -1,3 +1,4 @@
+import ./pricing
 import ./samples { SamplePlan, SampleRules, Visit, district_with, ranged_a, usual_range }
 
 fn listed(sample: SamplePlan, visits: [Visit]) -> List<Text> {
@@ -132,7 +133,7 @@ test "once the listed shops give their prices, the report is as promised" (count
     expect promised.total == (costing.bills[0].total is not none)
     expect promised.real_change == (district.change(0) is not none)
 
-    var gaps = List<(Text, outlooks.Source)>()
+    var gaps = List<(Text, pricing.SourceKind)>()
     for j, price in costing.prices {
       if price is none { gaps.push((items[j], :missing)) }
       if price?.source is some(:borrowed(_)) { gaps.push((items[j], :borrowed)) }

@@ -2,13 +2,14 @@
 //
 // Working out every outlook again for each shop would take too long. So this keeps count of the
 // medians that each district can use, and only looks at those that the shop would take with it.
-import ./outlooks { ShopCounts, Source }
+import ./outlooks { ShopCounts }
 import ./plan { District, Rules }
+import ./pricing { SourceKind }
 
 // How many markets could give one district a price for one item.
 data Medians { own: Size, nearby: Size }
 
-fn Medians.source(self) -> Source {
+fn Medians.source(self) -> SourceKind {
   if @own > 0 { :local } else if @nearby > 0 { :borrowed } else { :missing }
 }
 

@@ -2,7 +2,7 @@
 import unicode { Align }
 import ./averages { Average }
 import ./bills
-import ./changes { Percent }
+import ./changes { PercentChange }
 import ./costings { Costing }
 import ./debts { Debtor }
 import ./intake { Month, Reason }
@@ -253,7 +253,7 @@ fn signed_amount(fils: i128?) -> Text {
   if change > 0 { "+{money.dinars(change)}" } else { money.dinars(change) }
 }
 
-fn signed_percent(percent: Percent?) -> Text {
+fn signed_percent(percent: PercentChange?) -> Text {
   change = percent else return "-"
   if change > 0 { "+{change}%" } else { "{change}%" }
 }
@@ -271,7 +271,7 @@ fn source(price: DistrictPrice?) -> Text {
 fn note(costing: Costing) -> Text {
   size = costing.prices.size
   borrowed = bills.borrowed_count(costing.prices)
-  match costing.gap {
+  match costing.why_no_total {
     some(:missing(count)) => "{count} of {size} missing, so no total"
     some(:too_many_borrowed(count)) => "{count} of {size} borrowed, so no total"
     none => if borrowed > 0 { "{borrowed} of {size} borrowed" } else { "" }
