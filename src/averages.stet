@@ -54,28 +54,32 @@ pub fn of_districts(report: Report) -> Average? {
   )
   prove identical(counted, districts_in(report).filter(district => district.counts()))
   prove every district in counted {
-    every size in 0..policy.household_sizes.size {
-      district.has_whole_bill(size, policy.basket.size)
+    every size_index in 0..policy.household_sizes.size {
+      district.has_whole_bill(size_index, policy.basket.size)
     }
   }
 
-  borrowed_in = List.filled_by(policy.basket.size, item => borrowers(counted, item))
+  borrowed_in = List.filled_by(policy.basket.size, item_index => borrowers(counted, item_index))
   Average {
     districts: counted.map(district => district.name),
     households: households_in(counted),
     planned_households: households_in(planned),
-    bills: List.filled_by(policy.household_sizes.size, size => average_bill(counted, policy, size)),
+    bills: List.filled_by(
+      policy.household_sizes.size,
+      size_index => average_bill(counted, policy, size_index),
+    ),
     borrowed_in,
   }
 }
 
-fn borrowers(counted: [District], item: Size) -> List<Text> {
-  proved require every district in counted { item < district.prices.size }
+fn borrowers(counted: [District], item_index: Size) -> List<Text> {
+  proved require every district in counted { item_index < district.prices.size }
 
-  claim result == counted.filter(district => district.borrows(item)).map(district => district.name)
+  claim result
+    == counted.filter(district => district.borrows(item_index)).map(district => district.name)
 
   counted
-    .filter(district => district.prices[item]?.source is some(:borrowed(_)))
+    .filter(district => district.prices[item_index]?.source is some(:borrowed(_)))
     .map(district => district.name)
 }
 
@@ -91,47 +95,50 @@ fn households_in(districts: [District]) -> Int {
   sum
 }
 
-// `size` is a position in the plan's household sizes.
-fn average_bill(counted: [District], policy: Plan, size: Size) -> Bill {
-  proved require size < policy.household_sizes.size
-  proved require every district in counted { district.has_whole_bill(size, policy.basket.size) }
+fn average_bill(counted: [District], policy: Plan, size_index: Size) -> Bill {
+  proved require size_index < policy.household_sizes.size
+  proved require every district in counted {
+    district.has_whole_bill(size_index, policy.basket.size)
+  }
 
-  claim result.people == policy.household_sizes[size] and result.costs.size == policy.basket.size
-  claim is_average_bill(result, counted, size)
-  claim is_among_totals(result, counted, size)
+  claim result.people == policy.household_sizes[size_index]
+    and result.costs.size == policy.basket.size
+  claim is_average_bill(result, counted, size_index)
+  claim is_among_totals(result, counted, size_index)
 
-  people = policy.household_sizes[size]
+  people = policy.household_sizes[size_index]
   item_count = policy.basket.size
   if counted.is_empty() {
     return Bill { people, costs: List.filled(item_count, none), total: none }
   }
 
   households = households_in(counted)
-  spent = List.filled_by(item_count, item => spent_on(counted, size, item))
+  spent = List.filled_by(item_count, item_index => spent_on(counted, size_index, item_index))
   costs = per_household(spent, households)
-  proof items_add_up(counted, size, item_count)
-  prove spent.sum() == spent_in_all(counted, size)
+  proof items_add_up(counted, size_index, item_count)
+  prove spent.sum() == spent_in_all(counted, size_index)
   proof sum_bounds(costs, cost => cost, 1, max_cost)
   total = costs.sum()
-  proof lies_between(counted, size, total)
+  proof lies_between(counted, size_index, total)
   Bill { people, costs: costs.map(cost => some(cost)), total }
 }
 
 // Returns what an item would cost all the households together, if they were all of one size.
-fn spent_on(counted: [District], size: Size, item: Size) -> i128 {
+fn spent_on(counted: [District], size_index: Size, item_index: Size) -> i128 {
   proved require counted.sum(district => district.households) <= Int.max_value()
   proved require every district in counted {
-    size < district.bills.size and district.bills[size].costs.get(item) is some(some(_))
+    size_index < district.bills.size
+      and district.bills[size_index].costs.get(item_index) is some(some(_))
   }
 
-  claim result == spent_on_item(counted, size, item)
+  claim result == spent_on_item(counted, size_index, item_index)
   claim counted.sum(district => district.households)
     <= result
     <= counted.sum(district => district.households) * max_cost
 
   var spent: i128 = 0
   for district in counted {
-    spent += i128(district.households) * (district.bills[size].costs[item] else never)
+    spent += i128(district.households) * (district.bills[size_index].costs[item_index] else never)
   }
 
   spent
@@ -171,37 +178,38 @@ spec fn is_average(average: Average, counted: [District], policy: Plan) -> Bool 
   average.districts == counted.map(district => district.name)
     and average.households == counted.sum(district => district.households)
     and average.bills.map(bill => bill.people) == policy.household_sizes
-    and every size, bill in average.bills {
-      is_average_bill(bill, counted, size) and is_among_totals(bill, counted, size)
+    and every size_index, bill in average.bills {
+      is_average_bill(bill, counted, size_index) and is_among_totals(bill, counted, size_index)
     }
 }
 
 // Each item names just the districts that count and didn't price it from their own markets.
 spec fn labels_borrowing(average: Average, counted: [District]) -> Bool {
-  every item, names in average.borrowed_in {
-    names == counted.filter(district => district.borrows(item)).map(district => district.name)
+  every item_index, names in average.borrowed_in {
+    names == counted.filter(district => district.borrows(item_index)).map(district => district.name)
   }
 }
 
-spec fn is_average_bill(bill: Bill, counted: [District], size: Int) -> Bool {
+spec fn is_average_bill(bill: Bill, counted: [District], size_index: Int) -> Bool {
   if counted.is_empty() {
     return bill.total is none and bill.costs.all(cost => cost is none)
   }
 
   households = counted.sum(district => district.households)
   bill.total is some(total)
-    and is_rounded_up(total, spent_in_all(counted, size), households)
+    and is_rounded_up(total, spent_in_all(counted, size_index), households)
     and bills.adds_up(bill)
-    and every item, line in bill.costs {
-      line is some(cost) and is_rounded(cost, spent_on_item(counted, size, item), households)
+    and every item_index, line in bill.costs {
+      line is some(cost)
+        and is_rounded(cost, spent_on_item(counted, size_index, item_index), households)
     }
 }
 
 // Nobody is paid by a figure that's below every district's, or above them all.
-spec fn is_among_totals(bill: Bill, counted: [District], size: Int) -> Bool {
+spec fn is_among_totals(bill: Bill, counted: [District], size_index: Int) -> Bool {
   total = bill.total else return true
-  counted.any(district => district.total(size) <= total)
-    and counted.any(district => district.total(size) >= total)
+  counted.any(district => district.total(size_index) <= total)
+    and counted.any(district => district.total(size_index) >= total)
 }
 
 spec fn is_rounded_up(fils: Int, spent: Int, households: Int) -> Bool {
@@ -213,12 +221,12 @@ spec fn is_rounded(fils: Int, spent: Int, households: Int) -> Bool {
   (fils - 1) * households < spent < (fils + 1) * households
 }
 
-spec fn spent_in_all(counted: [District], size: Int) -> Int {
-  counted.sum(district => district.households * district.total(size))
+spec fn spent_in_all(counted: [District], size_index: Int) -> Int {
+  counted.sum(district => district.households * district.total(size_index))
 }
 
-spec fn spent_on_item(counted: [District], size: Int, item: Int) -> Int {
-  counted.sum(district => district.households * district.cost(size, item))
+spec fn spent_on_item(counted: [District], size_index: Int, item_index: Int) -> Int {
+  counted.sum(district => district.households * district.cost(size_index, item_index))
 }
 
 // It's only used of a plan in which every district has households.
@@ -243,59 +251,60 @@ spec fn District.fits(self, policy: Plan) -> Bool {
 
 spec fn District.counts(self) -> Bool { @bills.any(bill => bill.total is not none) }
 
-spec fn District.borrows(self, item: Int) -> Bool {
-  @prices.get(item) is some(some(found)) and found.source is not :local(_)
+spec fn District.borrows(self, item_index: Int) -> Bool {
+  @prices.get(item_index) is some(some(found)) and found.source is not :local(_)
 }
 
-spec fn District.total(self, size: Int) -> Int { @bills.get(size)?.total else 0 }
+spec fn District.total(self, size_index: Int) -> Int { @bills.get(size_index)?.total else 0 }
 
-spec fn District.cost(self, size: Int, item: Int) -> Int {
-  bill = @bills.get(size) else return 0
-  if bill.costs.get(item) is some(some(cost)) { cost } else { 0 }
+spec fn District.cost(self, size_index: Int, item_index: Int) -> Int {
+  bill = @bills.get(size_index) else return 0
+  if bill.costs.get(item_index) is some(some(cost)) { cost } else { 0 }
 }
 
-spec fn District.has_whole_bill(self, size: Int, item_count: Int) -> Bool {
-  bill = @bills.get(size) else return false
+spec fn District.has_whole_bill(self, size_index: Int, item_count: Int) -> Bool {
+  bill = @bills.get(size_index) else return false
   bill.total is not none and bill.costs.size == item_count and bills.adds_up(bill)
 }
 
 // ## Lemmas
 
-proof fn items_add_up(counted: [District], size: Int, item_count: Size) {
-  require every district in counted { district.has_whole_bill(size, item_count) }
+proof fn items_add_up(counted: [District], size_index: Int, item_count: Size) {
+  require every district in counted { district.has_whole_bill(size_index, item_count) }
 
-  claim range_list(0, item_count).sum(item => spent_on_item(counted, size, item))
-    == spent_in_all(counted, size)
+  claim range_list(0, item_count).sum(item_index => spent_on_item(counted, size_index, item_index))
+    == spent_in_all(counted, size_index)
 
-  items = range_list(0, item_count)
+  item_indexes = range_list(0, item_count)
   prove every district in counted {
-    district.households * district.total(size)
-      == items.sum(item => district.households * district.cost(size, item))
+    district.households * district.total(size_index)
+      == item_indexes.sum(item_index => district.households * district.cost(size_index, item_index))
   } by {
-    prove district.total(size) == items.sum(item => district.cost(size, item))
+    prove district.total(size_index)
+      == item_indexes.sum(item_index => district.cost(size_index, item_index))
     sum_scaled(
-      items,
+      item_indexes,
       district.households,
-      item => district.cost(size, item),
-      item => district.households * district.cost(size, item),
+      item_index => district.cost(size_index, item_index),
+      item_index => district.households * district.cost(size_index, item_index),
     )
   }
 
   sum_by_rows_or_columns(
     counted,
-    items,
-    (district, item) => district.households * district.cost(size, item),
-    district => district.households * district.total(size),
-    item => spent_on_item(counted, size, item),
+    item_indexes,
+    (district, item_index) => district.households * district.cost(size_index, item_index),
+    district => district.households * district.total(size_index),
+    item_index => spent_on_item(counted, size_index, item_index),
   )
 }
 
-proof fn lies_between(counted: [District], size: Int, total: Int) {
-  claim if counted.all(district => district.total(size) > total) {
-    spent_in_all(counted, size) >= (total + 1) * counted.sum(district => district.households)
+proof fn lies_between(counted: [District], size_index: Int, total: Int) {
+  claim if counted.all(district => district.total(size_index) > total) {
+    spent_in_all(counted, size_index) >= (total + 1) * counted.sum(district => district.households)
   }
 
-  claim if counted.all(district => district.total(size) < total) {
-    spent_in_all(counted, size) <= (total - 1) * counted.sum(district => district.households)
+  claim if counted.all(district => district.total(size_index) < total) {
+    spent_in_all(counted, size_index) <= (total - 1) * counted.sum(district => district.households)
   }
 }

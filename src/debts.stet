@@ -4,21 +4,20 @@ import ./intake { Reason }
 import ./plan { Plan }
 import ./reports { Report }
 
-// `item` is a position in the basket. `is_compared` says whether the price would count toward the
-// real change too.
-pub data Debt { item: Size, is_compared: Bool }
+// `is_compared` says whether the price would count toward the real change too.
+pub data Debt { item_index: Size, is_compared: Bool }
 
 // Its debts are in the basket's order.
 pub data Debtor { shop: Shop, debts: List<Debt> }
 
 pub spec fn Debtor.fits(self, basket_size: Int) -> Bool {
-  every debt in @debts { debt.item < basket_size }
+  every debt in @debts { debt.item_index < basket_size }
 }
 
 pub fn Debtor.item_names(self, policy: Plan) -> List<Text> {
   proved require @fits(policy.basket.size)
 
-  @debts.map(debt => policy.basket[debt.item].name)
+  @debts.map(debt => policy.basket[debt.item_index].name)
 }
 
 // Returns each shop that owes something, by market as in the plan, then by survey and code.
@@ -30,21 +29,22 @@ pub fn debtors(report: Report) -> List<Debtor> {
   unsized = current.shops_set_aside(:unusable_size)
   unpriced = current.shops_set_aside(:no_price)
   var by_shop = Map<Shop, List<Debt>>()
-  for item, previous in report.months.previous.by_item {
+  for item_index, previous in report.months.previous.by_item {
     invariant every shop, debts in by_shop {
-      every debt in debts { owes(shop, debt.item, report) }
+      every debt in debts { owes(shop, debt.item_index, report) }
     }
 
     // A shop is supposed to ask last month's price again, as its latest visit. So only a mistake of
     // last month's can dispute it, by being near that same price.
     disputed = previous.disputed_by(previous, report.policy.rules.unit_mistake_factor)
-    for shop in owing(item, mistaken[item].union(unsized[item]), unpriced[item], report) {
+    refused = mistaken[item_index].union(unsized[item_index])
+    for shop in owing(item_index, refused, unpriced[item_index], report) {
       invariant every debtor, debts in by_shop {
-        every debt in debts { owes(debtor, debt.item, report) }
+        every debt in debts { owes(debtor, debt.item_index, report) }
       }
 
       is_compared = previous.kept.has(shop) and not disputed.has(shop)
-      by_shop.get_or_insert(shop, []).push(Debt { item, is_compared })
+      by_shop.get_or_insert(shop, []).push(Debt { item_index, is_compared })
     }
   }
 
@@ -53,22 +53,23 @@ pub fn debtors(report: Report) -> List<Debtor> {
 
 // Returns the shops that owe an item, given those whose price for it was refused this month, and
 // those that had none.
-fn owing(item: Size, refused: Set<Shop>, unpriced: Set<Shop>, report: Report) -> Set<Shop> {
-  proved require item < report.policy.basket.size
-  proved require every shop: Shop { refused.has(shop) == was_refused(shop, item, report) }
+fn owing(item_index: Size, refused: Set<Shop>, unpriced: Set<Shop>, report: Report) -> Set<Shop> {
+  proved require item_index < report.policy.basket.size
+  proved require every shop: Shop { refused.has(shop) == was_refused(shop, item_index, report) }
   proved require every shop: Shop {
-    unpriced.has(shop) == was_set_aside(shop, item, :no_price, report)
+    unpriced.has(shop) == was_set_aside(shop, item_index, :no_price, report)
   }
 
-  claim every shop: Shop { result.has(shop) == owes(shop, item, report) }
+  claim every shop: Shop { result.has(shop) == owes(shop, item_index, report) }
 
   var shops = copy refused
-  for shop, _ in report.months.previous.by_item[item].kept { shops.add(shop) }
+  for shop, _ in report.months.previous.by_item[item_index].kept { shops.add(shop) }
   prove every shop: Shop {
-    shops.has(shop) == (refused.has(shop) or report.months.previous.by_item[item].kept.has(shop))
+    shops.has(shop)
+      == (refused.has(shop) or report.months.previous.by_item[item_index].kept.has(shop))
   }
 
-  kept = report.months.current.by_item[item].kept
+  kept = report.months.current.by_item[item_index].kept
   shops.retain(shop => not kept.has(shop) and not unpriced.has(shop))
   shops
 }
@@ -89,24 +90,24 @@ fn in_order(unsorted: [Debtor], policy: Plan) -> List<Debtor> {
 
 // The shop owes each of its debts.
 pub spec fn is_owed(debtor: Debtor, report: Report) -> Bool {
-  every debt in debtor.debts { owes(debtor.shop, debt.item, report) }
+  every debt in debtor.debts { owes(debtor.shop, debt.item_index, report) }
 }
 
-spec fn owes(shop: Shop, item: Size, report: Report) -> Bool {
+spec fn owes(shop: Shop, item_index: Size, report: Report) -> Bool {
   opaque
 
-  previous = report.months.previous.by_item.get(item) else return false
-  current = report.months.current.by_item.get(item) else return false
+  previous = report.months.previous.by_item.get(item_index) else return false
+  current = report.months.current.by_item.get(item_index) else return false
   not current.kept.has(shop)
-    and not was_set_aside(shop, item, :no_price, report)
-    and (previous.kept.has(shop) or was_refused(shop, item, report))
+    and not was_set_aside(shop, item_index, :no_price, report)
+    and (previous.kept.has(shop) or was_refused(shop, item_index, report))
 }
 
-spec fn was_refused(shop: Shop, item: Size, report: Report) -> Bool {
-  was_set_aside(shop, item, :unit_mistake, report)
-    or was_set_aside(shop, item, :unusable_size, report)
+spec fn was_refused(shop: Shop, item_index: Size, report: Report) -> Bool {
+  was_set_aside(shop, item_index, :unit_mistake, report)
+    or was_set_aside(shop, item_index, :unusable_size, report)
 }
 
-spec fn was_set_aside(shop: Shop, item: Size, reason: Reason, report: Report) -> Bool {
-  intake.lists_price(report.months.current.set_aside, shop, item, reason)
+spec fn was_set_aside(shop: Shop, item_index: Size, reason: Reason, report: Report) -> Bool {
+  intake.lists_price(report.months.current.set_aside, shop, item_index, reason)
 }

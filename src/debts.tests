@@ -24,14 +24,14 @@ fn refused_visit() -> Visit {
 }
 
 test "a shop owes what it priced last month, until it has a kept price" {
-  expect owed([november()]) == [Debt { item: 0, is_compared: true }]
+  expect owed([november()]) == [Debt { item_index: 0, is_compared: true }]
   expect owed([november(), december(), Visit { ..refused_visit(), day: 20 }]) == []
 }
 
 test "a shop owes what was refused this month, and not what was refused last month" {
   refused = refused_visit()
-  expect owed([refused]) == [Debt { item: 0, is_compared: false }]
-  expect owed([november(), refused]) == [Debt { item: 0, is_compared: true }]
+  expect owed([refused]) == [Debt { item_index: 0, is_compared: false }]
+  expect owed([november(), refused]) == [Debt { item_index: 0, is_compared: true }]
   expect owed([Visit { ..refused, month: 11 }]) == []
 }
 
@@ -46,7 +46,7 @@ test "a shop doesn't owe an item that it had no price for this month" {
 test "an owed price isn't compared if a later one last month was set aside, and was near it" {
   (day, fils, is_compared) = each((20, 6001, false), (1, 6001, true), (20, 20_000, true))
   expect owed([Visit { month: 11, fils: 5000 }, Visit { month: 11, day, fils }])
-    == [Debt { item: 0, is_compared }]
+    == [Debt { item_index: 0, is_compared }]
 }
 
 test "a paired shop owes once, under our own code, with its items in the basket's order" {
@@ -57,7 +57,10 @@ test "a paired shop owes once, under our own code, with its items in the basket'
   expect debtors_after(visits) == [
     Debtor {
       shop: Shop { survey: :own, market: "A", code: "4" },
-      debts: [Debt { item: 0, is_compared: false }, Debt { item: 1, is_compared: true }],
+      debts: [
+        Debt { item_index: 0, is_compared: false },
+        Debt { item_index: 1, is_compared: true },
+      ],
     },
   ]
 }

@@ -23,8 +23,8 @@ pub data SetAside { survey: Survey, id: Text, reason: Reason, detail: Text, subj
 // What it is about a row that can't be used.
 pub type Subject =
   | whole_row
-  | market(key: Text)                  // a market that the plan doesn't know, as it's matched
-  | price(shop: Shop, position: Size)  // a known shop's price for an item of the basket
+  | market(key: Text)                    // a market that the plan doesn't know, as it's matched
+  | price(shop: Shop, item_index: Size)  // a known shop's price for an item of the basket
 
 pub data Month {
   month: time.YearMonth,
@@ -48,22 +48,22 @@ pub fn Month.used_from(self, survey: Survey) -> Int {
 // reason.
 pub fn Month.shops_set_aside(self, reason: Reason) -> List<Set<Shop>> {
   claim result.size == @by_item.size
-  claim every position, shops in result {
+  claim every item_index, shops in result {
     every shop: Shop {
-      shops.has(shop) == lists_price(@set_aside, shop, position, reason)
+      shops.has(shop) == lists_price(@set_aside, shop, item_index, reason)
     }
   }
 
   var by_item = List.filled(@by_item.size, Set<Shop>())
   for done, entry in @set_aside {
-    invariant every position, shops in by_item {
+    invariant every item_index, shops in by_item {
       every shop: Shop {
-        shops.has(shop) == lists_price(@set_aside[..done], shop, position, reason)
+        shops.has(shop) == lists_price(@set_aside[..done], shop, item_index, reason)
       }
     }
 
-    if entry.reason == reason and entry.subject is :price(shop, position) {
-      edit shops = by_item.get(position) else panic("a price is for an item of the basket")
+    if entry.reason == reason and entry.subject is :price(shop, item_index) {
+      edit shops = by_item.get(item_index) else panic("a price is for an item of the basket")
       shops.add(shop)
     }
   }
@@ -71,8 +71,13 @@ pub fn Month.shops_set_aside(self, reason: Reason) -> List<Set<Shop>> {
   by_item
 }
 
-pub spec fn lists_price(set_aside: [SetAside], shop: Shop, position: Size, reason: Reason) -> Bool {
-  set_aside.any(entry => entry.reason == reason and entry.subject == :price(shop, position))
+pub spec fn lists_price(
+  set_aside: [SetAside],
+  shop: Shop,
+  item_index: Size,
+  reason: Reason,
+) -> Bool {
+  set_aside.any(entry => entry.reason == reason and entry.subject == :price(shop, item_index))
 }
 
 // ## Assembling a month
@@ -83,10 +88,10 @@ pub fn assemble(policy: Plan, month: time.YearMonth, rows: [Row]) -> Month {
   claim result.by_item.size == policy.basket.size and result.month == month
 
   // Each item is cleaned by the plan's factor and its own range, from just the rows that price it.
-  claim every position, cleaned in result.by_item {
-    cleaned.quotes == quotes_for(position, policy, month, rows)
+  claim every item_index, cleaned in result.by_item {
+    cleaned.quotes == quotes_for(item_index, policy, month, rows)
       and cleaned.factor == policy.rules.unit_mistake_factor
-      and cleaned.range == policy.basket[position].plausible_fils
+      and cleaned.range == policy.basket[item_index].plausible_fils
   }
 
   // A row that gives no quote is listed, and so is each quote that isn't kept, with its reason.
@@ -94,11 +99,11 @@ pub fn assemble(policy: Plan, month: time.YearMonth, rows: [Row]) -> Month {
   claim every cleaned in result.by_item { lists_not_kept(result.set_aside, cleaned) }
 
   Readings { quotes, unquoted } = read_rows(policy, month, rows)
-  by_item = List.filled_by(policy.basket.size, position => {
+  by_item = List.filled_by(policy.basket.size, item_index => {
     cleaning.clean(
-      quotes[position],
+      quotes[item_index],
       policy.rules.unit_mistake_factor,
-      policy.basket[position].plausible_fils,
+      policy.basket[item_index].plausible_fils,
     )
   })
 
@@ -112,7 +117,10 @@ data Readings { quotes: List<List<Quote>>, unquoted: List<SetAside> }
 fn read_rows(policy: Plan, month: time.YearMonth, rows: [Row]) -> Readings {
   claim result.quotes.sum(seen => seen.size) + result.unquoted.size == rows.size
   claim result.quotes.size == policy.basket.size
-  claim every position, seen in result.quotes { seen == quotes_for(position, policy, month, rows) }
+  claim every item_index, seen in result.quotes {
+    seen == quotes_for(item_index, policy, month, rows)
+  }
+
   claim lists_unquoted(result.unquoted, rows, policy, month)
 
   names = Names.new(policy)
@@ -120,16 +128,16 @@ fn read_rows(policy: Plan, month: time.YearMonth, rows: [Row]) -> Readings {
   for done, row in rows {
     invariant quotes.sum(seen => seen.size) + unquoted.size == done
     invariant lists_unquoted(unquoted, rows[..done], policy, month)
-    invariant every position, seen in quotes {
-      seen == quotes_for(position, policy, month, rows[..done])
+    invariant every item_index, seen in quotes {
+      seen == quotes_for(item_index, policy, month, rows[..done])
     }
 
-    (position, quote) = quote_from(row, month, policy.basket, names) catch entry {
+    (item_index, quote) = quote_from(row, month, policy.basket, names) catch entry {
       unquoted.push(entry)
       continue
     }
 
-    quotes[position].push(quote)
+    quotes[item_index].push(quote)
   }
 
   Readings { quotes, unquoted }
@@ -143,15 +151,17 @@ fn not_kept(by_item: [Cleaned], basket: [Item]) -> List<SetAside> {
   claim every cleaned in by_item { lists_not_kept(result, cleaned) }
 
   var entries = List<SetAside>()
-  for position, cleaned in by_item {
+  for item_index, cleaned in by_item {
     invariant entries.size
-      == by_item[..position].sum(earlier => earlier.duplicates.size + earlier.mistakes.size)
-    invariant every earlier in by_item[..position] { lists_not_kept(entries, earlier) }
+      == by_item[..item_index].sum(earlier => earlier.duplicates.size + earlier.mistakes.size)
+    invariant every earlier in by_item[..item_index] { lists_not_kept(entries, earlier) }
 
-    item = basket[position]
-    entries.append(cleaned.duplicates.map(quote => unused_quote(quote, item, position, :duplicate)))
+    item = basket[item_index]
     entries.append(
-      cleaned.mistakes.map(quote => unused_quote(quote, item, position, :unit_mistake))
+      cleaned.duplicates.map(quote => unused_quote(quote, item, item_index, :duplicate))
+    )
+    entries.append(
+      cleaned.mistakes.map(quote => unused_quote(quote, item, item_index, :unit_mistake))
     )
   }
 
@@ -183,9 +193,9 @@ spec fn are_listed(quotes: [Quote], reason: Reason, set_aside: [SetAside]) -> Bo
   }
 }
 
-fn unused_quote(quote: Quote, item: Item, position: Size, reason: Reason) -> SetAside {
+fn unused_quote(quote: Quote, item: Item, item_index: Size, reason: Reason) -> SetAside {
   detail = "{item.name} in {quote.shop.market} at {money.dinars(quote.price)} per {item.priced_per}"
-  subject = Subject.price(quote.shop, position)
+  subject = Subject.price(quote.shop, item_index)
   SetAside { survey: quote.survey, id: quote.id, reason, detail, subject }
 }
 
@@ -200,9 +210,9 @@ fn unused_row(
   SetAside { survey: row.survey, id: row.id, reason, detail, subject }
 }
 
-// Returns the item's position in the basket, and the row's price for it.
+// Returns the item's index in the basket, and the row's price for it.
 fn quote_from(row: Row, month: time.YearMonth, basket: [Item], names: Names) -> (Size, Quote) {
-  proved require every _, position in names.items { position < basket.size }
+  proved require every _, item_index in names.items { item_index < basket.size }
 
   claim if succeeds { reading(row, month, basket, names) == result }
   claim if fails { reading(row, month, basket, names) is none }
@@ -213,18 +223,18 @@ fn quote_from(row: Row, month: time.YearMonth, basket: [Item], names: Names) -> 
   }
 
   if record.date.year_month() != month { fail unused_row(row, :other_month, "{record.date}") }
-  position =
+  item_index =
     names.items.get(plan.key(record.item)) else fail unused_row(row, :not_in_basket, record.item)
   market_key = plan.key(record.market)
   market = names.markets.get(market_key)
     else fail unused_row(row, :unknown_market, record.market, :market(market_key))
   shop = names.shop(row.survey, market, record.shop)
     else fail unused_row(row, :unreadable, "the shop is blank")
-  price = converted_price(record, basket[position]) catch BadPrice { reason, detail } {
-    fail unused_row(row, reason, detail, :price(shop, position))
+  price = converted_price(record, basket[item_index]) catch BadPrice { reason, detail } {
+    fail unused_row(row, reason, detail, :price(shop, item_index))
   }
 
-  (position, Quote { survey: row.survey, id: row.id, date: record.date, shop, price })
+  (item_index, Quote { survey: row.survey, id: row.id, date: record.date, shop, price })
 }
 
 // The item and the quote that a row gives. It takes the matching of names and the reading of
@@ -234,21 +244,26 @@ spec fn reading(row: Row, month: time.YearMonth, basket: [Item], names: Names) -
 
   :record(record) = row.content else return none
   if record.date.year != month.year or record.date.month != month.month { return none }
-  position = try names.items.get(plan.key(record.item))
+  item_index = try names.items.get(plan.key(record.item))
   market = try names.markets.get(plan.key(record.market))
   shop = try names.shop(row.survey, market, record.shop)
-  price = try price_for(try basket.get(position), record)
-  (position, Quote { survey: row.survey, id: row.id, date: record.date, shop, price })
+  price = try price_for(try basket.get(item_index), record)
+  (item_index, Quote { survey: row.survey, id: row.id, date: record.date, shop, price })
 }
 
 pub spec fn read_as(row: Row, policy: Plan, month: time.YearMonth) -> (Size, Quote)? {
   reading(row, month, policy.basket, Names.new(policy))
 }
 
-// The quotes that the rows give for the item at this position in the basket.
-pub spec fn quotes_for(position: Int, policy: Plan, month: time.YearMonth, rows: [Row]) -> [Quote] {
+// The quotes that the rows give for the item at this index in the basket.
+pub spec fn quotes_for(
+  item_index: Int,
+  policy: Plan,
+  month: time.YearMonth,
+  rows: [Row],
+) -> [Quote] {
   rows.filter_map(row => {
-    if read_as(row, policy, month) is some((at, quote)) and at == position { quote } else { none }
+    if read_as(row, policy, month) is some((at, quote)) and at == item_index { quote } else { none }
   })
 }
 
@@ -318,8 +333,8 @@ type Names {
 
 fn Names.new(policy: Plan) -> Names {
   var items = Map<Text, Size>(), markets = Map<Text, Text>()
-  for position, item in policy.basket {
-    for key in plan.spellings(item.name, item.also_called) { items[key] = position }
+  for item_index, item in policy.basket {
+    for key in plan.spellings(item.name, item.also_called) { items[key] = item_index }
   }
 
   for market in policy.districts.flat_map(district => district.markets) {

@@ -187,15 +187,15 @@ fn basket(policy: Plan, costing: Costing) -> Basket {
   }
 }
 
-fn item(policy: Plan, costing: Costing, position: Size) -> Item {
-  proved require costing.fits(policy) and position < policy.basket.size
+fn item(policy: Plan, costing: Costing, item_index: Size) -> Item {
+  proved require costing.fits(policy) and item_index < policy.basket.size
 
-  claim shows_item(result, policy, costing, position)
+  claim shows_item(result, policy, costing, item_index)
 
-  found = costing.prices[position]
+  found = costing.prices[item_index]
   Item {
-    name: policy.basket[position].name,
-    priced_per: "{policy.basket[position].priced_per}",
+    name: policy.basket[item_index].name,
+    priced_per: "{policy.basket[item_index].priced_per}",
     price_fils: found?.price,
     source: match found?.source {
       some(:local(_)) => :local
@@ -204,7 +204,7 @@ fn item(policy: Plan, costing: Costing, position: Size) -> Item {
     },
     borrowed_from: if found?.source is some(:borrowed(lender)) { lender } else { none },
     shops: found?.shops,
-    cost_fils: costing.bills.map(bill => bill.costs[position]),
+    cost_fils: costing.bills.map(bill => bill.costs[item_index]),
   }
 }
 
@@ -278,11 +278,11 @@ spec fn shows_left_out(shown: [LeftOut], policy: Plan, report: DistrictReport) -
 }
 
 // A change is worked out from the four totals that are shown beside it, and is null without them.
-spec fn splits_totals(change: Change, shown: District, household: Int) -> Bool {
-  if shown.previous.total_fils.get(household) is some(some(previous))
-      and shown.current.total_fils.get(household) is some(some(current))
-      and shown.same_shops_previous.total_fils.get(household) is some(some(same_previous))
-      and shown.same_shops_current.total_fils.get(household) is some(some(same_current)) {
+spec fn splits_totals(change: Change, shown: District, size_index: Int) -> Bool {
+  if shown.previous.total_fils.get(size_index) is some(some(previous))
+      and shown.current.total_fils.get(size_index) is some(some(current))
+      and shown.same_shops_previous.total_fils.get(size_index) is some(some(same_previous))
+      and shown.same_shops_current.total_fils.get(size_index) is some(some(same_current)) {
     change.real_fils is some(real)
       and real == same_current - same_previous
       and change.from_shops_visited_fils is some(rest)
@@ -303,9 +303,9 @@ spec fn shows_costing(shown: Basket, policy: Plan, costing: Costing) -> Bool {
     and every i, line in shown.items { shows_item(line, policy, costing, i) }
 }
 
-spec fn shows_item(shown: Item, policy: Plan, costing: Costing, position: Int) -> Bool {
-  listed = policy.basket.get(position) else return false
-  price = costing.prices.get(position) else return false
+spec fn shows_item(shown: Item, policy: Plan, costing: Costing, item_index: Int) -> Bool {
+  listed = policy.basket.get(item_index) else return false
+  price = costing.prices.get(item_index) else return false
   is_labeled = match price?.source {
     none => shown.source == :missing and shown.borrowed_from is none
     some(:local(_)) => shown.source == :local and shown.borrowed_from is none
@@ -316,7 +316,7 @@ spec fn shows_item(shown: Item, policy: Plan, costing: Costing, position: Int) -
     and shown.price_fils == price?.price
     and is_labeled
     and shown.cost_fils.size == costing.bills.size
-    and every i, bill in costing.bills { bill.costs.get(position) == some(shown.cost_fils[i]) }
+    and every i, bill in costing.bills { bill.costs.get(item_index) == some(shown.cost_fils[i]) }
 }
 
 spec fn shows_average(shown: AllDistricts, policy: Plan, average: Average) -> Bool {
@@ -326,8 +326,8 @@ spec fn shows_average(shown: AllDistricts, policy: Plan, average: Average) -> Bo
     and shown.total_fils == average.bills.map(bill => bill.total)
     and shown.items.map(line => line.name) == policy.basket.map(listed => listed.name)
     and shown.items.map(line => line.borrowed_in) == average.borrowed_in
-    and every position, line in shown.items {
+    and every item_index, line in shown.items {
       line.cost_fils.size == average.bills.size
-        and every i, bill in average.bills { bill.costs.get(position) == some(line.cost_fils[i]) }
+        and every i, bill in average.bills { bill.costs.get(item_index) == some(line.cost_fils[i]) }
     }
 }

@@ -65,8 +65,8 @@ spec fn is_in(date: time.Date, month: time.YearMonth) -> Bool {
   date.year == month.year and date.month == month.month
 }
 
-spec fn quotes_for(position: Int, policy: Plan, surveyed: Surveyed) -> [Quote] {
-  intake.quotes_for(position, policy, surveyed.month, surveyed.rows)
+spec fn quotes_for(item_index: Int, policy: Plan, surveyed: Surveyed) -> [Quote] {
+  intake.quotes_for(item_index, policy, surveyed.month, surveyed.rows)
 }
 
 spec fn quotes_are_repeated(quotes: [Quote], others: [Quote]) -> Bool {
@@ -88,28 +88,31 @@ spec fn are_in_one_month(quotes: [Quote]) -> Bool {
 }
 
 proof fn repeated_rows_give_repeated_quotes(
-  position: Size,
+  item_index: Size,
   policy: Plan,
   one: Surveyed,
   other: Surveyed,
 ) {
   require rows_are_repeated(policy, one, other)
 
-  claim are_in_one_month(quotes_for(position, policy, one))
-  claim quotes_are_repeated(quotes_for(position, policy, one), quotes_for(position, policy, other))
+  claim are_in_one_month(quotes_for(item_index, policy, one))
+  claim quotes_are_repeated(
+    quotes_for(item_index, policy, one),
+    quotes_for(item_index, policy, other),
+  )
 
-  quotes = quotes_for(position, policy, one)
-  others = quotes_for(position, policy, other)
+  quotes = quotes_for(item_index, policy, one)
+  others = quotes_for(item_index, policy, other)
   prove every quote in quotes {
-    one.rows.any(row => intake.read_as(row, policy, one.month) == (position, quote))
+    one.rows.any(row => intake.read_as(row, policy, one.month) == (item_index, quote))
   }
 
   prove every quote in others {
-    other.rows.any(row => intake.read_as(row, policy, other.month) == (position, quote))
+    other.rows.any(row => intake.read_as(row, policy, other.month) == (item_index, quote))
   }
 
   prove every row in other.rows {
-    if intake.read_as(row, policy, other.month) is some((at, quote)) and at == position {
+    if intake.read_as(row, policy, other.month) is some((at, quote)) and at == item_index {
       others.has(quote)
     }
   }
@@ -120,11 +123,11 @@ proof fn repeated_rows_give_repeated_quotes(
       others.any(other_quote => is_repeat(other_quote, quote))
     }
   } by {
-    if one.rows.first_where(row => intake.read_as(row, policy, one.month) == (position, quote))
+    if one.rows.first_where(row => intake.read_as(row, policy, one.month) == (item_index, quote))
           is some(row)
         and others.first_where(other_quote => other_quote.shop == quote.shop) is some(seen)
         and other.rows.first_where(
-          visit => intake.read_as(visit, policy, other.month) == (position, seen)
+          visit => intake.read_as(visit, policy, other.month) == (item_index, seen)
         ) is some(visit) {
       prove intake.shop_of(visit, policy) == intake.shop_of(row, policy)
       prove row.content is :record(record) and is_in(record.date, one.month)
@@ -132,7 +135,7 @@ proof fn repeated_rows_give_repeated_quotes(
           and other.rows.first_where(twin => is_twin(twin, row.survey, record, other.month))
             is some(twin) {
         prove intake.read_as(twin, policy, other.month) is some((at, repeat))
-          and at == position
+          and at == item_index
           and is_repeat(repeat, quote)
           and others.has(repeat)
       }

@@ -34,8 +34,8 @@ pub fn Coverage.new(report: Report) -> Coverage {
   claim result.fits(report.policy)
 
   var coverage = Coverage { all_shops: [], same_shops: [] }
-  for item, current in report.months.current.by_item {
-    quotes = BothMonths { previous: report.months.previous.by_item[item], current }
+  for item_index, current in report.months.current.by_item {
+    quotes = BothMonths { previous: report.months.previous.by_item[item_index], current }
     same = changes.same_shops(quotes, report.policy.rules.unit_mistake_factor)
     coverage.all_shops.push(counted(current.kept.map((_, quote) => quote.shop_price())))
     coverage.same_shops.push(counted(same.current))
@@ -55,9 +55,9 @@ pub fn Coverage.add(edit self, debtor: Debtor) {
   proved require debtor.fits(@all_shops.size) and debtor.fits(@same_shops.size)
 
   for debt in debtor.debts {
-    @all_shops[debt.item].get_or_insert(debtor.shop.market, 0) += 1
+    @all_shops[debt.item_index].get_or_insert(debtor.shop.market, 0) += 1
     if debt.is_compared {
-      @same_shops[debt.item].get_or_insert(debtor.shop.market, 0) += 1
+      @same_shops[debt.item_index].get_or_insert(debtor.shop.market, 0) += 1
     }
   }
 }

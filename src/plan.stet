@@ -18,6 +18,8 @@ pub type Factor = Int where 2 <= it <= 1000
 pub type BorrowLimit = Int where 0 <= it <= 100  // a percentage of the basket's items
 pub type Households = Int where 1 <= it <= 10_000_000
 
+// Other modules call a place in the basket an `item_index`, and one in the household sizes a
+// `size_index`.
 pub data Plan {
   household_sizes: HouseholdSizes,
   rules: Rules = Rules {},

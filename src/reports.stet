@@ -69,12 +69,12 @@ spec fn names_left_out(
   opaque
 
   left_out.size == months.previous.by_item.size == months.current.by_item.size
-    and every item, quotes in paired(months) {
+    and every item_index, quotes in paired(months) {
       changes.are_left_out(
-        left_out[item],
+        left_out[item_index],
         district,
-        kept_prices(months.previous)[item],
-        kept_prices(months.current)[item],
+        kept_prices(months.previous)[item_index],
+        kept_prices(months.current)[item_index],
         changes.compared_prices(quotes.current, quotes, policy.rules.unit_mistake_factor),
         policy.rules.min_shops,
       )
@@ -153,12 +153,12 @@ fn left_out_by_item(
 
   claim result.size == policy.basket.size and names_left_out(result, policy, district, months)
 
-  List.filled_by(policy.basket.size, item => {
+  List.filled_by(policy.basket.size, item_index => {
     changes.left_out(
       district,
-      all_shops.previous.prices[item],
-      all_shops.current.prices[item],
-      same_shops.current.prices[item],
+      all_shops.previous.prices[item_index],
+      all_shops.current.prices[item_index],
+      same_shops.current.prices[item_index],
     )
   })
 }
@@ -189,14 +189,13 @@ pub fn Report.has_every_total(self) -> Bool {
   @districts.all(district => district.all_shops.current.why_no_total is none)
 }
 
-// `household` is a position in the plan's household sizes.
-pub fn DistrictReport.change(self, household: Size) -> Change? {
-  proved require has_bill(@all_shops, household) and has_bill(@same_shops, household)
+pub fn DistrictReport.change(self, size_index: Size) -> Change? {
+  proved require has_bill(@all_shops, size_index) and has_bill(@same_shops, size_index)
 
-  claim if @all_shops.previous.bills[household].total is some(previous)
-      and @all_shops.current.bills[household].total is some(current)
-      and @same_shops.previous.bills[household].total is some(same_previous)
-      and @same_shops.current.bills[household].total is some(same_current) {
+  claim if @all_shops.previous.bills[size_index].total is some(previous)
+      and @all_shops.current.bills[size_index].total is some(current)
+      and @same_shops.previous.bills[size_index].total is some(same_previous)
+      and @same_shops.current.bills[size_index].total is some(same_current) {
     result is some(change)
       and change.real == same_current - same_previous
       and previous + change.real + change.from_shops_visited == current
@@ -204,34 +203,34 @@ pub fn DistrictReport.change(self, household: Size) -> Change? {
     result is none
   }
 
-  changes.split(totals(@all_shops, household), totals(@same_shops, household))
+  changes.split(totals(@all_shops, size_index), totals(@same_shops, size_index))
 }
 
-pub fn DistrictReport.real_percent(self, household: Size) -> PercentChange? {
-  proved require has_bill(@same_shops, household)
+pub fn DistrictReport.real_percent(self, size_index: Size) -> PercentChange? {
+  proved require has_bill(@same_shops, size_index)
 
-  changes.percent(totals(@same_shops, household))
+  changes.percent(totals(@same_shops, size_index))
 }
 
-// `item` is a position in the basket.
-pub fn DistrictReport.item_percent(self, item: Size) -> PercentChange? {
-  proved require item < @same_shops.previous.prices.size and item < @same_shops.current.prices.size
+pub fn DistrictReport.item_percent(self, item_index: Size) -> PercentChange? {
+  proved require item_index < @same_shops.previous.prices.size
+    and item_index < @same_shops.current.prices.size
 
   changes.percent(BothMonths {
-    previous: @same_shops.previous.prices[item]?.price,
-    current: @same_shops.current.prices[item]?.price,
+    previous: @same_shops.previous.prices[item_index]?.price,
+    current: @same_shops.current.prices[item_index]?.price,
   })
 }
 
-fn totals(costed: BothMonths<Costing>, household: Size) -> BothMonths<Total?> {
-  proved require has_bill(costed, household)
+fn totals(costed: BothMonths<Costing>, size_index: Size) -> BothMonths<Total?> {
+  proved require has_bill(costed, size_index)
 
   BothMonths {
-    previous: costed.previous.bills[household].total,
-    current: costed.current.bills[household].total,
+    previous: costed.previous.bills[size_index].total,
+    current: costed.current.bills[size_index].total,
   }
 }
 
-spec fn has_bill(costed: BothMonths<Costing>, household: Int) -> Bool {
-  household < costed.previous.bills.size and household < costed.current.bills.size
+spec fn has_bill(costed: BothMonths<Costing>, size_index: Int) -> Bool {
+  size_index < costed.previous.bills.size and size_index < costed.current.bills.size
 }

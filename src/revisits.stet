@@ -38,15 +38,15 @@ fn needed(debtors: [Debtor], policy: Plan, coverage: Coverage, best: [Outlook]) 
   var is_listed = List.filled(debtors.size, true)
   for i in List.filled_by(debtors.size, i => i).sorted_by(i => (debtors[i].debts.size, -i)) {
     market = debtors[i].shop.market
-    items = debtors[i].debts.map(debt => debt.item)
-    compared = debtors[i].debts.filter(debt => debt.is_compared).map(debt => debt.item)
+    owed = debtors[i].debts.map(debt => debt.item_index)
+    compared = debtors[i].debts.filter(debt => debt.is_compared).map(debt => debt.item_index)
 
     // A gap's number depends on every shop in the market that it names, and on no other.
-    narrows_gap = items.any(item => gaps.has((market, policy.basket[item].name)))
+    narrows_gap = owed.any(item_index => gaps.has((market, policy.basket[item_index].name)))
     if not narrows_gap
-        and all_shops.can_spare(market, items)
+        and all_shops.can_spare(market, owed)
         and same_shops.can_spare(market, compared) {
-      all_shops.remove(market, items)
+      all_shops.remove(market, owed)
       same_shops.remove(market, compared)
       is_listed[i] = false
     }

@@ -110,7 +110,7 @@ fn Country.report_after(self, shops: [Debtor]) -> Report {
       day: 31,
       market: debtor.shop.market,
       shop: debtor.shop.code,
-      item: items[debt.item],
+      item: items[debt.item_index],
     }
   }))
 

@@ -64,48 +64,48 @@ pub fn Supply.new(rules: Rules, districts: [District], shops: [ShopCounts]) -> S
   Supply { rules, shops, medians, users }
 }
 
-// Takes a shop's market, and the positions of the items that it prices. Without it, each district
-// has to keep its total, or if it has none, the source of every price.
-pub fn Supply.can_spare(self, market: Str, items: [Size]) -> Bool {
-  proved require items.all(item => item < @basket_size())
+// Takes a shop's market, and the items that it prices. Without it, each district has to keep its
+// total, or if it has none, the source of every price.
+pub fn Supply.can_spare(self, market: Str, item_indexes: [Size]) -> Bool {
+  proved require item_indexes.all(item_index => item_index < @basket_size())
 
-  lost = @lost_medians(market, items)
+  lost = @lost_medians(market, item_indexes)
   if lost.is_empty() { return true }
   users = @users.get(market) else return true
   users.all(user => {
     medians = @medians[user.district]
-    if lost.all(item => medians[item].less_one(user.is_own).source() == medians[item].source()) {
+    if lost.all(i => medians[i].less_one(user.is_own).source() == medians[i].source()) {
       return true
     }
 
     var sources = medians.map(each_item => each_item.source())
-    for item in lost { sources[item] = medians[item].less_one(user.is_own).source() }
+    for i in lost { sources[i] = medians[i].less_one(user.is_own).source() }
     outlooks.give_total(@rules, sources)
   })
 }
 
-pub fn Supply.remove(edit self, market: Str, items: [Size]) {
-  proved require items.all(item => item < @basket_size())
+pub fn Supply.remove(edit self, market: Str, item_indexes: [Size]) {
+  proved require item_indexes.all(item_index => item_index < @basket_size())
 
   claim @basket_size() == (old self).basket_size()
 
   if @users.get(market) is some(users) {
-    for item in @lost_medians(market, items) {
+    for item_index in @lost_medians(market, item_indexes) {
       for user in users {
-        edit medians = @medians[user.district][item]
+        edit medians = @medians[user.district][item_index]
         medians = medians.less_one(user.is_own)
       }
     }
   }
 
-  for item in items {
-    @shops[item][market] = one_fewer(outlooks.shops_in(@shops[item], market))
+  for item_index in item_indexes {
+    @shops[item_index][market] = one_fewer(outlooks.shops_in(@shops[item_index], market))
   }
 }
 
 // Returns the items for which the market has only just enough shops.
-fn Supply.lost_medians(self, market: Str, items: [Size]) -> List<Size> {
-  proved require items.all(item => item < @basket_size())
+fn Supply.lost_medians(self, market: Str, item_indexes: [Size]) -> List<Size> {
+  proved require item_indexes.all(item_index => item_index < @basket_size())
 
-  items.filter(item => outlooks.shops_in(@shops[item], market) == @rules.min_shops)
+  item_indexes.filter(i => outlooks.shops_in(@shops[i], market) == @rules.min_shops)
 }
