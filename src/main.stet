@@ -120,9 +120,13 @@ fn run(options: Options) -> Bool {
     last reports.build(_, _) returned report
       and output
         == if options.json {
-          json_report.render(report, options.revisit).bytes
+          json_report.render(report, lists_revisits: options.revisit).bytes
         } else {
-          text_report.render(report, options.set_aside, options.revisit).bytes
+          text_report.render(
+            report,
+            lists_set_aside: options.set_aside,
+            lists_revisits: options.revisit,
+          ).bytes
         }
   }
 
@@ -141,9 +145,9 @@ fn run(options: Options) -> Bool {
   report = reports.build(policy, BothMonths { previous, current })
 
   output = if options.json {
-    json_report.render(report, options.revisit)
+    json_report.render(report, lists_revisits: options.revisit)
   } else {
-    text_report.render(report, options.set_aside, options.revisit)
+    text_report.render(report, lists_set_aside: options.set_aside, lists_revisits: options.revisit)
   }
 
   io.write_stdout(output) catch e {

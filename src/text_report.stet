@@ -1,5 +1,4 @@
 // The report as tables, for people to read.
-import unicode { Align }
 import ./averages { Average }
 import ./bills
 import ./changes { PercentChange }
@@ -13,8 +12,9 @@ import ./pricing { DistrictPrice }
 import ./reports { DistrictReport, Report }
 import ./revisits
 import ./surveys { Survey }
+import ./tables { Column, left, right }
 
-pub fn render(report: Report, lists_set_aside: Bool, lists_revisits: Bool) -> Text {
+pub fn render(report: Report, lists_set_aside: Bool = false, lists_revisits: Bool = false) -> Text {
   var sections = List<Text>()
   warnings = report.warnings().map(warning => "- {warning}\n")
   if not warnings.is_empty() { sections.push("Warnings\n" + warnings.join("")) }
@@ -38,7 +38,8 @@ pub fn render(report: Report, lists_set_aside: Bool, lists_revisits: Bool) -> Te
 }
 
 fn totals(report: Report, average: Average?) -> Text {
-  var rows: List<List<Text>> = [["District"] + household_headings(report.policy) + ["Notes"]]
+  columns = [left("District")] + household_columns(report.policy) + [left("Notes")]
+  var rows = List<List<Text>>()
   for district in report.districts {
     costing = district.all_shops.current
     rows.push([district.name] + costing.bills.map(bill => amount(bill.total)) + [note(costing)])
@@ -55,15 +56,15 @@ fn totals(report: Report, average: Average?) -> Text {
   }
 
   "Cost of the basket in {report.months.current.month}, in dinars\n"
-    + columns(rows, 1, report.policy.household_sizes.size)
+    + tables.with_headings(columns, rows)
 }
 
 fn monthly_changes(report: Report) -> Text {
   previous = "{report.months.previous.month}"
   current = "{report.months.current.month}"
-  var rows: List<List<Text>> = [
-    ["District", "People", previous, "Shops visited", "Real change", "%", current, "Notes"],
-  ]
+  figures: List<Text> = ["People", previous, "Shops visited", "Real change", "%", current]
+  columns = [left("District")] + figures.map(heading => right(heading)) + [left("Notes")]
+  var rows = List<List<Text>>()
   for district in report.districts {
     notes = change_notes(district, previous)
     for i, people in report.policy.household_sizes {
@@ -81,7 +82,7 @@ fn monthly_changes(report: Report) -> Text {
     }
   }
 
-  "Change since {previous}, in dinars\n" + columns(rows, 1, 6)
+  "Change since {previous}, in dinars\n" + tables.with_headings(columns, rows)
 }
 
 fn change_notes(district: DistrictReport, previous_month: Str) -> Text {
@@ -104,20 +105,21 @@ fn shops_to_revisit(policy: Plan, shops: [Debtor]) -> Text {
   proved require every debtor in shops { debtor.fits(policy.basket.size) }
 
   if shops.is_empty() { return "Shops to revisit\nThere are none.\n" }
-  var rows: List<List<Text>> = [["Market", "Survey", "Code", "Items"]]
+  columns = [left("Market"), left("Survey"), left("Code"), left("Items")]
+  var rows = List<List<Text>>()
   for debtor in shops {
     shop = debtor.shop
     rows.push([shop.market, "{shop.survey}", shop.code, debtor.item_names(policy).join(", ")])
   }
 
-  "Shops to revisit\n" + left_to_right(unicode.format_table(rows, []))
+  "Shops to revisit\n" + tables.with_headings(columns, rows)
 }
 
 // A district has a row for each of its gaps.
 fn after_visits(districts: [Outlook]) -> Text {
-  var rows: List<List<Text>> = [
-    ["District", "Total", "Real change", "Gap", "Source", "Market", "More shops"],
-  ]
+  words: List<Text> = ["District", "Total", "Real change", "Gap", "Source", "Market"]
+  columns = words.map(heading => left(heading)) + [right("More shops")]
+  var rows = List<List<Text>>()
   for outlook in districts {
     summary = [outlook.name] + [outlook.total, outlook.real_change].map(has => yes_or_no(has))
     if outlook.gaps.is_empty() { rows.push(summary) }
@@ -133,7 +135,7 @@ fn after_visits(districts: [Outlook]) -> Text {
     This supposes that each listed shop gives every price that it owes, as its latest visit, and asks
     the same as the month before if it had a price then. It also supposes that those prices are
     believed, and that no other price's standing changes.
-    {columns(rows, 6, 6)}
+    {tables.with_headings(columns, rows)}
     """
 }
 
@@ -145,9 +147,10 @@ fn items(policy: Plan, district: DistrictReport) -> Text {
   proved require district.fits(policy)
 
   costing = district.all_shops.current
-  var rows: List<List<Text>> = [
-    [district.name, "Per", "Price", "Real change"] + household_headings(policy) + ["Source"],
-  ]
+  columns = [left(district.name), left("Per"), right("Price"), right("Real change")]
+    + household_columns(policy)
+    + [left("Source")]
+  var rows = List<List<Text>>()
   for i, item in policy.basket {
     found = costing.prices[i]
     var label = source(found)
@@ -168,14 +171,16 @@ fn items(policy: Plan, district: DistrictReport) -> Text {
   }
 
   rows.push(["Total", "", "", ""] + costing.bills.map(bill => amount(bill.total)) + [note(costing)])
-  columns(rows, 2, 3 + policy.household_sizes.size)
+  tables.with_headings(columns, rows)
 }
 
 fn average_items(policy: Plan, average: Average) -> Text {
   proved require average.fits(policy)
 
-  var rows: List<List<Text>> = [["All districts"] + household_headings(policy)]
-  if average.borrowed_in.any(districts => not districts.is_empty()) { rows[0].push("Source") }
+  borrows = average.borrowed_in.any(districts => not districts.is_empty())
+  sources: List<Column> = if borrows { [left("Source")] } else { [] }
+  columns = [left("All districts")] + household_columns(policy) + sources
+  var rows = List<List<Text>>()
   for i, item in policy.basket {
     var row: List<Text> = [item.name] + average.bills.map(bill => amount(bill.costs[i]))
     if not average.borrowed_in[i].is_empty() {
@@ -186,14 +191,12 @@ fn average_items(policy: Plan, average: Average) -> Text {
   }
 
   rows.push(["Total"] + average.bills.map(bill => amount(bill.total)))
-  columns(rows, 1, policy.household_sizes.size)
+  tables.with_headings(columns, rows)
 }
 
 fn record_counts(month: Month) -> Text {
-  var rows: List<List<Text>> = [
-    ["Records for {month.month}"] + Survey.all.map(survey => "{survey}"),
-    ["used"] + Survey.all.map(survey => "{month.used_from(survey)}"),
-  ]
+  columns = [left("Records for {month.month}")] + Survey.all.map(survey => right("{survey}"))
+  var rows: List<List<Text>> = [["used"] + Survey.all.map(survey => "{month.used_from(survey)}")]
   for reason in Reason.all {
     counts = Survey.all.map(
       survey => month.set_aside.count(row => row.survey == survey and row.reason == reason)
@@ -203,13 +206,13 @@ fn record_counts(month: Month) -> Text {
     }
   }
 
-  columns(rows, 1, Survey.all.size)
+  tables.with_headings(columns, rows)
 }
 
 fn set_aside(month: Month) -> Text {
   rows: List<List<Text>> =
     month.set_aside.map(row => ["{row.survey}", row.id, "{row.reason.label}", row.detail])
-  "Set aside for {month.month}\n" + left_to_right(unicode.format_table(rows, []))
+  "Set aside for {month.month}\n" + tables.without_headings(rows)
 }
 
 const stated_average = """
@@ -231,19 +234,19 @@ fn stated(policy: Plan, has_average: Bool) -> Text {
     """
 }
 
-// Returns a line for each item that has a range. format_table makes the item's name safe to print.
+// Returns a line for each item that has a range.
 fn stated_ranges(policy: Plan) -> Text {
-  rows: List<List<Text>> = policy.basket.filter_map(item => {
+  sentences = policy.basket.filter_map(item => {
     range = try item.plausible_fils
     prices = "{money.dinars(range.min)} to {money.dinars(range.max)} per {item.priced_per}"
-    ["- For {item.name}, a likely unit mistake is instead any price outside {prices}."]
+    "- For {item.name}, a likely unit mistake is instead any price outside {prices}."
   })
 
-  unicode.format_table(rows, [])
+  tables.safe_lines(sentences)
 }
 
-fn household_headings(policy: Plan) -> List<Text> {
-  policy.household_sizes.map(people => people.with_noun("person", "people"))
+fn household_columns(policy: Plan) -> List<Column> {
+  policy.household_sizes.map(people => right(people.with_noun("person", "people")))
 }
 
 fn amount(fils: Int?) -> Text { fils.map(known => money.dinars(known)) else "-" }
@@ -276,28 +279,4 @@ fn note(costing: Costing) -> Text {
     some(:too_many_borrowed(count)) => "{count} of {size} borrowed, so no total"
     none => if borrowed > 0 { "{borrowed} of {size} borrowed" } else { "" }
   }
-}
-
-// Lines up a table, with the columns from `first_number` to `last_number` aligned right.
-fn columns(rows: [List<Text>], first_number: Size, last_number: Size) -> Text {
-  alignments =
-    List.filled_by(last_number + 1, i => if i < first_number { Align.left } else { Align.right })
-  left_to_right(unicode.format_table(rows, alignments))
-}
-
-const left_to_right_mark = "\u{200e}"
-
-// Figures that follow an Arabic name are shown from right to left, and so under the wrong headings.
-// An invisible mark on each side of the name stops that. They go in last, since format_table would
-// drop them.
-fn left_to_right(lined_up: Str) -> Text {
-  lined_up.split('\n')
-    .map(line => line.split_text("  ").map(cell => marked(cell)).join("  "))
-    .join("\n")
-}
-
-// A name may be followed by a comma, and then a distance or another name.
-fn marked(cell: Str) -> Text {
-  if cell.is_ascii() { return cell }
-  left_to_right_mark + cell.replace(",", "{left_to_right_mark},") + left_to_right_mark
 }

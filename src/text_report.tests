@@ -17,7 +17,7 @@ fn text_with_names(district: Str, market: Str, item: Str) -> Text {
     Visit { month, market, shop: "{i % 3}", item, fils: if i < 4 { 1000 } else { 1 } }
   }))
 
-  render(samples.report_on(sample, visits), true, false)
+  render(samples.report_on(sample, visits), lists_set_aside: true)
 }
 
 // Leaves out the warnings and the rules.
@@ -92,7 +92,7 @@ fn revisits_on(district: Str, market: Str, code: Str, item: Str) -> Text {
 
   visits = sample.items.map(name => Visit { month: 11, market, shop: code, item: name })
   report = samples.report_on(sample, visits)
-  render(report, false, true).split_text("\n\n").list()[3..5].join("\n\n")
+  render(report, lists_revisits: true).split_text("\n\n").list()[3..5].join("\n\n")
 }
 
 test "the shops to revisit and the outlooks follow the table of changes" {
@@ -119,7 +119,7 @@ test "whatever an item's name, the table for all districts runs from left to rig
   visits = ["1", "2", "3"].map(shop => Visit { month: 12, shop, item: name })
   report = samples.report_on(SamplePlan { items: [name], range: usual_range, districts }, visits)
   (_, some(rest)) =
-    render(report, false, false).cut_text("\n\nAll districts") else panic("the plan has households")
+    render(report).cut_text("\n\nAll districts") else panic("the plan has households")
   row = rest.lines()[1]
   expect row.contains(name.replace("\u{200f}", "")) and row.ends_with("3.000")
   expect runs_left_to_right(row)
@@ -135,8 +135,7 @@ test "whatever their names, the markets that a change leaves out run from left t
   }
 
   districts = [district_with("A", names.map(market => market[..]))]
-  text =
-    render(samples.report_on(SamplePlan { range: usual_range, districts }, visits), false, false)
+  text = render(samples.report_on(SamplePlan { range: usual_range, districts }, visits))
   for line in text.lines() { expect runs_left_to_right(line) }
   expect text.replace("\u{200e}", "")
     .contains("; change without {names[1].replace("\u{200f}", "")}, 7 hills\n")
