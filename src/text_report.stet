@@ -37,22 +37,21 @@ pub fn render(report: Report, lists_set_aside: Bool = false, lists_revisits: Boo
   sections.join("\n")
 }
 
+// ## Sections
+
 fn totals(report: Report, average: Average?) -> Text {
   columns = [left("District")] + household_columns(report.policy) + [left("Notes")]
   var rows = List<List<Text>>()
   for district in report.districts {
     costing = district.all_shops.current
-    rows.push([district.name] + costing.bills.map(bill => amount(bill.total)) + [note(costing)])
+    rows.push(
+      [district.name] + costing.bills.map(bill => amount(bill.total)) + [costing_note(costing)]
+    )
   }
 
   if average is some(found) {
-    var notes = "{found.districts.size} of {report.districts.size} districts, {found.households} of {found.planned_households} households"
-    borrowed = found.borrowed_in.count(districts => not districts.is_empty())
-    if borrowed > 0 {
-      notes.add("; {borrowed} of {found.borrowed_in.size} items borrowed somewhere")
-    }
-
-    rows.push(["All districts"] + found.bills.map(bill => amount(bill.total)) + [notes])
+    note = average_note(found, report.districts.size)
+    rows.push(["All districts"] + found.bills.map(bill => amount(bill.total)) + [note])
   }
 
   "Cost of the basket in {report.months.current.month}, in dinars\n"
@@ -83,22 +82,6 @@ fn monthly_changes(report: Report) -> Text {
   }
 
   "Change since {previous}, in dinars\n" + tables.with_headings(columns, rows)
-}
-
-fn change_notes(district: DistrictReport, previous_month: Str) -> Text {
-  labeled = [
-    (previous_month, note(district.all_shops.previous)),
-    ("same shops", note(district.same_shops.current)),
-  ]
-  var notes = labeled.filter(pair => pair.1 != "").map(((label, text)) => "{label}: {text}")
-
-  // A district has a real change for every household size, or for none.
-  partly_compared = district.left_out.count(markets => not markets.is_empty())
-  if partly_compared > 0 and district.change(0) is not none {
-    notes.push("a market left out for {partly_compared} of {district.left_out.size} items")
-  }
-
-  notes.join("; ")
 }
 
 fn shops_to_revisit(policy: Plan, shops: [Debtor]) -> Text {
@@ -139,10 +122,6 @@ fn after_visits(districts: [Outlook]) -> Text {
     """
 }
 
-fn yes_or_no(answer: Bool) -> Text {
-  if answer { "yes" } else { "no" }
-}
-
 fn items(policy: Plan, district: DistrictReport) -> Text {
   proved require district.fits(policy)
 
@@ -152,42 +131,30 @@ fn items(policy: Plan, district: DistrictReport) -> Text {
     + [left("Source")]
   var rows = List<List<Text>>()
   for i, item in policy.basket {
-    found = costing.prices[i]
-    var label = source(found)
-    if district.same_shops.current.prices[i]?.source is some(:borrowed(lender)) {
-      label.add("; change BORROWED from {lender.market}")
-    }
-
-    if not district.left_out[i].is_empty() {
-      label.add("; change without {district.left_out[i].join(", ")}")
-    }
-
     price: List<Text> = [
       "{item.priced_per}",
-      amount(found?.price),
+      amount(costing.prices[i]?.price),
       signed_percent(district.item_percent(i)),
     ]
-    rows.push([item.name] + price + costing.bills.map(bill => amount(bill.costs[i])) + [label])
+    costs = costing.bills.map(bill => amount(bill.costs[i]))
+    rows.push([item.name] + price + costs + [item_source(district, i)])
   }
 
-  rows.push(["Total", "", "", ""] + costing.bills.map(bill => amount(bill.total)) + [note(costing)])
+  rows.push(
+    ["Total", "", "", ""] + costing.bills.map(bill => amount(bill.total)) + [costing_note(costing)]
+  )
   tables.with_headings(columns, rows)
 }
 
 fn average_items(policy: Plan, average: Average) -> Text {
   proved require average.fits(policy)
 
-  borrows = average.borrowed_in.any(districts => not districts.is_empty())
-  sources: List<Column> = if borrows { [left("Source")] } else { [] }
+  sources: List<Column> = if borrowed_items(average) > 0 { [left("Source")] } else { [] }
   columns = [left("All districts")] + household_columns(policy) + sources
   var rows = List<List<Text>>()
   for i, item in policy.basket {
-    var row: List<Text> = [item.name] + average.bills.map(bill => amount(bill.costs[i]))
-    if not average.borrowed_in[i].is_empty() {
-      row.push("BORROWED in {average.borrowed_in[i].join(", ")}")
-    }
-
-    rows.push(row)
+    costs = average.bills.map(bill => amount(bill.costs[i]))
+    rows.push([item.name] + costs + [average_source(average.borrowed_in[i])])
   }
 
   rows.push(["Total"] + average.bills.map(bill => amount(bill.total)))
@@ -245,6 +212,79 @@ fn stated_ranges(policy: Plan) -> Text {
   tables.safe_lines(sentences)
 }
 
+// ## Sources and notes
+
+// Says where a district's price for an item is from, and then what its real change rests on.
+fn item_source(district: DistrictReport, item_index: Size) -> Text {
+  proved require item_index < district.all_shops.current.prices.size
+  proved require item_index < district.same_shops.current.prices.size
+  proved require item_index < district.left_out.size
+
+  var labels: List<Text> = [price_source(district.all_shops.current.prices[item_index])]
+  if district.same_shops.current.prices[item_index]?.source is some(:borrowed(lender)) {
+    labels.push("change BORROWED from {lender.market}")
+  }
+
+  left_out = district.left_out[item_index]
+  if not left_out.is_empty() { labels.push("change without {left_out.join(", ")}") }
+  labels.join("; ")
+}
+
+fn price_source(price: DistrictPrice?) -> Text {
+  found = price else return "MISSING"
+  shops = found.shops.with_noun("shop", "shops")
+  match found.source {
+    :local(_) => "local, {shops}"
+    :borrowed(lender) => "BORROWED from {lender.market}, {lender.km} km, {shops}"
+  }
+}
+
+fn average_source(borrowed_in: [Text]) -> Text {
+  if borrowed_in.is_empty() { "" } else { "BORROWED in {borrowed_in.join(", ")}" }
+}
+
+// Says why there's no total, or how much of one is borrowed.
+fn costing_note(costing: Costing) -> Text {
+  size = costing.prices.size
+  borrowed = bills.borrowed_count(costing.prices)
+  match costing.why_no_total {
+    some(:missing(count)) => "{count} of {size} missing, so no total"
+    some(:too_many_borrowed(count)) => "{count} of {size} borrowed, so no total"
+    none => if borrowed > 0 { "{borrowed} of {size} borrowed" } else { "" }
+  }
+}
+
+// Says how many districts and households the average speaks for, and how much of it is borrowed.
+fn average_note(average: Average, planned_districts: Int) -> Text {
+  districts = "{average.districts.size} of {planned_districts} districts"
+  counted = "{districts}, {average.households} of {average.planned_households} households"
+  borrowed = borrowed_items(average)
+  if borrowed == 0 { return counted }
+  "{counted}; {borrowed} of {average.borrowed_in.size} items borrowed somewhere"
+}
+
+fn borrowed_items(average: Average) -> Int {
+  average.borrowed_in.count(districts => not districts.is_empty())
+}
+
+fn change_notes(district: DistrictReport, previous_month: Str) -> Text {
+  labeled = [
+    (previous_month, costing_note(district.all_shops.previous)),
+    ("same shops", costing_note(district.same_shops.current)),
+  ]
+  var notes = labeled.filter(pair => pair.1 != "").map(((label, text)) => "{label}: {text}")
+
+  // A district has a real change for every household size, or for none.
+  partly_compared = district.left_out.count(markets => not markets.is_empty())
+  if partly_compared > 0 and district.change(0) is not none {
+    notes.push("a market left out for {partly_compared} of {district.left_out.size} items")
+  }
+
+  notes.join("; ")
+}
+
+// ## Headings and cells
+
 fn household_columns(policy: Plan) -> List<Column> {
   policy.household_sizes.map(people => right(people.with_noun("person", "people")))
 }
@@ -261,22 +301,6 @@ fn signed_percent(percent: PercentChange?) -> Text {
   if change > 0 { "+{change}%" } else { "{change}%" }
 }
 
-fn source(price: DistrictPrice?) -> Text {
-  found = price else return "MISSING"
-  shops = found.shops.with_noun("shop", "shops")
-  match found.source {
-    :local(_) => "local, {shops}"
-    :borrowed(lender) => "BORROWED from {lender.market}, {lender.km} km, {shops}"
-  }
-}
-
-// Says why there's no total, or how much of one is borrowed.
-fn note(costing: Costing) -> Text {
-  size = costing.prices.size
-  borrowed = bills.borrowed_count(costing.prices)
-  match costing.why_no_total {
-    some(:missing(count)) => "{count} of {size} missing, so no total"
-    some(:too_many_borrowed(count)) => "{count} of {size} borrowed, so no total"
-    none => if borrowed > 0 { "{borrowed} of {size} borrowed" } else { "" }
-  }
+fn yes_or_no(answer: Bool) -> Text {
+  if answer { "yes" } else { "no" }
 }
