@@ -21,12 +21,8 @@ pub fn of_districts(report: Report) -> Average? {
   claim if result is some(average) {
     average.fits(report.policy)
       and average.planned_households == districts_in(report).sum(district => district.households)
-      and is_average(
-        average,
-        districts_in(report).filter(district => district.counts()),
-        report.policy,
-      )
-      and labels_borrowing(average, districts_in(report).filter(district => district.counts()))
+      and is_average(average, districts_that_count(report), report.policy)
+      and labels_borrowing(average, districts_that_count(report))
   }
 
   policy = report.policy
@@ -52,7 +48,7 @@ pub fn of_districts(report: Report) -> Average? {
     district => district.bills[0].total is not none,
     district => district.counts(),
   )
-  prove identical(counted, districts_in(report).filter(district => district.counts()))
+  prove identical(counted, districts_that_count(report))
   prove every district in counted {
     every size_index in 0..policy.household_sizes.size {
       district.has_whole_bill(size_index, policy.basket.size)
@@ -237,6 +233,10 @@ spec fn districts_in(report: Report) -> [District] {
     prices: report.districts[i].all_shops.current.prices,
     bills: report.districts[i].all_shops.current.bills,
   })
+}
+
+spec fn districts_that_count(report: Report) -> [District] {
+  districts_in(report).filter(district => district.counts())
 }
 
 spec fn District.fits(self, policy: Plan) -> Bool {

@@ -186,6 +186,9 @@ pub fn left_out(
   current: DistrictPrice?,
   same: DistrictPrice?,
 ) -> List<Text> {
+  // The rule is about the shops, but this is only given the district's prices. So the claim is for
+  // any shops and rules that those prices could have come from, and a caller applies it to the real
+  // ones.
   claim every before: List<ShopPrice>, after: List<ShopPrice>, compared: List<ShopPrice>, rules: Rules {
     if pricing.is_district_price(previous, district, before, rules.min_shops, rules.max_borrow_km)
         and pricing.is_district_price(

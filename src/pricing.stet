@@ -79,14 +79,18 @@ pub spec fn is_district_price(
   lenders = district.nearby.filter(
     nearby => nearby.km <= max_km and has_median(shops, nearby.market, min_shops)
   )
+
+  // A price is only missing if there's nowhere to borrow it from.
   found = price else return local.is_empty() and lenders.is_empty()
   match found.source {
+    // It's labeled local just when one of the district's own markets has a median.
     :local(markets) => not local.is_empty()
       and district.markets.all(
         market => markets.has(market.name) == has_median(shops, market.name, min_shops)
       )
       and found.price == medians.median_of(local.map(market => median_in(shops, market.name)))
       and found.shops == local.sum(market => shops_in(shops, market.name).size)
+    // A borrowed price is the median of the market that its label names, and none is nearer.
     :borrowed(lender) => local.is_empty()
       and lenders.has(lender)
       and lenders.all(other => other.km >= lender.km)
@@ -106,24 +110,6 @@ fn MarketMedians.has(self, market: Str) -> Bool { @by_market.has(market) }
 // more because more of its shops were visited. If there are none, it borrows.
 pub fn MarketMedians.price_in(self, district: District, max_km: Km) -> DistrictPrice? {
   claim is_district_price(result, district, @shops, @min_shops, max_km)
-
-  // A price is labeled local just when one of the district's own markets has a median.
-  claim (result is some(found) and found.source is :local(_))
-    == district.markets.any(market => @has(market.name))
-
-  // A borrowed price is the median of the market that its label names, and none is nearer.
-  claim if result is some(found) and found.source is :borrowed(lender) {
-    district.nearby.has(lender)
-      and lender.km <= max_km
-      and @by_market.get(lender.market) is some(median)
-      and median.price == found.price
-      and district.nearby.all(other => other.km >= lender.km or not @has(other.market))
-  }
-
-  // A price is only missing if there's nowhere to borrow it from.
-  claim if result is none {
-    district.nearby.all(other => other.km > max_km or not @has(other.market))
-  }
 
   local = district.markets.filter_map(market => @by_market.get(market.name))
   spec with_medians = district.markets.filter(market => has_median(@shops, market.name, @min_shops))

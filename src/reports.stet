@@ -119,6 +119,7 @@ pub fn build(take policy: Plan, take months: BothMonths<Month>) -> Report {
   prove identical(by_item, paired(months))
   same = changes.same_shop_costings(policy, by_item)
 
+  // Only the proof reads this, to tie the markets that are left out to the months' own shops.
   costed_from: ProofOnly<BothMonths<Month>> = proof_only(months)
   districts = List.filled_by(policy.districts.size, i => {
     all_shops = BothMonths { previous: previous[i], current: current[i] }
@@ -130,28 +131,31 @@ pub fn build(take policy: Plan, take months: BothMonths<Month>) -> Report {
   Report { policy, months, districts }
 }
 
+// The code only needs the costings, since a local price names its markets. But the claim speaks of
+// each market's shops, so that it doesn't take those names on trust. It gets the shops from
+// `costed_from`, which costs nothing when the program runs.
 fn left_out_by_item(
   policy: Plan,
   district: District,
   all_shops: BothMonths<Costing>,
   same_shops: BothMonths<Costing>,
-  months: ProofOnly<BothMonths<Month>>,
+  costed_from: ProofOnly<BothMonths<Month>>,
 ) -> List<List<Text>> {
   proved require costings.is_costing(
     all_shops.previous,
     policy,
     district,
-    kept_prices(months.previous),
+    kept_prices(costed_from.previous),
   )
   proved require costings.is_costing(
     all_shops.current,
     policy,
     district,
-    kept_prices(months.current),
+    kept_prices(costed_from.current),
   )
-  proved require changes.are_same_shop_costings(same_shops, policy, district, paired(months))
+  proved require changes.are_same_shop_costings(same_shops, policy, district, paired(costed_from))
 
-  claim result.size == policy.basket.size and names_left_out(result, policy, district, months)
+  claim result.size == policy.basket.size and names_left_out(result, policy, district, costed_from)
 
   List.filled_by(policy.basket.size, item_index => {
     changes.left_out(
