@@ -1,15 +1,11 @@
-#!/usr/bin/env python3
+#!/usr/bin/env -S python3 -B
 # Runs the built program on the largest basket, for every household size, in more districts than
 # Jordan has, from about half a million records.
 import json
-import os
-import pathlib
-import sys
 import time
 
-sys.dont_write_bytecode = True
-sys.path.append(str(pathlib.Path(__file__).resolve().parent.parent / "demo"))
-import surveys
+import harness
+from harness import surveys
 
 items = [(f"item {i}", f"Item {i}", 500 + i, "kg", [1, 5]) for i in range(250)]
 markets = [(f"market {i}", f"Market {i}", 14, []) for i in range(60)]
@@ -21,21 +17,19 @@ plan = {
         for i, market in enumerate(markets)
     ],
 }
-pathlib.Path("plan.json").write_text(json.dumps(plan))
 records = surveys.make_records(1, items, markets)
 
 
 def run(*options, exit_code=0):
     start = time.monotonic()
-    command = [os.environ["PROGRAM"], "plan.json", "2026-12", *options]
-    result = surveys.run(command, records, page_size=1000, capture_output=True)
+    result = harness.run(plan, records, *options, page_size=1000)
     assert result.returncode == exit_code, result.stderr[-1000:]
     print(f"{sum(map(len, records.values()))} records, {options}: {time.monotonic() - start:.1f} s")
     return result.stdout
 
 
-assert run("--set-aside").count(b"\nTotal ") == len(markets) + 1  # One is for all districts.
-assert run("--revisit").count(b"  yes    yes\n") == len(markets)
+assert run("--set-aside").count("\nTotal ") == len(markets) + 1  # One is for all districts.
+assert run("--revisit").count("  yes    yes\n") == len(markets)
 report = json.loads(run("--json"))
 for basket in [*(district["current"] for district in report["districts"]), report["all_districts"]]:
     assert len(basket["items"]) == len(items)
@@ -48,7 +42,6 @@ for item in plan["basket"]:
 plan["same_shops"] = [
     {"own": f"{market[0]}-0", "partner": f"P-{market[0]}-0", "market": market[0]} for market in markets
 ]
-pathlib.Path("plan.json").write_text(json.dumps(plan))
 assert len(json.loads(run("--json", exit_code=1))["warnings"]) == 2 * (2 + len(items) * len(markets))
 
 # Every shop then owes what it priced this month, and none has a price to compare it with.

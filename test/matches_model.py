@@ -1,55 +1,41 @@
-#!/usr/bin/env python3
+#!/usr/bin/env -S python3 -B
 # Runs the built program against many made-up surveys, under varied rules, over real sockets, and
 # compares every price, cost, total and change with test/model.py's. The text report then has to show
 # the same figures and labels as the JSON.
-import collections
 import json
-import os
-import pathlib
 import random
 import re
-import sys
 from fractions import Fraction
 
-demo = pathlib.Path(__file__).resolve().parent.parent / "demo"
-sys.dont_write_bytecode = True
-sys.path.append(str(demo))
+import drawn
+import harness
 import model
-import surveys
+from harness import surveys
 
-plan = json.loads((demo / "plan.json").read_text())
-reached = collections.Counter()
-
-
-def scatter(rng, records):
-    """Spreads our own survey's prices so widely that many are on the edge of being mistakes."""
-    for month in ["2026-11", "2026-12"]:
-        for record in records["own", month]:
-            record["fils"] = round(record["fils"] * rng.choice([0.25, 0.5, 1, 1, 1, 2, 4]))
-
-
-def share_codes(rng, records):
-    """Numbers each market's shops from 0 in both surveys, and pairs some of them."""
-    for (survey, _), listed in records.items():
-        field = "shop" if survey == "own" else "outlet"
-        for record in listed:
-            record[field] = record[field].split("-")[-1]
-    plan["same_shops"] = [{"own": "0", "partner": "0"}] + [
-        {"own": rng.choice("246"), "partner": "1", "market": market[0]} for market in rng.sample(surveys.MARKETS, 3)
-    ]
+# Each seed's variations on the demo's plan and records.
+VARIATIONS = {seed: variations for seeds, variations in [
+    (range(0, 60), []),
+    (range(60, 90), [drawn.scatter]),
+    (range(90, 120), [drawn.scatter, drawn.share_codes]),
+    (range(120, 150), [drawn.scatter, drawn.share_codes, drawn.add_ranges]),
+    (range(150, 180), [drawn.scatter, drawn.share_codes, drawn.add_ranges, drawn.enlarge_irbid]),
+] for seed in seeds}
 
 
-def set_ranges(rng, chance):
-    """Gives some items a range, which is wide, or narrow enough to cut through the usual prices."""
-    for item, (_, _, usual, unit, _) in zip(plan["basket"], surveys.ITEMS):
+def draw(seed):
+    """Returns a plan, the records and a page size, which depend on nothing but the seed."""
+    rng = random.Random(seed)
+    plan = harness.demo_plan() | {"rules": drawn.rules(rng)}
+    for item in plan["basket"]:
         item.pop("plausible_fils", None)
-        if chance and rng.random() < chance:
-            price = usual * model.amount(item["priced_per"]) / model.amount(f"1 {unit}")
-            low, high = rng.choice([0.1, 0.4, 0.95]), rng.choice([1.1, 3, 20])
-            item["plausible_fils"] = {"min": round(price * low), "max": round(price * high)}
+    set_households(random.Random(seed), plan, top=[None, 10, 1000, 10_000_000][seed % 4])
+    records = surveys.make_records(seed, visit_chance=rng.choice([0.1, 0.4, 0.7, 1]))
+    for vary in VARIATIONS[seed]:
+        vary(rng, plan, records)
+    return plan, records, rng.randint(30, 300)
 
 
-def set_households(rng, top):
+def set_households(rng, plan, top):
     """Gives each district up to this many households, or takes them all away."""
     for district in plan["districts"]:
         district.pop("households", None)
@@ -91,7 +77,7 @@ def item_row(item, before, after, left_out):
     return [item["name"], item["priced_per"], dinars(item["price_fils"]), change, *map(dinars, item["cost_fils"]), label]
 
 
-def tables(report):
+def tables(plan, report):
     """Returns the rows that the text should have for the totals, the changes, each district and all of them."""
     totals, changes, items = [], [], []
     for district in report["districts"]:
@@ -105,7 +91,6 @@ def tables(report):
         notes = [f"{label}: {text}" for label, text in [("2026-11", note(previous)), ("same shops", note(after))] if text]
         if left_out and district["changes"][0]["real_fils"] is not None:
             notes.append(f"a market left out for {len(left_out)} of {len(without)} items")
-        reached["left out", district["changes"][0]["real_fils"] is not None] += bool(left_out)
         for i, change in enumerate(district["changes"]):
             changes.append([
                 name * (i == 0), str(change["people"]), dinars(previous["total_fils"][i]),
@@ -126,99 +111,91 @@ def tables(report):
     return [totals, changes, *items]
 
 
-def check_text(text, report, seed):
+def check_text(text, plan, report):
     sections = text.split("\n\n")
     if report["warnings"]:
-        assert sections.pop(0).split("\n- ") == ["Warnings", *report["warnings"]], seed
-    for i, rows in enumerate(tables(report)):
+        assert sections.pop(0).split("\n- ") == ["Warnings", *report["warnings"]]
+    for i, rows in enumerate(tables(plan, report)):
         lines = sections[i].splitlines()[2 if i < 2 else 1:]
         shown = [re.split("  +", line.strip()) for line in lines]
-        assert shown == [[cell for cell in row if cell] for row in rows], (seed, sections[i])
+        assert shown == [[cell for cell in row if cell] for row in rows], sections[i]
 
 
-def check_average(average, expected, seed):
+def check_average(average, plan, expected, reached):
     counted, totals, exact_costs, borrowers = model.all_districts(plan, expected)
-    assert average["districts"] == [district["name"] for district in counted], seed
-    assert average["households"] == sum(district["households"] for district in counted), seed
-    assert (average["household_sizes"], average["total_fils"]) == (plan["household_sizes"], totals), seed
-    assert [item["name"] for item in average["items"]] == [item["name"] for item in plan["basket"]], seed
-    assert [item["borrowed_in"] for item in average["items"]] == borrowers, seed
+    assert average["districts"] == [district["name"] for district in counted]
+    assert average["households"] == sum(district["households"] for district in counted)
+    assert (average["household_sizes"], average["total_fils"]) == (plan["household_sizes"], totals)
+    assert [item["name"] for item in average["items"]] == [item["name"] for item in plan["basket"]]
+    assert [item["borrowed_in"] for item in average["items"]] == borrowers
     for i, total in enumerate(totals):
         costs = [item["cost_fils"][i] for item in average["items"]]
         if counted:
-            assert sum(costs) == total, seed
-            assert all(abs(cost - exact[i]) < 1 for cost, exact in zip(costs, exact_costs)), seed
+            assert sum(costs) == total
+            assert all(abs(cost - exact[i]) < 1 for cost, exact in zip(costs, exact_costs))
         else:
-            assert costs == [None] * len(costs), seed
+            assert costs == [None] * len(costs)
     reached["average"] += len(counted) > 1
     reached["borrowed somewhere"] += any(borrowers)
     reached["no average"] += not counted
 
 
-for seed in range(180):
-    rng = random.Random(seed)
-    plan["rules"] = {
-        "min_shops": rng.randint(1, 5),
-        "unit_mistake_factor": rng.choice([2, 4, 10]),
-        "max_borrow_km": rng.choice([0, 35, 50, 200]),
-        "max_borrowed_percent": rng.choice([0, 25, 50, 100]),
-    }
-    records = surveys.make_records(seed, visit_chance=rng.choice([0.1, 0.4, 0.7, 1]))
-    if seed >= 60:
-        scatter(rng, records)
-    if seed >= 90:
-        share_codes(rng, records)
-    if seed == 150:  # From here on, Irbid has Ramtha's market too, so that a change can leave out two.
-        plan["districts"][0]["markets"].insert(0, plan["districts"][1]["markets"].pop())
-    set_ranges(rng, chance=0.7 if seed >= 120 else 0)
-    set_households(random.Random(seed), top=[None, 10, 1000, 10_000_000][seed % 4])
-    pathlib.Path("plan.json").write_text(json.dumps(plan))
-    command = [os.environ["PROGRAM"], "plan.json", "2026-12"]
-    run = surveys.run(command + ["--json"], records, page_size=rng.randint(30, 300), capture_output=True)
-    assert run.stdout, (seed, run.stderr)
-    report = json.loads(run.stdout)
-    check_text(surveys.run(command, records, capture_output=True, text=True).stdout, report, seed)
+def check_district(district, baskets, reached):
+    where = district["name"]
+    for name, (lines, totals) in baskets.items():
+        items = district[name]["items"]
+        assert [(i["price_fils"], i["borrowed_from"], i["cost_fils"]) for i in items] == lines, where
+        assert district[name]["total_fils"] == totals, where
+        for item, (price, lender, _) in zip(items, lines):
+            assert item["source"] == ("borrowed" if lender else "local" if price else "missing"), where
+        reached[district[name]["no_total_because"]] += 1
 
-    expected = model.report(plan, records)
-    assert len(report["districts"]) == len(expected)
-    assert run.returncode == any(None in baskets["current"][1] for baskets in expected), seed
-    for district, baskets in zip(report["districts"], expected):
-        where = (seed, district["name"])
-        for name, (lines, totals) in baskets.items():
-            items = district[name]["items"]
-            assert [(i["price_fils"], i["borrowed_from"], i["cost_fils"]) for i in items] == lines, where
-            assert district[name]["total_fils"] == totals, where
-            for item, (price, lender, _) in zip(items, lines):
-                assert item["source"] == ("borrowed" if lender else "local" if price else "missing"), where
-            reached[district[name]["no_total_because"]] += 1
+    for i in range(len(baskets["current"][1])):
+        total = {name: totals[i] for name, (_, totals) in baskets.items()}
+        parts = (None, None, None)
+        if total["same_shops_current"]:
+            real = total["same_shops_current"] - total["same_shops_previous"]
+            rise = float(percent(total["same_shops_previous"], total["same_shops_current"])[:-1])
+            parts = (real, total["current"] - total["previous"] - real, rise)
+            reached["change"] += 1
+        change = district["changes"][i]
+        assert (change["real_fils"], change["from_shops_visited_fils"], change["real_percent"]) == parts, where
+    reached["left out", district["changes"][0]["real_fils"] is not None] += bool(district["left_out_of_change"])
 
-        for i in range(len(plan["household_sizes"])):
-            total = {name: totals[i] for name, (_, totals) in baskets.items()}
-            parts = (None, None, None)
-            if total["same_shops_current"]:
-                real = total["same_shops_current"] - total["same_shops_previous"]
-                rise = float(percent(total["same_shops_previous"], total["same_shops_current"])[:-1])
-                parts = (real, total["current"] - total["previous"] - real, rise)
-                reached["change"] += 1
-            change = district["changes"][i]
-            assert (change["real_fils"], change["from_shops_visited_fils"], change["real_percent"]) == parts, where
 
-    left_out = [district["left_out_of_change"] for district in report["districts"]]
-    assert left_out == model.left_out_of_change(plan, records), seed
-
-    assert ("all_districts" in report) == ("households" in plan["districts"][0]), seed
-    if "all_districts" in report:
-        check_average(report["all_districts"], expected, seed)
-
+def check_records(report, plan, records, reached):
     for month in report["records"]:
         sent = len(records["own", month["month"]]) + len(records["partner", month["month"]])
-        assert month["used_from_own"] + month["used_from_partner"] + len(month["set_aside"]) == sent, seed
+        assert month["used_from_own"] + month["used_from_partner"] + len(month["set_aside"]) == sent
 
         mistakes = {(row["survey"], row["id"]) for row in month["set_aside"] if row["reason"] == "unit_mistake"}
         warned = [line.replace('"', "") for line in report["warnings"] if f"mistake for {month['month']}" in line]
-        assert warned == list(model.mistake_warnings(plan, records, month["month"], mistakes)), seed
+        assert warned == list(model.mistake_warnings(plan, records, month["month"], mistakes))
         reached["warning"] += bool(warned)
+
+
+def check(seed, reached):
+    plan, records, page_size = draw(seed)
+    run = harness.run(plan, records, "--json", page_size=page_size)
+    assert run.stdout, run.stderr
+    report = json.loads(run.stdout)
+    check_text(harness.run(plan, records).stdout, plan, report)
+
+    expected = model.report(plan, records)
+    assert len(report["districts"]) == len(expected)
+    assert run.returncode == any(None in baskets["current"][1] for baskets in expected)
+    for district, baskets in zip(report["districts"], expected):
+        check_district(district, baskets, reached)
+
+    left_out = [district["left_out_of_change"] for district in report["districts"]]
+    assert left_out == model.left_out_of_change(plan, records)
+
+    assert ("all_districts" in report) == ("households" in plan["districts"][0])
+    if "all_districts" in report:
+        check_average(report["all_districts"], plan, expected, reached)
+    check_records(report, plan, records, reached)
+
 
 kinds = [None, "missing", "too_many_borrowed", "change", "warning", "average", "no average"]
 kinds += [("left out", True), ("left out", False), "borrowed somewhere"]
-assert all(reached[kind] > 20 for kind in kinds), reached
+harness.check_seeds(VARIATIONS, check, kinds, more_than=20)

@@ -1,17 +1,12 @@
-#!/usr/bin/env python3
+#!/usr/bin/env -S python3 -B
 # Runs the built program with --revisit on about half a million shops that each owe one item, where
 # every district can borrow from all the others. That's the most work for striking shops off.
 import collections
 import itertools
 import json
-import os
-import pathlib
-import sys
 import time
 
-sys.dont_write_bytecode = True
-sys.path.append(str(pathlib.Path(__file__).resolve().parent.parent / "demo"))
-import surveys
+import harness
 
 items = [f"item {i}" for i in range(250)]
 markets = [f"market {i}" for i in range(120)]
@@ -24,7 +19,6 @@ plan = {
         for own in markets
     ],
 }
-pathlib.Path("plan.json").write_text(json.dumps(plan))
 records = collections.defaultdict(list)
 records["own", "2026-11"] = [
     {"id": str(i), "date": "2026-11-05", "market": market, "shop": str(i), "item": item,
@@ -33,8 +27,7 @@ records["own", "2026-11"] = [
 ]
 
 start = time.monotonic()
-command = [os.environ["PROGRAM"], "plan.json", "2026-12", "--json", "--revisit"]
-result = surveys.run(command, records, page_size=1000, capture_output=True)
+result = harness.run(plan, records, "--json", "--revisit", page_size=1000)
 print(f"{len(records['own', '2026-11'])} shops: {time.monotonic() - start:.1f} s")
 assert result.returncode == 1, result.stderr[-1000:]
 revisit = json.loads(result.stdout)["revisit"]
