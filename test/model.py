@@ -1,9 +1,12 @@
 """Works out the JSON report slowly and plainly, from the rules in README.md, in exact fractions."""
+import collections
 import math
 import statistics
 from fractions import Fraction
 
 UNITS = {"g": Fraction(1, 1000), "kg": 1, "ml": Fraction(1, 1000), "l": 1, "pieces": 1}
+
+Shop = collections.namedtuple("Shop", "survey market code")
 
 
 def amount(text):
@@ -22,8 +25,8 @@ def is_called(thing, name):
 def shop_of(plan, survey, market, code):
     for pair in plan["same_shops"]:
         if survey == "partner" and pair["partner"] == code and pair.get("market", market) == market:
-            return "own", market, pair["own"]
-    return survey, market, code
+            return Shop("own", market, pair["own"])
+    return Shop(survey, market, code)
 
 
 def item_records(plan, records, month, item):
@@ -44,24 +47,24 @@ def item_records(plan, records, month, item):
 
 
 def visits(plan, records, month, item):
-    """Returns an item's priced visits as (shop, market, price), from the worst claim to the best."""
+    """Returns an item's priced visits as (shop, price), from the worst claim to the best."""
     found = []
     for date, is_own, shop, package, fils in item_records(plan, records, month, item):
         if fils > 0 and package.split()[1] in UNITS:
             price = math.ceil(fils * amount(item["priced_per"]) / amount(package))
-            found.append(((date, is_own, -price), (shop, shop[1], price)))
+            found.append(((date, is_own, -price), (shop, price)))
     return [visit for _, visit in sorted(found, key=lambda pair: pair[0])]
 
 
 def clean(plan, item, seen):
-    """Returns the price of each (shop, market)."""
+    """Returns the price of each shop."""
     if ends := item.get("plausible_fils"):
-        return {(shop, market): price for shop, market, price in seen if ends["min"] <= price <= ends["max"]}
-    votes = {shop: price for shop, _, price in seen}.values()
+        return {shop: price for shop, price in seen if ends["min"] <= price <= ends["max"]}
+    votes = dict(seen).values()
     middle = [statistics.median_low(votes), statistics.median_high(votes)] if votes else []
     factor = plan["rules"]["unit_mistake_factor"]
     return {
-        (shop, market): price for shop, market, price in seen
+        shop: price for shop, price in seen
         if all(Fraction(1, factor) < Fraction(price, usual) < factor for usual in middle)
     }
 
@@ -73,25 +76,25 @@ def same_shops(plan, item, previous, current, supposed=()):
     """
     factor = plan["rules"]["unit_mistake_factor"]
     before, after = clean(plan, item, previous), clean(plan, item, current)
-    after |= {(shop, market): price for shop, market, price in supposed}
+    after |= dict(supposed)
     current = [*current, *supposed]
 
-    def is_disputed(place, seen, kept, believed):
-        asked = [price for shop, _, price in seen if shop == place[0]]
-        passed_over = asked[::-1][:asked[::-1].index(kept[place])]
-        return any(Fraction(1, factor) < Fraction(price, believed[place]) < factor for price in passed_over)
+    def is_disputed(shop, seen, kept, believed):
+        asked = [price for visited, price in seen if visited == shop]
+        passed_over = asked[::-1][:asked[::-1].index(kept[shop])]
+        return any(Fraction(1, factor) < Fraction(price, believed[shop]) < factor for price in passed_over)
 
-    places = [
-        place for place in before if place in after
-        and not is_disputed(place, previous, before, after) and not is_disputed(place, current, after, before)
+    shops = [
+        shop for shop in before if shop in after
+        and not is_disputed(shop, previous, before, after) and not is_disputed(shop, current, after, before)
     ]
-    return {place: before[place] for place in places}, {place: after[place] for place in places}
+    return {shop: before[shop] for shop in shops}, {shop: after[shop] for shop in shops}
 
 
 def district_price(rules, district, prices):
     """Returns the price and the market that lent it, either of which may be None."""
     def market_median(name):
-        seen = [price for (_, market), price in prices.items() if market == name]
+        seen = [price for shop, price in prices.items() if shop.market == name]
         return median(seen) if len(seen) >= rules["min_shops"] else None
 
     local = list(filter(None, [market_median(market["name"]) for market in district["markets"]]))
@@ -148,7 +151,7 @@ def left_out_of_change(plan, records):
     views = price_views(plan, records)
 
     def with_median(district, view, item):
-        places = [market for _, market in views[view][item]]
+        places = [shop.market for shop in views[view][item]]
         return {m["name"] for m in district["markets"] if places.count(m["name"]) >= plan["rules"]["min_shops"]}
 
     def left_out(district):
@@ -206,17 +209,17 @@ def revisit(plan, records):
         rows = list(item_records(plan, records, "2026-12", item))
 
         # If a shop has records with a price, and none is kept, they're mistakes or unusable sizes.
-        shops = {shop for shop, _ in before} | {shop for _, _, shop, _, _ in rows}
-        shops -= {shop for shop, _ in after} | {shop for _, _, shop, _, fils in rows if fils <= 0}
+        shops = set(before) | {shop for _, _, shop, _, _ in rows}
+        shops -= set(after) | {shop for _, _, shop, _, fils in rows if fils <= 0}
         for shop in shops:
             owed.setdefault(shop, []).append(item["name"])
-        supposed = [(shop, shop[1], before.get((shop, shop[1]), 1)) for shop in shops]
-        after |= {(shop, market): price for shop, market, price in supposed}
+        supposed = [(shop, before.get(shop, 1)) for shop in shops]
+        after |= dict(supposed)
         views.append((shops, after, same_shops(plan, item, previous, current, supposed)[1]))
 
     def outlooks(listed):
         def given(prices, owing):
-            return {place: price for place, price in prices.items() if place[0] in listed or place[0] not in owing}
+            return {shop: price for shop, price in prices.items() if shop in listed or shop not in owing}
 
         kept = [given(prices, owing) for owing, prices, _ in views]
         same = [given(prices, owing) for owing, _, prices in views]
@@ -227,7 +230,7 @@ def revisit(plan, records):
         gaps = []
         for item, prices, (price, lender, _) in zip(plan["basket"], kept, lines):
             if total is None and (lender or not price):
-                counts = {m["name"]: sum(market == m["name"] for _, market in prices) for m in district["markets"]}
+                counts = {m["name"]: sum(shop.market == m["name"] for shop in prices) for m in district["markets"]}
                 market = max(counts, key=counts.get, default=None)
                 gaps.append({
                     "item": item["name"], "source": "borrowed" if lender else "missing",
@@ -238,11 +241,14 @@ def revisit(plan, records):
 
     for_one = {**plan, "household_sizes": [1]}
     markets = [market["name"] for district in plan["districts"] for market in district["markets"]]
-    listed = sorted(owed, key=lambda shop: (markets.index(shop[1]), shop[0] != "own", shop[2].lower()))
+    listed = sorted(owed, key=lambda shop: (markets.index(shop.market), shop.survey != "own", shop.code.lower()))
     for shop in sorted(reversed(listed), key=lambda shop: len(owed[shop])):
         others = [other for other in listed if other != shop]
         if outlooks(others) == outlooks(listed):
             listed = others
 
-    shops = [{"market": shop[1], "survey": shop[0], "code": shop[2].lower(), "items": owed[shop]} for shop in listed]
+    shops = [
+        {"market": shop.market, "survey": shop.survey, "code": shop.code.lower(), "items": owed[shop]}
+        for shop in listed
+    ]
     return {"shops": shops, "districts": outlooks(listed)}
