@@ -157,15 +157,22 @@ fn not_kept(by_item: [Cleaned], basket: [Item]) -> List<SetAside> {
     invariant every earlier in by_item[..item_index] { lists_not_kept(entries, earlier) }
 
     item = basket[item_index]
-    entries.append(
-      cleaned.duplicates.map(quote => unused_quote(quote, item, item_index, :duplicate))
-    )
-    entries.append(
-      cleaned.mistakes.map(quote => unused_quote(quote, item, item_index, :unit_mistake))
-    )
+    entries.append(unused_quotes(cleaned.duplicates, item, item_index, :duplicate))
+    entries.append(unused_quotes(cleaned.mistakes, item, item_index, :unit_mistake))
   }
 
   entries
+}
+
+fn unused_quotes(quotes: [Quote], item: Item, item_index: Size, reason: Reason) -> List<SetAside> {
+  priced_per = "{item.priced_per}"
+  quotes.map(quote => SetAside {
+    survey: quote.survey,
+    id: quote.id,
+    reason,
+    detail: "{item.name} in {quote.shop.market} at {money.dinars(quote.price)} per {priced_per}",
+    subject: :price(quote.shop, item_index),
+  })
 }
 
 spec fn lists_unquoted(
@@ -191,12 +198,6 @@ spec fn are_listed(quotes: [Quote], reason: Reason, set_aside: [SetAside]) -> Bo
       entry => entry.survey == quote.survey and entry.id == quote.id and entry.reason == reason
     )
   }
-}
-
-fn unused_quote(quote: Quote, item: Item, item_index: Size, reason: Reason) -> SetAside {
-  detail = "{item.name} in {quote.shop.market} at {money.dinars(quote.price)} per {item.priced_per}"
-  subject = Subject.price(quote.shop, item_index)
-  SetAside { survey: quote.survey, id: quote.id, reason, detail, subject }
 }
 
 // ## Reading one row

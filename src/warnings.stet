@@ -29,16 +29,27 @@ pub fn about(assembled: Month, policy: Plan) -> List<LogLine> {
     }
   }
 
-  // So many mistakes in one market may be a real shortage, or the only prices that are right.
-  mistaken = assembled.shops_set_aside(:unit_mistake)
+  warnings + many_mistakes(assembled, policy)
+}
+
+// So many mistakes in one market may be a real shortage, or the only prices that are right.
+fn many_mistakes(assembled: Month, policy: Plan) -> List<LogLine> {
+  // Every record may be a mistake, so this borrows each shop's names rather than copying them.
+  var mistaken = Map<(Size, Str), Set<(Survey, Str)>>()
+  for row in assembled.set_aside {
+    if row.reason == :unit_mistake and row.subject is :price(shop, item_index) {
+      mistaken.get_or_insert((item_index, shop.market), Set()).add((shop.survey, shop.code))
+    }
+  }
+
+  var warnings = List<LogLine>()
   markets = policy.districts.flat_map(district => district.markets)
   for i, item in policy.basket {
-    var by_market = Map<Text, Int>()
-    for shop in mistaken[i] { by_market.increment(shop.market) }
     for market in markets {
-      if by_market.get(market.name) is some(shops) and shops >= policy.rules.min_shops {
+      shops = mistaken.get((i, market.name))?.size else 0
+      if shops >= policy.rules.min_shops {
         warnings.push(
-          "{shops} of the shops in {market.name} had a price for {item.name} set aside as a likely unit mistake for {month}"
+          "{shops} of the shops in {market.name} had a price for {item.name} set aside as a likely unit mistake for {assembled.month}"
         )
       }
     }
