@@ -1,10 +1,18 @@
 # Cost of a Month's Basics
-A command that reads an aid agency's price survey and a partner's, and reports what a standard basket
-costs in each district, for each household size. It splits the change since the month before into a
-real change, measured in the shops seen both times, and the part that comes from visiting other shops.
+An aid agency in Jordan sets its cash support by the cost of a standard basket of food and household
+goods. This command reads the agency's price survey and a partner's, and reports what that basket costs in
+each district, for each household size.
 
-## Running it
-Build it, and try it on two made-up surveys, which the demo serves for as long as the command runs:
+The surveys don't visit the same shops every month, so a cost can move when no price has. The report
+therefore splits each change in two. The real change is measured in the shops that were seen both times,
+and the rest comes from visiting other shops.
+
+The first two sections are enough to run it. The rules come next, and the page ends with
+[what's proved, and what's only tested](#whats-proved-and-whats-only-tested).
+
+## Trying it
+You need Stet and Python 3. From this folder, build the command, and run it on two made-up surveys. The
+demo serves them on your own machine for as long as the command runs.
 
     stet build
     python3 demo/surveys.py tmp/main demo/plan.json 2026-12
@@ -20,12 +28,22 @@ The report begins like this, and goes on to the changes, each district's items a
     Ruwaished             -         -         -  1 of 8 missing, so no total
     All districts    21.363    63.348   105.335  3 of 5 districts, 18500 of 20000 households; 1 of 8 items borrowed somewhere
 
-`--set-aside` lists each record that wasn't used, and why. `--json` prints everything as JSON, with
-money in whole fils (1,000 to the dinar), and null for what isn't known. `--revisit` says
-[which shops to revisit](#shops-to-revisit) before the month ends. They can be combined.
+**This example exits with 1, because two districts have no total.** North Badia had to borrow three of its
+eight prices from a nearby market, and the plan only allows a quarter. Ruwaished has no price for chicken,
+and no market near enough to borrow one from. Nothing has failed, and the whole report is printed.
 
-For real surveys, set `OWN_SURVEY_URL`, `OWN_SURVEY_TOKEN`, `PARTNER_SURVEY_URL` and
-`PARTNER_SURVEY_KEY`, and run `tmp/main PLAN MONTH`. The URLs have to be https, or on this machine.
+## Running it on real surveys
+1. Write a [plan](#the-plan), which lists the basket, the districts and the rules.
+2. Set the environment variables `OWN_SURVEY_URL`, `OWN_SURVEY_TOKEN`, `PARTNER_SURVEY_URL` and
+   `PARTNER_SURVEY_KEY`. The URLs have to be https, or on this machine, and the surveys have to answer
+   [as described below](#the-surveys).
+3. Run `tmp/main PLAN MONTH`, with a month such as `2026-12`.
+
+There are three options, which can be combined:
+- `--set-aside` lists each record that wasn't used, and why.
+- `--json` prints everything as JSON, with money in whole fils (1,000 to the dinar), and null for what
+  isn't known.
+- `--revisit` says [which shops to revisit](#shops-to-revisit) before the month ends.
 
 | Exit code | Meaning |
 |-|-|
@@ -37,34 +55,34 @@ For real surveys, set `OWN_SURVEY_URL`, `OWN_SURVEY_TOKEN`, `PARTNER_SURVEY_URL`
 
 Warnings go to standard error and into the report, and don't change the exit code. The text begins with
 them under `Warnings`, if there are any, and the JSON always has the list `warnings`. For each of the
-two months, there's one if:
-- no price from one of the surveys was used
-- any record was set aside as an unknown market. It names each such market once, as it's matched, with its
-  number of records from both surveys, in the order of their characters. If one is a market of the plan
-  that's spelled another way, add it to that market's `also_called`
-- a price that's kept for an item is under 100 fils, so that rounding may overstate its cost
+two months, there's a warning in each of these cases:
+- No price from one of the surveys was used.
+- A record was set aside as from an unknown market. The warning names each such market once, as it's
+  matched, with its number of records from both surveys, in the order of their characters. If one is a market
+  of the plan that's spelled another way, add it to that market's `also_called`.
+- A price that's kept for an item is under 100 fils, so that rounding may overstate its cost.
 - `min_shops` or more shops of one market each had a price for one item set aside as a likely unit
-  mistake. That may be a real shortage, or a range that's out of date
+  mistake. That may be a real shortage, or a range that's out of date.
 
 ## The plan
-[demo/plan.json](demo/plan.json) uses every field.
+The plan is a JSON file. [demo/plan.json](demo/plan.json) uses every field, and is a good one to copy.
 
-- `household_sizes`: the numbers of people to report on, from 1 to 30.
-- `basket`: up to 250 items. Each has the size that it's `priced_per`, and a month's quantity
+- `household_sizes` lists the numbers of people to report on, from 1 to 30.
+- `basket` has up to 250 items. Each has the size that it's `priced_per`, and a month's quantity
   `per_person`, `per_household` or both. Amounts are in g, kg, ml, l, m3, pieces or dozen, as in
   `900 g` or `6 x 1.5 l`. Prices are rounded up to a whole fils for `priced_per`, so choose a size that
   costs at least 100 fils, such as `1 m3` of water and not `1 l`.
-- `plausible_fils`: an item's range, if it has one, such as `{"min": 400, "max": 6000}`. It's in whole
+- `plausible_fils` is an item's range, if it has one, such as `{"min": 400, "max": 6000}`. It's in whole
   fils for the item's `priced_per`, from 1 to 10,000,000. The report's rules state each range. In the
   JSON they're in `rules.plausible_fils`, by item, which is left out if no item has one.
-- `districts`: each has its `markets`, and the other districts' markets that are `nearby`.
-- `households`: a district's weight in [the cost for all districts](#all-districts), from 1 to
+- `districts` gives each district its `markets`, and the other districts' markets that are `nearby`.
+- `households` is a district's weight in [the cost for all districts](#all-districts), from 1 to
   10,000,000. Every district has to have it, or none.
-- `also_called`: the surveys' other names for an item or a market.
-- `same_shops`: the shops that both surveys visit, under each one's code. A pair with a `market`, written
+- `also_called` lists the surveys' other names for an item or a market.
+- `same_shops` pairs the shops that both surveys visit, under each one's code. A pair with a `market`, written
   exactly as that market's `name`, holds only there. One without holds within each market. A partner's
   code can be in several pairs only if each names a different market.
-- `rules`: the four thresholds below. Any that's left out has the value in brackets.
+- `rules` sets the four thresholds in the next section. Any that's left out has the value in brackets there.
 
 ## How a cost is worked out
 1. Each price is converted to the size that its item is priced per. Here and below, a part of a fils
@@ -175,78 +193,80 @@ The partner's takes an `x-api-key` header, and is asked for
       {"id": 7, "date": "2026-12-08", "market": "Ramtha", "outlet": "P1",
        "commodity": "Rice (medium grain)", "package": "900 g", "price": "1.150", "currency": "JOD"}]}
 
-## What's proved, and what's tested
-These are proved for every plan and all records, in any run that doesn't crash. The proofs start once the
-plan and the surveys' replies have been decoded. They cover the JSON's figures, but not the text report.
-The steps that they name are those of [How a cost is worked out](#how-a-cost-is-worked-out).
-- **Whole surveys.** A report is only made after both surveys were read for the month and the one
-  before. Each was read up to a page that says it's the last, and no page failed. Every record on
-  those pages is passed on, no id is repeated, and there are as many as each page said.
-- **Records.** Each one is used or listed as set aside, and the two counts add up to the number read.
-  Duplicates and the unit mistakes of step 2 are listed as such. "Used" means kept as its shop's price,
-  even if the market has too few shops for it to reach any figure.
-- **Conversion.** A record of the month with a known item, market and shop gives a price just when
-  its package has the item's measure and its price is from 1 fils to 10,000 dinars, before and after
-  it's converted. That price is the exact one for the item's size, rounded up to a fils.
-- **Cleaning.** Of those prices, the unit mistakes are exactly the ones of step 2. From the rest, each
-  shop keeps just the one of step 3. A price is only a duplicate of one in the same market. If an item
-  has a range, no price outside it is kept, and none inside it is a mistake, whatever other shops ask.
-  With no range and the default factor, an item's kept prices for a month are less than 16 times apart,
-  and none is a mistake if all of its prices are less than 4 times apart.
-- **Prices.** A local price is the median of the medians of the district's markets that have enough
-  shops. A price is borrowed only if there are none. It's then the median of the named market's own
-  shops, so it was never borrowed before. That market is in the district's `nearby` list and within
-  the limit, and no nearer one in that list has a median. A price is missing only if there's no such
-  market either.
-- **Costs.** Every district has a bill for every household size, with a line for every item. An item
-  with no price has no cost, and any other costs its exact amount rounded up to a fils, which is never
-  zero. There's a total just when no price is missing and few enough are borrowed, and it's the exact
-  sum of the lines. Otherwise the report has the true reason.
-- **All districts.** There's an average just when every district has `households`, and it's of just
-  the districts with a total this month. Its total is their exact weighted average, rounded up to a fils,
-  and is never below the lowest of their totals or above the highest. Every item has a cost, which is
-  never zero and is less than a fils from its exact average, and those add up to the total. If no
-  district counts, there's no total and no cost. Each item names just the districts that count and
-  borrowed it.
-- **Real changes.** They compare exactly the shops of step 7, each month at its own prices. If the
-  shops seen both times have the same records in both months, day for day, or each asked one price
-  throughout, no district has a real change other than zero, whichever other shops were visited. The
-  two parts of a change add up to the whole. Once any price moves, only the rule of step 7 is proved.
-  For an item with no range, other shops decide which prices are believed, so they can hide a steep
-  rise or let it through.
-- **Markets left out.** Where an item's price among the shops of step 7 is local, the district names just
-  those of its markets that have a median in either month and none among those shops. Otherwise it names
-  none.
-- **Revisits.** A shop is only listed for items that it owes. Which shop and item a set-aside record
-  counts for is only tested, and so is that the right shops are listed. Given how many shops each market
-  would have, an outlook has a total just when steps 4 to 6 would give one, whatever those shops ask.
-  Counting those shops, and putting the outlooks in the report, are only tested.
-- **Output.** The JSON's prices, sources, costs, totals and changes in fils are the report's, with or
-  without `--revisit`. Its `left_out_of_change` has just the items that name a market, with those markets,
-  and its `all_districts` is that average, with its `borrowed_in`. Once a report is printed, the exit code
-  is 0 if every district has every total for the month, and else 1.
-- **No overflow.** No plan or records can stop a run with a sum that's too large or an index that's out
-  of range. That doesn't cover Stet's libraries, or counters that go up by one. Seven more things are
-  checked on every call, and stop the run if they fail. Only a bug can fail six of them. The seventh is
-  that the households can be added up, which holds in any plan of under 900 billion districts.
+## What's proved, and what's only tested
+Something that's proved holds for every plan and all records, in any run that doesn't crash. Something
+that's only tested has held on the examples that were tried. The proofs begin once the plan and the surveys'
+replies have been decoded, and end at the figures in the JSON. The steps that they name are those of
+[How a cost is worked out](#how-a-cost-is-worked-out).
 
-These are only tested:
-- reading the plan, the surveys' replies and package sizes, and matching names and shops, which
-  includes pairs, digits, invisible marks and which market a shop is in
-- which page is asked for, whether it's the last, that a whole survey is accepted, retries, and noticing
-  that a reply was broken off
-- the other reasons for setting a record aside, and which of two equally near markets lends
-- percentages, the counts of records, the JSON's other fields and its encoding, the order of the items in
-  `left_out_of_change`, and the text report, with its labels and notes
-- that every other figure is the same with or without `households`
-- the warnings, that the report has them all, and that without one, rounding adds no more than about
-  2% and a fils to an item's cost
-- the rest of `--revisit`: the list and its order, the gaps and the real changes. On random surveys, the
-  next report has to be as promised once the listed shops give their prices. No listed shop may be
-  needless, and no other may improve an outlook
+### What's proved
+- **No report is made from part of a survey.** Both surveys were read for both months, up to the last page,
+  with no record twice and as many as the survey said it has.
+- **No record is lost.** Each one is either kept as its shop's price or listed as set aside.
+- **Prices are converted and cleaned by steps 1 to 3.** If an item has a range, no price outside it is used,
+  whatever other shops ask. With no range and the default factor, the prices that are used for an item in a
+  month are less than 16 times apart.
+- **A district's price follows steps 4 and 5.** A borrowed price says which market it's from, and is never
+  borrowed again.
+- **A missing item is never priced at zero or dropped.** A district has a total just when step 6 allows one,
+  and its items' costs add up to that total exactly.
+- **Visiting other shops can't make a real change by itself.** If the shops that were seen both times have
+  the same records in both months, day for day, no district has a real change other than zero. When prices do
+  move, the real change follows step 7, and the two parts add up to the whole change.
+- **A real change names just the markets that it leaves out.**
+- **The cost for all districts is the weighted average of those that count.** It lies between their lowest
+  and highest totals, its items add up to it exactly, and each item names the districts that borrowed it.
+- **A shop is only listed to revisit for items that it owes.** Finding which shop and item a set-aside record
+  is about is only tested. Given how many shops each market would have, an outlook promises a total just when
+  there would be one. Counting those shops is only tested.
+- **The JSON shows these prices, costs, totals and changes.** Once a report is printed, the exit code is 0
+  if every district has a total, and otherwise 1.
+- **No plan or records can crash the program with a sum that's too large or an index that's out of range.**
+  That doesn't cover Stet's libraries, or counters that go up by one.
 
-The built program is compared with a separate model on 180 made-up surveys, where its text also has to
-agree with its JSON, and on 60 more with `--revisit`. It's run on about half a million records, with and
-without that option, and against a page that's cut off after each of its bytes. A survey's own count is
-believed, so a record that it leaves out of that too can't be noticed. Nor can one that slips between the
-partner's numbered pages, if another is deleted and a third is added during the run.
+Seven assumptions aren't proved, but are checked on every call, and stop the run if they fail. One is that the
+districts' households can be added up, which holds in any plan of under 900 billion districts. Only a bug could
+break the other six:
+- A district's shops can be added up.
+- Every item has a cost if there's a total.
+- A change can be put as a percentage.
+- A change can be written as a JSON number.
+- A price that's set aside is for an item of the basket.
+- `--revisit` only strikes off shops and medians that it has counted.
+
+### What's only tested
+- Reading the plan, the surveys' replies and package sizes is only tested. So is matching the names of items,
+  markets and shops.
+- So are asking for the right pages, knowing the last one, accepting a whole survey, and trying again when a
+  reply fails or is broken off.
+- The text report and the warnings are only tested. That includes the rule that, with no warning, rounding adds
+  no more than about 2% and a fils to an item's cost.
+- So are percentages, the counts of records, the JSON's other fields and its encoding, and the order of the
+  items in `left_out_of_change`.
+- The reason that's given for setting a record aside is only tested, unless it's a duplicate or a mistake of
+  step 2. So is which of two equally near markets lends.
+- It's only tested that `households` and `--revisit` change nothing else in the report.
+- The rest of `--revisit` is only tested: which shops are listed and in what order, the gaps, and whether there
+  would be a real change.
+
+The built program is also compared with a separate model on 240 made-up surveys. It's run on about half a
+million records, and against a page that's cut off after each of its bytes.
+
+### What can't be ruled out
+- For an item with no range, other shops decide which prices are believed. So they can hide a steep rise, or
+  let a mistake through.
+- A survey's own count is believed, so a record that it leaves out of that too can't be noticed. Nor can one
+  that slips between the partner's numbered pages, if another is deleted and a third is added during the run.
+
+[NOTES.md](NOTES.md) has the finer rules and the other limits.
+
+## Changing it
+`stet prove --thorough` proves the claims, and `stet test --thorough --scripts` runs every test. Most modules
+in `src/` have their tests beside them, and those in `src/end_to_end/` run the whole command on simulated
+surveys. `src/samples.tests` makes small plans and visits for any of them.
+
+The scripts in `test/` run the built program. If one that compares it with the model fails, it names a seed,
+which you can run alone. That leaves the seed's plan in `tmp/plan.json`:
+
+    stet build
+    cd tmp && PROGRAM=./main ../test/matches_model.py 97
